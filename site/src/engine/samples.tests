@@ -1,5 +1,6 @@
 // Beams for the engine's tests.
-import ./beam { Beam, Joint, Mm, Support }
+import ./beam { Beam, Joint, Mm, Stretch, Support }
+import ./loads { Load }
 
 pub const stiffness = 100_000.0
 
@@ -17,4 +18,11 @@ pub fn beam_of(spans: [Int], supports: [Support], hinges: [Mm] = []) -> Beam {
 
   joints.sort_by(joint => joint.x)
   Beam { stiffness: List.filled(joints.size - 1, stiffness), joints }
+}
+
+pub fn spread(from: Mm, to: Mm, intensity: F64) -> Load { :spread(Stretch { from, to }, intensity) }
+
+pub fn are_near(found: [F64], expected: [F64], tolerance: F64 = 1e-6) -> Bool {
+  found.size == expected.size
+    and every i in 0..found.size { (found[i] - expected[i]).abs() <= tolerance }
 }

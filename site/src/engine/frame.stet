@@ -1,0 +1,161 @@
+// The stiffness method: finds how a beam's joints move under a loading, and what its supports do.
+import ./balance { Balance, Reaction }
+import ./band
+import ./beam { Beam, Joint, Mm }
+import ./loads { Load }
+import ./member { Ends, Member }
+import ./stability { Weakness, find_weakness }
+
+// A beam that's ready to be solved. Only one that's adequately supported can be.
+pub type Frame {
+  pub readonly beam: Beam,
+  pub readonly members: List<Member>,
+  is_held: List<Bool>,
+  equations: band.Factored,
+}
+  claim find_weakness(@beam) is none
+
+// How a member's ends have moved, in metres and radians, and the forces on them.
+pub data MemberState { moved: Ends, forces: Ends }
+
+pub data Solution { balance: Balance, members: List<MemberState> }
+
+pub fn Frame.new(take beam: Beam) -> Frame fails Weakness {
+  claim succeeds == (find_weakness(beam) is none)
+  claim if succeeds { identical(result.beam, beam) }
+
+  if find_weakness(beam) is some(weakness) { fail weakness }
+  members = members_of(beam)
+  is_held = held_unknowns(beam, members)
+  Frame { equations: band.factor(stiffness_matrix(beam, members, is_held)), beam, members, is_held }
+}
+
+// Each joint has a drop and then a turn. At a hinge, the member on the left turns by itself.
+fn members_of(beam: Beam) -> List<Member> {
+  var members = List<Member>(), first = 0
+  for i, stiffness in beam.stiffness {
+    is_hinged = beam.joints[i + 1].is_hinge
+    (drop, turn) = if is_hinged { (first + 3, first + 2) } else { (first + 2, first + 3) }
+    members.push(Member {
+      over: beam.member(i),
+      stiffness,
+      unknowns: [first, first + 1, drop, turn],
+    })
+
+    first = drop
+  }
+
+  members
+}
+
+// Where a joint's drop is among the unknowns. Its turn is the next one.
+fn drop_of(members: [Member], joint: Size) -> Size {
+  if joint == 0 { 0 } else { members[joint - 1].unknowns[2] }
+}
+
+fn held_unknowns(beam: Beam, members: [Member]) -> List<Bool> {
+  var is_held = List.filled(drop_of(members, members.size) + 2, false)
+  for i, joint in beam.joints {
+    is_held[drop_of(members, i)] = joint.support is :roller | :pin | :fixed
+    is_held[drop_of(members, i) + 1] = joint.support is :fixed
+  }
+
+  is_held
+}
+
+// A held unknown's equation just says that it equals its given value.
+fn stiffness_matrix(beam: Beam, members: [Member], is_held: [Bool]) -> List<List<F64>> {
+  var matrix = List.filled(is_held.size, List.filled(is_held.size, 0.0))
+  for member in members {
+    for i, row in member.unknowns {
+      var unit: Ends = [0.0; 4]
+      unit[i] = 1.0
+      for j, force in member.forces_for(unit) {
+        column = member.unknowns[j]
+        if not is_held[row] and not is_held[column] { matrix[row][column] += force }
+      }
+    }
+  }
+
+  for i, joint in beam.joints {
+    drop = drop_of(members, i)
+    if joint.support is :spring(rate) { matrix[drop][drop] += rate }
+  }
+
+  for i, held in is_held {
+    if held { matrix[i][i] = 1.0 }
+  }
+
+  matrix
+}
+
+// Returns none if rounding has spoiled the answer, so that its reactions don't balance the loads.
+pub fn Frame.solve(self, take loads: List<Load>) -> Solution? {
+  claim if result is some(solution) { identical(solution.balance.loads, loads) }
+
+  equivalents = @members.map(member => member.equivalent_loads(loads))
+  movements = @equations.solve(@right_side(loads, equivalents))
+  members = List.filled_by(@members.size, i => state_of(@members[i], movements, equivalents[i]))
+  reactions = @reactions(loads, movements, members)
+  Solution { balance: try Balance.check(loads, reactions, @beam.length()), members }
+}
+
+fn Frame.right_side(self, loads: [Load], equivalents: [Ends]) -> List<F64> {
+  var forces = List.filled(@is_held.size, 0.0), settled = List.filled(@is_held.size, 0.0)
+  for i, joint in @beam.joints {
+    drop = drop_of(@members, i)
+    forces[drop] = force_at(loads, joint.x)
+    if @is_held[drop] { settled[drop] = settlement_at(loads, joint.x) }
+    if joint.support is :spring(rate) { forces[drop] += rate * settlement_at(loads, joint.x) }
+  }
+
+  for i, member in @members {
+    for end, force in state_of(member, settled, equivalents[i]).forces {
+      forces[member.unknowns[end]] -= force
+    }
+  }
+
+  List.filled_by(forces.size, i => if @is_held[i] { settled[i] } else { forces[i] })
+}
+
+fn state_of(member: Member, movements: [F64], equivalent: Ends) -> MemberState {
+  moved = member.ends_in(movements)
+  var forces = member.forces_for(moved)
+  for end in 0..4 { forces[end] -= equivalent[end] }
+  MemberState { moved, forces }
+}
+
+// Each reaction comes from the members beside it or from its spring, and never from the
+// equilibrium of the whole beam. That leaves the balance as an independent check.
+fn Frame.reactions(
+  self,
+  loads: [Load],
+  movements: [F64],
+  members: [MemberState],
+) -> List<Reaction> {
+  var reactions = List<Reaction>()
+  for i, joint in @beam.joints {
+    left: Ends = if i > 0 { members[i - 1].forces } else { [0.0; 4] }
+    right: Ends = if i < members.size { members[i].forces } else { [0.0; 4] }
+    force = match joint.support {
+      :free => continue
+      :spring(rate) => rate * (movements[drop_of(@members, i)] - settlement_at(loads, joint.x))
+      else => force_at(loads, joint.x) - left[2] - right[0]
+    }
+
+    moment = if joint.support is :fixed { left[3] + right[1] } else { 0.0 }
+    reactions.push(Reaction { x: joint.x, force, moment })
+  }
+
+  reactions
+}
+
+// The point loads that are exactly at x.
+pub fn force_at(loads: [Load], x: Mm) -> F64 {
+  loads.sum(load => if load is :point(at, force) and at == x { force } else { 0.0 })
+}
+
+// In metres.
+fn settlement_at(loads: [Load], x: Mm) -> F64 {
+  loads.sum(load => if load is :settlement(at, drop) and at == x { drop / 1000.0 } else { 0.0 })
+}
