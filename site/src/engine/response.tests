@@ -1,0 +1,98 @@
+import random
+import ./beam { Beam, Support }
+import ./macaulay { model_of }
+import ./samples { are_near, beam_of, spread }
+import ./stability { find_weakness }
+
+fn response_of(beam: Beam, loads: [Load]) -> Response {
+  respond(Frame(beam), loads) else panic("the reactions don't balance")
+}
+
+fn reads(response: Response, effect: Effect, sense: Sense, from: Mm, to: Mm) -> (Mm, F64) {
+  reading = response.read(Query { effect, sense, over: Stretch { from, to } })
+  (reading.x, reading.value.round_to(3))
+}
+
+test "a simple span under a uniform load has wL/2, wL²/8 and 5wL⁴/384EI" {
+  response = response_of(beam_of([10], [:pin, :roller]), [spread(0, 10_000, 12.0)])
+  expect reads(response, :shear, :highest, 0, 10_000) == (0, 60.0)
+  expect reads(response, :shear, :lowest, 0, 10_000) == (10_000, -60.0)
+  expect reads(response, :moment, :highest, 0, 10_000) == (5000, 150.0)
+  expect reads(response, :deflection, :highest, 0, 10_000) == (5000, 15.625)
+}
+
+test "two spans sag by 9wL²/128 at 3L/8, and each span's shear stops at the pier" {
+  response = response_of(beam_of([8, 8], [:pin, :roller, :roller]), [spread(0, 16_000, 10.0)])
+  expect reads(response, :moment, :highest, 0, 8000) == (3000, 45.0)
+  expect reads(response, :moment, :lowest, 0, 16_000) == (8000, -80.0)
+  expect reads(response, :shear, :highest, 0, 8000) == (0, 30.0)
+  expect reads(response, :shear, :highest, 8000, 8000) == (8000, 50.0)
+  expect reads(response, :shear, :lowest, 8000, 8000) == (8000, -50.0)
+  expect reads(response, :reaction, :highest, 0, 16_000) == (8000, 100.0)
+  expect reads(response, :reaction, :highest, 16_000, 16_000) == (16_000, 30.0)
+}
+
+test "a load on a cantilever's tip gives PL and PL³/3EI" {
+  response = response_of(beam_of([3], [:free, :fixed]), [:point(0, 100.0)])
+  expect reads(response, :shear, :largest, 0, 3000) == (0, -100.0)
+  expect reads(response, :moment, :lowest, 0, 3000) == (3000, -300.0)
+  expect reads(response, :deflection, :highest, 0, 3000) == (0, 9.0)
+}
+
+test "a span that's bent into an S has both of its deflection's peaks found" {
+  beam = beam_of([2, 10, 2], [:free, :pin, :roller, :free])
+  response = response_of(beam, [:point(0, 100.0), :point(14_000, -100.0)])
+  expect reads(response, :deflection, :lowest, 2000, 12_000) == (4113, -3.208)
+  expect reads(response, :deflection, :highest, 2000, 12_000) == (9887, 3.208)
+}
+
+// Everything is on a grid of half metres, so that loads often land on joints and on each other.
+fn any_beam(edit rng: random.Rng) -> Beam {
+  kinds: List<Support> = [:pin, :roller, :roller, :free, :fixed, :spring(2000.0)]
+  loop {
+    spans = List.filled_by(1 + rng.below(4), _ => 1 + rng.below(12))
+    supports = List.filled_by(spans.size + 1, _ => kinds[rng.below(kinds.size)])
+    hinges = List.filled_by(rng.below(3), _ => 500 + 500 * rng.below(spans.sum() * 2 - 1))
+    var beam = beam_of(spans, supports, hinges)
+    for edit stiffness in beam.stiffness { stiffness *= F64(1 + rng.below(5)) }
+    is_odd = beam.joints.any(joint => joint.is_hinge and joint.support is :fixed)
+    if not is_odd and find_weakness(beam) is none { return beam }
+  }
+}
+
+fn any_load(edit rng: random.Rng, beam: Beam) -> Load {
+  (a, b) = (500 * rng.below(beam.length() / 500 + 1), 500 * rng.below(beam.length() / 500 + 1))
+  size = F64(rng.below(120) - 20)
+  supports = beam.joints.filter(joint => joint.is_supported())
+  match rng.below(5) {
+    0 => :settlement(supports[rng.below(supports.size)].x, size / 10.0)
+    1 | 2 => :point(a, size)
+    else => spread(min(a, b), max(a, b), size)
+  }
+}
+
+test "any beam's reactions, curves and extremes agree with Macaulay's method" (seed: u32) {
+  var rng = random.new(seed)
+  beam = any_beam(edit rng)
+  loads = List.filled_by(rng.below(6), _ => any_load(edit rng, beam))
+  (response, model) = (response_of(beam, loads), model_of(beam, loads))
+  expect are_near(response.balance.reactions.map(it => it.force), model.reactions, 1e-3)
+
+  for piece in response.pieces {
+    for x in [piece.over.from, piece.over.to - 137] {
+      found = [piece.value(:shear, x), piece.value(:moment, x), piece.value(:deflection, x)]
+      expect are_near(found, [model.shear(x), model.moment(x), model.deflection(x)], 1e-3)
+    }
+  }
+
+  for span in beam.spans() {
+    xs = List.filled_by(40, i => span.from + span.length() * i / 40)
+    for sense in Sense.all {
+      moment = response.read(Query { effect: :moment, sense, over: span })
+      expect xs.all(x => sense.score(model.moment(x)) <= sense.score(moment.value) + 1e-3)
+      deflection = response.read(Query { effect: :deflection, sense, over: span })
+      expect are_near([deflection.value], [model.deflection(deflection.x)], 1e-3)
+      expect xs.all(x => sense.score(model.deflection(x)) <= sense.score(deflection.value) + 1e-3)
+    }
+  }
+}
