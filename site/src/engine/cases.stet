@@ -1,0 +1,83 @@
+// Load cases, the vehicles that cross in them, and the positions that a crossing tries.
+import ./beam { Beam, Mm }
+import ./loads { Load }
+
+// `behind` is the distance back from the front axle.
+pub data Axle { weight: F64, behind: Mm }
+
+// The axles go from front to back.
+pub data Vehicle { name: Text, axles: List<Axle> }
+
+pub fn Vehicle.length(self) -> Mm { @axles.last()?.behind else 0 }
+
+pub fn Vehicle.times(self, factor: F64) -> Vehicle {
+  Vehicle { ..self, axles: @axles.map(axle => Axle { ..axle, weight: axle.weight * factor }) }
+}
+
+pub type Heading = right | left
+
+// Where a vehicle's front axle is, and which way it's going.
+pub data Placement { front: Mm, heading: Heading }
+
+pub fn Placement.x_of(self, axle: Axle) -> Mm {
+  if @heading is :right { @front - axle.behind } else { @front + axle.behind }
+}
+
+// Just short of the left end, with every axle off the beam.
+pub const waiting = Placement { front: -1, heading: :right }
+
+// A case has at most one vehicle, so one placement says all that there is to say about it. Its
+// loads and axles have their factors in them already.
+pub data Case { name: Text, loads: List<Load> = [], vehicle: Vehicle? = none }
+
+// An axle that's off the beam doesn't load it.
+pub fn Case.loads_at(self, placement: Placement?, beam: Beam) -> List<Load> {
+  var loads = @loads
+  if @vehicle is some(vehicle) and placement is some(placed) {
+    for axle in vehicle.axles {
+      x = placed.x_of(axle)
+      if 0 <= x <= beam.length() { loads.push(:point(x, axle.weight)) }
+    }
+  }
+
+  loads
+}
+
+// The positions to try, which are just none for a case that has no vehicle.
+pub fn Case.placements(self, beam: Beam, step: Mm, sections: [Mm]) -> List<Placement?> {
+  claim result.size > 0
+  claim every placement in result { (placement is none) == (@vehicle is none) }
+
+  vehicle = @vehicle else return [none]
+  standing = @loads.filter_map(load => if load is :point(x, _) { x } else { none })
+  marks = beam.joints.map(joint => joint.x) + standing + sections
+
+  // The vehicle is off the beam first, so that's what is named if it makes nothing worse.
+  var placements: List<Placement?> = [waiting]
+  for placement in crossing(vehicle, beam, step, marks) { placements.push(placement) }
+  placements
+}
+
+// The vehicle drives right across and then back. Steps alone would miss the sharp peaks, so each
+// axle also stops on each mark. It stops a millimetre to either side too, since the shear jumps as
+// an axle passes a section.
+fn crossing(vehicle: Vehicle, beam: Beam, step: Mm, marks: [Mm]) -> List<Placement> {
+  var placements = List<Placement>()
+  for heading in Heading.all {
+    var distances = Set<Mm>()
+    for count in 0..=(beam.length() + vehicle.length()) / step { distances.add(count * step) }
+    for mark in marks {
+      reached = if heading is :right { mark } else { beam.length() - mark }
+      for axle in vehicle.axles {
+        for nudge in [0, -1, 1] { distances.add(reached + axle.behind + nudge) }
+      }
+    }
+
+    for distance in distances {
+      front = if heading is :right { distance } else { beam.length() - distance }
+      placements.push(Placement { front, heading })
+    }
+  }
+
+  placements
+}

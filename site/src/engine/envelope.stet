@@ -1,0 +1,79 @@
+// The lowest and highest that each curve gets at a row of stations, for the diagrams.
+import ./beam { Beam, Mm }
+import ./loads { Load }
+import ./piece { Curve, Piece }
+import ./response { Response }
+
+// A curve may jump at x, so a station says which side of x it reads.
+pub data Station { x: Mm, reads_left: Bool = false }
+
+const station_count = 240
+const least_per_member = 12
+
+// The stations go from left to right, with one on each side of every joint and point load.
+pub fn stations_for(beam: Beam, loads: [Load]) -> List<Station> {
+  var stations = List<Station>()
+  for i in 0..beam.stiffness.size {
+    member = beam.member(i)
+    count = max(station_count * member.length() / beam.length(), least_per_member)
+    for k in 0..count {
+      stations.push(Station { x: member.from + member.length() * k / count })
+    }
+
+    stations.push(Station { x: member.to, reads_left: true })
+  }
+
+  for load in loads {
+    if load is :point(x, _) and 0 < x < beam.length() {
+      stations.extend([Station { x, reads_left: true }, Station { x }])
+    }
+  }
+
+  stations.sorted_by(station => (station.x, not station.reads_left))
+}
+
+pub fn sample(response: Response, curve: Curve, stations: [Station]) -> List<F64> {
+  var values = List<F64>(), at = 0
+  for station in stations {
+    while is_past(station, response.pieces[at]) { at += 1 }
+    values.push(response.pieces[at].value(curve, station.x))
+  }
+
+  values
+}
+
+fn is_past(station: Station, piece: Piece) -> Bool {
+  station.x > piece.over.to or (station.x == piece.over.to and not station.reads_left)
+}
+
+// Each list has a value for each station.
+pub data Band { low: List<F64>, high: List<F64> }
+
+fn Band.empty(size: Size) -> Band {
+  Band { low: List.filled(size, F64.infinity()), high: List.filled(size, -F64.infinity()) }
+}
+
+pub fn Band.widen(edit self, values: [F64]) {
+  for i, value in values {
+    if value < @low[i] { @low[i] = value }
+    if value > @high[i] { @high[i] = value }
+  }
+}
+
+pub data Envelope { shear: Band, moment: Band, deflection: Band }
+
+pub fn Envelope.empty(size: Size) -> Envelope {
+  Envelope { shear: Band.empty(size), moment: Band.empty(size), deflection: Band.empty(size) }
+}
+
+pub fn Envelope.include(edit self, response: Response, stations: [Station]) {
+  @shear.widen(sample(response, :shear, stations))
+  @moment.widen(sample(response, :moment, stations))
+  @deflection.widen(sample(response, :deflection, stations))
+}
+
+pub fn Envelope.merge(edit self, other: Envelope) {
+  for values in [other.shear.low, other.shear.high] { @shear.widen(values) }
+  for values in [other.moment.low, other.moment.high] { @moment.widen(values) }
+  for values in [other.deflection.low, other.deflection.high] { @deflection.widen(values) }
+}

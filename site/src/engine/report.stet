@@ -1,0 +1,160 @@
+// The results for a whole bridge. Every extreme that the sheet shows comes from `Report.extreme`.
+import ./beam { Beam, Mm }
+import ./cases { Case, Placement }
+import ./envelope { Envelope, Station, stations_for }
+import ./frame { Frame }
+import ./response { Query, Reading, Response }
+import ./stability { Weakness, find_weakness }
+import ./study { Peak, Study, Unbalanced, is_no_worse, replay, reproduces, severity }
+
+// What's to be worked out. Vehicles move by `step`.
+pub data Bridge { beam: Beam, cases: List<Case>, step: Mm }
+
+// One loading: a case, by its index, and where its vehicle is if it has one.
+pub data Scenario { case: Size, placement: Placement? }
+
+pub data Extreme { query: Query, scenario: Scenario, reading: Reading }
+
+pub type Report {
+  pub readonly frame: Frame,
+  pub readonly cases: List<Case>,
+  pub readonly step: Mm,
+  pub readonly queries: List<Query>,
+  pub readonly stations: List<Station>,
+  pub readonly studies: List<Study>,
+}
+  claim @studies.size == @cases.size
+  claim every c in 0..@cases.size {
+    answers(
+      @frame,
+      @cases[c],
+      placements_for(@frame.beam, @cases[c], @step, @queries),
+      @queries,
+      @studies[c].peaks,
+    )
+  }
+
+spec fn answers(
+  frame: Frame,
+  case: Case,
+  placements: [Placement?],
+  queries: [Query],
+  peaks: [Peak],
+) -> Bool {
+  peaks.size == queries.size and every q in 0..queries.size {
+    reproduces(frame, case, queries[q], peaks[q]) and every placement in placements {
+      is_no_worse(frame, case, placement, queries[q], peaks[q])
+    }
+  }
+}
+
+fn placements_for(beam: Beam, case: Case, step: Mm, queries: [Query]) -> List<Placement?> {
+  case.placements(beam, step, queries.flat_map(query => [query.over.from, query.over.to]))
+}
+
+pub fn Report.new(bridge: Bridge, queries: [Query]) -> Report fails Weakness | Unbalanced {
+  claim if find_weakness(bridge.beam) is not none { fails }
+  claim if succeeds {
+    identical(result.frame.beam, bridge.beam)
+      and identical(result.cases, bridge.cases)
+      and result.queries == queries
+      and result.step == bridge.step
+  }
+
+  frame = Frame(bridge.beam)
+  stations = stations_for(frame.beam, bridge.cases.flat_map(case => case.loads))
+  var studies = List<Study>()
+  for at, case in bridge.cases {
+    invariant studies.size == at
+    invariant every c in 0..at {
+      answers(
+        frame,
+        bridge.cases[c],
+        placements_for(frame.beam, bridge.cases[c], bridge.step, queries),
+        queries,
+        studies[c].peaks,
+      )
+    }
+
+    placements = placements_for(frame.beam, case, bridge.step, queries)
+    studies.push(study.study(frame, case, placements, queries, stations))
+  }
+
+  Report { frame, cases: bridge.cases, step: bridge.step, queries, stations, studies }
+}
+
+// What the page draws when it's asked for a scenario.
+pub fn Report.replay(self, scenario: Scenario) -> Response? {
+  replay(@frame, @cases[scenario.case], scenario.placement)
+}
+
+// Which cases to look through: all of them, or the one at an index.
+pub type Scope = all | only(Size)
+
+pub fn Scope.covers(self, case: Size) -> Bool { self is :all or self == :only(case) }
+
+// Returns none if the query wasn't asked, or there's no case in the scope. In a tie, the earlier
+// case is named.
+pub fn Report.extreme(self, query: Query, scope: Scope) -> Extreme? {
+  claim (result is not none)
+    == (@queries.has(query) and any c in 0..@cases.size { scope.covers(c) })
+
+  // It names one case, and one position just if that case has a vehicle. They reproduce it.
+  claim if result is some(extreme) {
+    scenario = extreme.scenario
+    extreme.query == query
+      and scenario.case < @cases.size
+      and scope.covers(scenario.case)
+      and (scenario.placement is none) == (@cases[scenario.case].vehicle is none)
+      and @replay(scenario) is some(response)
+      and identical(response.read(query), extreme.reading)
+  }
+
+  // Nothing that was tried is worse than what's reported.
+  claim if result is some(extreme) {
+    every c in 0..@cases.size {
+      not scope.covers(c)
+        or every placement in placements_for(@frame.beam, @cases[c], @step, @queries) {
+          @replay(Scenario { case: c, placement }) is some(response)
+            and severity(query.sense, response.read(query).value)
+              <= severity(query.sense, extreme.reading.value)
+        }
+    }
+  }
+
+  q = try @queries.find(query)
+  var worst: Size? = none
+  for case in 0..@cases.size {
+    invariant match worst {
+      none => every c in 0..case { not scope.covers(c) }
+      some(kept) => kept < case and scope.covers(kept) and every c in 0..case {
+        not scope.covers(c) or @severity_of(c, q) <= @severity_of(kept, q)
+      }
+    }
+
+    if not scope.covers(case) { continue }
+    if worst is some(kept) and @severity_of(case, q) <= @severity_of(kept, q) { continue }
+    worst = case
+  }
+
+  named = try worst
+  peak = @studies[named].peaks[q]
+  Extreme {
+    query,
+    scenario: Scenario { case: named, placement: peak.placement },
+    reading: peak.reading,
+  }
+}
+
+fn Report.severity_of(self, case: Size, query: Size) -> Int {
+  severity(@queries[query].sense, @studies[case].peaks[query].reading.value)
+}
+
+pub fn Report.envelope(self, scope: Scope) -> Envelope {
+  var envelope = Envelope.empty(@stations.size)
+  for case, studied in @studies {
+    if scope.covers(case) { envelope.merge(studied.envelope) }
+  }
+
+  envelope
+}

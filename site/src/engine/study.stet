@@ -1,0 +1,95 @@
+// Takes one load case through all of its vehicle's positions, and keeps the worst of each query.
+import ./cases { Case, Placement }
+import ./envelope { Envelope, Station }
+import ./frame { Frame }
+import ./response { Query, Reading, Response, Sense, respond }
+
+pub data Peak { placement: Placement?, reading: Reading }
+
+// `peaks[i]` answers query i. `imbalance` is the most, in kN, that any position's forces were out.
+pub data Study { peaks: List<Peak>, envelope: Envelope, positions: Size, imbalance: F64 }
+
+// Rounding spoiled the answer for this case.
+pub data Unbalanced { case_name: Text }
+
+pub fn replay(frame: Frame, case: Case, placement: Placement?) -> Response? {
+  respond(frame, case.loads_at(placement, frame.beam))
+}
+
+// Values are ranked in whole millionths. Two positions that differ only by rounding, such as mirror
+// images, then tie, and the one that was tried first is named.
+pub fn severity(sense: Sense, value: F64) -> Int {
+  (sense.score(value) * 1e6).round().to_int_clamped()
+}
+
+// Solving the case afresh, with its vehicle where the peak says, gives the very same reading.
+pub spec fn reproduces(frame: Frame, case: Case, query: Query, peak: Peak) -> Bool {
+  (peak.placement is none) == (case.vehicle is none)
+    and replay(frame, case, peak.placement) is some(response)
+    and identical(response.read(query), peak.reading)
+}
+
+pub spec fn is_no_worse(
+  frame: Frame,
+  case: Case,
+  placement: Placement?,
+  query: Query,
+  peak: Peak,
+) -> Bool {
+  replay(frame, case, placement) is some(response)
+    and severity(query.sense, response.read(query).value)
+      <= severity(query.sense, peak.reading.value)
+}
+
+pub fn study(
+  frame: Frame,
+  case: Case,
+  placements: [Placement?],
+  queries: [Query],
+  stations: [Station],
+) -> Study fails Unbalanced {
+  proved require placements.size > 0
+  proved require every placement in placements { (placement is none) == (case.vehicle is none) }
+
+  claim fails == (any placement in placements { replay(frame, case, placement) is none })
+  claim if succeeds {
+    result.peaks.size == queries.size and every q in 0..queries.size {
+      reproduces(frame, case, queries[q], result.peaks[q]) and every placement in placements {
+        is_no_worse(frame, case, placement, queries[q], result.peaks[q])
+      }
+    }
+  }
+
+  var peaks = List<Peak>(), envelope = Envelope.empty(stations.size), imbalance = 0.0
+  for at, placement in placements {
+    invariant peaks.size == if at == 0 { 0 } else { queries.size }
+    invariant every p in 0..at { replay(frame, case, placements[p]) is not none }
+    invariant every q in 0..peaks.size { reproduces(frame, case, queries[q], peaks[q]) }
+    invariant every q in 0..peaks.size {
+      every p in 0..at {
+        is_no_worse(frame, case, placements[p], queries[q], peaks[q])
+      }
+    }
+
+    response = replay(frame, case, placement) else fail Unbalanced { case_name: case.name }
+    found = queries.map(query => Peak { placement, reading: response.read(query) })
+    peaks = if at == 0 {
+      found
+    } else {
+      List.filled_by(queries.size, q => worse_of(queries[q].sense, peaks[q], found[q]))
+    }
+
+    envelope.include(response, stations)
+    imbalance = max(imbalance, response.balance.forces.residual())
+  }
+
+  Study { peaks, envelope, positions: placements.size, imbalance }
+}
+
+fn worse_of(sense: Sense, kept: Peak, found: Peak) -> Peak {
+  if severity(sense, found.reading.value) > severity(sense, kept.reading.value) {
+    found
+  } else {
+    kept
+  }
+}
