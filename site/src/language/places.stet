@@ -1,0 +1,60 @@
+// Reads the places along a beam that statements refer to.
+import ../engine/beam { Mm, Stretch, metres }
+import ./line { Line }
+
+// Where the spans end, from 0 to the beam's length.
+pub data Layout { ends: List<Mm> }
+
+// There's a letter for each end, which is what limits the number of spans.
+pub const most_spans = 25
+
+pub fn letter(end: Size) -> Text { "{Char(u8(65 + end))}" }
+
+pub fn Layout.whole(self) -> Stretch { Stretch { from: 0, to: @ends[@ends.size - 1] } }
+
+// Reads "B" or "22.5".
+pub fn Layout.position(self, edit line: Line) -> Mm {
+  for i, x in @ends {
+    if line.accept([letter(i).lower_ascii()]) { return x }
+  }
+
+  if not line.is_at_number() {
+    fail line.expected("a position in m, or a letter from A to {letter(@ends.size - 1)}")
+  }
+
+  first = line.at
+  x = line.length(:position)
+  if x > @whole().to {
+    fail line.blame(
+      first,
+      "That’s past the end of the beam, which is {metres(@whole().to).without_exponent()} m long.",
+    )
+  }
+
+  x
+}
+
+// Reads "on span 2" or "from 3 to B". With neither, it's the whole beam.
+pub fn Layout.stretch(self, edit line: Line) -> Stretch {
+  first = line.at
+  if line.accept(["on", "in"]) {
+    line.demand("span")
+    if not line.is_at_number() { fail line.expected("a span’s number") }
+    number = line.whole_number(:count)
+    if number >= @ends.size {
+      fail line.blame(first + 1, "The beam has only {(@ends.size - 1).with_noun("span", "spans")}.")
+    }
+
+    return Stretch { from: @ends[number - 1], to: @ends[number] }
+  }
+
+  if not line.accept(["from"]) { return @whole() }
+  from = @position(edit line)
+  line.demand("to")
+  to = @position(edit line)
+  if from >= to {
+    fail line.blame(first, "This has to run from left to right.")
+  }
+
+  Stretch { from, to }
+}

@@ -1,0 +1,56 @@
+// The statements that a sheet can have. The help is drawn from this table too.
+import ./line { Line, Mistake }
+
+pub table Keyword | topic: Topic | example: Str                            | meaning: Str {
+  title           | :sheet       | "title Millbrook overbridge"            | "The heading of the sheet."
+  spans           | :beam        | "spans 18 24 18"                        | "Each span in m, from the left. Their ends are named A, B, C and so on. “3 x 20” repeats one."
+  supports        | :beam        | "supports pin roller spring 90000 free" | "One for each end of a span: pin, roller, fixed, free, or spring with its rate in kN/m."
+  stiffness       | :beam        | "stiffness E 34 I 0.12 on span 2"       | "E in GPa and I in m⁴, or just EI in kN·m². It’s for the whole beam unless you say where, and a later line overrides an earlier one."
+  hinge           | :beam        | "hinge at 22.5"                         | "A joint that carries no moment. A position is a letter, or m from the left end."
+  case            | :loads       | "case ULS = 1.35 Dead + 1.5 Lorry"      | "Starts a load case, which has the loads below it. It can also add up earlier cases and one vehicle, with factors."
+  udl             | :loads       | "udl 45 from 3 to B"                    | "A uniform load in kN/m, downward. It covers the whole beam unless you add “on span 2” or “from … to …”."
+  point           | :loads       | "point 120 at 30"                       | "A point load in kN, downward."
+  settle          | :loads       | "settle 10 at B"                        | "A support sinks by this many mm."
+  vehicle         | :loads       | "vehicle Lorry"                         | "Starts a vehicle, which crosses in both directions. It’s also a load case by itself."
+  axles           | :loads       | "axles 60 120 120"                      | "Its axle loads in kN, from the front."
+  spacing         | :loads       | "spacing 3.6 1.2"                       | "The gaps between its axles in m, from the front."
+  step            | :sheet       | "step 0.05"                             | "How far a vehicle moves at a time, in m. If you leave it out, the sheet chooses."
+  check           | :checks      | "check hogging at B under ULS = 4100"   | "Compares a designer’s figure: sagging, hogging, moment, shear, sag, lift, deflection, reaction or least reaction. Say “in span 2” or “at B”, and “under” which case, or it’s the worst of all."
+  tolerance       | :sheet       | "tolerance 2%"                          | "How close a figure has to be to agree. If you leave it out, it’s 2%."
+}
+
+pub type Topic = beam | loads | checks | sheet
+
+// A line whose keyword has been read.
+pub data Statement { keyword: Keyword, line: Line }
+
+pub fn Statement.blame(self, message: Str) -> Mistake { @line.blame(0, message) }
+
+pub fn statements_in(text: Str, edit mistakes: List<Mistake>) -> List<Statement> {
+  var statements = List<Statement>()
+  for index, words in text.lines() {
+    var line = Line(index + 1, words)
+    if line.is_done() { continue }
+    found = keyword_for(line.peek())
+    line.skip()
+    keyword = found else {
+      mistakes.push(line.blame(0, "No statement starts with “{line.text_since(0)}”."))
+      continue
+    }
+
+    if keyword.is_once_only() and statements.any(earlier => earlier.keyword == keyword) {
+      mistakes.push(line.blame(0, "There’s already a “{keyword.name}” line."))
+    } else {
+      statements.push(Statement { keyword, line })
+    }
+  }
+
+  statements
+}
+
+// Singular and plural both do, as in "span 20" and "hinges at 22 38".
+fn keyword_for(word: Str) -> Keyword? {
+  Keyword.all.first_where(it => it.name == word or it.name == "{word}s" or "{it.name}s" == word)
+}
+
+fn Keyword.is_once_only(self) -> Bool { self is :spans | :supports or @topic is :sheet }
