@@ -2,7 +2,7 @@ import ./reading { complaints, two_spans }
 import ./script { read_script }
 
 fn beam_in(text: Str) -> Beam {
-  read_script(text).beam else panic("{complaints(text).join("; ")}")
+  read_script(text).bridge?.beam else panic("{complaints(text).join("; ")}")
 }
 
 test "a beam's statements can come in any order, and a later stiffness overrides an earlier one" {

@@ -2,8 +2,8 @@
 import ../engine/beam { Mm, Stretch, metres }
 import ./line { Line }
 
-// Where the spans end, from 0 to the beam's length.
-pub data Layout { ends: List<Mm> }
+// Where the spans end, from 0 to the beam's length, and which of those ends have no support.
+pub data Layout { ends: List<Mm>, free_ends: List<Mm> = [] }
 
 // There's a letter for each end, which is what limits the number of spans.
 pub const most_spans = 25
@@ -31,6 +31,13 @@ pub fn Layout.position(self, edit line: Line) -> Mm {
     )
   }
 
+  x
+}
+
+pub fn Layout.support(self, edit line: Line) -> Mm {
+  first = line.at
+  x = @position(edit line)
+  if not @ends.has(x) or @free_ends.has(x) { fail line.blame(first, "There’s no support there.") }
   x
 }
 

@@ -1,11 +1,25 @@
 // Reads all that the checker has typed.
-import ../engine/beam { Beam }
+import ../engine/beam { Beam, Mm, metres }
+import ../engine/cases { Case }
+import ../engine/quotes { Quote }
+import ../engine/report { Bridge }
+import ../engine/steps { least_step, usual_step }
 import ./beam_reader { read_beam, read_spans }
+import ./case_reader { read_cases }
 import ./line { Mistake }
-import ./statements { statements_in }
+import ./places { Layout }
+import ./quote_reader { read_quote }
+import ./statements { Statement, statements_in }
 
-// There's no beam if a mistake could have changed it. The mistakes are in the order of their lines.
-pub data Script { beam: Beam? = none, mistakes: List<Mistake> = [] }
+// There's no bridge if a mistake could have changed it, which is any mistake but one in a "check"
+// line. The mistakes are in the order of their lines, and `tolerance` is a percentage.
+pub data Script {
+  title: Text = "",
+  bridge: Bridge? = none,
+  quotes: List<Quote> = [],
+  tolerance: F64 = 2.0,
+  mistakes: List<Mistake> = [],
+}
 
 pub fn read_script(text: Str) -> Script {
   var script = Script {}
@@ -14,15 +28,67 @@ pub fn read_script(text: Str) -> Script {
   script
 }
 
-// Fails if it can't read the spans, since every other statement depends on them.
+// Fails if it can't read the spans, since nearly every other statement depends on them.
 fn Script.read(edit self, text: Str) {
   statements = statements_in(text, edit @mistakes)
+  for statement in statements {
+    @read_setting(statement) catch mistake { @mistakes.push(mistake) }
+  }
+
   spans = statements.first_where(statement => statement.keyword is :spans) else {
     first = statements.first() else return
     fail first.blame("There’s no beam yet. Add a line such as “spans 18 24 18”.")
   }
 
-  layout = read_spans(spans.line)
-  beam = read_beam(statements, spans, layout, edit @mistakes)
-  if @mistakes.is_empty() { @beam = beam }
+  var layout = read_spans(spans.line)
+  found = read_beam(statements, spans, layout, edit @mistakes)
+  if found is some(beam) {
+    layout.free_ends = beam.joints.filter(joint => not joint.is_supported()).map(joint => joint.x)
+  }
+
+  cases = read_cases(statements, layout, edit @mistakes)
+  if found is some(beam) { @assemble(beam, cases, statements) }
+  @read_quotes(statements, layout, cases)
+}
+
+fn Script.read_setting(edit self, statement: Statement) {
+  var line = copy statement.line
+  match statement.keyword {
+    :title => @title = line.rest()
+    :tolerance => @tolerance = line.amount(:percent)
+    else => return
+  }
+
+  line.finish()
+}
+
+fn Script.assemble(edit self, beam: Beam, cases: [Case], statements: [Statement]) {
+  step = read_step(statements, beam, cases) catch mistake {
+    @mistakes.push(mistake)
+    return
+  }
+
+  if @mistakes.is_empty() { @bridge = Bridge { beam, cases, step } }
+}
+
+fn read_step(statements: [Statement], beam: Beam, cases: [Case]) -> Mm {
+  statement = statements.first_where(it => it.keyword is :step) else return usual_step(beam, cases)
+  var line = copy statement.line
+  step = line.length(:step)
+  line.finish()
+  least = least_step(beam, cases)
+  if step < least {
+    fail line.blame(1, "That’s too many steps. On this beam, the least is {metres(least)} m.")
+  }
+
+  step
+}
+
+fn Script.read_quotes(edit self, statements: [Statement], layout: Layout, cases: [Case]) {
+  for statement in statements {
+    if statement.keyword is not :check { continue }
+    @quotes.push(read_quote(statement.line, layout, cases)) catch mistake {
+      @mistakes.push(mistake)
+    }
+  }
 }

@@ -1,0 +1,180 @@
+// Builds the load cases and the vehicles. A load, or a list of axles, belongs to the nearest
+// "case" or "vehicle" line above it.
+import ../engine/cases { Axle, Case, Vehicle }
+import ../engine/loads { Load }
+import ./line { Line, Mistake, are_same_name, millimetres }
+import ./places { Layout }
+import ./statements { Statement }
+
+// These keep a sheet's work within bounds. Cases that add each other up could double it each time.
+const most_cases = 40
+const most_loads = 200
+const most_axles = 40
+
+// The case that takes any loads above the first "case" line.
+const unnamed_case = "Loads"
+
+// A case that has a mistake is still listed, so that lines which name it aren't blamed too.
+pub fn read_cases(
+  statements: [Statement],
+  layout: Layout,
+  edit mistakes: List<Mistake>,
+) -> List<Case> {
+  var cases = List<Case>()
+  for block in blocks_of(statements) {
+    name = name_of(block[0], cases) catch mistake {
+      mistakes.push(mistake)
+      continue
+    }
+
+    case = if block[0].keyword is :vehicle {
+      Case { name, vehicle: read_vehicle(name, block, edit mistakes) }
+    } else {
+      read_case(name, block, cases, layout, edit mistakes)
+    }
+
+    cases.push(case)
+  }
+
+  cases
+}
+
+fn blocks_of(statements: [Statement]) -> List<List<Statement>> {
+  var blocks = List<List<Statement>>()
+  for statement in statements {
+    if statement.keyword.topic is not :loads { continue }
+    if blocks.is_empty() or statement.keyword is :case | :vehicle { blocks.push([]) }
+    blocks[blocks.size - 1].push(statement)
+  }
+
+  blocks
+}
+
+// Names have to differ, or an extreme's case wouldn't be just one.
+fn name_of(heading: Statement, earlier: [Case]) -> Text {
+  if not (heading.keyword is :case | :vehicle) { return unnamed_case }
+  if earlier.size == most_cases {
+    fail heading.blame("A sheet can have up to {most_cases} cases.")
+  }
+
+  var line = copy heading.line
+  name = line.name()
+  if earlier.any(case => are_same_name(case.name, name)) {
+    fail line.blame(1, "There’s already a case or a vehicle called “{name}”.")
+  }
+
+  name
+}
+
+// Reads a case's name, and gives its index.
+pub fn read_case_name(edit line: Line, cases: [Case]) -> Size {
+  first = line.at
+  name = line.name()
+  cases.find_where(case => are_same_name(case.name, name))
+    else fail line.blame(first, "Couldn’t find a case or a vehicle called “{name}”.")
+}
+
+fn read_case(
+  name: Str,
+  block: [Statement],
+  earlier: [Case],
+  layout: Layout,
+  edit mistakes: List<Mistake>,
+) -> Case {
+  var case = Case { name }
+  for statement in block {
+    add_to(edit case, statement, earlier, layout) catch mistake { mistakes.push(mistake) }
+  }
+
+  case
+}
+
+fn add_to(edit case: Case, statement: Statement, earlier: [Case], layout: Layout) {
+  var line = copy statement.line
+  match statement.keyword {
+    :case => add_sum(edit case, edit line, earlier)
+    :udl => {
+      intensity = line.amount(:intensity)
+      add_load(edit case, :spread(layout.stretch(edit line), intensity), line)
+    }
+    :point => {
+      force = line.amount(:force)
+      line.demand("at")
+      add_load(edit case, :point(layout.position(edit line), force), line)
+    }
+    :settle => {
+      drop = line.amount(:settlement)
+      line.demand("at")
+      add_load(edit case, :settlement(layout.support(edit line), drop), line)
+    }
+    else => fail statement.blame("This has to come under a “vehicle” line.")
+  }
+
+  line.finish()
+}
+
+fn add_load(edit case: Case, load: Load, line: Line) {
+  if case.loads.size == most_loads {
+    fail line.blame(0, "A case can have up to {most_loads} loads.")
+  }
+
+  case.loads.push(load)
+}
+
+// Reads "ULS = 1.35 Dead + 1.5 Lorry", or just "Dead".
+fn add_sum(edit case: Case, edit line: Line, earlier: [Case]) {
+  _ = line.name()
+  if not line.accept(["="]) { return }
+  loop {
+    first = line.at
+    factor = line.factor()
+    part = earlier[read_case_name(edit line, earlier)]
+    for load in part.loads { add_load(edit case, load.times(factor), line) }
+    if part.vehicle is some(vehicle) {
+      if case.vehicle is not none { fail line.blame(first, "A case can have only one vehicle.") }
+      case.vehicle = vehicle.times(factor)
+    }
+
+    if not line.accept(["+"]) { return }
+  }
+}
+
+fn read_vehicle(name: Str, block: [Statement], edit mistakes: List<Mistake>) -> Vehicle {
+  axles = read_axles(block) catch mistake {
+    mistakes.push(mistake)
+    List<Axle>()
+  }
+
+  Vehicle { name, axles }
+}
+
+fn read_axles(block: [Statement]) -> List<Axle> {
+  var weights = List<F64>(), gaps = List<F64>()
+  for statement in block {
+    var line = copy statement.line
+    match statement.keyword {
+      :vehicle => _ = line.name()
+      :axles if weights.is_empty() => weights = line.amounts(:axle)
+      :spacing if gaps.is_empty() => gaps = line.amounts(:spacing)
+      :axles | :spacing =>
+        fail statement.blame("This vehicle already has its {statement.keyword.name}.")
+      else => fail statement.blame("A vehicle has only axles. Put a “case” line above this load.")
+    }
+
+    line.finish()
+    if weights.size > most_axles {
+      fail line.blame(1, "A vehicle can have up to {most_axles} axles.")
+    }
+  }
+
+  if weights.is_empty() {
+    fail block[0].blame("This vehicle needs a line such as “axles 60 120”.")
+  }
+
+  if gaps.size != weights.size - 1 {
+    wanted = "{weights.size.with_noun("axle", "axles")}, so expected {(weights.size - 1).with_noun("spacing", "spacings")}"
+    fail block[block.size - 1].blame("The vehicle has {wanted}, but found {gaps.size}.")
+  }
+
+  List.filled_by(weights.size, i => Axle { weight: weights[i], behind: gaps[..i].sum(millimetres) })
+}

@@ -1,0 +1,123 @@
+import ../engine/beam { Stretch }
+import ../engine/cases { Axle, Vehicle }
+import ../engine/samples { spread }
+import ./reading { complaints, two_spans }
+
+fn bridge_with(lines: Str) -> Bridge {
+  text = "{two_spans}{lines}"
+  read_script(text).bridge else panic("{complaints(text).join("; ")}")
+}
+
+const lorry = "vehicle Lorry\nspacing 3.6 1.2\naxles 60 2 x 120\n"
+
+test "loads go in the case above them" {
+  expect bridge_with(
+    "udl 5\ncase Dead load\nudl 7 on span 2\nudl -1 from 2.5 to B\npoint 9 kN at C\nsettle 4 at b"
+  ).cases
+    == [
+      Case { name: "Loads", loads: [spread(0, 30_000, 5.0)] },
+      Case {
+        name: "Dead load",
+        loads: [
+          spread(10_000, 30_000, 7.0), spread(2500, 10_000, -1.0), :point(30_000, 9.0),
+          :settlement(10_000, 4.0),
+        ],
+      },
+    ]
+}
+
+test "a combination factors its cases and its vehicle, and can have loads of its own" {
+  cases = bridge_with(
+    "case LC 1\nudl 4\nsettle 2 at A\n{lorry}case ULS = 1.25 x lc 1 + 1.5Lorry\npoint 3 at 1"
+  ).cases
+  expect cases.map(case => case.name) == ["LC 1", "Lorry", "ULS"]
+  expect cases[2].loads == [spread(0, 30_000, 5.0), :settlement(0, 2.5), :point(1000, 3.0)]
+  expect cases[2].vehicle == Vehicle {
+    name: "Lorry",
+    axles: [
+      Axle { weight: 90.0, behind: 0 },
+      Axle { weight: 180.0, behind: 3600 },
+      Axle { weight: 180.0, behind: 4800 },
+    ],
+  }
+}
+
+test "no two cases share a name, and no case has two vehicles" {
+  expect complaints("{two_spans}{lorry}case LORRY\ncase Two = Lorry + 2 Lorry\ncase Loop = Loop")
+    == [
+      "7, LORRY: There’s already a case or a vehicle called “LORRY”.",
+      "8, 2 Lorry: A case can have only one vehicle.",
+      "9, Loop: Couldn’t find a case or a vehicle called “Loop”.",
+    ]
+}
+
+test "a vehicle has to be whole, and has nothing but axles" {
+  expect complaints(
+    "{two_spans}axles 5\nvehicle A\nvehicle B\naxles 1 2\nvehicle C\naxles 1\nudl 5\nvehicle D\naxles 1\naxles 2\ncase E = A"
+  )
+    == [
+      "4, axles: This has to come under a “vehicle” line.",
+      "5, vehicle: This vehicle needs a line such as “axles 60 120”.",
+      "7, axles: The vehicle has 2 axles, so expected 1 spacing, but found 0.",
+      "10, udl: A vehicle has only axles. Put a “case” line above this load.",
+      "13, axles: This vehicle already has its axles.",
+    ]
+}
+
+test "cases that keep doubling are stopped" {
+  doublings = List.filled_by(30, i => "case C{i + 1} = C{i} + C{i}").join("\n")
+  expect complaints("{two_spans}case C0\nudl 1\n{doublings}")[0]
+    == "13, case C8 = C7 + C7: A case can have up to 200 loads."
+}
+
+test "the step is chosen to suit the beam, unless it's given" {
+  expect bridge_with(lorry).step == 50 and bridge_with("{lorry}step 0.25").step == 250
+  expect complaints("{two_spans}{lorry}step 0.001")
+    == ["7, 0.001: That’s too many steps. On this beam, the least is 0.002 m."]
+}
+
+test "a check says what, where and under which case" {
+  script = read_script(
+    "{two_spans}check max shear at 4 under lorry = -80 kN\ncheck min reaction=5\ncheck sagging in span 2 = 1 kNm\ntolerance 0.5%\ntitle Mill Lane, 1,200 t\n{lorry}"
+  )
+  expect script.quotes.map(it => (it.line, it.measure, it.over, it.scope, it.value)) == [
+    (4, :shear, Stretch { from: 4000, to: 4000 }, :only(0), -80.0),
+    (5, :least_reaction, Stretch { from: 0, to: 30_000 }, :all, 5.0),
+    (6, :sagging, Stretch { from: 10_000, to: 30_000 }, :all, 1.0),
+  ]
+  expect script.tolerance == 0.5 and script.title == "Mill Lane, 1,200 t"
+}
+
+test "a mistake in a check leaves the bridge, and any other mistake doesn't" {
+  text = "{two_spans}udl 5\ncheck reaction at 4 = 1\ncheck sag = 1 m\ncheck torsion = 1"
+  expect read_script(text).bridge is not none
+    and complaints(text) == [
+      "5, 4: There’s no support there.",
+      "6, m: This has to be in mm.",
+      "7, torsion: Expected what to check, such as sagging, hogging, shear, sag or reaction, but found “torsion”.",
+    ]
+  for wrong in ["udk 5", "udl 5 at 3", "settle 5 at 3", "step 0", "tolerance", "case"] {
+    expect read_script("{two_spans}udl 5\n{wrong}").bridge is none
+  }
+}
+
+const vocabulary: List<Text> = [
+  "spans", "supports", "stiffness", "hinge", "case", "udl", "point", "settle", "vehicle", "axles",
+  "spacing", "step", "check", "tolerance", "title", "\n", "\n", "at", "on", "span", "from", "to",
+  "under", "=", "+", "x", "E", "I", "B", "Lorry", "pin", "spring", "reaction", "least", "shear",
+  "0", "1", "2", "30", "-1", "1e99", "m", "é", "#",
+]
+
+test "any jumble of words is read, or is blamed where it stands" (
+  lines: List<(u8, List<u8>)>,
+  has_beam: Bool,
+) {
+  var text = if has_beam { "{two_spans}{lorry}" } else { "" }
+  for (keyword, words) in lines {
+    text.add(
+      "{vocabulary[keyword % 15]} {words.map(it => vocabulary[Int(it) % vocabulary.size]).join(" ")}\n"
+    )
+  }
+
+  expect read_script(text).bridge is not none or complaints(text).size > 0 or text.is_blank()
+}
