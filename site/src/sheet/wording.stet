@@ -1,0 +1,62 @@
+// How the sheet writes its numbers and places, and explains a beam that it won't solve.
+import ../engine/beam { Beam, Mm, metres }
+import ../engine/stability { Mechanism, Weakness }
+
+// With a true minus sign, which a value that rounds to zero doesn't get.
+pub fn fixed(value: F64, places: Int) -> Text {
+  digits = value.abs().to_fixed(places)
+  if value < 0.0 and digits.to_float() != 0.0 { "−{digits}" } else { digits }
+}
+
+// A value that was typed, or a sum of some, with no zeros after it.
+pub fn plain(value: F64) -> Text {
+  (value.round_to(3) + 0.0).without_exponent().replace("-", "−")
+}
+
+// Exact, since lengths are whole millimetres.
+pub fn distance(x: Mm) -> Text { "{plain(metres(x))} m" }
+
+fn place(beam: Beam, x: Mm) -> Text {
+  joint = beam.joints.first_where(it => it.x == x) else return distance(x)
+  joint.name else "the hinge at {distance(x)}"
+}
+
+pub data Explanation { cause: Text, remedy: Text }
+
+pub fn explain(beam: Beam, weakness: Weakness) -> Explanation {
+  if beam.joints.all(joint => not joint.is_supported()) {
+    return Explanation {
+      cause: "Every support is free, so nothing holds the beam up.",
+      remedy: "Give it a pin and a roller, or one fixed support.",
+    }
+  }
+
+  match weakness {
+    :slides => Explanation {
+      cause: "Every support is a roller, so nothing stops the beam from sliding lengthways.",
+      remedy: "Make one of them a pin.",
+    }
+    :moves(mechanism) => explain_mechanism(beam, mechanism)
+  }
+}
+
+fn explain_mechanism(beam: Beam, mechanism: Mechanism) -> Explanation {
+  if mechanism.pivot is some(x) and not beam.joints.any(joint => joint.is_hinge) {
+    return Explanation {
+      cause: "The beam has only one support, and is free to turn about {place(beam, x)}.",
+      remedy: "Add a second support, or make that one fixed.",
+    }
+  }
+
+  extent = mechanism.extent(beam)
+  (from, to) = (place(beam, extent.from), place(beam, extent.to))
+  how = match mechanism.pivot {
+    some(x) => "is free to turn about {place(beam, x)}"
+    none => "has no support of its own"
+  }
+
+  Explanation {
+    cause: "From {from} to {to}, the beam can move without bending. The part that ends at {to} {how}.",
+    remedy: "Add a support in that length, or take out a hinge.",
+  }
+}

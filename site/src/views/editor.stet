@@ -1,0 +1,6 @@
+// The pane where statements are typed.
+import ../source
+
+pub view Editor() {
+  <section class="editor" aria-label="Input"><source.Field/></section>
+}

@@ -1,0 +1,40 @@
+/* The top bar, and the two panes under it. */
+
+.app {
+  display: grid;
+  grid-template: auto minmax(0, 1fr) / minmax(0, 1fr);
+  height: 100dvh;
+}
+
+.top-bar {
+  display: flex;
+  align-items: center;
+  gap: 4px;
+  padding: 8px 16px;
+  border-bottom: 1px solid var(--rule);
+  background: var(--paper);
+}
+
+.top-bar h1 {
+  display: flex;
+  align-items: center;
+  gap: 10px;
+  margin: 0 auto 0 0;
+  font-size: 1rem;
+  white-space: nowrap;
+}
+
+.editor,
+.desk {
+  height: 100%;
+  overflow: auto;
+}
+
+.editor {
+  background: var(--paper);
+}
+
+.desk {
+  padding: 0 20px;
+  background: var(--desk);
+}
