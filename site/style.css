@@ -2,6 +2,7 @@
 @import "./styles/frame.css";
 @import "./styles/sheet.css";
 @import "./styles/sketch.css";
+@import "./styles/diagram.css";
 
 @palette { color: #1f5f8b; gray: cool }
 

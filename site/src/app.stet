@@ -1,5 +1,6 @@
 // The page's frame: statements on one side, and the sheet on the other.
 import extra/panes { Pane, Panes }
+import widgets/tooltips
 import ./views/editor { Editor }
 import ./views/sheet { Sheet }
 
@@ -18,5 +19,6 @@ view Page() {
         }
       </Panes>
     </main>
+    <tooltips.Tooltips/>
   </div>
 }

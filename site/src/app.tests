@@ -21,6 +21,7 @@ test "the sketch has the spans, supports and hinges where they were typed" {
 fn explanation_of(tab: BrowserTab, supports: Str) -> List<Text> {
   retype(tab, "spans 10 10\nstiffness 1e5\nudl 5\nsupports {supports}")
   expect tab.texts(css(".notice h3")) == ["No results: the beam isn’t adequately supported"]
+  expect tab.count(css(".diagram, .peak")) == 0
   tab.texts(css(".notice p"))
 }
 

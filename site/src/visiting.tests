@@ -1,5 +1,5 @@
 // Helpers for the page's tests.
-import test_tabs { BrowserTab, open_tab, wait }
+import test_tabs { BrowserTab, css, open_tab, wait }
 
 // Types the statements, and waits for the sheet to catch up.
 pub fn retype(tab: BrowserTab, statements: Str) {
@@ -14,3 +14,21 @@ pub fn open_with(statements: Str) -> BrowserTab {
 }
 
 pub const simple_span = "spans 10\nsupports pin roller\nstiffness 1e5\n"
+
+// By hand, Dead gives 50 kN, 125 kN·m and 13.02 mm. The cart's worst moment is 405 kN·m at 4.5 m,
+// with its front axle at 8.5 m, and its worst shear is 150 + 50 × 0.6 = 180 kN.
+pub const carted_span = "{simple_span}case Dead\nudl 10\nvehicle Cart\naxles 50 150\nspacing 4\n"
+
+// The corners of a polygon or a polyline, in its box of 100 by 100.
+pub fn corners(tab: BrowserTab, selector: Str) -> List<(F64, F64)> {
+  points = tab.attribute(css(selector), "points") else panic("{selector} has no points")
+  points.words().list().map(point => {
+    (x, y) = point.cut(',')
+    (x.to_float() else panic("x isn't a number"), y?.to_float() else panic("y isn't a number"))
+  })
+}
+
+// The heights at which a shape crosses x, in the order that it's drawn.
+pub fn heights(tab: BrowserTab, selector: Str, x: F64) -> List<F64> {
+  corners(tab, selector).filter(corner => corner.0 == x).map(corner => corner.1)
+}

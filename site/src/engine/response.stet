@@ -102,19 +102,17 @@ pub fn Response.read(self, query: Query) -> Reading {
     for i, piece in @pieces {
       (from, to) = (max(piece.over.from, query.over.from), min(piece.over.to, query.over.to))
       if from > to or (from == to and query.over.length() > 0) { continue }
-      keep_worse(edit worst, query.sense, from, piece.value(curve, from))
+      keep_worse(edit worst, query, from, piece.value(curve, from))
       for x in @turns[i] {
-        if from < x < to {
-          keep_worse(edit worst, query.sense, x, piece.value(curve, x))
-        }
+        if from < x < to { keep_worse(edit worst, query, x, piece.value(curve, x)) }
       }
 
-      keep_worse(edit worst, query.sense, to, piece.value(curve, to))
+      keep_worse(edit worst, query, to, piece.value(curve, to))
     }
   } else {
     for reaction in @balance.reactions {
       if query.over.from <= reaction.x <= query.over.to {
-        keep_worse(edit worst, query.sense, reaction.x, reaction.force)
+        keep_worse(edit worst, query, reaction.x, reaction.force)
       }
     }
   }
@@ -122,10 +120,16 @@ pub fn Response.read(self, query: Query) -> Reading {
   worst else Reading { x: query.over.from, value: 0.0 }
 }
 
-// Values that differ by less than this differ only by rounding, and the first of them is kept.
+// Values that differ by less than this differ only by rounding.
 const noise = 1e-9
 
-fn keep_worse(edit worst: Reading?, sense: Sense, x: Mm, value: F64) {
-  if worst is some(kept) and sense.score(value) <= sense.score(kept.value) + noise { return }
+// In a tie the leftmost is kept. Negative shear is the exception, since a level run of it leads to
+// the support on its right, and that's where it's looked for.
+fn keep_worse(edit worst: Reading?, query: Query, x: Mm, value: F64) {
+  margin = if query.effect is :shear and value < 0.0 { -noise } else { noise }
+  if worst is some(kept) and query.sense.score(value) <= query.sense.score(kept.value) + margin {
+    return
+  }
+
   worst = Reading { x, value }
 }

@@ -34,7 +34,7 @@ test "two spans sag by 9wL²/128 at 3L/8, and each span's shear stops at the pie
 
 test "a load on a cantilever's tip gives PL and PL³/3EI" {
   response = response_of(beam_of([3], [:free, :fixed]), [:point(0, 100.0)])
-  expect reads(response, :shear, :largest, 0, 3000) == (0, -100.0)
+  expect reads(response, :shear, :largest, 0, 3000) == (3000, -100.0)
   expect reads(response, :moment, :lowest, 0, 3000) == (3000, -300.0)
   expect reads(response, :deflection, :highest, 0, 3000) == (0, 9.0)
 }

@@ -1,11 +1,23 @@
 // How the sheet writes its numbers and places, and explains a beam that it won't solve.
 import ../engine/beam { Beam, Mm, metres }
+import ../engine/report { Report, Scenario }
+import ../engine/response { Effect }
 import ../engine/stability { Mechanism, Weakness }
 
 // With a true minus sign, which a value that rounds to zero doesn't get.
 pub fn fixed(value: F64, places: Int) -> Text {
   digits = value.abs().to_fixed(places)
   if value < 0.0 and digits.to_float() != 0.0 { "−{digits}" } else { digits }
+}
+
+pub fn figure(effect: Effect, value: F64) -> Text {
+  fixed(value, if effect is :deflection { 2 } else { 1 })
+}
+
+pub fn with_unit(effect: Effect, value: F64) -> Text { "{figure(effect, value)} {effect.unit}" }
+
+pub fn is_shown_as_zero(effect: Effect, value: F64) -> Bool {
+  figure(effect, value) == figure(effect, 0.0)
 }
 
 // A value that was typed, or a sum of some, with no zeros after it.
@@ -15,6 +27,18 @@ pub fn plain(value: F64) -> Text {
 
 // Exact, since lengths are whole millimetres.
 pub fn distance(x: Mm) -> Text { "{plain(metres(x))} m" }
+
+// Says where the vehicle is, exactly enough to put it there again.
+pub fn position_in(report: Report, scenario: Scenario) -> Text {
+  placement = scenario.placement else return "no vehicle"
+  case = report.cases[scenario.case]
+  if case.loads_at(placement, report.frame.beam).size == case.loads.size { return "off the beam" }
+  "front at {distance(placement.front)}, going {placement.heading.name}"
+}
+
+pub fn describe(report: Report, scenario: Scenario) -> Text {
+  "{report.cases[scenario.case].name}, {position_in(report, scenario)}"
+}
 
 fn place(beam: Beam, x: Mm) -> Text {
   joint = beam.joints.first_where(it => it.x == x) else return distance(x)

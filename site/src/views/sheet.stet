@@ -5,6 +5,7 @@ import ../engine/beam { Beam }
 import ../engine/stability { Weakness }
 import ../language/line { Mistake }
 import ../sheet/wording { explain }
+import ./results { Results }
 import ./sketch { Movement, Sketch }
 
 pub view Sheet() {
@@ -49,7 +50,7 @@ view Contents(worked: Worked) {
         <p>"Check the stiffnesses and their units."</p>
       </Notice>
     }
-    some(:solved(report)) => <div class="drawing"><Sketch beam={report.frame.beam}/></div>
+    some(:solved(report)) => <Results report={report}/>
   }
 }
 

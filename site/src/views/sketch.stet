@@ -2,13 +2,12 @@
 // else is in pixels, so it fits any screen without being measured, and its symbols keep their size.
 import ../engine/beam { Beam, Joint, Mm }
 import ../engine/stability { Mechanism }
+import ../sheet/plot { percent }
 import ../sheet/wording { distance }
 
 // The top of the beam, in pixels from the top of the drawing.
 pub const deck = 96.0
 const depth = 9.0
-
-pub fn percent(beam: Beam, x: Mm) -> F64 { (F64(x) * 100.0 / F64(beam.length())).round_to(3) }
 
 // What's in it is drawn about the point x on top of the beam.
 pub view At(beam: Beam, x: Mm, children: view(), ...svg) {

@@ -1,0 +1,73 @@
+import test_tabs { css, role }
+import ./app
+import ./visiting { carted_span, heights, open_with, retype }
+
+with test_tabs
+
+test "each tab's peaks are its own case's, and All cases has the worst" {
+  tab = open_with(carted_span)
+  expect tab.texts(role(:tab)) == ["All cases", "Dead", "Cart"]
+  expect tab.texts(css(".shear .peak, .moment .peak")) == ["180.0", "−180.0", "405.0"]
+  tab.click(role(:tab, "Dead"))
+  expect tab.texts(css(".peak")) == ["50.0", "−50.0", "125.0", "13.02"]
+  expect tab.texts(css(".shown")) == ["Dead, no vehicle"]
+}
+
+test "two spans share the peak over their pier, and the curves have the right shape" {
+  tab = open_with("spans 8 8\nsupports pin roller roller\nstiffness 1e5\nudl 10")
+  expect tab.texts(css(".moment .peak")) == ["45.0", "−80.0", "45.0"]
+  expect tab.texts(css(".shear .peak")) == ["30.0", "−50.0", "50.0", "−30.0"]
+  expect tab.attribute(css(".moment .peak", text: "−80.0"), "style") == "left: 50%; top: 0%;"
+
+  // Moments run from -80 at the top to 45 at the bottom, and shears from 50 to -50.
+  expect heights(tab, ".moment .curve", 18.75) == [100.0]
+    and heights(tab, ".moment .curve", 37.5) == [64.0]
+  expect heights(tab, ".shear .curve", 50.0) == [100.0, 0.0]
+  expect heights(tab, ".deflection .curve", 50.0) == [0.0, 0.0]
+}
+
+test "the envelope is the worst at each section" {
+  tab = open_with(carted_span)
+  tab.click(role(:tab, "Cart"))
+
+  // At midspan the most is 150 × 2.5 + 50 × 0.5 = 400 kN·m, which is 98.77% of 405.
+  expect heights(tab, ".moment .envelope", 50.0) == [98.77, 0.0]
+}
+
+test "clicking a peak shows the case and the position that caused it" {
+  tab = open_with(carted_span)
+  expect tab.texts(css(".shown")) == ["Cart, front at 8.5 m, going right"]
+  tab.click("−180.0 kN at 10 m")
+  expect tab.texts(css(".shown")) == ["Cart, front at 5.999 m, going left"]
+  expect tab.texts(css(".peak[aria-pressed=true]")) == ["−180.0"]
+  expect heights(tab, ".shear .curve", 100.0) == [100.0, 50.0]
+}
+
+test "the vehicle follows a picked peak through edits, until that peak has gone" {
+  tab = open_with(carted_span)
+  tab.click("180.0 kN at 0 m")
+  retype(tab, carted_span.replace("spacing 4", "spacing 3"))
+  expect tab.texts(css(".shown")) == ["Cart, front at 3.001 m, going right"]
+  retype(tab, carted_span.replace("spans 10", "spans 20"))
+  expect tab.texts(css(".peak[aria-pressed=true]")) == ["902.5"]
+}
+
+test "a tab whose case is renamed gives way to All cases" {
+  tab = open_with(carted_span)
+  tab.click(role(:tab, "Dead"))
+  retype(tab, carted_span.replace("Dead", "Self"))
+  expect tab.texts(css("[role=tab][aria-selected=true]")) == ["All cases"]
+  expect tab.texts(css(".moment .peak")) == ["405.0"]
+}
+
+test "results go as soon as a support does" {
+  tab = open_with(carted_span)
+  expect tab.count(css(".diagram")) == 3
+  retype(tab, carted_span.replace("roller", "free"))
+  expect tab.count(css(".diagram, .peak, [role=tab]")) == 0
+}
+
+test "a case that has no loads is drawn flat" {
+  tab = open_with("spans 8\nsupports fixed free\nstiffness 1e5\ncase Nothing")
+  expect tab.count(css(".peak")) == 0 and heights(tab, ".moment .curve", 50.0) == [50.0]
+}

@@ -1,0 +1,64 @@
+// Which results the checker is looking at. It goes by names and queries, and not by indexes, so it
+// still means the same after the statements have been edited.
+import ../engine/cases { Placement, waiting }
+import ../engine/report { Extreme, Report, Scenario, Scope }
+import ../engine/response { Query }
+
+pub type Focus =
+  // Nothing has been picked yet.
+  | opening
+  // The vehicle follows this extreme, even as edits move it.
+  | peak(Query)
+  // The vehicle has been moved by hand.
+  | placed(case: Text, placement: Placement)
+
+// `case` is the tab that's open, or none for all cases.
+pub data Choice { case: Text? = none, focus: Focus = :opening }
+
+pub fn Choice.scope(self, report: Report) -> Scope {
+  if report.cases.find_where(case => case.name == @case) is some(index) {
+    :only(index)
+  } else {
+    :all
+  }
+}
+
+// The extreme that's in view, if the vehicle hasn't been moved by hand. One that has gone from the
+// sheet gives way to the one that the sheet opens on.
+pub fn Choice.extreme(self, report: Report) -> Extreme? {
+  scope = @scope(report)
+  match @focus {
+    :peak(query) if report.queries.has(query) => report.extreme(query, scope)
+    :placed(_, _) if @by_hand(report) is not none => none
+    else => opening_extreme(report, scope)
+  }
+}
+
+// The greatest sagging, or on a cantilever the greatest hogging.
+fn opening_extreme(report: Report, scope: Scope) -> Extreme? {
+  over = report.frame.beam.whole()
+  sagging = try report.extreme(Query { effect: :moment, sense: :highest, over }, scope)
+  if sagging.reading.value > 0.05 { return sagging }
+  report.extreme(Query { effect: :moment, sense: :lowest, over }, scope)
+}
+
+// The vehicle stays where it was put, if another case's tab is opened.
+fn Choice.by_hand(self, report: Report) -> Scenario? {
+  :placed(name, placement) = @focus else return none
+  case = match @scope(report) {
+    :only(index) => index
+    :all => try report.cases.find_where(it => it.name == name)
+  }
+
+  if report.cases[case].vehicle is none { none } else { Scenario { case, placement } }
+}
+
+// The loading to draw.
+pub fn Choice.scenario(self, report: Report) -> Scenario? {
+  // Picking a peak shows the case and the position that it names.
+  claim if @focus is :peak(query) and report.extreme(query, @scope(report)) is some(extreme) {
+    result == extreme.scenario
+  }
+
+  if @extreme(report) is some(extreme) { extreme.scenario } else { @by_hand(report) }
+}

@@ -1,0 +1,47 @@
+// The part of the sheet that a solved beam gets.
+import widgets/tabs
+import ../engine/report { Report }
+import ../sheet/plot { Diagram }
+import ../sheet/wording { describe }
+import ../viewing
+import ./diagram { DiagramView }
+import ./sketch { Sketch }
+
+pub view Results(report: Report) {
+  live scope = viewing.choice.scope(report)
+  live picked = viewing.choice.extreme(report)
+  live scenario = viewing.choice.scenario(report) else panic("a report has a case to show")
+
+  // This is solved afresh, so what's drawn at a peak is a real check of the search that found it.
+  live response = report.replay(@scenario)
+
+  <CaseTabs report={report}/>
+  <tabs.Panel id="cases">
+    <div class="drawing"><Sketch beam={report.frame.beam}/></div>
+    <p class="shown">{describe(report, @scenario)}</p>
+    for diagram in Diagram.all {
+      <DiagramView
+        diagram={diagram}
+        report={report}
+        scope={@scope}
+        response={@response}
+        picked={@picked}
+      />
+    }
+  </tabs.Panel>
+}
+
+view CaseTabs(report: Report) {
+  live names: List<Text?> = [none] + report.cases.map(case => some(case.name))
+  live open: Text? = if @names.has(viewing.choice.case) { viewing.choice.case } else { none }
+
+  <tabs.Tabs
+    id="cases"
+    aria-label="Load cases"
+    items={@names}
+    selected={@open}
+    on.select={viewing.open_case(value)}
+  >
+    view label(name) { {name else "All cases"} }
+  </tabs.Tabs>
+}
