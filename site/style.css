@@ -15,5 +15,6 @@
   --pencil: light-dark(#5d6875, #9aa7b5);
   --rule: light-dark(#d9dcdc, #2e3945);
   --concrete: light-dark(#c9ced3, #56626f);
+  --load: light-dark(#1f5f8b, #7fbdea);
   --fault: light-dark(#b3261e, #ff8f85);
 }

@@ -62,3 +62,72 @@
   stroke-dasharray: 8 6;
   stroke-linecap: round;
 }
+
+.road {
+  stroke: var(--concrete);
+  stroke-dasharray: 4 3;
+}
+
+/* A halo keeps a label legible where it crosses something else. */
+.sketch :is(.strip, .point-load, .settlement, .reaction) text {
+  paint-order: stroke;
+  fill: var(--load);
+  stroke: var(--paper);
+  stroke-width: 3;
+  font-weight: 600;
+}
+
+.strip rect,
+.hatch,
+.point-load path {
+  stroke: var(--load);
+  stroke-width: 0.8;
+}
+
+.hatch,
+.point-load path {
+  fill: none;
+}
+
+.point-load path {
+  stroke-width: 2;
+}
+
+.sketch .reaction.uplift text {
+  fill: var(--fault);
+}
+
+.lorry .body {
+  fill: light-dark(#eda417, #f2b63d);
+}
+
+.lorry .wheel {
+  fill: var(--ink);
+}
+
+.lorry .wheel.off {
+  opacity: 0.35;
+}
+
+.lorry .gap {
+  fill: var(--paper);
+}
+
+.controls {
+  display: flex;
+  flex-wrap: wrap;
+  align-items: center;
+  gap: 4px 8px;
+  min-height: 46px;
+  padding-bottom: 6px;
+}
+
+.controls p {
+  display: grid;
+  margin: 0 auto 0 0;
+  line-height: 1.3;
+}
+
+.controls small {
+  color: var(--pencil);
+}

@@ -2,10 +2,9 @@
 import widgets/tabs
 import ../engine/report { Report }
 import ../sheet/plot { Diagram }
-import ../sheet/wording { describe }
 import ../viewing
 import ./diagram { DiagramView }
-import ./sketch { Sketch }
+import ./elevation { Elevation }
 
 pub view Results(report: Report) {
   live scope = viewing.choice.scope(report)
@@ -17,8 +16,7 @@ pub view Results(report: Report) {
 
   <CaseTabs report={report}/>
   <tabs.Panel id="cases">
-    <div class="drawing"><Sketch beam={report.frame.beam}/></div>
-    <p class="shown">{describe(report, @scenario)}</p>
+    <Elevation report={report} scenario={@scenario} response={@response}/>
     for diagram in Diagram.all {
       <DiagramView
         diagram={diagram}

@@ -16,6 +16,7 @@ pub view At(beam: Beam, x: Mm, children: view(), ...svg) {
 
 pub view Sketch(beam: Beam, children: view(), ...svg) {
   <svg class="sketch" role="img" aria-label="Sketch of the beam" ...>
+    <line class="road" x1="-50%" x2="150%" y1={deck} y2={deck}/>
     <rect class="beam" y={deck} width="100%" height={depth}/>
     for i, span in beam.spans() key i {
       <line
