@@ -1,4 +1,4 @@
-import test_tabs { BrowserTab, css, role }
+import test_tabs { BrowserTab, css, role, wait }
 import ./app
 import ./visiting { carted_span, open_with, simple_span }
 
@@ -40,4 +40,79 @@ test "a combination's loads are drawn factored and added up" {
 test "a support that has to hold the beam down is marked" {
   tab = open_with("spans 10 2\nsupports pin roller free\nstiffness 1e5\npoint 50 at C")
   expect tab.texts(css(".reaction")) == ["↓ −10.0", "↑ 60.0"] and tab.count(css(".uplift")) == 1
+}
+
+fn shown(tab: BrowserTab) -> Text { tab.texts(css(".shown")).join("") }
+
+fn set_front(tab: BrowserTab, metres: Str) {
+  tab.type("Front axle, m", metres)
+  tab.press("enter")
+}
+
+test "typing in the position that a peak names reproduces it" {
+  tab = open_with(carted_span)
+  set_front(tab, "2")
+  expect tab.texts(css(".reaction")) == ["↑ 40.0", "↑ 10.0"] and tab.count(css(".wheel.off")) == 1
+  expect tab.count(css(".peak[aria-pressed=true]")) == 0
+  set_front(tab, "4.001")
+  expect tab.texts(css(".reaction")) == ["↑ 180.0", "↑ 20.0"]
+}
+
+test "a position that's blank or far away does no harm" {
+  tab = open_with(carted_span)
+  set_front(tab, "")
+  expect shown(tab) == "Cart, front at 8.5 m, going right"
+  for far in ["1e30", "99"] {
+    set_front(tab, far)
+    expect shown(tab) == "Cart, off the beam" and tab.value("Front axle, m") == "14.001"
+  }
+}
+
+test "the vehicle turns round on the spot, and stays there in another case's tab" {
+  tab = open_with("{carted_span}case Both = Dead + Cart")
+  tab.click(role(:tab, "Cart"))
+  tab.click("Turn round")
+  expect wheels(tab) == ["45%", "85%"] and tab.texts(css(".reaction")) == ["↑ 50.0", "↑ 150.0"]
+  tab.click(role(:tab, "Both"))
+  expect shown(tab) == "Both, front at 4.5 m, going left"
+  expect tab.texts(css(".reaction")) == ["↑ 100.0", "↑ 200.0"]
+}
+
+fn point_at_share(tab: BrowserTab, share: F64) {
+  tab.point_at(css(".sketch"), tab.bounding_box(css(".sketch")).width * share, 80.0)
+}
+
+test "the vehicle is dragged by where it's held, until it's let go" {
+  tab = open_with(carted_span)
+  point_at_share(tab, 0.5)
+  tab.pointer_down()
+  point_at_share(tab, 0.25)
+  tab.pointer_up()
+  point_at_share(tab, 0.75)
+  expect shown(tab) == "Cart, front at 6 m, going right"
+
+  // A press beside it brings its middle there.
+  tab.pointer_down()
+  tab.pointer_up()
+  expect shown(tab) == "Cart, front at 9.5 m, going right"
+}
+
+test "a drive crosses the whole beam, and stops for Stop or for a peak" {
+  tab = open_with(carted_span)
+  tab.set_frame_rate(5)
+  tab.click("Drive across")
+  wait(4200ms)
+  tab.click("Stop")
+  wait(1s)
+  expect 6.6 < (tab.value("Front axle, m").to_float() else 0.0) < 7.4
+
+  tab.click("Drive across")
+  wait(1s)
+  tab.click("405.0 kN·m at 4.5 m")
+  wait(1s)
+  expect shown(tab) == "Cart, front at 8.5 m, going right"
+
+  tab.click("Drive across")
+  wait(9s)
+  expect tab.value("Front axle, m") == "14.001" and tab.is_visible("Drive across")
 }

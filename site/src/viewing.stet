@@ -1,9 +1,40 @@
-// What the checker has picked out on the sheet.
+// What the checker has picked out on the sheet. Picking anything stops a vehicle that's driving.
+import ./engine/cases { Placement }
 import ./engine/response { Query }
 import ./sheet/choice { Choice }
+import ./sheet/driving { Route }
+
+const crossing_ms = 8000.0
 
 pub var choice = Choice {}
 
-pub fn open_case(name: Text?) { @choice.case = name }
+pub fn open_case(name: Text?) {
+  drive.stop()
+  @choice.case = name
+}
 
-pub fn show_peak(query: Query) { @choice.focus = :peak(query) }
+pub fn show_peak(query: Query) {
+  drive.stop()
+  @choice.focus = :peak(query)
+}
+
+pub fn place(case: Str, placement: Placement) {
+  drive.stop()
+  @choice.focus = :placed(case, placement)
+}
+
+pub action drive(case: Text, route: Route) {
+  restart if running
+
+  var elapsed = 0.0, last_frame = await Window.next_frame()
+  while elapsed < crossing_ms {
+    now = await Window.next_frame()
+
+    // A hidden tab gets no frames, so a long gap counts as a short one.
+    elapsed += min(now - last_frame, 250.0)
+    last_frame = now
+    @choice.focus = :placed(case, route.part_way(elapsed / crossing_ms))
+  }
+}
+
+pub fn stop_driving() { drive.stop() }

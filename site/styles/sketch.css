@@ -131,3 +131,27 @@
 .controls small {
   color: var(--pencil);
 }
+
+.controls label {
+  display: flex;
+  align-items: center;
+  gap: 6px;
+  color: var(--pencil);
+  font-size: 0.85rem;
+  font-weight: 400;
+}
+
+.controls input {
+  width: 6.2rem;
+  min-height: 28px;
+  padding-block: 0;
+}
+
+.controls .drive {
+  min-width: 7.6rem;
+}
+
+.drivable .sketch {
+  cursor: ew-resize;
+  touch-action: pan-y;
+}

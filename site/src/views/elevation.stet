@@ -1,29 +1,92 @@
-// The sketch with one loading on it, and the words that name that loading.
+// The sketch with one loading on it, the words that name that loading, and the vehicle's controls.
+import icons { Icon }
+import ../engine/beam { Beam, Mm, metres }
+import ../engine/cases { Placement }
 import ../engine/report { Report, Scenario }
 import ../engine/response { Response }
+import ../language/line { millimetres }
+import ../sheet/driving { Route, to_centimetre }
 import ../sheet/wording { describe, plain }
+import ../viewing
 import ./loads { Loads, Lorry, Reactions }
 import ./sketch { Sketch }
 
+// How far the lorry's body reaches past its axles, in pixels.
+const overhang = 16.0
+
 pub view Elevation(report: Report, scenario: Scenario, response: Response?) {
-  (beam, case) = (report.frame.beam, report.cases[scenario.case])
+  live case = report.cases[scenario.case]
+  live route: Route? = match (@case.vehicle, scenario.placement) {
+    (some(vehicle), some(placement)) => Route(report.frame.beam, vehicle, placement.heading)
+    else => none
+  }
+
+  // While the vehicle is being dragged, this is how far its front axle is from the pointer.
+  var grip: Mm? = none
+
+  fn length_of(pixels: F64, event: PointerEvent) -> Mm {
+    to_centimetre(pixels / event.width * F64(report.frame.beam.length()))
+  }
+
+  fn take_hold(event: PointerEvent) {
+    (some(way), some(placement), 0) = (@route, scenario.placement, event.button) else return
+    @grip = way.grip(placement.front, length_of(event.x, event), length_of(overhang, event))
+
+    // A finger may only be starting to scroll the page.
+    if not event.touch { drag(event) }
+  }
+
+  fn drag(event: PointerEvent) {
+    (some(way), some(offset)) = (@route, @grip) else return
+    viewing.place(@case.name, way.at(length_of(event.x, event) + offset))
+  }
+
+  beam = report.frame.beam
   <div class="elevation" id="elevation">
-    <div class="drawing">
-      <Sketch beam={beam}>
-        if case.vehicle is some(vehicle) and scenario.placement is some(placement) {
+    <div class="drawing" class.drivable={@route is not none}>
+      <Sketch
+        beam={beam}
+        on.pointerdown={take_hold(event)}
+        on.pointermove={drag(event)}
+        on.pointerup={@grip = none}
+        on.pointercancel={@grip = none}
+      >
+        if @case.vehicle is some(vehicle) and scenario.placement is some(placement) {
           <Lorry beam={beam} vehicle={vehicle} placement={placement}/>
         }
-        <Loads beam={beam} loads={case.loads}/>
+        <Loads beam={beam} loads={@case.loads}/>
         if response is some(shown) { <Reactions beam={beam} reactions={shown.balance.reactions}/> }
       </Sketch>
     </div>
     <div class="controls">
       <p>
         <b class="shown">{describe(report, scenario)}</b>
-        if case.vehicle is some(vehicle) {
+        if @case.vehicle is some(vehicle) {
           <small class="axles">"{vehicle.name}: {vehicle.axles.map(axle => plain(axle.weight)).join(" + ")} kN"</small>
         }
       </p>
+      if @route is some(route) and scenario.placement is some(placement) {
+        <Controls case={@case.name} route={route} placement={placement}/>
+      }
     </div>
   </div>
+}
+
+view Controls(case: Str, route: Route, placement: Placement) {
+  <label>
+    "Front axle, m"
+    <input
+      type="number"
+      step="any"
+      value={metres(placement.front)}
+      on.focus={viewing.stop_driving()}
+      on.change={viewing.place(case, route.at(millimetres(value)))}
+    />
+  </label>
+  <button class="small" on.click={viewing.place(case, route.turned(placement.front))}>
+    <Icon name={icons.arrow_left_right}/>"Turn round"
+  </button>
+  <button class="small drive" on.click={if viewing.drive.running { viewing.stop_driving() } else { viewing.drive(case, route) }}>
+    if viewing.drive.running { <Icon name={icons.pause}/>"Stop" } else { <Icon name={icons.play}/>"Drive across" }
+  </button>
 }

@@ -3,6 +3,7 @@ import ../engine/balance { Reaction }
 import ../engine/beam { Beam }
 import ../engine/cases { Placement, Vehicle }
 import ../engine/loads { Load }
+import ../sheet/driving { Route }
 import ../sheet/loading { Strip, forces_of, settlements_of, strips_of }
 import ../sheet/plot { percent }
 import ../sheet/wording { fixed, plain }
@@ -45,7 +46,7 @@ view StripLoad(beam: Beam, strip: Strip, height: F64) {
 
 // The wheels are to scale, and the body is stretched between the first and the last.
 pub view Lorry(beam: Beam, vehicle: Vehicle, placement: Placement) {
-  rear = if placement.heading is :right { placement.front - vehicle.length() } else { placement.front + vehicle.length() }
+  rear = Route(beam, vehicle, placement.heading).rear(placement.front)
   facing = if placement.heading is :right { 1 } else { -1 }
   <g class="lorry">
     <rect class="body" x="{percent(beam, min(rear, placement.front))}%" y={deck - 33.0} width="{percent(beam, vehicle.length())}%" height="23"/>
