@@ -71,3 +71,21 @@ test "a case that has no loads is drawn flat" {
   tab = open_with("spans 8\nsupports fixed free\nstiffness 1e5\ncase Nothing")
   expect tab.count(css(".peak")) == 0 and heights(tab, ".moment .curve", 50.0) == [50.0]
 }
+
+test "the diagrams are read at the picked peak, where the fresh solution gives its value" {
+  tab = open_with(carted_span)
+  expect tab.texts(css(".readout"))[..2] == ["at 4.5 m: 90.0 left, −60.0 right", "at 4.5 m: 405.0"]
+  tab.click("−180.0 kN at 10 m")
+  expect tab.texts(css(".readout")) == ["at 10 m: −180.0", "at 10 m: 0.0", "at 10 m: 0.00"]
+}
+
+test "pointing at one diagram reads them all there" {
+  tab = open_with(carted_span)
+  tab.click(role(:tab, "Cart"))
+  tab.point_at(css(".moment svg"), 30.2, 5.0)
+
+  // A carries 90 kN. The deflection adds up Pbx(L² - b² - x²)/6LEI for the two axles.
+  expect tab.texts(css(".readout")) == ["at 3 m: 90.0", "at 3 m: 270.0", "at 3 m: 28.39"]
+  tab.hover(css("h1"))
+  expect tab.texts(css(".moment .readout")) == ["at 4.5 m: 405.0"]
+}

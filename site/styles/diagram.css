@@ -122,3 +122,13 @@
   background: var(--hue);
   color: var(--paper);
 }
+
+.readout {
+  margin-left: auto;
+  color: var(--pencil);
+}
+
+.cursor {
+  stroke: var(--pencil);
+  stroke-dasharray: 3 3;
+}

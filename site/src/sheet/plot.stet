@@ -47,7 +47,7 @@ pub fn Plot.new(diagram: Diagram, report: Report, scope: Scope) -> Plot {
   Plot { scale, outline: (high + low.reversed()).join(" "), markers }
 }
 
-pub fn Diagram.band(self, envelope: Envelope) -> Band {
+fn Diagram.band(self, envelope: Envelope) -> Band {
   match self {
     :shear => envelope.shear
     :moment => envelope.moment

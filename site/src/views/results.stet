@@ -1,5 +1,6 @@
 // The part of the sheet that a solved beam gets.
 import widgets/tabs
+import ../engine/beam { Mm }
 import ../engine/report { Report }
 import ../sheet/plot { Diagram }
 import ../viewing
@@ -7,6 +8,7 @@ import ./diagram { DiagramView }
 import ./elevation { Elevation }
 
 pub view Results(report: Report) {
+  var pointed: Mm? = none
   live scope = viewing.choice.scope(report)
   live picked = viewing.choice.extreme(report)
   live scenario = viewing.choice.scenario(report) else panic("a report has a case to show")
@@ -24,6 +26,7 @@ pub view Results(report: Report) {
         scope={@scope}
         response={@response}
         picked={@picked}
+        pointed={edit @pointed}
       />
     }
   </tabs.Panel>
