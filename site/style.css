@@ -1,8 +1,10 @@
 @import "stet/look";
 @import "./styles/frame.css";
+@import "./styles/editor.css";
 @import "./styles/sheet.css";
 @import "./styles/sketch.css";
 @import "./styles/diagram.css";
+@import "./styles/tables.css";
 
 @palette { color: #1f5f8b; gray: cool }
 
@@ -10,6 +12,7 @@
   --radius: 6px;
   --mono: ui-monospace, "SF Mono", "Cascadia Mono", Menlo, Consolas, "DejaVu Sans Mono", monospace;
   --paper: light-dark(#fffefb, #161c24);
+  --background: var(--paper);
   --desk: light-dark(#e9e7e0, #0c1015);
   --ink: light-dark(#1c2733, #dfe6ee);
   --pencil: light-dark(#5d6875, #9aa7b5);

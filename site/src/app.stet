@@ -5,7 +5,7 @@ import ./views/editor { Editor }
 import ./views/sheet { Sheet }
 
 const layout = [
-  Pane { label: "Statements", size: 470, least: 260, collapses: true },
+  Pane { label: "Statements", size: 490, least: 260, collapses: true },
   Pane { label: "Sheet", least: 420 },
 ]
 

@@ -1,8 +1,10 @@
 // What the checker has picked out on the sheet. Picking anything stops a vehicle that's driving.
 import ./engine/cases { Placement }
+import ./engine/quotes { Quote }
 import ./engine/response { Query }
 import ./sheet/choice { Choice }
 import ./sheet/driving { Route }
+import ./work
 
 const crossing_ms = 8000.0
 
@@ -16,6 +18,14 @@ pub fn open_case(name: Text?) {
 pub fn show_peak(query: Query) {
   drive.stop()
   @choice.focus = :peak(query)
+  Window.scroll_into_view("elevation")
+}
+
+// A quoted figure has its own scope, so this opens that tab too.
+pub fn show_quote(quote: Quote) {
+  some(:solved(report)) = work.worked?.outcome else return
+  open_case(if quote.scope is :only(case) { report.cases[case].name } else { none })
+  show_peak(quote.query())
 }
 
 pub fn place(case: Str, placement: Placement) {

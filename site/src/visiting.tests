@@ -32,3 +32,10 @@ pub fn corners(tab: BrowserTab, selector: Str) -> List<(F64, F64)> {
 pub fn heights(tab: BrowserTab, selector: Str, x: F64) -> List<F64> {
   corners(tab, selector).filter(corner => corner.0 == x).map(corner => corner.1)
 }
+
+// The cells of each row of a table, with "|" between them.
+pub fn rows_of(tab: BrowserTab, section: Str) -> List<Text> {
+  columns = tab.count(css("{section} thead th"))
+  cells = tab.texts(css("{section} tbody tr > *"))
+  List.filled_by(cells.size / columns, row => cells[row * columns..(row + 1) * columns].join("|"))
+}

@@ -2,6 +2,7 @@
 // long crossing doesn't hold up typing.
 import worker
 import ./engine/outcome { Job, Outcome }
+import ./engine/quotes { Comparison, compare_all }
 import ./language/script { Script }
 import ./source
 
@@ -17,6 +18,12 @@ pub data Worked { script: Script, outcome: Outcome? }
 pub var worked: Worked? = none
 
 pub live is_behind = @worked?.script != source.script
+
+pub live comparisons: List<Comparison> = match @worked {
+  some(Worked { script, outcome: some(:solved(report)) }) =>
+    compare_all(script.quotes, report, script.tolerance)
+  else => []
+}
 
 task work_out {
   restart on source.script

@@ -24,17 +24,9 @@
   white-space: nowrap;
 }
 
-.editor,
 .desk {
   height: 100%;
-  overflow: auto;
-}
-
-.editor {
-  background: var(--paper);
-}
-
-.desk {
   padding: 0 20px;
+  overflow: auto;
   background: var(--desk);
 }

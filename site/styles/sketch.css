@@ -1,14 +1,14 @@
 /* The elevation of the beam. The margins are the same for every drawing, so that they line up. */
 
 .drawing {
-  padding: 0 var(--margin, 48px);
+  padding: 6px var(--margin, 48px) 0;
   overflow: hidden;
 }
 
 .sketch {
   display: block;
   width: 100%;
-  height: 176px;
+  height: 172px;
   overflow: visible;
   user-select: none;
 }
@@ -154,4 +154,21 @@
 .drivable .sketch {
   cursor: ew-resize;
   touch-action: pan-y;
+}
+
+/* With room for it, the sketch stays in view, so a click far down the sheet is seen to move the vehicle. */
+@media screen and (min-height: 780px) and (min-width: 860px) {
+  .elevation {
+    position: sticky;
+    top: 0;
+    z-index: 5;
+    background: var(--paper);
+    box-shadow: 0 1px var(--rule);
+  }
+
+  .sheet section,
+  .sheet section button,
+  .peak {
+    scroll-margin-top: 240px;
+  }
 }

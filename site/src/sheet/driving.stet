@@ -41,7 +41,11 @@ pub fn Route.turned(self, front: Mm) -> Placement {
 // it by its middle. `slack` allows for the body, which is longer than the wheelbase.
 pub fn Route.grip(self, front: Mm, x: Mm, slack: Mm) -> Mm {
   rear = @rear(front)
-  if min(front, rear) - slack <= x <= max(front, rear) + slack { front - x } else { (front - rear) / 2 }
+  if min(front, rear) - slack <= x <= max(front, rear) + slack {
+    front - x
+  } else {
+    (front - rear) / 2
+  }
 }
 
 // A pointer isn't any more exact than this, and it keeps the numbers short.

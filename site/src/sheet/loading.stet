@@ -6,16 +6,25 @@ pub data Strip { over: Stretch, intensity: F64 }
 
 // The uniform loads as strips that don't overlap, from left to right.
 pub fn strips_of(loads: [Load]) -> List<Strip> {
-  spreads = loads.filter_map(load => if load is :spread(over, intensity) { Strip { over, intensity } } else { none })
+  spreads = loads.filter_map(load => if load is :spread(over, intensity) {
+    Strip { over, intensity }
+  } else {
+    none
+  })
+
   edges = spreads.flat_map(spread => [spread.over.from, spread.over.to]).sorted()
   var strips = List<Strip>()
   for i in 1..edges.size {
     over = Stretch { from: edges[i - 1], to: edges[i] }
-    intensity = spreads.filter(it => it.over.from <= over.from and over.to <= it.over.to).sum(it => it.intensity)
+    intensity = spreads
+      .filter(it => it.over.from <= over.from and over.to <= it.over.to)
+      .sum(it => it.intensity)
     if over.length() == 0 or intensity == 0.0 { continue }
     if strips.last() is some(last) and last.over.to == over.from and last.intensity == intensity {
       strips[strips.size - 1].over.to = over.to
-    } else { strips.push(Strip { over, intensity }) }
+    } else {
+      strips.push(Strip { over, intensity })
+    }
   }
 
   strips

@@ -9,7 +9,10 @@ import ./wording { figure }
 // otherwise a round distance.
 pub fn section_near(beam: Beam, share: F64) -> Mm {
   x = (share * F64(beam.length())).round().to_int_clamped(0, beam.length())
-  if beam.joints.first_where(joint => (joint.x - x).abs() <= beam.length() / 200) is some(joint) { return joint.x }
+  if beam.joints.first_where(joint => (joint.x - x).abs() <= beam.length() / 200) is some(joint) {
+    return joint.x
+  }
+
   grain = if beam.length() < 10_000 { 10 } else { 100 }
   min((x + grain / 2) / grain * grain, beam.length())
 }

@@ -20,6 +20,11 @@ pub fn is_shown_as_zero(effect: Effect, value: F64) -> Bool {
   figure(effect, value) == figure(effect, 0.0)
 }
 
+pub fn difference(percent: F64?) -> Text {
+  value = percent else return "ours is 0"
+  "{if value > 0.0 { "+" } else { "" }}{fixed(value, 2)}%"
+}
+
 // A value that was typed, or a sum of some, with no zeros after it.
 pub fn plain(value: F64) -> Text {
   (value.round_to(3) + 0.0).without_exponent().replace("-", "−")

@@ -42,6 +42,7 @@ pub view Elevation(report: Report, scenario: Scenario, response: Response?) {
   }
 
   beam = report.frame.beam
+
   <div class="elevation" id="elevation">
     <div class="drawing" class.drivable={@route is not none}>
       <Sketch
@@ -55,14 +56,18 @@ pub view Elevation(report: Report, scenario: Scenario, response: Response?) {
           <Lorry beam={beam} vehicle={vehicle} placement={placement}/>
         }
         <Loads beam={beam} loads={@case.loads}/>
-        if response is some(shown) { <Reactions beam={beam} reactions={shown.balance.reactions}/> }
+        if response is some(shown) {
+          <Reactions beam={beam} reactions={shown.balance.reactions}/>
+        }
       </Sketch>
     </div>
     <div class="controls">
       <p>
         <b class="shown">{describe(report, scenario)}</b>
         if @case.vehicle is some(vehicle) {
-          <small class="axles">"{vehicle.name}: {vehicle.axles.map(axle => plain(axle.weight)).join(" + ")} kN"</small>
+          <small class="axles">
+            "{vehicle.name}: {vehicle.axles.map(axle => plain(axle.weight)).join(" + ")} kN"
+          </small>
         }
       </p>
       if @route is some(route) and scenario.placement is some(placement) {
@@ -86,7 +91,16 @@ view Controls(case: Str, route: Route, placement: Placement) {
   <button class="small" on.click={viewing.place(case, route.turned(placement.front))}>
     <Icon name={icons.arrow_left_right}/>"Turn round"
   </button>
-  <button class="small drive" on.click={if viewing.drive.running { viewing.stop_driving() } else { viewing.drive(case, route) }}>
-    if viewing.drive.running { <Icon name={icons.pause}/>"Stop" } else { <Icon name={icons.play}/>"Drive across" }
+  <button
+    class="small drive"
+    on.click={
+      if viewing.drive.running { viewing.stop_driving() } else { viewing.drive(case, route) }
+    }
+  >
+    if viewing.drive.running {
+      <Icon name={icons.pause}/>"Stop"
+    } else {
+      <Icon name={icons.play}/>"Drive across"
+    }
   </button>
 }

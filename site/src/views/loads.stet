@@ -15,6 +15,7 @@ const strip_base = 32.0
 pub view Loads(beam: Beam, loads: [Load]) {
   strips = strips_of(loads)
   heaviest = strips.max_by(strip => strip.intensity.abs().ordered_bits())?.intensity.abs() else 0.0
+
   <defs>
     <pattern id="down" width="14" height="32" patternUnits="userSpaceOnUse">
       <path class="hatch" d="M7 0 V32 m-3 -5 l3 5 l3 -5"/>
@@ -28,7 +29,9 @@ pub view Loads(beam: Beam, loads: [Load]) {
   }
   for x, force in forces_of(loads) {
     <At beam={beam} x={x} class="point-load">
-      <path d={if force < 0.0 { "M0 -1 V-42 m-4 8 l4 -8 l4 8" } else { "M0 -42 V-1 m-4 -8 l4 8 l4 -8" }}/>
+      <path
+        d={if force < 0.0 { "M0 -1 V-42 m-4 8 l4 -8 l4 8" } else { "M0 -42 V-1 m-4 -8 l4 8 l4 -8" }}
+      />
       <text y="-47">"{plain(force)} kN"</text>
     </At>
   }
@@ -38,8 +41,18 @@ pub view Loads(beam: Beam, loads: [Load]) {
 }
 
 view StripLoad(beam: Beam, strip: Strip, height: F64) {
-  <svg class="strip" x="{percent(beam, strip.over.from)}%" width="{percent(beam, strip.over.length())}%" overflow="visible">
-    <rect y={strip_base - height} width="100%" height={height} fill={if strip.intensity < 0.0 { "url(#up)" } else { "url(#down)" }}/>
+  <svg
+    class="strip"
+    x="{percent(beam, strip.over.from)}%"
+    width="{percent(beam, strip.over.length())}%"
+    overflow="visible"
+  >
+    <rect
+      y={strip_base - height}
+      width="100%"
+      height={height}
+      fill={if strip.intensity < 0.0 { "url(#up)" } else { "url(#down)" }}
+    />
     <text x="50%" y={strip_base - height - 4.0}>"{plain(strip.intensity)} kN/m"</text>
   </svg>
 }
@@ -48,8 +61,15 @@ view StripLoad(beam: Beam, strip: Strip, height: F64) {
 pub view Lorry(beam: Beam, vehicle: Vehicle, placement: Placement) {
   rear = Route(beam, vehicle, placement.heading).rear(placement.front)
   facing = if placement.heading is :right { 1 } else { -1 }
+
   <g class="lorry">
-    <rect class="body" x="{percent(beam, min(rear, placement.front))}%" y={deck - 33.0} width="{percent(beam, vehicle.length())}%" height="23"/>
+    <rect
+      class="body"
+      x="{percent(beam, min(rear, placement.front))}%"
+      y={deck - 33.0}
+      width="{percent(beam, vehicle.length())}%"
+      height="23"
+    />
     <At beam={beam} x={rear}>
       <path class="body" transform="scale({facing} 1)" d="M1 -33 H-9 q-2 0 -2 2 V-10 H1 Z"/>
     </At>

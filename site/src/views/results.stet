@@ -4,10 +4,11 @@ import ../engine/beam { Mm }
 import ../engine/report { Report }
 import ../sheet/plot { Diagram }
 import ../viewing
+import ./checks { Checks }
 import ./diagram { DiagramView }
 import ./elevation { Elevation }
 
-pub view Results(report: Report) {
+pub view Results(report: Report, tolerance: F64) {
   var pointed: Mm? = none
   live scope = viewing.choice.scope(report)
   live picked = viewing.choice.extreme(report)
@@ -29,6 +30,7 @@ pub view Results(report: Report) {
         pointed={edit @pointed}
       />
     }
+    <Checks report={report} tolerance={tolerance}/>
   </tabs.Panel>
 }
 

@@ -5,6 +5,7 @@ import ../engine/beam { Beam }
 import ../engine/stability { Weakness }
 import ../language/line { Mistake }
 import ../sheet/wording { explain }
+import ./checks { Summary }
 import ./results { Results }
 import ./sketch { Movement, Sketch }
 
@@ -28,6 +29,7 @@ view Contents(worked: Worked) {
         if script.title.is_empty() { "Untitled beam" } else { {script.title} }
       </h2>
     </hgroup>
+    <Summary tolerance={script.tolerance}/>
   </header>
   if not script.mistakes.is_empty() {
     <Mistakes mistakes={script.mistakes} are_blocking={script.bridge is none}/>
@@ -50,7 +52,7 @@ view Contents(worked: Worked) {
         <p>"Check the stiffnesses and their units."</p>
       </Notice>
     }
-    some(:solved(report)) => <Results report={report}/>
+    some(:solved(report)) => <Results report={report} tolerance={script.tolerance}/>
   }
 }
 

@@ -1,0 +1,54 @@
+import test_tabs { css, wait }
+import ./app
+import ./visiting { carted_span, open_with, retype, rows_of }
+
+with test_tabs
+
+const checked = "{carted_span}check sagging = 410\ncheck shear at B = 171\ncheck moment at 2 under dead = 88\ncheck hogging in span 1 = 5\n"
+
+test "each quoted figure gets its difference, its verdict and its cause" {
+  tab = open_with(checked)
+  expect rows_of(tab, "#checks") == [
+    "sagging|410 kN·m|405.0 kN·m|+1.23%|Agrees|Cart, front at 8.5 m, going right",
+    "shear at B|−171 kN|−180.0 kN|−4.99%|Less onerous|Cart, front at 5.999 m, going left",
+    "moment at 2 under dead|88 kN·m|80.0 kN·m|+10.00%|More onerous|Dead, no vehicle",
+    "hogging in span 1|−5 kN·m|0.0 kN·m|ours is 0|More onerous|Dead, no vehicle",
+  ]
+  expect tab.texts(css(".summary.less_onerous")) == ["1 of 4 figures within 2%"]
+  retype(tab, "{checked}tolerance 10%")
+  expect tab.texts(css(".summary.more_onerous")) == ["3 of 4 figures within 10%"]
+}
+
+test "the margin has each difference beside its own line" {
+  tab = open_with(checked)
+  expect tab.texts(css(".margin button")) == ["+1.23%", "−4.99%", "+10.00%", "ours is 0"]
+  note = tab.bounding_box("Line 10: −4.99%, Less onerous")
+  line = tab.bounding_box(css(".code-layers > * > *", text: "check shear at B = 171"))
+  expect line.y <= note.y and note.y + note.height <= line.y + line.height
+}
+
+test "clicking a difference or a figure shows what caused it, in that check's own case" {
+  tab = open_with(checked)
+  tab.click("Line 11: +10.00%, More onerous")
+  expect tab.texts(css("[role=tab][aria-selected=true], .shown, .moment .readout"))
+    == ["Dead", "Dead, no vehicle", "at 2 m: 80.0"]
+  tab.click(css("#checks button", text: "−180.0 kN"))
+  expect tab.texts(css("[role=tab][aria-selected=true], .shown"))
+    == ["All cases", "Cart, front at 5.999 m, going left"]
+}
+
+test "a check that can't be read is left out, and the rest stand" {
+  tab = open_with("{carted_span}check sagging = 405\ncheck shear under Wind = 3")
+  expect tab.texts(css(".notice h3")) == ["These checks are left out"]
+  expect tab.texts(css(".first-mistake"))
+    == ["Line 10 Couldn’t find a case or a vehicle called “Wind”."]
+  expect tab.texts(css(".margin button")) == ["0.00%"] and tab.count(css(".note.mistake")) == 1
+}
+
+test "no difference is left beside a line that has moved, or on a beam that isn't supported" {
+  tab = open_with("{carted_span}check sagging = 405")
+  tab.type("Statements", "\n{carted_span.replace("roller", "free")}check sagging = 405")
+  expect tab.count(css(".margin button")) == 0
+  wait(1s)
+  expect tab.count(css(".margin button, .summary, #checks")) == 0
+}

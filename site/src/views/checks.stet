@@ -1,0 +1,97 @@
+// The designer's figures beside this sheet's.
+import fields
+import icons { Icon }
+import extra/data_table
+import ../engine/quotes { Comparison, Verdict }
+import ../engine/report { Report }
+import ../sheet/wording { describe, difference, plain }
+import ../viewing
+import ../work
+import ./tables { ExtremeButton, numbers, one_page, words }
+
+data CheckRow {
+  line: Int,
+  subject: Text,
+  quoted: Text,
+  found: F64,
+  difference: Text,
+  verdict: Text,
+  cause: Text,
+}
+
+CheckRow is fields.Fields
+
+fn row_for(comparison: Comparison, report: Report) -> CheckRow {
+  quote = comparison.quote
+  CheckRow {
+    line: quote.line,
+    subject: quote.subject,
+    quoted: "{plain(comparison.quoted)} {quote.measure.effect.unit}",
+    found: comparison.extreme.reading.value,
+    difference: difference(comparison.percent),
+    verdict: comparison.verdict.label,
+    cause: describe(report, comparison.extreme.scenario),
+  }
+}
+
+pub view Checks(report: Report, tolerance: F64) {
+  live columns = [
+    words("subject", "Figure"),
+    numbers("quoted", "Designer"),
+    numbers("found", "This sheet"),
+    numbers("difference", "Difference"),
+    words("verdict", "Verdict"),
+    words("cause", "Case and vehicle"),
+  ]
+  live rows = work.comparisons.map(comparison => row_for(comparison, report))
+  live table = data_table.table(@rows, row => "{row.line}", @columns, one_page)
+
+  <section id="checks">
+    <h3>"The designer’s figures"</h3>
+    if @rows.is_empty() {
+      <p>"Quote one to compare it, as in “check sagging in span 1 = 1200”."</p>
+    } else {
+      <p>
+        "The difference is the designer’s figure less this sheet’s, as a percentage of this sheet’s. They agree if it’s within {plain(tolerance)}%."
+      </p>
+      <data_table.Table table={@table} label="The designer’s figures" class="in-pane">
+        view cell(row, field) {
+          comparison = work.comparisons.first_where(it => it.quote.line == row.line) else return
+          match field {
+            "found" => <ExtremeButton
+              extreme={comparison.extreme}
+              on.click={viewing.show_quote(comparison.quote)}
+            />
+            "verdict" => <span class="verdict {comparison.verdict.name}">
+              <VerdictIcon verdict={comparison.verdict}/>{row.verdict}
+            </span>
+            else => "{@table.cell_text(row, field)}"
+          }
+        }
+      </data_table.Table>
+    }
+  </section>
+}
+
+pub view VerdictIcon(verdict: Verdict) {
+  <Icon
+    name={match verdict {
+      :agrees => icons.check
+      :less_onerous => icons.triangle_alert
+      :more_onerous => icons.circle_alert
+    }}
+  />
+}
+
+// The tally in the title block, which takes the color of the worst verdict.
+pub view Summary(tolerance: F64) {
+  verdicts = work.comparisons.map(comparison => comparison.verdict)
+  worst =
+    [Verdict.less_onerous, :more_onerous, :agrees].first_where(it => verdicts.has(it)) else return
+  agreeing = verdicts.count(verdict => verdict is :agrees)
+
+  <button class="plain summary verdict {worst.name}" on.click={Window.scroll_into_view("checks")}>
+    <VerdictIcon verdict={worst}/>
+    "{agreeing} of {verdicts.size.with_noun("figure", "figures")} within {plain(tolerance)}%"
+  </button>
+}

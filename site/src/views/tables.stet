@@ -1,0 +1,23 @@
+// What the sheet's tables share.
+import extra/data_table { Column, Query }
+import ../engine/report { Extreme }
+import ../sheet/wording { distance, with_unit }
+
+// A calculation sheet shows all of its rows.
+pub const one_page = Query { page_size: 1000 }
+
+// The cells are text in mixed units, so there's no sorting by them.
+pub fn words(field: Str, label: Str) -> Column {
+  data_table.column(field, label, sortable: false, cell_class: "wrap")
+}
+
+pub fn numbers(field: Str, label: Str) -> Column {
+  data_table.column(field, label, sortable: false, numeric: true)
+}
+
+// An extreme's value, as a button that shows what caused it.
+pub view ExtremeButton(extreme: Extreme, ...button) {
+  <button class="link" data-tip="Show this, at {distance(extreme.reading.x)}" ...>
+    {with_unit(extreme.query.effect, extreme.reading.value)}
+  </button>
+}

@@ -1,0 +1,43 @@
+/* The sections under the diagrams, and the verdicts on the designer's figures. */
+
+.sheet section {
+  padding: 14px 0 18px;
+  border-top: 1px solid var(--rule);
+}
+
+.sheet section h3 {
+  margin: 0;
+  font-size: 1rem;
+}
+
+.sheet section > p {
+  margin: 2px 0 10px;
+  color: var(--pencil);
+  font-size: 0.85rem;
+}
+
+.verdict {
+  display: inline-flex;
+  align-items: center;
+  gap: 4px;
+  padding: 1px 9px;
+  border-radius: 999px;
+  background: color-mix(in srgb, currentColor 11%, transparent);
+  font-weight: 600;
+  white-space: nowrap;
+}
+
+.verdict.agrees { color: light-dark(#17693a, #6fd69a); }
+.verdict.more_onerous { color: light-dark(#855400, #f0c05a); }
+.verdict.less_onerous { color: var(--fault); }
+
+.verdict svg {
+  flex: none;
+  width: 1.05em;
+  height: 1.05em;
+}
+
+.summary {
+  width: auto;
+  padding: 5px 14px;
+}
