@@ -41,3 +41,35 @@
   width: auto;
   padding: 5px 14px;
 }
+
+.sheet section header {
+  display: flex;
+  flex-wrap: wrap;
+  align-items: center;
+  gap: 8px;
+  margin-bottom: 4px;
+}
+
+.sheet section header h3 {
+  margin-right: auto;
+}
+
+.sheet table {
+  font-size: 0.9rem;
+}
+
+.sheet :is(td, th) {
+  height: auto;
+  padding-block: 4px;
+}
+
+.sheet section > .tolerance {
+  margin: 10px 0 0;
+}
+
+#basis ul {
+  margin: 4px 0 0;
+  padding-left: 1.1em;
+  color: var(--pencil);
+  font-size: 0.85rem;
+}

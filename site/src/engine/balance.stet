@@ -59,6 +59,7 @@ pub fn Balance.check(
   }
 }
 
-fn resisting_moment(reaction: Reaction) -> F64 {
+// About the beam's left end, against the loads.
+pub fn resisting_moment(reaction: Reaction) -> F64 {
   reaction.force * metres(reaction.x) - reaction.moment
 }

@@ -45,7 +45,7 @@ pub fn describe(report: Report, scenario: Scenario) -> Text {
   "{report.cases[scenario.case].name}, {position_in(report, scenario)}"
 }
 
-fn place(beam: Beam, x: Mm) -> Text {
+pub fn place(beam: Beam, x: Mm) -> Text {
   joint = beam.joints.first_where(it => it.x == x) else return distance(x)
   joint.name else "the hinge at {distance(x)}"
 }

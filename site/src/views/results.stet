@@ -4,6 +4,8 @@ import ../engine/beam { Mm }
 import ../engine/report { Report }
 import ../sheet/plot { Diagram }
 import ../viewing
+import ./basis { Basis, Equilibrium }
+import ./extremes { Extremes }
 import ./checks { Checks }
 import ./diagram { DiagramView }
 import ./elevation { Elevation }
@@ -31,6 +33,9 @@ pub view Results(report: Report, tolerance: F64) {
       />
     }
     <Checks report={report} tolerance={tolerance}/>
+    <Extremes report={report} scope={@scope}/>
+    <Equilibrium report={report} scenario={@scenario} response={@response}/>
+    <Basis report={report}/>
   </tabs.Panel>
 }
 
