@@ -1,8 +1,11 @@
 // The page's frame: statements on one side, and the sheet on the other.
 import extra/panes { Pane, Panes }
+import widgets/dialog
+import widgets/toasts
 import widgets/tooltips
 import ./views/editor { Editor }
 import ./views/sheet { Sheet }
+import ./views/top_bar { TopBar }
 
 const layout = [
   Pane { label: "Statements", size: 490, least: 260, collapses: true },
@@ -11,7 +14,7 @@ const layout = [
 
 view Page() {
   <div class="app">
-    <header class="top-bar"><h1>"Bridge Beam Check Sheet"</h1></header>
+    <TopBar/>
     <main>
       <Panes panes={layout}>
         view pane(index) {
@@ -20,5 +23,7 @@ view Page() {
       </Panes>
     </main>
     <tooltips.Tooltips/>
+    <toasts.ToastList/>
+    <dialog.ConfirmDialog/>
   </div>
 }

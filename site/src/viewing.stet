@@ -10,6 +10,11 @@ const crossing_ms = 8000.0
 
 pub var choice = Choice {}
 
+pub fn start_over() {
+  drive.stop()
+  @choice = Choice {}
+}
+
 pub fn open_case(name: Text?) {
   drive.stop()
   @choice.case = name

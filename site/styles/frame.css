@@ -30,3 +30,42 @@
   overflow: auto;
   background: var(--desk);
 }
+
+.top-bar label {
+  position: relative;
+  display: inline-flex;
+}
+
+.top-bar label:has(:focus-visible) {
+  outline: 2px solid var(--primary);
+}
+
+dialog.help {
+  width: min(34rem, 100vw);
+}
+
+.help header {
+  display: flex;
+  align-items: center;
+  justify-content: space-between;
+}
+
+.help h3 {
+  margin: 20px 0 0;
+  font-size: 1rem;
+}
+
+.help dl {
+  display: block;
+  margin: 0;
+}
+
+.help dt {
+  margin-top: 12px;
+  color: var(--ink);
+}
+
+.help dd {
+  margin: 3px 0 0;
+  color: var(--pencil);
+}

@@ -19,7 +19,12 @@ pub table Keyword | topic: Topic | example: Str                            | mea
   tolerance       | :sheet       | "tolerance 2%"                          | "How close a figure has to be to agree. If you leave it out, it’s 2%."
 }
 
-pub type Topic = beam | loads | checks | sheet
+pub table Topic | heading: Str {
+  beam          | "The beam"
+  loads         | "Loads and vehicles"
+  checks        | "The designer’s figures"
+  sheet         | "The sheet"
+}
 
 // A line whose keyword has been read.
 pub data Statement { keyword: Keyword, line: Line }

@@ -8,14 +8,14 @@ import ./plot { is_a_peak }
 pub data Entry { place: Text, name: Text, extreme: Extreme }
 
 table name_of(effect: Effect, sense: Sense) -> Str {
-  :moment | :lowest => "Hogging"
-  :moment | _ => "Sagging"
-  :shear | :lowest => "Negative shear"
-  :shear | _ => "Positive shear"
+  :moment     | :lowest => "Hogging"
+  :moment     | _       => "Sagging"
+  :shear      | :lowest => "Negative shear"
+  :shear      | _       => "Positive shear"
   :deflection | :lowest => "Lift"
-  :deflection | _ => "Sag"
-  :reaction | :lowest => "Least reaction"
-  :reaction | _ => "Greatest reaction"
+  :deflection | _       => "Sag"
+  :reaction   | :lowest => "Least reaction"
+  :reaction   | _       => "Greatest reaction"
 }
 
 pub fn schedule(report: Report, scope: Scope) -> List<Entry> {
@@ -30,13 +30,26 @@ pub fn schedule(report: Report, scope: Scope) -> List<Entry> {
 
   for joint in beam.joints {
     if joint.name is some(name) and joint.is_supported() {
-      entries.append(entries_for(report, scope, "Support {name}", :reaction, Stretch { from: joint.x, to: joint.x }))
+      entries.append(entries_for(report, scope, "Support {name}", :reaction, Stretch {
+        from: joint.x,
+        to: joint.x,
+      }))
     }
   }
 
   entries
 }
 
-fn entries_for(report: Report, scope: Scope, place: Str, effect: Effect, over: Stretch) -> List<Entry> {
-  both_senses(effect, over).filter_map(query => Entry { place, name: name_of(effect, query.sense), extreme: try report.extreme(query, scope) })
+fn entries_for(
+  report: Report,
+  scope: Scope,
+  place: Str,
+  effect: Effect,
+  over: Stretch,
+) -> List<Entry> {
+  both_senses(effect, over).filter_map(query => Entry {
+    place,
+    name: name_of(effect, query.sense),
+    extreme: try report.extreme(query, scope),
+  })
 }

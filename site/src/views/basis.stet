@@ -1,6 +1,6 @@
 // The end of the sheet: the check that reactions balance loads, and what the results rest on.
-import extra/data_table
 import fields
+import extra/data_table
 import ../engine/balance { Balance, least_tolerance, resisting_moment, tolerance_share }
 import ../engine/beam { Beam }
 import ../engine/report { Report, Scenario }
@@ -20,7 +20,13 @@ fn rows_for(balance: Balance, beam: Beam) -> List<BalanceRow> {
   for reaction in balance.reactions {
     fixing = fixed(reaction.moment.abs(), 1)
     note = if fixing == "0.0" { "" } else { ", with its fixing moment of {fixing} kN·m" }
-    rows.push(row_of("Reaction at {place(beam, reaction.x)}{note}", reaction.force, resisting_moment(reaction)))
+    rows.push(
+      row_of(
+        "Reaction at {place(beam, reaction.x)}{note}",
+        reaction.force,
+        resisting_moment(reaction),
+      )
+    )
   }
 
   (forces, moments) = (balance.forces, balance.moments)
@@ -33,8 +39,17 @@ fn rows_for(balance: Balance, beam: Beam) -> List<BalanceRow> {
 }
 
 pub view Equilibrium(report: Report, scenario: Scenario, response: Response?) {
-  live columns = [words("item", "Item"), numbers("force", "Vertical force, kN"), numbers("moment", "Moment about A, kN·m")]
-  live rows: List<BalanceRow> = if response is some(shown) { rows_for(shown.balance, report.frame.beam) } else { [] }
+  live columns = [
+    words("item", "Item"),
+    numbers("force", "Vertical force, kN"),
+    numbers("moment", "Moment about A, kN·m"),
+  ]
+  live rows: List<BalanceRow> = if response is some(shown) {
+    rows_for(shown.balance, report.frame.beam)
+  } else {
+    []
+  }
+
   live table = data_table.table(@rows, row => row.item, @columns, one_page)
   live loadings = report.studies.sum(study => study.positions)
   live worst = report.studies.max_by(study => study.imbalance.ordered_bits())?.imbalance else 0.0
@@ -42,7 +57,12 @@ pub view Equilibrium(report: Report, scenario: Scenario, response: Response?) {
   <section id="balance">
     <h3>"Reactions against loads"</h3>
     <p>"For {describe(report, scenario)}."</p>
-    <data_table.Table table={@table} label="Reactions against loads" cards={false} empty="They don’t balance with the vehicle here, so nothing is drawn for this position."/>
+    <data_table.Table
+      table={@table}
+      label="Reactions against loads"
+      cards={false}
+      empty="They don’t balance with the vehicle here, so nothing is drawn for this position."
+    />
     <p class="tolerance">
       "Forces have to balance to within {plain(least_tolerance)} kN plus {plain(tolerance_share * 1e6)} part in a million of the load, and moments to within that times the beam’s length. "
       "That was checked for {@loadings.with_noun("loading", "loadings")}, and the forces were never out by more than {fixed(@worst + 0.000_000_5, 6)} kN."
@@ -54,10 +74,16 @@ pub view Basis(report: Report) {
   <section id="basis">
     <h3>"Basis"</h3>
     <ul>
-      <li>"The beam is straight and linearly elastic, and is solved by the stiffness method. Shear deformation and dynamic effects are left out."</li>
-      <li>"Loads and deflections are positive downward, reactions upward, and moments when they sag. Supports can hold the beam down, so a negative reaction means uplift."</li>
+      <li>
+        "The beam is straight and linearly elastic, and is solved by the stiffness method. Shear deformation and dynamic effects are left out."
+      </li>
+      <li>
+        "Loads and deflections are positive downward, reactions upward, and moments when they sag. Supports can hold the beam down, so a negative reaction means uplift."
+      </li>
       if report.cases.any(case => case.vehicle is not none) {
-        <li>"Each vehicle crosses both ways in steps of {distance(report.step)}. Every axle also stops on, and 1 mm to each side of, every support, hinge, point load and quoted section. If positions tie, the first is named."</li>
+        <li>
+          "Each vehicle crosses both ways in steps of {distance(report.step)}. Every axle also stops on, and 1 mm to each side of, every support, hinge, point load and quoted section. If positions tie, the first is named."
+        </li>
       }
     </ul>
   </section>

@@ -1,13 +1,22 @@
 // The table of extremes, each with the one case and position that gives it.
-import extra/data_table
 import fields
+import extra/data_table
 import ../engine/report { Report, Scope }
 import ../sheet/schedule { Entry, schedule }
 import ../sheet/wording { distance, position_in }
 import ../viewing
 import ./tables { ExtremeButton, numbers, one_page, words }
 
-data ExtremeRow { index: Int, place: Text, name: Text, value: F64, x: Text, case: Text, vehicle: Text }
+data ExtremeRow {
+  index: Int,
+  place: Text,
+  name: Text,
+  value: F64,
+  x: Text,
+  case: Text,
+  vehicle: Text,
+}
+
 ExtremeRow is fields.Fields
 
 fn row_for(index: Size, entry: Entry, report: Report) -> ExtremeRow {
@@ -35,11 +44,19 @@ pub view Extremes(report: Report, scope: Scope) {
   live entries = schedule(report, scope)
   live rows = List.filled_by(@entries.size, i => row_for(i, @entries[i], report))
   var query = one_page
-  live table = data_table.table(@rows, row => "{row.place} {row.name}", @columns, @query, on.query: @query = value)
+  live table = data_table.table(
+    @rows,
+    row => "{row.place} {row.name}",
+    @columns,
+    @query,
+    on.query: @query = value,
+  )
 
   <section id="extremes">
     <header>
-      <h3>"Extremes of {if scope is :only(case) { report.cases[case].name[..] } else { "all cases" }}"</h3>
+      <h3>
+        "Extremes of {if scope is :only(case) { report.cases[case].name[..] } else { "all cases" }}"
+      </h3>
       <data_table.Filter table={@table} field="place"/>
       <data_table.Filter table={@table} field="name"/>
     </header>
@@ -47,7 +64,10 @@ pub view Extremes(report: Report, scope: Scope) {
       view cell(row, field) {
         entry = @entries.get(row.index) else return
         match field {
-          "value" => <ExtremeButton extreme={entry.extreme} on.click={viewing.show_peak(entry.extreme.query)}/>
+          "value" => <ExtremeButton
+            extreme={entry.extreme}
+            on.click={viewing.show_peak(entry.extreme.query)}
+          />
           else => "{@table.cell_text(row, field)}"
         }
       }

@@ -1,0 +1,70 @@
+// The page's name, and what can be done with a sheet as a whole.
+import icons { Icon }
+import widgets/dialog
+import widgets/menus
+import ../language/statements { Keyword, Topic }
+import ../sheet/examples { Example }
+import ../source
+
+pub view TopBar() {
+  var shows_help = false
+
+  // A new key replaces the field, so that the same file can be chosen again.
+  var files_chosen = 0
+
+  <header class="top-bar">
+    <h1>
+      <img src="/icon.svg" alt="" width="28" height="28"/><span>"Bridge Beam Check Sheet"</span>
+    </h1>
+    <menus.Menu class="ghost" aria-label="Examples">
+      view label() { <Icon name={icons.library}/><span>"Examples"</span> }
+      for example in Example.all {
+        <menus.MenuItem on.click={source.open_example(example)}>{example.label}</menus.MenuItem>
+      }
+    </menus.Menu>
+    <label class="button ghost">
+      <Icon name={icons.folder_open}/><span>"Open"</span>
+      <input
+        type="file"
+        class="sr-only"
+        aria-label="Open"
+        key={@files_chosen}
+        on.change={
+          for file in event.files { source.open_file(file) }
+          @files_chosen += 1
+        }
+      />
+    </label>
+    <button class="ghost" aria-label="Download" on.click={source.download()}>
+      <Icon name={icons.download}/><span>"Download"</span>
+    </button>
+    <button aria-label="How to write it" on.click={@shows_help = true}>
+      <Icon name={icons.book_open}/><span>"How to write it"</span>
+    </button>
+  </header>
+  if @shows_help { <Help on.close={@shows_help = false}/> }
+}
+
+view Help(on.close) {
+  <dialog.Sheet side={:right} class="help" aria-label="How to write it" on.close={on.close()}>
+    <header>
+      <h2>"How to write it"</h2>
+      <button class="ghost icon" aria-label="Close" on.click={on.close()}>
+        <Icon name={icons.x}/>
+      </button>
+    </header>
+    <p>
+      "Write one statement on each line. You can leave out the units, and a # starts a comment."
+    </p>
+    for topic in Topic.all {
+      <h3>{topic.heading}</h3>
+      <dl>
+        for keyword in Keyword.all {
+          if keyword.topic != topic { continue }
+          <dt><code>{keyword.example}</code></dt>
+          <dd>{keyword.meaning}</dd>
+        }
+      </dl>
+    }
+  </dialog.Sheet>
+}
