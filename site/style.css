@@ -5,6 +5,7 @@
 @import "./styles/sketch.css";
 @import "./styles/diagram.css";
 @import "./styles/tables.css";
+@import "./styles/media.css";
 
 @palette { color: #1f5f8b; gray: cool }
 

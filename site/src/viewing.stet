@@ -10,6 +10,16 @@ const crossing_ms = 8000.0
 
 pub var choice = Choice {}
 
+// A narrow screen has room for only one of the two panes.
+pub table Side | label: Str {
+  statements   | "Statements"
+  results      | "Sheet"
+}
+
+pub var side = Side.results
+
+pub fn turn_to(wanted: Side) { @side = wanted }
+
 pub fn start_over() {
   drive.stop()
   @choice = Choice {}
@@ -23,6 +33,7 @@ pub fn open_case(name: Text?) {
 pub fn show_peak(query: Query) {
   drive.stop()
   @choice.focus = :peak(query)
+  @side = :results
   Window.scroll_into_view("elevation")
 }
 

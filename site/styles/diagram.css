@@ -3,7 +3,7 @@
 .diagram {
   container-type: inline-size;
   margin: 0;
-  padding-top: 6px;
+  padding-top: 3px;
   border-top: 1px solid var(--rule);
 }
 
@@ -26,12 +26,12 @@
 
 .plot {
   position: relative;
-  height: 92px;
-  margin: 27px var(--margin, 48px);
+  height: 74px;
+  margin: 26px var(--margin, 48px);
 }
 
-.moment .plot { height: 130px; }
-.deflection .plot { height: 64px; }
+.moment .plot { height: 108px; }
+.deflection .plot { height: 52px; }
 
 .plot svg {
   display: block;
@@ -131,4 +131,17 @@
 .cursor {
   stroke: var(--pencil);
   stroke-dasharray: 3 3;
+}
+
+.key {
+  margin: 0;
+  padding: 4px 0;
+  border-top: 1px solid var(--rule);
+  color: var(--pencil);
+  font-size: 0.8rem;
+}
+
+.key + .diagram {
+  padding-top: 0;
+  border-top: 0;
 }

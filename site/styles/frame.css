@@ -42,6 +42,7 @@
 
 dialog.help {
   width: min(34rem, 100vw);
+  padding: 20px 24px;
 }
 
 .help header {

@@ -2,7 +2,7 @@
 
 .sheet {
   max-width: 1180px;
-  margin: 16px auto;
+  margin: 12px auto;
   padding: 0 24px 24px;
   border: 1px solid var(--rule);
   background: var(--paper);
@@ -24,7 +24,7 @@
   align-items: center;
   justify-content: space-between;
   gap: 8px 16px;
-  padding: 14px 0 10px;
+  padding: 10px 0 8px;
   border-bottom: 2px solid var(--ink);
 }
 

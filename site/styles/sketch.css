@@ -1,6 +1,7 @@
 /* The elevation of the beam. The margins are the same for every drawing, so that they line up. */
 
 .drawing {
+  container-type: inline-size;
   padding: 6px var(--margin, 48px) 0;
   overflow: hidden;
 }
@@ -13,9 +14,11 @@
   user-select: none;
 }
 
+/* --room is a label's share of the width. It shrinks as that runs out, and goes before it would overlap. */
 .sketch text {
+  --width: calc(var(--room, 100) * 1cqw);
   fill: var(--ink);
-  font-size: 12px;
+  font-size: clamp(0px, min(var(--width) / 4.6, (var(--width) - 38px) * 100), 12px);
   text-anchor: middle;
 }
 

@@ -55,7 +55,11 @@
 }
 
 .sheet table {
-  font-size: 0.9rem;
+  font-size: 0.84rem;
+}
+
+.sheet td button {
+  white-space: nowrap;
 }
 
 .sheet :is(td, th) {

@@ -20,6 +20,8 @@ pub data Stretch { from: Mm, to: Mm }
 
 pub fn Stretch.length(self) -> Mm { @to - @from }
 
+pub fn Stretch.middle(self) -> Mm { (@from + @to) / 2 }
+
 // Member i runs from joint i to joint i + 1, and `stiffness[i]` is its EI in kN·m².
 pub data Beam { joints: List<Joint>, stiffness: List<F64> }
   where joints.size >= 2 and stiffness.size == joints.size - 1 and are_in_order(joints)

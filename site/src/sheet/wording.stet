@@ -1,6 +1,6 @@
 // How the sheet writes its numbers and places, and explains a beam that it won't solve.
 import ../engine/beam { Beam, Mm, metres }
-import ../engine/report { Report, Scenario }
+import ../engine/report { Report, Scenario, Scope }
 import ../engine/response { Effect }
 import ../engine/stability { Mechanism, Weakness }
 
@@ -22,7 +22,7 @@ pub fn is_shown_as_zero(effect: Effect, value: F64) -> Bool {
 
 pub fn difference(percent: F64?) -> Text {
   value = percent else return "ours is 0"
-  "{if value > 0.0 { "+" } else { "" }}{fixed(value, 2)}%"
+  "{if value > 0.0 { "+" } else { "" }}{fixed(value, if value.abs() < 100.0 { 2 } else { 0 })}%"
 }
 
 // A value that was typed, or a sum of some, with no zeros after it.
@@ -43,6 +43,10 @@ pub fn position_in(report: Report, scenario: Scenario) -> Text {
 
 pub fn describe(report: Report, scenario: Scenario) -> Text {
   "{report.cases[scenario.case].name}, {position_in(report, scenario)}"
+}
+
+pub fn scope_name(report: Report, scope: Scope) -> Text {
+  if scope is :only(case) { report.cases[case].name } else { "all cases" }
 }
 
 pub fn place(beam: Beam, x: Mm) -> Text {

@@ -3,7 +3,7 @@ import fields
 import extra/data_table
 import ../engine/report { Report, Scope }
 import ../sheet/schedule { Entry, schedule }
-import ../sheet/wording { distance, position_in }
+import ../sheet/wording { distance, position_in, scope_name }
 import ../viewing
 import ./tables { ExtremeButton, numbers, one_page, words }
 
@@ -54,9 +54,7 @@ pub view Extremes(report: Report, scope: Scope) {
 
   <section id="extremes">
     <header>
-      <h3>
-        "Extremes of {if scope is :only(case) { report.cases[case].name[..] } else { "all cases" }}"
-      </h3>
+      <h3>"Extremes of {scope_name(report, scope)}"</h3>
       <data_table.Filter table={@table} field="place"/>
       <data_table.Filter table={@table} field="name"/>
     </header>

@@ -5,7 +5,7 @@ import ../engine/cases { Placement, Vehicle }
 import ../engine/loads { Load }
 import ../sheet/driving { Route }
 import ../sheet/loading { Strip, forces_of, settlements_of, strips_of }
-import ../sheet/plot { percent }
+import ../sheet/plot { percent, room_at }
 import ../sheet/wording { fixed, plain }
 import ./sketch { At, deck }
 
@@ -25,14 +25,15 @@ pub view Loads(beam: Beam, loads: [Load]) {
     </pattern>
   </defs>
   for i, strip in strips key i {
-    <StripLoad beam={beam} strip={strip} height={7.0 + 9.0 * strip.intensity.abs() / heaviest}/>
+    <StripLoad beam={beam} strip={strip} room={room_at(beam, strip.over.middle(), strips.map(it => it.over.middle()))} height={7.0 + 9.0 * strip.intensity.abs() / heaviest}/>
   }
-  for x, force in forces_of(loads) {
+  forces = forces_of(loads)
+  for x, force in forces {
     <At beam={beam} x={x} class="point-load">
       <path
         d={if force < 0.0 { "M0 -1 V-42 m-4 8 l4 -8 l4 8" } else { "M0 -42 V-1 m-4 -8 l4 8 l4 -8" }}
       />
-      <text y="-47">"{plain(force)} kN"</text>
+      <text y="-47" style.--room={room_at(beam, x, forces.keys())}>"{plain(force)} kN"</text>
     </At>
   }
   for x, drop in settlements_of(loads) {
@@ -40,7 +41,7 @@ pub view Loads(beam: Beam, loads: [Load]) {
   }
 }
 
-view StripLoad(beam: Beam, strip: Strip, height: F64) {
+view StripLoad(beam: Beam, strip: Strip, room: F64, height: F64) {
   <svg
     class="strip"
     x="{percent(beam, strip.over.from)}%"
@@ -53,7 +54,7 @@ view StripLoad(beam: Beam, strip: Strip, height: F64) {
       height={height}
       fill={if strip.intensity < 0.0 { "url(#up)" } else { "url(#down)" }}
     />
-    <text x="50%" y={strip_base - height - 4.0}>"{plain(strip.intensity)} kN/m"</text>
+    <text style.--room={room} x="50%" y={strip_base - height - 4.0}>"{plain(strip.intensity)} kN/m"</text>
   </svg>
 }
 
@@ -94,7 +95,7 @@ pub view Reactions(beam: Beam, reactions: [Reaction]) {
     force = fixed(reaction.force, 1)
     is_uplift = force.starts_with("−")
     <At beam={beam} x={reaction.x} class="reaction" class.uplift={is_uplift}>
-      <text y="71">"{if is_uplift { "↓" } else { "↑" }} {force}"</text>
+      <text y="71" style.--room={room_at(beam, reaction.x, reactions.map(it => it.x))}>"{if is_uplift { "↓" } else { "↑" }} {force}"</text>
     </At>
   }
 }

@@ -3,6 +3,7 @@ import widgets/tabs
 import ../engine/beam { Mm }
 import ../engine/report { Report }
 import ../sheet/plot { Diagram }
+import ../sheet/wording { scope_name }
 import ../viewing
 import ./basis { Basis, Equilibrium }
 import ./extremes { Extremes }
@@ -22,6 +23,9 @@ pub view Results(report: Report, tolerance: F64) {
   <CaseTabs report={report}/>
   <tabs.Panel id="cases">
     <Elevation report={report} scenario={@scenario} response={@response}/>
+    <p class="key">
+      "The line is this loading, and the pale shape is the envelope of {scope_name(report, @scope)}. Click a peak to see what caused it."
+    </p>
     for diagram in Diagram.all {
       <DiagramView
         diagram={diagram}

@@ -1,10 +1,12 @@
 // The calculation sheet: its title, and then the results or the reason that there are none.
 import icons { Icon }
+import extra/code_view
 import ../work { Worked }
 import ../engine/beam { Beam }
 import ../engine/stability { Weakness }
 import ../language/line { Mistake }
 import ../sheet/wording { explain }
+import ../source
 import ./checks { Summary }
 import ./results { Results }
 import ./sketch { Movement, Sketch }
@@ -16,6 +18,10 @@ pub view Sheet() {
     } else {
       <p class="empty">"Working it out…"</p>
     }
+    <section class="as-typed">
+      <h3>"Statements"</h3>
+      <code_view.Lines text={source.text} title="Statements as typed" wrap={true}/>
+    </section>
   </article>
 }
 

@@ -26,8 +26,8 @@ pub view Sketch(beam: Beam, children: view(), ...svg) {
         y1={deck + 46.0}
         y2={deck + 46.0}
       />
-      <At beam={beam} x={(span.from + span.to) / 2}>
-        <text class="span-length" y="41">{distance(span.length())}</text>
+      <At beam={beam} x={span.middle()}>
+        <text class="span-length" y="41" style.--room={percent(beam, span.length())}>{distance(span.length())}</text>
       </At>
     }
     for joint in beam.joints key joint.x {

@@ -38,6 +38,9 @@ pub view TopBar() {
     <button class="ghost" aria-label="Download" on.click={source.download()}>
       <Icon name={icons.download}/><span>"Download"</span>
     </button>
+    <button class="ghost" aria-label="Print" on.click={Window.print()}>
+      <Icon name={icons.printer}/><span>"Print"</span>
+    </button>
     <button aria-label="How to write it" on.click={@shows_help = true}>
       <Icon name={icons.book_open}/><span>"How to write it"</span>
     </button>

@@ -1,6 +1,6 @@
 title Ferry Road viaduct, drop-in span
 
-# Two cantilevers carry a span between hinges.
+# Two cantilevers carry a hung span.
 spans 24 42 24
 supports pin roller roller roller
 hinges at 33 57
@@ -20,6 +20,6 @@ vehicle Abnormal
 case ULS = 1.35 Dead + 1.35 Abnormal
 case Uplift = 0.95 Dead + 1.35 Abnormal
 
-check hogging at B = 17400
+check hogging at B = 17700
 check shear at 33 = 1720
 check least reaction at A under Uplift = 25
