@@ -33,10 +33,10 @@ pub fn stations_for(beam: Beam, loads: [Load]) -> List<Station> {
 }
 
 pub fn sample(response: Response, curve: Curve, stations: [Station]) -> List<F64> {
-  var values = List<F64>(), at = 0
-  for station in stations {
+  var values = List.filled(stations.size, 0.0), at = 0
+  for i, station in stations {
     while is_past(station, response.pieces[at]) { at += 1 }
-    values.push(response.pieces[at].value(curve, station.x))
+    values[i] = response.pieces[at].value(curve, station.x)
   }
 
   values

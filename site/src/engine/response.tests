@@ -1,8 +1,7 @@
 import random
-import ./beam { Beam, Support }
+import ./beam { Beam }
 import ./macaulay { model_of }
-import ./samples { are_near, beam_of, spread }
-import ./stability { find_weakness }
+import ./samples { any_beam, any_load, are_near, beam_of, spread }
 
 fn response_of(beam: Beam, loads: [Load]) -> Response {
   respond(Frame(beam), loads) else panic("the reactions don't balance")
@@ -44,31 +43,6 @@ test "a span that's bent into an S has both of its deflection's peaks found" {
   response = response_of(beam, [:point(0, 100.0), :point(14_000, -100.0)])
   expect reads(response, :deflection, :lowest, 2000, 12_000) == (4113, -3.208)
   expect reads(response, :deflection, :highest, 2000, 12_000) == (9887, 3.208)
-}
-
-// Everything is on a grid of half metres, so that loads often land on joints and on each other.
-fn any_beam(edit rng: random.Rng) -> Beam {
-  kinds: List<Support> = [:pin, :roller, :roller, :free, :fixed, :spring(2000.0)]
-  loop {
-    spans = List.filled_by(1 + rng.below(4), _ => 1 + rng.below(12))
-    supports = List.filled_by(spans.size + 1, _ => kinds[rng.below(kinds.size)])
-    hinges = List.filled_by(rng.below(3), _ => 500 + 500 * rng.below(spans.sum() * 2 - 1))
-    var beam = beam_of(spans, supports, hinges)
-    for edit stiffness in beam.stiffness { stiffness *= F64(1 + rng.below(5)) }
-    is_odd = beam.joints.any(joint => joint.is_hinge and joint.support is :fixed)
-    if not is_odd and find_weakness(beam) is none { return beam }
-  }
-}
-
-fn any_load(edit rng: random.Rng, beam: Beam) -> Load {
-  (a, b) = (500 * rng.below(beam.length() / 500 + 1), 500 * rng.below(beam.length() / 500 + 1))
-  size = F64(rng.below(120) - 20)
-  supports = beam.joints.filter(joint => joint.is_supported())
-  match rng.below(5) {
-    0 => :settlement(supports[rng.below(supports.size)].x, size / 10.0)
-    1 | 2 => :point(a, size)
-    else => spread(min(a, b), max(a, b), size)
-  }
 }
 
 test "any beam's reactions, curves and extremes agree with Macaulay's method" (seed: u32) {
