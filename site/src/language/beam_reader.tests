@@ -35,6 +35,12 @@ test "there can be a span for each letter but one" {
   expect complaints("spans 26 x 10") == ["1, 26 x 10: A beam can have up to 25 spans."]
 }
 
+test "the joint M isn't taken for metres" {
+  beam = beam_in("spans 14 x 10\nsupports 15 x pin\nstiffness 1\nhinges at 12 M 25 m N")
+  expect beam.joints.filter(joint => joint.is_hinge).map(joint => joint.x)
+    == [12_000, 25_000, 120_000, 130_000]
+}
+
 test "what's missing is named" {
   expect complaints("").is_empty() and complaints("# Just a note").is_empty()
   expect complaints("stiffness 5")

@@ -103,7 +103,10 @@ pub fn Line.amount(edit self, quantity: Quantity) -> F64 {
 
 // Nothing is converted, so any other unit is refused.
 pub fn Line.unit(edit self, unit: Str) {
-  if not is_unit(@peek()) { return }
+  token = @tokens.get(@at) else return
+
+  // A capital by itself is a joint, as in "hinges at 12 M".
+  if not is_unit(token.text) or (token.text.size == 1 and token.text[0] is 'A'..='Z') { return }
   is_right = unit_key(@peek()) == unit_key(unit)
   @skip()
   if not is_right { fail @blame(@at - 1, "This has to be in {unit}.") }
