@@ -11,7 +11,6 @@
 
 :root {
   --radius: 6px;
-  --mono: ui-monospace, "SF Mono", "Cascadia Mono", Menlo, Consolas, "DejaVu Sans Mono", monospace;
   --paper: light-dark(#fffefb, #161c24);
   --background: var(--paper);
   --desk: light-dark(#e9e7e0, #0c1015);

@@ -9,7 +9,7 @@ import ./views/sheet { Sheet }
 import ./views/top_bar { TopBar }
 
 const layout = [
-  Pane { label: "Statements", size: 490, least: 260, collapses: true },
+  Pane { label: "Statements", size: 500, least: 260, collapses: true },
   Pane { label: "Sheet", least: 420 },
 ]
 

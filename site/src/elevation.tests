@@ -1,6 +1,6 @@
-import test_tabs { BrowserTab, css, role, wait }
+import test_tabs { BrowserTab, css, open_blank_tab, role, wait }
 import ./app
-import ./visiting { carted_span, open_with, simple_span }
+import ./visiting { carted_span, open_with, retype, simple_span }
 
 with test_tabs
 
@@ -115,4 +115,33 @@ test "a drive crosses the whole beam, and stops for Stop or for a peak" {
   tab.click("Drive across")
   wait(9s)
   expect tab.value("Front axle, m") == "14.001" and tab.is_visible("Drive across")
+}
+
+test "a finger drags only the vehicle itself, and lets go if the browser takes over" {
+  tab = open_blank_tab()
+  tab.add_touch_screen()
+  tab.visit("/")
+  retype(tab, carted_span)
+  (sketch, width) = (css(".sketch"), tab.bounding_box(css(".sketch")).width)
+  tab.finger_down(sketch, width * 0.1, 80.0)
+  tab.finger_move(sketch, width * 0.2, 80.0)
+  tab.finger_up()
+  expect shown(tab) == "Cart, front at 8.5 m, going right"
+
+  tab.finger_down(sketch, width * 0.5, 80.0)
+  tab.finger_move(sketch, width * 0.4, 80.0)
+  tab.cancel_touch()
+  point_at_share(tab, 0.9)
+  expect shown(tab) == "Cart, front at 7.5 m, going right"
+}
+
+test "edits that land during a drive leave the latest one's results" {
+  tab = open_with(carted_span)
+  tab.set_frame_rate(5)
+  tab.click("Drive across")
+  tab.type("Statements", carted_span.replace("spans 10", "spans 30"))
+  wait(155ms)
+  tab.type("Statements", "{simple_span}udl 2")
+  wait(3s)
+  expect shown(tab) == "Loads, no vehicle" and tab.texts(css(".reaction")) == ["↑ 10.0", "↑ 10.0"]
 }

@@ -14,6 +14,14 @@ pub var text: Text = @saved.value
 
 pub live script = read_script(@text)
 
+// Puts the caret at the end of a line.
+pub fn go_to_line(number: Size) {
+  lines = @text.lines()
+  viewing.turn_to(:statements)
+  Window.focus("statements")
+  Window.place_caret("statements", lines[..min(number, lines.size)].join("\n"))
+}
+
 // The text of the file that was last opened or downloaded, which is safe to replace.
 var filed = ""
 

@@ -10,6 +10,7 @@
 }
 
 .ruled {
+  container-type: size;
   display: grid;
   grid-template: minmax(max-content, 1fr) / minmax(0, 1fr) 88px;
   overflow-y: auto;
@@ -17,7 +18,7 @@
 
 .ruled .viewer-frame {
   --code-max-height: none;
-  --code-min-height: calc(100dvh - 140px);
+  --code-min-height: calc(100cqh - 16px);
   margin: 0;
   border: 0;
   border-radius: 0;

@@ -37,15 +37,9 @@ pub fn Route.turned(self, front: Mm) -> Placement {
   Placement { front: @rear(front), heading: if @heading is :right { :left } else { :right } }
 }
 
-// How far the front axle stays from a pointer that's pressed at x. A press beside the vehicle takes
-// it by its middle. `slack` allows for the body, which is longer than the wheelbase.
-pub fn Route.grip(self, front: Mm, x: Mm, slack: Mm) -> Mm {
-  rear = @rear(front)
-  if min(front, rear) - slack <= x <= max(front, rear) + slack {
-    front - x
-  } else {
-    (front - rear) / 2
-  }
+// `slack` allows for the body, which is longer than the wheelbase.
+pub fn Route.covers(self, front: Mm, x: Mm, slack: Mm) -> Bool {
+  min(front, @rear(front)) - slack <= x <= max(front, @rear(front)) + slack
 }
 
 // A pointer isn't any more exact than this, and it keeps the numbers short.

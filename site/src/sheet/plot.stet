@@ -18,7 +18,10 @@ pub fn percent(beam: Beam, x: Mm) -> F64 { (F64(x) * 100.0 / F64(beam.length()))
 
 // How far it is from x to the nearest of the others, as a percentage of the beam.
 pub fn room_at(beam: Beam, x: Mm, all: [Mm]) -> F64 {
-  percent(beam, all.filter(other => other != x).map(other => (other - x).abs()).min() else beam.length())
+  percent(
+    beam,
+    all.filter(other => other != x).map(other => (other - x).abs()).min() else beam.length(),
+  )
 }
 
 // The values at the top and the bottom of the box.

@@ -30,10 +30,14 @@ pub view Elevation(report: Report, scenario: Scenario, response: Response?) {
 
   fn take_hold(event: PointerEvent) {
     (some(way), some(placement), 0) = (@route, scenario.placement, event.button) else return
-    @grip = way.grip(placement.front, length_of(event.x, event), length_of(overhang, event))
-
-    // A finger may only be starting to scroll the page.
-    if not event.touch { drag(event) }
+    (front, x) = (placement.front, length_of(event.x, event))
+    if way.covers(front, x, length_of(overhang, event)) {
+      @grip = front - x
+    } else if not event.touch {
+      // A click beside the vehicle takes it by its middle. A finger there is only scrolling.
+      @grip = (front - way.rear(front)) / 2
+      drag(event)
+    }
   }
 
   fn drag(event: PointerEvent) {

@@ -25,9 +25,16 @@ pub view Loads(beam: Beam, loads: [Load]) {
     </pattern>
   </defs>
   for i, strip in strips key i {
-    <StripLoad beam={beam} strip={strip} room={room_at(beam, strip.over.middle(), strips.map(it => it.over.middle()))} height={7.0 + 9.0 * strip.intensity.abs() / heaviest}/>
+    <StripLoad
+      beam={beam}
+      strip={strip}
+      room={room_at(beam, strip.over.middle(), strips.map(it => it.over.middle()))}
+      height={7.0 + 9.0 * strip.intensity.abs() / heaviest}
+    />
   }
+
   forces = forces_of(loads)
+
   for x, force in forces {
     <At beam={beam} x={x} class="point-load">
       <path
@@ -54,7 +61,9 @@ view StripLoad(beam: Beam, strip: Strip, room: F64, height: F64) {
       height={height}
       fill={if strip.intensity < 0.0 { "url(#up)" } else { "url(#down)" }}
     />
-    <text style.--room={room} x="50%" y={strip_base - height - 4.0}>"{plain(strip.intensity)} kN/m"</text>
+    <text style.--room={room} x="50%" y={strip_base - height - 4.0}>
+      "{plain(strip.intensity)} kN/m"
+    </text>
   </svg>
 }
 
@@ -95,7 +104,9 @@ pub view Reactions(beam: Beam, reactions: [Reaction]) {
     force = fixed(reaction.force, 1)
     is_uplift = force.starts_with("−")
     <At beam={beam} x={reaction.x} class="reaction" class.uplift={is_uplift}>
-      <text y="71" style.--room={room_at(beam, reaction.x, reactions.map(it => it.x))}>"{if is_uplift { "↓" } else { "↑" }} {force}"</text>
+      <text y="71" style.--room={room_at(beam, reaction.x, reactions.map(it => it.x))}>
+        "{if is_uplift { "↓" } else { "↑" }} {force}"
+      </text>
     </At>
   }
 }

@@ -80,7 +80,14 @@ view Mistakes(mistakes: [Mistake], are_blocking: Bool) {
     }
   >
     <ul class="mistakes">
-      for i, mistake in mistakes key i { <li><b>"Line {mistake.line}"</b>" {mistake.message}"</li> }
+      for i, mistake in mistakes key i {
+        <li>
+          <button class="link" on.click={source.go_to_line(mistake.line)}>
+            "Line {mistake.line}"
+          </button>
+          " {mistake.message}"
+        </li>
+      }
     </ul>
   </Notice>
 }

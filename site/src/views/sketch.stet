@@ -27,7 +27,9 @@ pub view Sketch(beam: Beam, children: view(), ...svg) {
         y2={deck + 46.0}
       />
       <At beam={beam} x={span.middle()}>
-        <text class="span-length" y="41" style.--room={percent(beam, span.length())}>{distance(span.length())}</text>
+        <text class="span-length" y="41" style.--room={percent(beam, span.length())}>
+          {distance(span.length())}
+        </text>
       </At>
     }
     for joint in beam.joints key joint.x {

@@ -1,4 +1,4 @@
-title Canal bridge, with a pier that settles
+title Canal bridge, with a sinking pier
 
 spans 15 15
 supports spring 400000 roller fixed
