@@ -65,7 +65,8 @@ test "an empty page says how to start" {
 }
 
 test "the statements are still there after a reload" {
-  tab = open_with("title Kept\n{simple_span}")
+  tab = open_with("")
+  retype(tab, "title Kept\n{simple_span}")
   tab.reload()
   wait(1s)
   expect tab.value("Statements") == "title Kept\n{simple_span}" and tab.texts(css("h2")) == ["Kept"]
@@ -81,7 +82,8 @@ test "a mistake leads to the end of its line" {
 
 test "two tabs each keep their own bridge, and the last edit is the one that's saved" {
   first = open_with("title One\n{simple_span}")
-  second = open_with("title Two\n{simple_span}")
+  second = open_tab("/")
+  retype(second, "title Two\n{simple_span}")
   expect first.texts(css("h2")) == ["One"] and second.texts(css("h2")) == ["Two"]
   first.reload()
   wait(1s)

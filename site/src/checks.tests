@@ -52,3 +52,13 @@ test "no difference is left beside a line that has moved, or on a beam that isn'
   wait(1s)
   expect tab.count(css(".margin button, .summary, #checks")) == 0
 }
+
+test "the margin keeps its place on a long sheet that's been scrolled" {
+  tab = open_with("{carted_span}{"# A note\n".repeat(70)}check sagging = 405")
+  tab.click(css(".margin button"))
+  (note, line) = (
+    tab.bounding_box(css(".margin button")),
+    tab.bounding_box(css(".code-layers > * > *", text: "check sagging = 405")),
+  )
+  expect line.y <= note.y and note.y + note.height <= line.y + line.height and note.y < 800.0
+}

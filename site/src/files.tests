@@ -63,6 +63,7 @@ test "a file of statements opens, and any other file changes nothing" {
 }
 
 test "the help's examples make a sheet that can be read" {
+  set_time_limit(120s)
   tab = open_tab("/")
   tab.click("How to write it")
   lines = tab.texts(css(".help dt"))

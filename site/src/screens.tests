@@ -26,7 +26,7 @@ test "a printout has the whole sheet and its statements, and no controls" {
 
 test "no two labels overlap on a beam of many spans" {
   tab = open_with("spans 3 12 x 20 1\nsupports free pin 12 x roller free\nstiffness 1e6\nudl 30")
-  for labels in [".peak span", ".reaction text", ".span-length"] {
+  for labels in [".peak span", ".reaction text", ".span-length", ".joint-name"] {
     boxes = tab.bounding_boxes(css(labels)).filter(box => box.width > 0.0)
     expect boxes.size > 5
     for i, box in boxes { expect not boxes[..i].any(other => other.overlaps(box)) }

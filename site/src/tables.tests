@@ -68,3 +68,11 @@ test "the reactions in view are added up against the loads, and the tolerance is
 test "the step that was used is stated" {
   expect open_with("{carted_span}step 0.25").has_text(css("#basis"), "in steps of 0.25 m.")
 }
+
+test "the extremes can be narrowed to one kind" {
+  tab = open_with(carted_span)
+  tab.click(css("#extremes header button", text: "Extreme"))
+  tab.click(css("label:has(input[type=checkbox])", showing: "Sagging"))
+  expect rows_of(tab, "#extremes")
+    == ["Span 1|Sagging|405.0 kN·m|4.5 m|Cart|front at 8.5 m, going right"]
+}

@@ -1,5 +1,6 @@
 // Helpers for the page's tests.
-import test_tabs { BrowserTab, css, open_tab, wait }
+import json
+import test_tabs { BrowserTab, css, open_blank_tab, wait }
 
 // Types the statements, and waits for the sheet to catch up.
 pub fn retype(tab: BrowserTab, statements: Str) {
@@ -7,9 +8,12 @@ pub fn retype(tab: BrowserTab, statements: Str) {
   wait(1s)
 }
 
-pub fn open_with(statements: Str) -> BrowserTab {
-  tab = open_tab("/")
-  retype(tab, statements)
+// Opens the page as if these had been left there last time, which is quicker than typing them.
+pub fn open_with(statements: Text) -> BrowserTab {
+  tab = open_blank_tab()
+  tab.store(:local, "statements", json.encode(statements))
+  tab.visit("/")
+  wait(1s)
   tab
 }
 

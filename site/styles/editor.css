@@ -32,7 +32,7 @@
   line-height: var(--line-height);
 }
 
-.ruled mark {
+.ruled .is-marked {
   background: color-mix(in srgb, var(--fault) 14%, transparent);
   text-decoration: underline wavy var(--fault);
 }
@@ -40,10 +40,6 @@
 .margin {
   position: relative;
   border-left: 1px solid var(--rule);
-}
-
-.ruled:has(textarea:focus) .margin {
-  border-color: var(--primary);
 }
 
 .margin.behind .verdict {

@@ -86,11 +86,11 @@ pub fn Line.amount(edit self, quantity: Quantity) -> F64 {
   if digits.has(',') {
     fail @blame(
       first,
-      "A number can't have a comma in it. Write 1200 or 1.2, or put a space between two numbers.",
+      "A number can’t have a comma in it. Write 1200 or 1.2, or put a space between two numbers.",
     )
   }
 
-  value = digits.to_float() else fail @blame(first, "“{digits}” isn't a number.")
+  value = digits.to_float() else fail @blame(first, "“{digits}” isn’t a number.")
   if not quantity.unit.is_empty() { @unit(quantity.unit) }
   if not (quantity.low <= value <= quantity.high) {
     range =

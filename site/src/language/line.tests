@@ -35,7 +35,7 @@ test "another unit is refused, and not ignored" {
 test "a mistake points at what's wrong" {
   expect complaint("10 0 m 5", :span) == ("0 m", "Expected a span from 0.1 to 500 m.")
   expect complaint("1e999", :span).0 == "1e999"
-  expect complaint("1.2.3", :span) == ("1.2.3", "“1.2.3” isn't a number.")
+  expect complaint("1.2.3", :span) == ("1.2.3", "“1.2.3” isn’t a number.")
   expect complaint("10 über", :span) == ("über", "Expected a span, but found “über”.")
   expect complaint("3 x", :span) == ("x", "Expected a span after this.")
 }

@@ -6,10 +6,10 @@ import ../sheet/plot { Diagram }
 import ../sheet/wording { scope_name }
 import ../viewing
 import ./basis { Basis, Equilibrium }
-import ./extremes { Extremes }
 import ./checks { Checks }
 import ./diagram { DiagramView }
 import ./elevation { Elevation }
+import ./extremes { Extremes }
 
 pub view Results(report: Report, tolerance: F64) {
   var pointed: Mm? = none

@@ -1,12 +1,12 @@
 // The calculation sheet: its title, and then the results or the reason that there are none.
 import icons { Icon }
 import extra/code_view
-import ../work { Worked }
 import ../engine/beam { Beam }
 import ../engine/stability { Weakness }
 import ../language/line { Mistake }
 import ../sheet/wording { explain }
 import ../source
+import ../work { Worked }
 import ./checks { Summary }
 import ./results { Results }
 import ./sketch { Movement, Sketch }

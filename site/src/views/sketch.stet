@@ -2,7 +2,7 @@
 // else is in pixels, so it fits any screen without being measured, and its symbols keep their size.
 import ../engine/beam { Beam, Joint, Mm }
 import ../engine/stability { Mechanism }
-import ../sheet/plot { percent }
+import ../sheet/plot { percent, room_at }
 import ../sheet/wording { distance }
 
 // The top of the beam, in pixels from the top of the drawing.
@@ -33,13 +33,15 @@ pub view Sketch(beam: Beam, children: view(), ...svg) {
       </At>
     }
     for joint in beam.joints key joint.x {
-      <At beam={beam} x={joint.x}><JointSymbol joint={joint}/></At>
+      <At beam={beam} x={joint.x}>
+        <JointSymbol joint={joint} letter_shift={shift_for(beam, joint.x)}/>
+      </At>
     }
     children()
   </svg>
 }
 
-view JointSymbol(joint: Joint) {
+view JointSymbol(joint: Joint, letter_shift: F64) {
   <g class="support" transform="translate(0 {depth})">
     match joint.support {
       :free => {}
@@ -57,9 +59,16 @@ view JointSymbol(joint: Joint) {
   </g>
   if joint.is_hinge { <circle class="hinge" cy={depth / 2.0} r="5.5"/> }
   if joint.name is some(name) {
-    <circle class="grid-mark" cy="46" r="9"/>
-    <text class="joint-name" y="50">{name}</text>
+    <circle class="grid-mark" cx={letter_shift} cy="46" r="9"/>
+    <text class="joint-name" x={letter_shift} y="50">{name}</text>
   }
+}
+
+// The letter at the tip of a very short overhang moves outward, to clear its neighbour's.
+fn shift_for(beam: Beam, x: Mm) -> F64 {
+  ends = beam.spans().flat_map(span => [span.from, span.to])
+  if room_at(beam, x, ends) > 3.0 { return 0.0 }
+  if x == 0 { -16.0 } else if x == beam.length() { 16.0 } else { 0.0 }
 }
 
 // The way that an unsupported beam would go.
