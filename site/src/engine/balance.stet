@@ -18,13 +18,14 @@ pub fn Tally.residual(self) -> F64 { (@applied - @resisted).abs() }
 pub type Balance {
   pub readonly loads: List<Load>,
   pub readonly reactions: List<Reaction>,
+  pub readonly length: Mm,
   pub readonly forces: Tally,
   pub readonly moments: Tally,
 }
   claim (@loads.sum(load => load.force()) - @reactions.sum(reaction => reaction.force)).abs()
     <= 0.001 + 0.000_001 * @loads.sum(load => load.force().abs())
   claim (@loads.sum(load => load.moment()) - @reactions.sum(resisting_moment)).abs()
-    <= @moments.tolerance
+    <= (0.001 + 0.000_001 * @loads.sum(load => load.force().abs())) * (F64(@length) / 1000.0)
 
 // Returns none if they don't balance. Moments are taken about the left end, and their tolerance is
 // that of the forces, acting at the far end.
@@ -36,7 +37,7 @@ pub fn Balance.check(
   claim if result is some(balance) {
     identical(balance.loads, loads)
       and identical(balance.reactions, reactions)
-      and identical(balance.moments.tolerance, balance.forces.tolerance * metres(length))
+      and balance.length == length
   }
 
   forces = Tally {
@@ -53,7 +54,7 @@ pub fn Balance.check(
 
   // A residual that's not a number fails this test too.
   if forces.residual() <= forces.tolerance and moments.residual() <= moments.tolerance {
-    Balance { loads, reactions, forces, moments }
+    Balance { loads, reactions, length, forces, moments }
   } else {
     none
   }

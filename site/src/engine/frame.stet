@@ -91,7 +91,9 @@ fn stiffness_matrix(beam: Beam, members: [Member], is_held: [Bool]) -> List<List
 
 // Returns none if rounding has spoiled the answer, so that its reactions don't balance the loads.
 pub fn Frame.solve(self, take loads: List<Load>) -> Solution? {
-  claim if result is some(solution) { identical(solution.balance.loads, loads) }
+  claim if result is some(solution) {
+    identical(solution.balance.loads, loads) and solution.balance.length == @beam.length()
+  }
 
   equivalents = @members.map(member => member.equivalent_loads(loads))
   movements = @equations.solve(@right_side(loads, equivalents))

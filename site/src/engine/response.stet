@@ -39,7 +39,9 @@ pub type Response {
 
 // Returns none if the reactions don't balance.
 pub fn respond(frame: Frame, take loads: List<Load>) -> Response? {
-  claim if result is some(response) { identical(response.balance.loads, loads) }
+  claim if result is some(response) {
+    identical(response.balance.loads, loads) and response.balance.length == frame.beam.length()
+  }
 
   solution = try frame.solve(loads)
   var pieces = List<Piece>()
