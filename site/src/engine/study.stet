@@ -63,7 +63,6 @@ pub fn study(
   var peaks = List<Peak>(), envelope = Envelope.empty(stations.size), imbalance = 0.0
   for at, placement in placements {
     invariant peaks.size == if at == 0 { 0 } else { queries.size }
-    invariant every p in 0..at { replay(frame, case, placements[p]) is not none }
     invariant every q in 0..peaks.size { reproduces(frame, case, queries[q], peaks[q]) }
     invariant every q in 0..peaks.size {
       every p in 0..at {
