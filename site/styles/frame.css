@@ -31,15 +31,6 @@
   background: var(--desk);
 }
 
-.top-bar label {
-  position: relative;
-  display: inline-flex;
-}
-
-.top-bar label:has(:focus-visible) {
-  outline: 2px solid var(--primary);
-}
-
 dialog.help {
   width: min(34rem, 100vw);
   padding: 20px 24px;

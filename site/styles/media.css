@@ -23,11 +23,11 @@
     white-space: normal;
   }
 
-  .top-bar > :is(button, label) {
+  .top-bar > button {
     padding-inline: 9px;
   }
 
-  .top-bar > :is(button, label) > span {
+  .top-bar > button > span {
     display: none;
   }
 

@@ -1,5 +1,6 @@
 // The page's name, and what can be done with a sheet as a whole.
 import icons { Icon }
+import uploads
 import widgets/dialog
 import widgets/menus
 import ../language/statements { Keyword, Topic }
@@ -8,9 +9,6 @@ import ../source
 
 pub view TopBar() {
   var shows_help = false
-
-  // A new key replaces the field, so that the same file can be chosen again.
-  var files_chosen = 0
 
   <header class="top-bar">
     <h1>
@@ -22,19 +20,9 @@ pub view TopBar() {
         <menus.MenuItem on.click={source.open_example(example)}>{example.label}</menus.MenuItem>
       }
     </menus.Menu>
-    <label class="button ghost">
+    <uploads.FileButton class="ghost" aria-label="Open" multiple={false} on.files={for file in value { source.open_file(file) }}>
       <Icon name={icons.folder_open}/><span>"Open"</span>
-      <input
-        type="file"
-        class="sr-only"
-        aria-label="Open"
-        key={@files_chosen}
-        on.change={
-          for file in event.files { source.open_file(file) }
-          @files_chosen += 1
-        }
-      />
-    </label>
+    </uploads.FileButton>
     <button class="ghost" aria-label="Download" on.click={source.download()}>
       <Icon name={icons.download}/><span>"Download"</span>
     </button>
