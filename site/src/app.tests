@@ -89,3 +89,12 @@ test "two tabs each keep their own bridge, and the last edit is the one that's s
   wait(1s)
   expect first.texts(css("h2")) == ["Two"]
 }
+
+test "a mechanism is drawn the way that it would move" {
+  tab = open_with("spans 10\nsupports pin roller\nstiffness 1e5\nhinge at 4")
+  ends = ["x1", "y1", "x2", "y2"]
+  expect ends.map(it => tab.attribute(css(".movement[x1='0%']"), it))
+    == ["0%", "100.5", "40%", "128.5"]
+  expect ends.map(it => tab.attribute(css(".movement[x1='40%']"), it))
+    == ["40%", "128.5", "100%", "100.5"]
+}

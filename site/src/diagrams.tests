@@ -32,6 +32,15 @@ test "the envelope is the worst at each section" {
 
   // At midspan the most is 150 × 2.5 + 50 × 0.5 = 400 kN·m, which is 98.77% of 405.
   expect heights(tab, ".moment .envelope", 50.0) == [98.77, 0.0]
+
+  // The shear there runs from 75 + 5 = 80 kN to -80 kN, on a scale of ±180.
+  expect heights(tab, ".shear .envelope", 50.0).map(y => y.round()) == [28.0, 72.0]
+
+  // Dead stands still, so its envelope is just its curve.
+  tab.click(role(:tab, "Dead"))
+  expect heights(tab, ".moment .envelope", 25.0) == [75.0, 75.0]
+  expect heights(tab, ".shear .envelope", 25.0) == [25.0, 25.0]
+  expect heights(tab, ".deflection .envelope", 25.0) == [71.25, 71.25]
 }
 
 test "clicking a peak shows the case and the position that caused it" {
@@ -86,6 +95,7 @@ test "pointing at one diagram reads them all there" {
 
   // A carries 90 kN. The deflection adds up Pbx(L² - b² - x²)/6LEI for the two axles.
   expect tab.texts(css(".readout")) == ["at 3 m: 90.0", "at 3 m: 270.0", "at 3 m: 28.39"]
+  expect tab.attribute(css(".shear .cursor"), "d") == "M30 -12 V112"
   tab.hover(css("h1"))
   expect tab.texts(css(".moment .readout")) == ["at 4.5 m: 405.0"]
 }

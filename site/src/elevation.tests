@@ -19,6 +19,7 @@ test "clicking a peak places the vehicle where it caused it, and the reactions f
   expect wheels(tab) == ["59.99%", "99.99%"]
     and tab.texts(css(".reaction")) == ["↑ 20.0", "↑ 180.0"]
   expect tab.attribute(css(".cab g"), "transform") == "scale(-1 1)"
+  expect ["x", "width"].map(it => tab.attribute(css("rect.body"), it)) == ["59.99%", "40%"]
   tab.click(role(:tab, "Dead"))
   expect wheels(tab).is_empty() and tab.texts(css(".reaction")) == ["↑ 50.0", "↑ 50.0"]
 }
@@ -144,4 +145,13 @@ test "edits that land during a drive leave the latest one's results" {
   tab.type("Statements", "{simple_span}udl 2")
   wait(3s)
   expect shown(tab) == "Loads, no vehicle" and tab.texts(css(".reaction")) == ["↑ 10.0", "↑ 10.0"]
+}
+
+test "a vehicle that faces left drives from the right" {
+  tab = open_with(carted_span)
+  tab.set_frame_rate(5)
+  tab.click("Turn round")
+  tab.click("Drive across")
+  wait(2200ms)
+  expect 6.1 < (tab.value("Front axle, m").to_float() else 0.0) < 6.9
 }

@@ -74,3 +74,10 @@ test "the help's examples make a sheet that can be read" {
   retype(tab, (["case Dead", "stiffness 1e6"] + rest + combinations).join("\n"))
   expect tab.count(css(".first-mistake")) == 0 and tab.count(css(".margin button")) == 1
 }
+
+test "another sheet opens on all cases, even if it has a case of the same name" {
+  tab = open_with(Example.settlement.text)
+  tab.click(role(:tab, "Dead"))
+  choose(tab, :overbridge)
+  expect tab.texts(css("[role=tab][aria-selected=true]")) == ["All cases"]
+}

@@ -65,8 +65,13 @@ test "the reactions in view are added up against the loads, and the tolerance is
   )
 }
 
-test "the step that was used is stated" {
-  expect open_with("{carted_span}step 0.25").has_text(css("#basis"), "in steps of 0.25 m.")
+test "the step and the number of loadings are stated" {
+  tab = open_with("{carted_span}step 5")
+  expect tab.has_text(css("#basis"), "in steps of 5 m.")
+
+  // Each way, two axles stop three times at each end, and only the step to 5 m is anywhere new. The
+  // other two loadings are Dead, and the cart off the beam.
+  expect tab.has_text(css(".tolerance"), "for 28 loadings")
 }
 
 test "the extremes can be narrowed to one kind" {

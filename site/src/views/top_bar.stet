@@ -20,7 +20,12 @@ pub view TopBar() {
         <menus.MenuItem on.click={source.open_example(example)}>{example.label}</menus.MenuItem>
       }
     </menus.Menu>
-    <uploads.FileButton class="ghost" aria-label="Open" multiple={false} on.files={for file in value { source.open_file(file) }}>
+    <uploads.FileButton
+      class="ghost"
+      aria-label="Open"
+      multiple={false}
+      on.files={for file in value { source.open_file(file) }}
+    >
       <Icon name={icons.folder_open}/><span>"Open"</span>
     </uploads.FileButton>
     <button class="ghost" aria-label="Download" on.click={source.download()}>
