@@ -26,6 +26,17 @@ pub type Balance {
     <= 0.001 + 0.000_001 * @loads.sum(load => load.force().abs())
   claim (@loads.sum(load => load.moment()) - @reactions.sum(resisting_moment)).abs()
     <= (0.001 + 0.000_001 * @loads.sum(load => load.force().abs())) * (F64(@length) / 1000.0)
+  // The sums and the tolerances that the sheet prints are those very ones.
+  claim identical(@forces, Tally {
+    applied: @loads.sum(load => load.force()),
+    resisted: @reactions.sum(reaction => reaction.force),
+    tolerance: 0.001 + 0.000_001 * @loads.sum(load => load.force().abs()),
+  })
+  claim identical(@moments, Tally {
+    applied: @loads.sum(load => load.moment()),
+    resisted: @reactions.sum(resisting_moment),
+    tolerance: @forces.tolerance * (F64(@length) / 1000.0),
+  })
 
 // Returns none if they don't balance. Moments are taken about the left end, and their tolerance is
 // that of the forces, acting at the far end.

@@ -32,6 +32,8 @@ pub data Case { name: Text, loads: List<Load> = [], vehicle: Vehicle? = none }
 
 // An axle that's off the beam doesn't load it.
 pub fn Case.loads_at(self, placement: Placement?, beam: Beam) -> List<Load> {
+  claim identical(result, @loads + axle_loads(self, placement, beam))
+
   var loads = @loads
   if @vehicle is some(vehicle) and placement is some(placed) {
     for axle in vehicle.axles {
@@ -41,6 +43,23 @@ pub fn Case.loads_at(self, placement: Placement?, beam: Beam) -> List<Load> {
   }
 
   loads
+}
+
+// A point load for each axle that's on the beam. This shares no code with `loads_at`, so that a
+// slip in where an axle stands can't get into both.
+pub spec fn axle_loads(case: Case, placement: Placement?, beam: Beam) -> [Load] {
+  (some(vehicle), some(placed)) = (case.vehicle, placement) else return []
+  vehicle.axles
+    .filter(axle => 0 <= place_of(axle, placed) <= beam.joints[beam.joints.size - 1].x)
+    .map(axle => Load.point(place_of(axle, placed), axle.weight))
+}
+
+// The other axles trail the front one.
+spec fn place_of(axle: Axle, placement: Placement) -> Int {
+  match placement.heading {
+    :right => placement.front - axle.behind
+    :left => placement.front + axle.behind
+  }
 }
 
 // The positions to try, which are just none for a case that has no vehicle.

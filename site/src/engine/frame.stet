@@ -89,10 +89,22 @@ fn stiffness_matrix(beam: Beam, members: [Member], is_held: [Bool]) -> List<List
   matrix
 }
 
+// Each support has one reaction and nothing else has any, and only a fixed one resists turning.
+// Otherwise the loads could be balanced by something that isn't there.
+pub spec fn are_at_supports(reactions: [Reaction], joints: [Joint]) -> Bool {
+  supports = joints.filter(joint => joint.support is not :free)
+  reactions.size == supports.size and every i in 0..supports.size {
+    reactions[i].x == supports[i].x
+      and (supports[i].support is :fixed or reactions[i].moment == 0.0)
+  }
+}
+
 // Returns none if rounding has spoiled the answer, so that its reactions don't balance the loads.
 pub fn Frame.solve(self, take loads: List<Load>) -> Solution? {
   claim if result is some(solution) {
-    identical(solution.balance.loads, loads) and solution.balance.length == @beam.length()
+    identical(solution.balance.loads, loads)
+      and solution.balance.length == @beam.length()
+      and are_at_supports(solution.balance.reactions, @beam.joints)
   }
 
   equivalents = @members.map(member => member.equivalent_loads(loads))
@@ -135,8 +147,12 @@ fn Frame.reactions(
   movements: [F64],
   members: [MemberState],
 ) -> List<Reaction> {
+  claim are_at_supports(result, @beam.joints)
+
   var reactions = List<Reaction>()
   for i, joint in @beam.joints {
+    invariant are_at_supports(reactions, @beam.joints[..i])
+
     left: Ends = if i > 0 { members[i - 1].forces } else { [0.0; 4] }
     right: Ends = if i < members.size { members[i].forces } else { [0.0; 4] }
     force = match joint.support {

@@ -1,8 +1,8 @@
 // The results for a whole bridge. Every extreme that the sheet shows comes from `Report.extreme`.
 import ./beam { Beam, Mm }
-import ./cases { Case, Placement }
+import ./cases { Case, Placement, axle_loads }
 import ./envelope { Envelope, Station, stations_for }
-import ./frame { Frame }
+import ./frame { Frame, are_at_supports }
 import ./response { Query, Reading, Response }
 import ./stability { Weakness, find_weakness }
 import ./study { Peak, Study, Unbalanced, is_no_worse, replay, reproduces, severity }
@@ -85,6 +85,15 @@ pub fn Report.new(bridge: Bridge, queries: [Query]) -> Report fails Weakness | U
 
 // What the page draws when it's asked for a scenario.
 pub fn Report.replay(self, scenario: Scenario) -> Response? {
+  // The beam's own supports balance the case's own loads, and each axle that's on the beam.
+  claim if result is some(response) {
+    case = @cases[scenario.case]
+    balance = response.balance
+    identical(balance.loads, case.loads + axle_loads(case, scenario.placement, @frame.beam))
+      and are_at_supports(balance.reactions, @frame.beam.joints)
+      and balance.length == @frame.beam.length()
+  }
+
   replay(@frame, @cases[scenario.case], scenario.placement)
 }
 

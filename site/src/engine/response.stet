@@ -1,7 +1,7 @@
 // All that one loading does to the beam, and the questions that can be asked of it.
 import ./balance { Balance }
 import ./beam { Mm, Stretch }
-import ./frame { Frame, MemberState, force_at }
+import ./frame { Frame, MemberState, are_at_supports, force_at }
 import ./loads { Load }
 import ./member { Member }
 import ./piece { Curve, Piece, Start }
@@ -40,7 +40,9 @@ pub type Response {
 // Returns none if the reactions don't balance.
 pub fn respond(frame: Frame, take loads: List<Load>) -> Response? {
   claim if result is some(response) {
-    identical(response.balance.loads, loads) and response.balance.length == frame.beam.length()
+    identical(response.balance.loads, loads)
+      and response.balance.length == frame.beam.length()
+      and are_at_supports(response.balance.reactions, frame.beam.joints)
   }
 
   solution = try frame.solve(loads)
