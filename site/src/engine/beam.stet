@@ -16,7 +16,7 @@ pub data Joint { x: Mm, support: Support = :free, is_hinge: Bool = false, name: 
 pub fn Joint.is_supported(self) -> Bool { @support is not :free }
 
 // A length of the beam, or one section of it if `from` and `to` are the same.
-pub data Stretch { from: Mm, to: Mm }
+pub data Stretch { from: Mm, to: Mm } where from <= to
 
 pub fn Stretch.length(self) -> Mm { @to - @from }
 
@@ -24,7 +24,10 @@ pub fn Stretch.middle(self) -> Mm { (@from + @to) / 2 }
 
 // Member i runs from joint i to joint i + 1, and `stiffness[i]` is its EI in kN·m².
 pub data Beam { joints: List<Joint>, stiffness: List<F64> }
-  where joints.size >= 2 and stiffness.size == joints.size - 1 and are_in_order(joints)
+  where joints.size >= 2
+    and stiffness.size == joints.size - 1
+    and joints[0].x == 0
+    and are_in_order(joints)
 
 fn are_in_order(joints: [Joint]) -> Bool {
   every later in 1..joints.size {

@@ -14,6 +14,13 @@ pub type Frame {
   equations: band.Factored,
 }
   claim find_weakness(@beam) is none
+  claim lie_between_joints(@members, @beam)
+
+spec fn lie_between_joints(members: [Member], beam: Beam) -> Bool {
+  members.size == beam.joints.size - 1 and every i in 0..members.size {
+    members[i].over.from == beam.joints[i].x and members[i].over.to == beam.joints[i + 1].x
+  }
+}
 
 // How a member's ends have moved, in metres and radians, and the forces on them.
 pub data MemberState { moved: Ends, forces: Ends }
@@ -32,6 +39,8 @@ pub fn Frame.new(take beam: Beam) -> Frame fails Weakness {
 
 // Each joint has a drop and then a turn. At a hinge, the member on the left turns by itself.
 fn members_of(beam: Beam) -> List<Member> {
+  claim lie_between_joints(result, beam)
+
   var members = List<Member>(), first = 0
   for i, stiffness in beam.stiffness {
     is_hinged = beam.joints[i + 1].is_hinge

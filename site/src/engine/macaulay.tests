@@ -1,7 +1,8 @@
 // A second way to solve a beam, which shares no code with the engine. It integrates from the left
 // end by Macaulay's brackets, with the reactions and the kinks at hinges as unknowns.
-import ./beam { Beam, Mm }
+import ./beam { Beam, Mm, Stretch }
 import ./loads { Load }
+import ./response { Effect }
 
 // Adds `size` × <x - at>^power to the moment. A power of -1 is a kink, and -2 is a drop.
 data Term { at: F64, power: Int, size: F64 }
@@ -106,3 +107,23 @@ fn eliminate(take rows: List<List<F64>>) -> List<F64> {
 pub fn Model.shear(self, x: Mm) -> F64 { total(@beam, @terms, 0, F64(x) / 1000.0) }
 pub fn Model.moment(self, x: Mm) -> F64 { total(@beam, @terms, 1, F64(x) / 1000.0) }
 pub fn Model.deflection(self, x: Mm) -> F64 { total(@beam, @terms, 3, F64(x) / 1000.0) * 1000.0 }
+
+// The values that an effect has at x, as seen from within `over`. A curve may jump there, and a
+// section sees both sides of it, but nothing sees past the beam's ends.
+pub fn Model.values_at(self, effect: Effect, x: Mm, over: Stretch) -> List<F64> {
+  (which, scale) = match effect {
+    :shear => (0, 1.0)
+    :moment => (1, 1.0)
+    :deflection => (3, 1000.0)
+    :reaction => {
+      supports = @beam.joints.filter(joint => joint.support is not :free)
+      return if supports.find_where(joint => joint.x == x) is some(i) { [@reactions[i]] } else { [] }
+    }
+  }
+
+  seen = if over.from == over.to { Stretch { from: 0, to: @beam.length() } } else { over }
+  var places = List<F64>()
+  if x > seen.from { places.push(F64(x) / 1000.0 - 1e-10) }
+  if x < seen.to { places.push(F64(x) / 1000.0) }
+  places.map(place => total(@beam, @terms, which, place) * scale)
+}

@@ -117,6 +117,7 @@ pub fn Report.extreme(self, query: Query, scope: Scope) -> Extreme? {
       and (scenario.placement is none) == (@cases[scenario.case].vehicle is none)
       and @replay(scenario) is some(response)
       and identical(response.read(query), extreme.reading)
+      and response.bears_out(query, extreme.reading)
   }
 
   // Nothing that was tried is worse than what's reported.

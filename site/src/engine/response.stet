@@ -36,6 +36,16 @@ pub type Response {
   pub readonly pieces: List<Piece>,
   turns: List<List<Mm>>,
 }
+  claim @balance.length > 0 and run_end_to_end(@pieces, 0, @balance.length)
+
+// With no gap and no overlap.
+spec fn run_end_to_end(pieces: [Piece], from: Mm, to: Mm) -> Bool {
+  if pieces.is_empty() { return from == to }
+  pieces[0].over.from == from
+    and pieces[pieces.size - 1].over.to == to
+    and (every piece in pieces { piece.over.from < piece.over.to })
+    and every i in 1..pieces.size { pieces[i - 1].over.to == pieces[i].over.from }
+}
 
 // Returns none if the reactions don't balance.
 pub fn respond(frame: Frame, take loads: List<Load>) -> Response? {
@@ -48,6 +58,8 @@ pub fn respond(frame: Frame, take loads: List<Load>) -> Response? {
   solution = try frame.solve(loads)
   var pieces = List<Piece>()
   for i, member in frame.members {
+    invariant run_end_to_end(pieces, 0, frame.beam.joints[i].x)
+
     pieces.append(pieces_of(member, solution.members[i], solution.balance.loads))
   }
 
@@ -55,6 +67,8 @@ pub fn respond(frame: Frame, take loads: List<Load>) -> Response? {
 }
 
 fn pieces_of(member: Member, state: MemberState, loads: [Load]) -> List<Piece> {
+  claim run_end_to_end(result, member.over.from, member.over.to)
+
   var pieces = List<Piece>(), from = member.over.from
   var start = Start {
     shear: -state.forces[0],
@@ -64,6 +78,8 @@ fn pieces_of(member: Member, state: MemberState, loads: [Load]) -> List<Piece> {
   }
 
   while from < member.over.to {
+    invariant from <= member.over.to and run_end_to_end(pieces, member.over.from, from)
+
     over = Stretch { from, to: next_change(loads, from, member.over.to) }
     piece = Piece { over, stiffness: member.stiffness, intensity: intensity_on(loads, over), start }
     start = piece.end()
@@ -77,6 +93,8 @@ fn pieces_of(member: Member, state: MemberState, loads: [Load]) -> List<Piece> {
 
 // The first place past `from` where a load starts, stops or stands, or else `limit`.
 fn next_change(loads: [Load], from: Mm, limit: Mm) -> Mm {
+  claim if from < limit { from < result <= limit }
+
   var next = limit
   for load in loads {
     x = match load {
@@ -101,20 +119,40 @@ fn intensity_on(loads: [Load], piece: Stretch) -> F64 {
 // Where a curve jumps, a section reads both sides of the jump, and a length reads only its own.
 // A query that takes in no support has a reaction of zero.
 pub fn Response.read(self, query: Query) -> Reading {
+  claim @bears_out(query, result)
+
   var worst: Reading? = none
   if query.effect.curve is some(curve) {
     for i, piece in @pieces {
+      invariant match worst {
+        some(kept) => any it in @pieces { is_on(it, curve, query.over, kept) }
+        none => i == 0
+          or query.over.from < 0
+          or @pieces[i - 1].over.to < query.over.from
+          or (@pieces[i - 1].over.to == query.over.from and query.over.length() > 0)
+      }
+
       (from, to) = (max(piece.over.from, query.over.from), min(piece.over.to, query.over.to))
       if from > to or (from == to and query.over.length() > 0) { continue }
       keep_worse(edit worst, query, from, piece.value(curve, from))
       for x in @turns[i] {
+        invariant worst is some(kept) and any it in @pieces { is_on(it, curve, query.over, kept) }
+
         if from < x < to { keep_worse(edit worst, query, x, piece.value(curve, x)) }
       }
 
       keep_worse(edit worst, query, to, piece.value(curve, to))
     }
   } else {
-    for reaction in @balance.reactions {
+    for at, reaction in @balance.reactions {
+      invariant match worst {
+        some(kept) => query.over.from <= kept.x <= query.over.to
+          and any it in @balance.reactions { it.x == kept.x and identical(it.force, kept.value) }
+        none => every it in @balance.reactions[..at] {
+          not (query.over.from <= it.x <= query.over.to)
+        }
+      }
+
       if query.over.from <= reaction.x <= query.over.to {
         keep_worse(edit worst, query, reaction.x, reaction.force)
       }
@@ -122,6 +160,31 @@ pub fn Response.read(self, query: Query) -> Reading {
   }
 
   worst else Reading { x: query.over.from, value: 0.0 }
+}
+
+// A reading's section lies in the length that was asked about, and its value is the curve's value
+// there, or the reaction of the support that's there. So the zero that `read` falls back on is
+// never given for a curve on the beam, or for a length that has a support.
+pub spec fn Response.bears_out(self, query: Query, reading: Reading) -> Bool {
+  opaque
+
+  over = query.over
+  reactions = @balance.reactions
+  over.from <= reading.x <= over.to and match query.effect.curve {
+    some(curve) => over.from < 0
+      or over.to > @balance.length
+      or any piece in @pieces { is_on(piece, curve, over, reading) }
+    none => (every it in reactions { not (over.from <= it.x <= over.to) })
+      or any it in reactions { it.x == reading.x and identical(it.force, reading.value) }
+  }
+}
+
+// A piece that only touches the end of a length, from the next span, doesn't count.
+spec fn is_on(piece: Piece, curve: Curve, over: Stretch, reading: Reading) -> Bool {
+  piece.over.from <= reading.x <= piece.over.to
+    and over.from <= reading.x <= over.to
+    and (over.from == over.to or (piece.over.from < over.to and over.from < piece.over.to))
+    and identical(piece.value(curve, reading.x), reading.value)
 }
 
 // Values that differ by less than this differ only by rounding.

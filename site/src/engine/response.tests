@@ -70,3 +70,40 @@ test "any beam's reactions, curves and extremes agree with Macaulay's method" (s
     }
   }
 }
+
+// Loads and joints are half a metre apart, so a grid of an eighth lands on each and between them.
+test "any length or section reads a value that's there, and none there is worse" (seed: u32) {
+  var rng = random.new(seed)
+  beam = any_beam(edit rng)
+  loads = List.filled_by(rng.below(6), _ => any_load(edit rng, beam))
+  (response, model) = (response_of(beam, loads), model_of(beam, loads))
+  (a, b) = (250 * rng.below(beam.length() / 250 + 1), 250 * rng.below(beam.length() / 250 + 1))
+  joint = beam.joints[rng.below(beam.joints.size)].x
+  for (from, to) in [
+    (min(a, b), max(a, b)),
+    (min(a, joint), max(a, joint)),
+    (a, a),
+    (joint, joint),
+  ] {
+    over = Stretch { from, to }
+    grid = List.filled_by((to - from) / 125 + 1, i => from + 125 * i)
+    for effect in Effect.all {
+      values = grid.flat_map(x => model.values_at(effect, x, over))
+      if values.is_empty() { continue }
+      readings = [Sense.highest, :lowest, :largest].map(sense => response.read(Query {
+        effect,
+        sense,
+        over,
+      }))
+
+      for reading in readings {
+        there = model.values_at(effect, reading.x, over)
+        expect there.any(value => are_near([value], [reading.value], 1e-3))
+      }
+
+      (highest, lowest, largest) = (readings[0].value, readings[1].value, readings[2].value)
+      expect values.all(value => lowest - 1e-3 <= value <= highest + 1e-3)
+      expect are_near([largest.abs()], [max(highest, -lowest)])
+    }
+  }
+}

@@ -22,11 +22,13 @@ pub fn severity(sense: Sense, value: F64) -> Int {
   (sense.score(value) * 1e6).round().to_int_clamped()
 }
 
-// Solving the case afresh, with its vehicle where the peak says, gives the very same reading.
+// Solving the case afresh, with its vehicle where the peak says, gives the very same reading, which
+// is what the beam's curve or its support has there.
 pub spec fn reproduces(frame: Frame, case: Case, query: Query, peak: Peak) -> Bool {
   (peak.placement is none) == (case.vehicle is none)
     and replay(frame, case, peak.placement) is some(response)
     and identical(response.read(query), peak.reading)
+    and response.bears_out(query, peak.reading)
 }
 
 pub spec fn is_no_worse(
