@@ -2,7 +2,8 @@
 // "case" or "vehicle" line above it.
 import ../engine/cases { Axle, Case, Vehicle }
 import ../engine/loads { Load }
-import ./line { Line, Mistake, are_same_name, millimetres }
+import ../engine/names { all_cases, are_same_name }
+import ./line { Line, Mistake, millimetres }
 import ./places { Layout }
 import ./statements { Statement }
 
@@ -61,6 +62,10 @@ fn name_of(heading: Statement, earlier: [Case]) -> Text {
   name = line.name()
   if earlier.any(case => are_same_name(case.name, name)) {
     fail line.blame(1, "There’s already a case or a vehicle called “{name}”.")
+  }
+
+  if are_same_name(name, all_cases) {
+    fail line.blame(1, "“{all_cases}” is the tab for all of them, so this needs another name.")
   }
 
   name

@@ -1,5 +1,4 @@
 // Reads one line from left to right. What it can't read fails with a Mistake that points at it.
-import unicode
 import ../engine/beam { Mm }
 import ./quantities { Quantity, is_unit, unit_key }
 import ./tokens { Token, tokens_of }
@@ -74,8 +73,6 @@ pub fn Line.name(edit self) -> Text {
   while not @is_done() and not (@peek() is "=" | "+") { @skip() }
   @text_since(first)
 }
-
-pub fn are_same_name(a: Str, b: Str) -> Bool { unicode.name_key(a) == unicode.name_key(b) }
 
 // Reads a number, and its unit if that's written.
 pub fn Line.amount(edit self, quantity: Quantity) -> F64 {

@@ -51,6 +51,29 @@ test "no two cases share a name, and no case has two vehicles" {
     ]
 }
 
+test "names that would look alike on the sheet are the same name" {
+  for twin in [
+    "dead  load",
+    "Dead\tload",
+    "Dead\u{a0}load",
+    "Dead\u{2009}load",
+    "De\u{200b}ad load",
+  ] {
+    expect complaints("{two_spans}case Dead load\ncase {twin}")
+      == ["5, {twin}: There’s already a case or a vehicle called “{twin}”."]
+    expect read_script(
+      "{two_spans}case Deadload\ncase Dead load\ncheck sag under {twin} = 1"
+    ).quotes[0].scope == :only(1)
+  }
+}
+
+test "no case takes the name of the first tab, or of the loads above the first case" {
+  expect complaints("{two_spans}udl 1\ncase loads\nvehicle all  Cases") == [
+    "5, loads: There’s already a case or a vehicle called “loads”.",
+    "6, all  Cases: “All cases” is the tab for all of them, so this needs another name.",
+  ]
+}
+
 test "a vehicle has to be whole, and has nothing but axles" {
   expect complaints(
     "{two_spans}axles 5\nvehicle A\nvehicle B\naxles 1 2\nvehicle C\naxles 1\nudl 5\nvehicle D\naxles 1\naxles 2\ncase E = A"

@@ -1,6 +1,7 @@
 // The part of the sheet that a solved beam gets.
 import widgets/tabs
 import ../engine/beam { Mm }
+import ../engine/names { all_cases }
 import ../engine/report { Report }
 import ../sheet/plot { Diagram }
 import ../sheet/wording { scope_name }
@@ -54,6 +55,6 @@ view CaseTabs(report: Report) {
     selected={@open}
     on.select={viewing.open_case(value)}
   >
-    view label(name) { {name else "All cases"} }
+    view label(name) { {name else all_cases} }
   </tabs.Tabs>
 }
