@@ -1,6 +1,7 @@
 // Load cases, the vehicles that cross in them, and the positions that a crossing tries.
 import ./beam { Beam, Mm }
 import ./loads { Load }
+import ./names { are_same_name }
 
 // `behind` is the distance back from the front axle.
 pub data Axle { weight: F64, behind: Mm }
@@ -29,6 +30,15 @@ pub const waiting = Placement { front: -1, heading: :right }
 // A case has at most one vehicle, so one placement says all that there is to say about it. Its
 // loads and axles have their factors in them already.
 pub data Case { name: Text, loads: List<Load> = [], vehicle: Vehicle? = none }
+
+pub spec fn have_distinct_names(cases: [Case]) -> Bool {
+  every later in 0..cases.size {
+    every earlier in 0..later {
+      cases[earlier].name != cases[later].name
+        and not are_same_name(cases[earlier].name, cases[later].name)
+    }
+  }
+}
 
 // An axle that's off the beam doesn't load it.
 pub fn Case.loads_at(self, placement: Placement?, beam: Beam) -> List<Load> {

@@ -117,7 +117,11 @@ pub fn Model.values_at(self, effect: Effect, x: Mm, over: Stretch) -> List<F64> 
     :deflection => (3, 1000.0)
     :reaction => {
       supports = @beam.joints.filter(joint => joint.support is not :free)
-      return if supports.find_where(joint => joint.x == x) is some(i) { [@reactions[i]] } else { [] }
+      return if supports.find_where(joint => joint.x == x) is some(i) {
+        [@reactions[i]]
+      } else {
+        []
+      }
     }
   }
 

@@ -1,6 +1,6 @@
 // The results for a whole bridge. Every extreme that the sheet shows comes from `Report.extreme`.
 import ./beam { Beam, Mm }
-import ./cases { Case, Placement, axle_loads }
+import ./cases { Case, Placement, axle_loads, have_distinct_names }
 import ./envelope { Envelope, Station, stations_for }
 import ./frame { Frame, are_at_supports }
 import ./response { Query, Reading, Response }
@@ -8,7 +8,14 @@ import ./stability { Weakness, find_weakness }
 import ./study { Peak, Study, Unbalanced, is_no_worse, replay, reproduces, severity }
 
 // What's to be worked out. Vehicles move by `step`.
-pub data Bridge { beam: Beam, cases: List<Case>, step: Mm }
+pub type Bridge { pub readonly beam: Beam, pub readonly cases: List<Case>, pub readonly step: Mm }
+  claim have_distinct_names(@cases)
+
+pub fn Bridge.new(take beam: Beam, take cases: List<Case>, step: Mm) -> Bridge {
+  proved require have_distinct_names(cases)
+
+  Bridge { beam, cases, step }
+}
 
 // One loading: a case, by its index, and where its vehicle is if it has one.
 pub data Scenario { case: Size, placement: Placement? }
@@ -23,6 +30,7 @@ pub type Report {
   pub readonly stations: List<Station>,
   pub readonly studies: List<Study>,
 }
+  claim have_distinct_names(@cases)
   claim @studies.size == @cases.size
   claim every c in 0..@cases.size {
     answers(

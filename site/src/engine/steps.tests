@@ -21,7 +21,7 @@ fn any_report(edit rng: random.Rng) -> Report {
 
   loads = List.filled_by(rng.below(3), _ => any_load(edit rng, beam))
   cases: List<Case> = [Case { name: "Any", loads, vehicle: Vehicle { name: "Any", axles } }]
-  :solved(report) = Job(Bridge { step: usual_step(beam, cases), beam, cases }, []).run()
+  :solved(report) = Job(Bridge(beam, cases, usual_step(beam, cases)), []).run()
     else panic("a supported beam of ordinary proportions is solved")
   report
 }

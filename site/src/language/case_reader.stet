@@ -1,6 +1,6 @@
 // Builds the load cases and the vehicles. A load, or a list of axles, belongs to the nearest
 // "case" or "vehicle" line above it.
-import ../engine/cases { Axle, Case, Vehicle }
+import ../engine/cases { Axle, Case, Vehicle, have_distinct_names }
 import ../engine/loads { Load }
 import ../engine/names { all_cases, are_same_name }
 import ./line { Line, Mistake, millimetres }
@@ -21,8 +21,12 @@ pub fn read_cases(
   layout: Layout,
   edit mistakes: List<Mistake>,
 ) -> List<Case> {
+  claim have_distinct_names(result)
+
   var cases = List<Case>()
   for block in blocks_of(statements) {
+    invariant have_distinct_names(cases)
+
     name = name_of(block[0], cases) catch mistake {
       mistakes.push(mistake)
       continue
@@ -53,7 +57,11 @@ fn blocks_of(statements: [Statement]) -> List<List<Statement>> {
 
 // Names have to differ, or an extreme's case wouldn't be just one.
 fn name_of(heading: Statement, earlier: [Case]) -> Text {
-  if not (heading.keyword is :case | :vehicle) { return unnamed_case }
+  claim if succeeds {
+    every case in earlier { case.name != result and not are_same_name(case.name, result) }
+  }
+
+  if earlier.is_empty() and not (heading.keyword is :case | :vehicle) { return unnamed_case }
   if earlier.size == most_cases {
     fail heading.blame("A sheet can have up to {most_cases} cases.")
   }
@@ -86,6 +94,8 @@ fn read_case(
   layout: Layout,
   edit mistakes: List<Mistake>,
 ) -> Case {
+  claim result.name == name
+
   var case = Case { name }
   for statement in block {
     add_to(edit case, statement, earlier, layout) catch mistake { mistakes.push(mistake) }

@@ -1,6 +1,6 @@
 // Reads all that the checker has typed.
 import ../engine/beam { Beam, Mm, metres }
-import ../engine/cases { Case }
+import ../engine/cases { Case, have_distinct_names }
 import ../engine/quotes { Quote }
 import ../engine/report { Bridge }
 import ../engine/steps { least_step, usual_step }
@@ -63,12 +63,14 @@ fn Script.read_setting(edit self, statement: Statement) {
 }
 
 fn Script.assemble(edit self, beam: Beam, cases: [Case], statements: [Statement]) {
+  proved require have_distinct_names(cases)
+
   step = read_step(statements, beam, cases) catch mistake {
     @mistakes.push(mistake)
     return
   }
 
-  if @mistakes.is_empty() { @bridge = Bridge { beam, cases, step } }
+  if @mistakes.is_empty() { @bridge = Bridge(beam, cases, step) }
 }
 
 fn read_step(statements: [Statement], beam: Beam, cases: [Case]) -> Mm {

@@ -16,6 +16,10 @@ pub type Focus =
 pub data Choice { case: Text? = none, focus: Focus = :opening }
 
 pub fn Choice.scope(self, report: Report) -> Scope {
+  // A case's tab shows that case, and no other of the same name.
+  claim every c in 0..report.cases.size { (result == :only(c)) == (@case == report.cases[c].name) }
+  claim result is :all or any c in 0..report.cases.size { result == :only(c) }
+
   if report.cases.find_where(case => case.name == @case) is some(index) {
     :only(index)
   } else {
