@@ -110,6 +110,10 @@ pub type Scope = all | only(Size)
 
 pub fn Scope.covers(self, case: Size) -> Bool { self is :all or self == :only(case) }
 
+pub spec fn Scope.is_among(self, cases: [Case]) -> Bool {
+  if self is :only(case) { case < cases.size } else { true }
+}
+
 // Returns none if the query wasn't asked, or there's no case in the scope. In a tie, the earlier
 // case is named.
 pub fn Report.extreme(self, query: Query, scope: Scope) -> Extreme? {

@@ -9,6 +9,12 @@ import ./places { Layout }
 
 // Reads "sagging in span 2 under ULS = 3400".
 pub fn read_quote(take line: Line, layout: Layout, cases: [Case]) -> Quote {
+  claim if succeeds {
+    result.line == old line.number and result.scope.is_among(cases)
+  }
+
+  claim if fails mistake { mistake.line == old line.number }
+
   measure = read_measure(edit line)
   over = read_where(edit line, measure, layout)
   scope: Scope = if line.accept(["under"]) { :only(read_case_name(edit line, cases)) } else { :all }

@@ -9,27 +9,46 @@ import ./case_reader { read_cases }
 import ./line { Mistake }
 import ./places { Layout }
 import ./quote_reader { read_quote }
-import ./statements { Statement, statements_in }
+import ./statements { Statement, is_a_check, statements_in }
 
 // There's no bridge if a mistake could have changed it, which is any mistake but one in a "check"
 // line. The mistakes are in the order of their lines, and `tolerance` is a percentage.
-pub data Script {
-  title: Text = "",
-  bridge: Bridge? = none,
-  quotes: List<Quote> = [],
-  tolerance: F64 = 2.0,
-  mistakes: List<Mistake> = [],
+pub type Script {
+  pub readonly title: Text = "",
+  pub readonly bridge: Bridge? = none,
+  pub readonly quotes: List<Quote> = [],
+  pub readonly tolerance: F64 = 2.0,
+  pub readonly mistakes: List<Mistake> = [],
 }
+  claim if @bridge is some(bridge) {
+    every quote in @quotes { quote.scope.is_among(bridge.cases) }
+  }
 
 pub fn read_script(text: Str) -> Script {
+  // On a sheet that has a bridge, no "check" line is passed over in silence.
+  claim result.bridge is none or result.answers_each_check(text)
+
   var script = Script {}
   script.read(text) catch mistake { script.mistakes.push(mistake) }
   script.mistakes.sort_by(mistake => mistake.line)
   script
 }
 
+spec fn Script.answers_each_check(self, text: Str) -> Bool {
+  every index, words in text.lines() { not is_a_check(index + 1, words) or @answers(index + 1) }
+}
+
+// The line is quoted, or else it's listed as a mistake.
+spec fn Script.answers(self, line: Int) -> Bool {
+  (any quote in @quotes { quote.line == line }) or any mistake in @mistakes { mistake.line == line }
+}
+
 // Fails if it can't read the spans, since nearly every other statement depends on them.
 fn Script.read(edit self, text: Str) {
+  proved require @bridge is none and @quotes.is_empty()
+
+  claim @bridge is none or (succeeds and @answers_each_check(text))
+
   statements = statements_in(text, edit @mistakes)
   for statement in statements {
     @read_setting(statement) catch mistake { @mistakes.push(mistake) }
@@ -52,6 +71,8 @@ fn Script.read(edit self, text: Str) {
 }
 
 fn Script.read_setting(edit self, statement: Statement) {
+  claim identical(@bridge, old @bridge) and identical(@quotes, old @quotes)
+
   var line = copy statement.line
   match statement.keyword {
     :title => @title = line.rest()
@@ -63,7 +84,7 @@ fn Script.read_setting(edit self, statement: Statement) {
 }
 
 fn Script.assemble(edit self, beam: Beam, cases: [Case], statements: [Statement]) {
-  proved require have_distinct_names(cases)
+  proved require have_distinct_names(cases) and @bridge is none and @quotes.is_empty()
 
   step = read_step(statements, beam, cases) catch mistake {
     @mistakes.push(mistake)
@@ -87,7 +108,16 @@ fn read_step(statements: [Statement], beam: Beam, cases: [Case]) -> Mm {
 }
 
 fn Script.read_quotes(edit self, statements: [Statement], layout: Layout, cases: [Case]) {
-  for statement in statements {
+  proved require if @bridge is some(bridge) { bridge.cases.size == cases.size }
+
+  claim every statement in statements {
+    statement.keyword is not :check or @answers(statement.line.number)
+  }
+
+  for at, statement in statements {
+    invariant identical(@bridge, old @bridge)
+    invariant every it in statements[..at] { it.keyword is not :check or @answers(it.line.number) }
+
     if statement.keyword is not :check { continue }
     @quotes.push(read_quote(statement.line, layout, cases)) catch mistake {
       @mistakes.push(mistake)

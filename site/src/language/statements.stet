@@ -32,8 +32,12 @@ pub data Statement { keyword: Keyword, line: Line }
 pub fn Statement.blame(self, message: Str) -> Mistake { @line.blame(0, message) }
 
 pub fn statements_in(text: Str, edit mistakes: List<Mistake>) -> List<Statement> {
+  claim has_each_check(result, text.lines())
+
   var statements = List<Statement>()
   for index, words in text.lines() {
+    invariant has_each_check(statements, text.lines()[..index])
+
     var line = Line(index + 1, words)
     if line.is_done() { continue }
     found = keyword_for(line.peek())
@@ -51,6 +55,18 @@ pub fn statements_in(text: Str, edit mistakes: List<Mistake>) -> List<Statement>
   }
 
   statements
+}
+
+pub spec fn is_a_check(number: Size, words: Str) -> Bool {
+  line = Line(number, words)
+  not line.is_done() and keyword_for(line.peek()) == :check
+}
+
+spec fn has_each_check(statements: [Statement], lines: [Str]) -> Bool {
+  every index, words in lines {
+    not is_a_check(index + 1, words)
+      or any it in statements { it.keyword is :check and it.line.number == index + 1 }
+  }
 }
 
 // Singular and plural both do, as in "span 20" and "hinges at 22 38".
