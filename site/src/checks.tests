@@ -19,6 +19,21 @@ test "each quoted figure gets its difference, its verdict and its cause" {
   expect tab.texts(css(".summary.more_onerous")) == ["3 of 4 figures within 10%"]
 }
 
+test "checks that are added or changed later are each compared and counted" {
+  tab = open_with("{carted_span}check sagging = 405")
+
+  // The first edit needs nothing solved, and the second asks about a new section.
+  retype(tab, "{carted_span}check sagging under Dead = 405\ncheck sagging = 405")
+  expect tab.texts(css(".margin button, .summary"))
+    == ["+224%", "0.00%", "1 of 2 figures within 2%"]
+  retype(
+    tab,
+    "{carted_span}check sagging at 1 under Dead = 45\ncheck sagging = 405\ncheck sagging = 405",
+  )
+  expect tab.texts(css(".margin button, .summary"))
+    == ["0.00%", "0.00%", "0.00%", "3 of 3 figures within 2%"]
+}
+
 test "the margin has each difference beside its own line" {
   tab = open_with(checked)
   expect tab.texts(css(".margin button")) == ["+1.23%", "−4.99%", "+10.00%", "ours is 0"]

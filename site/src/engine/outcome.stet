@@ -16,6 +16,9 @@ pub type Outcome =
 pub data Job { bridge: Bridge, queries: List<Query> }
 
 pub fn Job.new(take bridge: Bridge, quotes: [Quote]) -> Job {
+  claim identical(result.bridge, bridge)
+  claim every quote in quotes { result.queries.has(quote.query()) }
+
   var queries = usual_queries(bridge.beam)
   for quote in quotes {
     if not queries.has(quote.query()) { queries.push(quote.query()) }
@@ -29,6 +32,7 @@ pub fn Job.run(self) -> Outcome {
   claim if result is :solved(report) {
     identical(report.frame.beam, @bridge.beam)
       and identical(report.cases, @bridge.cases)
+      and report.step == @bridge.step
       and report.queries == @queries
       and report.cases.size > 0
   }

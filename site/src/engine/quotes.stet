@@ -77,7 +77,38 @@ fn with_our_sign(quote: Quote, found: F64) -> F64 {
 }
 
 pub fn compare_all(quotes: [Quote], report: Report, tolerance: F64) -> List<Comparison> {
-  quotes.filter_map(
-    quote => compare(quote, try report.extreme(quote.query(), quote.scope), tolerance)
-  )
+  proved require can_compare(quotes, report)
+
+  claim are_comparisons_of(result, quotes, report, tolerance)
+
+  quotes.map(quote => {
+    extreme = report.extreme(quote.query(), quote.scope) else panic("each quote's query was asked")
+    compare(quote, extreme, tolerance)
+  })
+}
+
+spec fn can_compare(quotes: [Quote], report: Report) -> Bool {
+  report.cases.size > 0 and every quote in quotes {
+    report.queries.has(quote.query()) and quote.scope.is_among(report.cases)
+  }
+}
+
+// Each quote has one comparison, which is with the extreme of its own query, in its own cases.
+pub spec fn are_comparisons_of(
+  comparisons: [Comparison],
+  quotes: [Quote],
+  report: Report,
+  tolerance: F64,
+) -> Bool {
+  comparisons.size == quotes.size and every i, quote in quotes {
+    query = Query { effect: quote.measure.effect, sense: quote.measure.sense, over: quote.over }
+    report.extreme(query, quote.scope) is some(extreme)
+      and identical(comparisons[i], compare(quote, extreme, tolerance))
+  }
+}
+
+// So the panic in `compare_all` is never reached.
+pub proof fn each_quote_has_an_extreme(quotes: [Quote], report: Report, i: Size) {
+  require can_compare(quotes, report), i < quotes.size
+  claim report.extreme(quotes[i].query(), quotes[i].scope) is not none
 }

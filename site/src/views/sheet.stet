@@ -5,8 +5,9 @@ import ../engine/beam { Beam }
 import ../engine/stability { Weakness }
 import ../language/line { Mistake }
 import ../sheet/wording { explain }
+import ../sheet/worked { Worked }
 import ../source
-import ../work { Worked }
+import ../work
 import ./checks { Summary }
 import ./results { Results }
 import ./sketch { Movement, Sketch }
