@@ -44,25 +44,87 @@ const negligible = 0.005
 
 // `tolerance` is a percentage.
 pub fn compare(quote: Quote, extreme: Extreme, tolerance: F64) -> Comparison {
-  found = extreme.reading.value
-  quoted = with_our_sign(quote, found)
-  percent: F64? = if found.abs() < negligible {
-    none
-  } else {
-    ((quoted - found) / found * 100.0).round_to(2)
+  spec ours = extreme.reading.value
+  claim identical(result.quote, quote) and identical(result.extreme, extreme)
+
+  // Nothing but the sign of the designer's figure is changed.
+  claim identical(result.quoted, match quote.measure {
+    :sagging | :sag => quote.value.abs()
+    :hogging | :lift => -quote.value.abs()
+    :moment | :shear | :deflection => if ours < 0.0 {
+      -quote.value.abs()
+    } else {
+      quote.value.abs()
+    }
+    :reaction | :least_reaction => quote.value
+  })
+
+  claim identical(result.percent, percent_over(result.quoted, ours))
+  claim (result.verdict is :agrees)
+    == if result.percent is some(percent) {
+      percent.abs() <= tolerance
+    } else {
+      result.quoted.abs() < 0.005
+    }
+
+  claim result.verdict is :agrees
+    or (result.verdict is :more_onerous) == asks_more(quote.measure, quote.value, ours)
+
+  // The harm is that a checker passes over a figure that's unsafe. So one that misses some uplift
+  // is never called more onerous.
+  claim if quote.measure.effect is :reaction and ours <= -0.005 and quote.value >= ours {
+    result.verdict is not :more_onerous
   }
 
+  found = extreme.reading.value
+  quoted = with_our_sign(quote, found)
+  percent = percent_over(quoted, found)
   is_close = if percent is some(gap) { gap.abs() <= tolerance } else { quoted.abs() < negligible }
-  sense = quote.measure.sense
+  sense = onerous_sense(quote.measure, found)
   verdict: Verdict = if is_close {
     :agrees
-  } else if sense.score(quoted) < sense.score(found) {
-    :less_onerous
-  } else {
+  } else if sense.score(quoted) > sense.score(found) {
     :more_onerous
+  } else {
+    :less_onerous
   }
 
   Comparison { quote, extreme, quoted, percent, verdict }
+}
+
+fn percent_over(quoted: F64, found: F64) -> F64? {
+  claim (result is none) == (found.abs() < 0.005)
+  claim if result is some(percent) {
+    exact = (quoted - found) / found * 100.0
+    not (exact.abs() <= 1e9) or (percent - exact).abs() <= 0.005_01
+  }
+
+  if found.abs() < negligible { return none }
+  to_hundredths((quoted - found) / found * 100.0)
+}
+
+// This is `round_to(2)`, written out so that the prover can follow it.
+fn to_hundredths(value: F64) -> F64 {
+  claim if value.abs() <= 1e9 { (result - value).abs() <= 0.005_01 }
+
+  (value * 100.0).round() / 100.0
+}
+
+// Where even the greatest reaction is uplift, the support only ever holds the beam down.
+fn onerous_sense(measure: Measure, found: F64) -> Sense {
+  if measure is :reaction and found <= -negligible { :lowest } else { measure.sense }
+}
+
+// Whether a bridge that's built for the designer's figure would be built for more than this sheet
+// finds. It doesn't use the table of measures, so that a slip there can't get into both.
+spec fn asks_more(measure: Measure, designers: F64, ours: F64) -> Bool {
+  match measure {
+    :sagging | :sag => designers.abs() > ours
+    :hogging | :lift => designers.abs() > -ours
+    :moment | :shear | :deflection => designers.abs() > ours.abs()
+    :reaction => if ours <= -0.005 { designers < ours } else { designers > ours }
+    :least_reaction => designers < ours
+  }
 }
 
 // Designers' sign conventions differ, so the word says which way a figure goes, and its sign
@@ -72,7 +134,7 @@ fn with_our_sign(quote: Quote, found: F64) -> F64 {
   match quote.measure.sense {
     :highest => quote.value.abs()
     :lowest => -quote.value.abs()
-    :largest => quote.value.copysign(found)
+    :largest => if found < 0.0 { -quote.value.abs() } else { quote.value.abs() }
   }
 }
 

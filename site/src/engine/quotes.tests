@@ -51,6 +51,15 @@ test "a designer who has missed uplift is less onerous" {
   expect judged(:least_reaction, 110.0, 100.0) == (10.0, :less_onerous)
 }
 
+test "where even the greatest reaction is uplift, less uplift is less onerous" {
+  expect judged(:reaction, -5.0, -10.0) == (-50.0, :less_onerous)
+  expect judged(:reaction, 5.0, -10.0) == (-150.0, :less_onerous)
+  expect judged(:reaction, -20.0, -10.0) == (100.0, :more_onerous)
+
+  // This is rounding, and not uplift.
+  expect judged(:reaction, 5.0, -1e-12) == (none, :more_onerous)
+}
+
 test "there's no percentage of zero" {
   expect judged(:hogging, 0.0, 1e-12) == (none, :agrees)
   expect judged(:hogging, 5.0, 1e-12) == (none, :more_onerous)
