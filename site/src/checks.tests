@@ -19,6 +19,14 @@ test "each quoted figure gets its difference, its verdict and its cause" {
   expect tab.texts(css(".summary.more_onerous")) == ["3 of 4 figures within 10%"]
 }
 
+test "a difference never looks as if it's within the tolerance, unless it agrees" {
+  tab = open_with("{carted_span}check sagging = 413.1\ntolerance 1.9999")
+  expect tab.texts(css(".margin button, .summary")) == ["+2.00%", "0 of 1 figure within 1.9999%"]
+  expect tab.has_text(css("#checks p"), "They agree if it’s within 1.9999%.")
+  retype(tab, "{carted_span}check sagging = 811\ntolerance 100")
+  expect tab.texts(css(".margin button, .summary")) == ["+100.25%", "0 of 1 figure within 100%"]
+}
+
 test "checks that are added or changed later are each compared and counted" {
   tab = open_with("{carted_span}check sagging = 405")
 

@@ -20,10 +20,14 @@ pub fn is_shown_as_zero(effect: Effect, value: F64) -> Bool {
   figure(effect, value) == figure(effect, 0.0)
 }
 
+// The decimals are dropped only where no tolerance could take the difference in.
 pub fn difference(percent: F64?) -> Text {
   value = percent else return "ours is 0"
-  "{if value > 0.0 { "+" } else { "" }}{fixed(value, if value.abs() < 100.0 { 2 } else { 0 })}%"
+  "{if value > 0.0 { "+" } else { "" }}{fixed(value, if value.abs() < 101.0 { 2 } else { 0 })}%"
 }
+
+// Not rounded, or a difference could seem to be within it and not agree.
+pub fn within(tolerance: F64) -> Text { "within {tolerance.abs().without_exponent()}%" }
 
 // A value that was typed, or a sum of some, with no zeros after it.
 pub fn plain(value: F64) -> Text {

@@ -4,7 +4,7 @@ import icons { Icon }
 import extra/data_table
 import ../engine/quotes { Comparison, Verdict }
 import ../engine/report { Report }
-import ../sheet/wording { describe, difference, plain }
+import ../sheet/wording { describe, difference, plain, within }
 import ../viewing
 import ../work
 import ./tables { ExtremeButton, numbers, one_page, words }
@@ -52,7 +52,7 @@ pub view Checks(report: Report, tolerance: F64) {
       <p>"Quote one to compare it, as in “check sagging in span 1 = 1200”."</p>
     } else {
       <p>
-        "The difference is the designer’s figure less this sheet’s, as a percentage of this sheet’s. They agree if it’s within {plain(tolerance)}%."
+        "The difference is the designer’s figure less this sheet’s, as a percentage of this sheet’s. They agree if it’s {within(tolerance)}."
       </p>
       <data_table.Table table={@table} label="The designer’s figures" class="in-pane">
         view cell(row, field) {
@@ -92,6 +92,6 @@ pub view Summary(tolerance: F64) {
 
   <button class="plain summary verdict {worst.name}" on.click={Window.scroll_into_view("checks")}>
     <VerdictIcon verdict={worst}/>
-    "{agreeing} of {verdicts.size.with_noun("figure", "figures")} within {plain(tolerance)}%"
+    "{agreeing} of {verdicts.size.with_noun("figure", "figures")} {within(tolerance)}"
   </button>
 }
