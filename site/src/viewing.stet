@@ -30,18 +30,18 @@ pub fn open_case(name: Text?) {
   @choice.case = name
 }
 
-pub fn show_peak(query: Query) {
-  drive.stop()
-  @choice.focus = :peak(query)
-  @side = :results
-  Window.scroll_into_view("elevation")
-}
+pub fn show_peak(query: Query) { show(Choice { ..@choice, focus: :peak(query) }) }
 
-// A quoted figure has its own scope, so this opens that tab too.
 pub fn show_quote(quote: Quote) {
   some(:solved(report)) = work.worked?.outcome else return
-  open_case(if quote.scope is :only(case) { report.cases[case].name } else { none })
-  show_peak(quote.query())
+  show(Choice.for_quote(quote, report))
+}
+
+fn show(take wanted: Choice) {
+  drive.stop()
+  @choice = wanted
+  @side = :results
+  Window.scroll_into_view("elevation")
 }
 
 pub fn place(case: Str, placement: Placement) {

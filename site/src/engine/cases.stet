@@ -7,7 +7,11 @@ import ./names { are_same_name }
 pub data Axle { weight: F64, behind: Mm }
 
 // The axles go from front to back.
-pub data Vehicle { name: Text, axles: List<Axle> }
+pub data Vehicle { name: Text, axles: List<Axle> } where are_within_length(axles)
+
+fn are_within_length(axles: [Axle]) -> Bool {
+  axles.all(axle => 0 <= axle.behind <= axles[axles.size - 1].behind)
+}
 
 pub fn Vehicle.length(self) -> Mm { @axles.last()?.behind else 0 }
 

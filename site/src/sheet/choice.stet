@@ -1,8 +1,12 @@
 // Which results the checker is looking at. It goes by names and queries, and not by indexes, so it
 // still means the same after the statements have been edited.
-import ../engine/cases { Placement, waiting }
+import ../engine/beam { Mm, metres }
+import ../engine/cases { Placement, Vehicle, axle_loads }
+import ../engine/quotes { Quote }
 import ../engine/report { Extreme, Report, Scenario, Scope }
 import ../engine/response { Query }
+import ../language/line { millimetres }
+import ./driving { Route }
 
 pub type Focus =
   // Nothing has been picked yet.
@@ -14,6 +18,17 @@ pub type Focus =
 
 // `case` is the tab that's open, or none for all cases.
 pub data Choice { case: Text? = none, focus: Focus = :opening }
+
+// A quoted figure has its own scope, so this opens that tab too.
+pub fn Choice.for_quote(quote: Quote, report: Report) -> Choice {
+  // It shows the very loading that the figure was compared with.
+  claim if report.extreme(quote.query(), quote.scope) is some(extreme) {
+    result.scenario(report) == extreme.scenario
+  }
+
+  case: Text? = if quote.scope is :only(index) { report.cases[index].name } else { none }
+  Choice { case, focus: :peak(quote.query()) }
+}
 
 pub fn Choice.scope(self, report: Report) -> Scope {
   // A case's tab shows that case, and no other of the same name.
@@ -65,4 +80,31 @@ pub fn Choice.scenario(self, report: Report) -> Scenario? {
   }
 
   if @extreme(report) is some(extreme) { extreme.scenario } else { @by_hand(report) }
+}
+
+// Opening the tab of the case that an extreme names, and typing in its front axle's metres with the
+// vehicle facing the way that it says, shows that very loading.
+pub proof fn a_named_position_can_be_typed_in(
+  report: Report,
+  case: Size,
+  vehicle: Vehicle,
+  placement: Placement,
+) {
+  require case < report.cases.size, identical(report.cases[case].vehicle, some(vehicle))
+  require not axle_loads(report.cases[case], placement, report.frame.beam).is_empty()
+  require placement.front.abs() <= 1_000_000_000
+
+  spec name = report.cases[case].name
+  spec route = Route(report.frame.beam, vehicle, placement.heading)
+  claim if route.typed(metres(placement.front)) returns typed {
+    Choice { case: name, focus: :placed(name, typed) }.scenario(report)
+      == Scenario { case, placement }
+  }
+
+  metres_lose_nothing(placement.front)
+}
+
+proof fn metres_lose_nothing(x: Mm) {
+  require -1_000_000_000 <= x <= 1_000_000_000
+  claim millimetres(metres(x)) == x
 }

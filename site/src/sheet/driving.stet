@@ -1,6 +1,7 @@
 // Moving a vehicle by hand.
 import ../engine/beam { Beam, Mm, Stretch }
 import ../engine/cases { Heading, Placement, Vehicle }
+import ../language/line { millimetres }
 
 // A vehicle on its beam, going one way.
 pub data Route { beam_length: Mm, vehicle_length: Mm, heading: Heading }
@@ -20,6 +21,9 @@ pub fn Route.reach(self) -> Stretch {
 pub fn Route.at(self, front: Mm) -> Placement {
   Placement { front: front.clamp(@reach().from, @reach().to), heading: @heading }
 }
+
+// Where a number of metres that's typed in puts the front axle.
+pub fn Route.typed(self, front: F64) -> Placement { @at(millimetres(front)) }
 
 // `share` runs from 0 at the start of the crossing to 1 at its end.
 pub fn Route.part_way(self, share: F64) -> Placement {

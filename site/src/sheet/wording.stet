@@ -1,5 +1,6 @@
 // How the sheet writes its numbers and places, and explains a beam that it won't solve.
 import ../engine/beam { Beam, Mm, metres }
+import ../engine/cases { axle_loads }
 import ../engine/report { Report, Scenario, Scope }
 import ../engine/response { Effect }
 import ../engine/stability { Mechanism, Weakness }
@@ -39,6 +40,16 @@ pub fn distance(x: Mm) -> Text { "{plain(metres(x))} m" }
 
 // Says where the vehicle is, exactly enough to put it there again.
 pub fn position_in(report: Report, scenario: Scenario) -> Text {
+  claim if scenario.placement is some(placement) {
+    if axle_loads(report.cases[scenario.case], placement, report.frame.beam).is_empty() {
+      result == "off the beam"
+    } else {
+      result == "front at {distance(placement.front)}, going {placement.heading.name}"
+    }
+  } else {
+    result == "no vehicle"
+  }
+
   placement = scenario.placement else return "no vehicle"
   case = report.cases[scenario.case]
   if case.loads_at(placement, report.frame.beam).size == case.loads.size { return "off the beam" }

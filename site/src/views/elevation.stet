@@ -4,7 +4,6 @@ import ../engine/beam { Beam, Mm, metres }
 import ../engine/cases { Placement }
 import ../engine/report { Report, Scenario }
 import ../engine/response { Response }
-import ../language/line { millimetres }
 import ../sheet/driving { Route, to_centimetre }
 import ../sheet/wording { describe, plain }
 import ../viewing
@@ -89,7 +88,7 @@ view Controls(case: Str, route: Route, placement: Placement) {
       step="any"
       value={metres(placement.front)}
       on.focus={viewing.stop_driving()}
-      on.change={viewing.place(case, route.at(millimetres(value)))}
+      on.change={viewing.place(case, route.typed(value))}
     />
   </label>
   <button class="small" on.click={viewing.place(case, route.turned(placement.front))}>
