@@ -1,6 +1,6 @@
 import test_tabs { BrowserTab, css, open_blank_tab, role, wait }
 import ./app
-import ./visiting { carted_span, open_with, retype, simple_span }
+import ./visiting { carted_span, open_with, retype, rows_of, simple_span }
 
 with test_tabs
 
@@ -57,6 +57,29 @@ test "typing in the position that a peak names reproduces it" {
   expect tab.count(css(".peak[aria-pressed=true]")) == 0
   set_front(tab, "4.001")
   expect tab.texts(css(".reaction")) == ["↑ 180.0", "↑ 20.0"]
+}
+
+// The lorry is longer than the beam, so some of its worst positions have their front off each end.
+test "each reaction's printed position, pasted into the field, gives its printed value" {
+  set_time_limit(120s)
+  tab = open_with(
+    "spans 2.103 5.507 1.3\nsupports free pin roller free\nstiffness 1e5\ncase Dead\nudl 4\nvehicle Lorry\naxles 30 90 140\nspacing 6.251 3.1\ncase ULS = 1.35 Dead + 1.5 Lorry"
+  )
+  tab.click(role(:tab, "ULS"))
+  rows = rows_of(tab, "#extremes").filter(row => row.starts_with("Support"))
+  expect rows.size == 4 and rows.any(row => row.contains("front at -"))
+  for i, row in rows {
+    [_, _, value, _, case, position] = row.split('|').list() else panic("a row has six cells")
+    ["front", "at", front, "m,", "going", way] =
+      position.words().list() else panic("{row} has no position")
+    set_front(tab, "3")
+    if not shown(tab).ends_with(way) { tab.click("Turn round") }
+    tab.type("Front axle, m", "")
+    tab.paste("Front axle, m", front)
+    tab.press("enter")
+    expect shown(tab) == "{case}, {position}"
+    expect "{tab.texts(css(".reaction"))[i / 2].words().list()[1]} kN" == value
+  }
 }
 
 test "a position that's blank or far away does no harm" {

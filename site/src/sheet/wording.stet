@@ -35,8 +35,9 @@ pub fn plain(value: F64) -> Text {
   (value.round_to(3) + 0.0).without_exponent().replace("-", "−")
 }
 
-// Exact, since lengths are whole millimetres.
-pub fn distance(x: Mm) -> Text { "{plain(metres(x))} m" }
+// Exact, since lengths are whole millimetres. It has a hyphen, since the field for the front axle
+// drops a true minus sign from what's pasted into it.
+pub fn distance(x: Mm) -> Text { "{metres(x).without_exponent()} m" }
 
 // Says where the vehicle is, exactly enough to put it there again.
 pub fn position_in(report: Report, scenario: Scenario) -> Text {

@@ -1,0 +1,152 @@
+// Takes the words that the sheet prints for each extreme, as a checker would, and tries them.
+import random
+import ../engine/beam { Beam, Joint, Mm }
+import ../engine/cases { Heading }
+import ../engine/loads { Load }
+import ../engine/macaulay { model_of }
+import ../engine/samples { any_beam, spread }
+import ../language/script { read_script }
+import ./choice { Choice }
+import ./driving { Route }
+import ./wording { describe, distance, figure }
+import ./worked { Worked }
+
+// What's typed, kept as numbers too, so that the answers don't depend on the reader. Each axle is a
+// weight and its distance behind the front.
+data Typed { beam: Beam, udl: F64, point: (Mm, F64), axles: List<(F64, Mm)> }
+
+fn any_typed(edit rng: random.Rng) -> Typed {
+  var beam = any_beam(edit rng)
+
+  // This takes the joints off the grid, so that every digit of a position matters.
+  stretch = 500 + rng.below(1500)
+  joints = beam.joints.map(joint => Joint { ..joint, x: joint.x / 500 * stretch })
+  beam = Beam { joints, stiffness: beam.stiffness }
+
+  var axles = List<(F64, Mm)>(), behind = 0
+  for _ in 0..=rng.below(4) {
+    axles.push((F64(20 + rng.below(200)), behind))
+    behind += 100 + rng.below(9000)
+  }
+
+  point = (rng.below(beam.length() + 1), F64(rng.below(120) - 20))
+  Typed { beam, udl: F64(rng.below(30)), point, axles }
+}
+
+fn written(x: Mm) -> Text { "{x / 1000}.{(x % 1000).zero_pad(3)}" }
+
+fn Typed.statements(self) -> Text {
+  supports = @beam.joints.filter(joint => joint.name is not none).map(joint => match joint.support {
+    :free => "free"
+    :roller => "roller"
+    :pin => "pin"
+    :fixed => "fixed"
+    :spring(rate) => "spring {rate}"
+  })
+
+  var lines: List<Text> = [
+    "spans {@beam.spans().map(span => written(span.length())).join(" ")}",
+    "supports {supports.join(" ")}",
+    "step 1.7",
+    "case Dead load\nudl {@udl}\npoint {@point.1} at {written(@point.0)}",
+    "vehicle Lorry\naxles {@axles.map(axle => "{axle.0}").join(" ")}",
+  ]
+  for i in 1..@axles.size {
+    if i == 1 { lines.push("spacing") }
+    lines[lines.size - 1].add(" {written(@axles[i].1 - @axles[i - 1].1)}")
+  }
+
+  lines.push("case ULS = 1.35 Dead load + 1.5 Lorry")
+  for i, stiffness in @beam.stiffness {
+    (from, to) = (written(@beam.joints[i].x), written(@beam.joints[i + 1].x))
+    lines.push("stiffness {stiffness} from {from} to {to}")
+    if @beam.joints[i].is_hinge { lines.push("hinge at {from}") }
+  }
+
+  lines.join("\n")
+}
+
+fn Typed.loads(self, case: Str, front: Mm?, heading: Heading) -> List<Load> {
+  (dead, moving) = match case {
+    "Dead load" => (1.0, 0.0)
+    "Lorry" => (0.0, 1.0)
+    "ULS" => (1.35, 1.5)
+    else => panic("there's no case called {case}")
+  }
+
+  var loads: List<Load> = [
+    spread(0, @beam.length(), @udl * dead),
+    :point(@point.0, @point.1 * dead),
+  ]
+  at = front else return loads
+  for (weight, behind) in @axles {
+    x = if heading is :right { at - behind } else { at + behind }
+    if 0 <= x <= @beam.length() { loads.push(:point(x, weight * moving)) }
+  }
+
+  loads
+}
+
+// A number field takes nothing but these characters, and silently drops any others from a paste.
+fn pasted(number: Str) -> F64 {
+  expect number.bytes.all(byte => byte is '0'..='9' | '.' | '-')
+  number.to_float() else panic("{number} isn't a number")
+}
+
+fn in_millimetres(metres: F64) -> Mm { (metres * 1000.0).round().to_int_clamped() }
+
+// Reads "Lorry, front at 8.5 m, going right" as a case, a number of metres and a heading.
+fn read_back(words: Str) -> (Text, F64?, Heading) {
+  (case, some(position)) = words.cut_text(", ") else panic("{words} has no position")
+  if position is "no vehicle" | "off the beam" { return (case, none, :right) }
+  ["front", "at", front, "m,", "going", way] =
+    position.words().list() else panic("can't read {words}")
+  (case, pasted(front), Heading.from_name(way) else panic("{way} isn't a heading"))
+}
+
+fn solved(statements: Str) -> Report {
+  some(:solved(report)) =
+    Worked(read_script(statements)).outcome else panic("no results for {statements}")
+  report
+}
+
+const scopes: List<Scope> = [:all, :only(0), :only(1), :only(2)]
+
+test "any extreme's printed case and position, typed in again, give its printed value" (seed: u32) {
+  set_time_limit(120s)
+  var rng = random.new(seed)
+  report = solved(any_typed(edit rng).statements())
+  for entry in scopes.flat_map(scope => schedule(report, scope)) {
+    (query, reading) = (entry.extreme.query, entry.extreme.reading)
+    (name, front, heading) = read_back(describe(report, entry.extreme.scenario))
+    var choice = Choice { case: name }
+    case = report.cases.first_where(it => it.name == name) else panic("{name} has no tab")
+    if case.vehicle is some(vehicle) {
+      route = Route(report.frame.beam, vehicle, heading)
+      choice.focus = :placed(name, route.typed(front else 99_999.0))
+    }
+
+    scenario = choice.scenario(report) else panic("there's a loading to show")
+    response = report.replay(scenario) else panic("it balances")
+    expect response.read(query) == reading
+  }
+}
+
+test "any extreme's printed case, position and section give its printed value by Macaulay's method" (
+  seed: u32,
+) {
+  set_time_limit(120s)
+  var rng = random.new(seed)
+  typed = any_typed(edit rng)
+  report = solved(typed.statements())
+  for entry in scopes.flat_map(scope => schedule(report, scope)) {
+    (query, reading) = (entry.extreme.query, entry.extreme.reading)
+    (case, front, heading) = read_back(describe(report, entry.extreme.scenario))
+    model = model_of(typed.beam, typed.loads(case, front.map(it => in_millimetres(it)), heading))
+    x = in_millimetres(pasted(distance(reading.x).replace(" m", "")))
+    printed = pasted(figure(query.effect, reading.value).replace("−", "-"))
+    rounding = if query.effect is :deflection { 0.005 } else { 0.05 }
+    expect model.values_at(query.effect, x, query.over)
+      .any(value => (value - printed).abs() <= rounding + 1e-3 + 1e-7 * value.abs())
+  }
+}
