@@ -173,4 +173,8 @@ pub spec fn are_comparisons_of(
 pub proof fn each_quote_has_an_extreme(quotes: [Quote], report: Report, i: Size) {
   require can_compare(quotes, report), i < quotes.size
   claim report.extreme(quotes[i].query(), quotes[i].scope) is not none
+
+  // This is a case that's in its scope.
+  spec case = if quotes[i].scope is :only(index) { index } else { 0 }
+  prove case < report.cases.size and quotes[i].scope.covers(case)
 }

@@ -108,7 +108,11 @@ pub fn Report.replay(self, scenario: Scenario) -> Response? {
 // Which cases to look through: all of them, or the one at an index.
 pub type Scope = all | only(Size)
 
-pub fn Scope.covers(self, case: Size) -> Bool { self is :all or self == :only(case) }
+pub fn Scope.covers(self, case: Size) -> Bool {
+  claim result == if self is :only(index) { index == case } else { true }
+
+  self is :all or self == :only(case)
+}
 
 pub spec fn Scope.is_among(self, cases: [Case]) -> Bool {
   if self is :only(case) { case < cases.size } else { true }

@@ -17,7 +17,11 @@ pub fn find_weakness(beam: Beam) -> Weakness? {
   }
 
   claim if result is none {
-    any joint in beam.joints { holds_lengthways(joint) }
+    any joint in beam.joints { joint.support is not :free and joint.support is not :roller }
+  }
+
+  claim if result is some(:slides) {
+    every joint in beam.joints { joint.support is :free | :roller }
   }
 
   for end in 0..beam.joints.size {

@@ -94,3 +94,15 @@ fn worse_of(sense: Sense, kept: Peak, found: Peak) -> Peak {
     kept
   }
 }
+
+// The claims above rank values by `severity`, as the code does. This says what that rank means, so
+// that a slip in it can't make a milder value pass for the worst.
+pub proof fn a_lower_rank_is_no_worse(sense: Sense, other: F64, worst: F64) {
+  require other.abs() <= 1e9, worst.abs() <= 1e9
+  require severity(sense, other) <= severity(sense, worst)
+  claim match sense {
+    :highest => other - worst <= 0.000_01
+    :lowest => worst - other <= 0.000_01
+    :largest => other.abs() - worst.abs() <= 0.000_01
+  }
+}
