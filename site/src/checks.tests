@@ -1,6 +1,6 @@
 import test_tabs { css, wait }
 import ./app
-import ./visiting { carted_span, open_with, retype, rows_of }
+import ./visiting { carted_span, open_with, retype, rows_of, simple_span }
 
 with test_tabs
 
@@ -84,4 +84,11 @@ test "the margin keeps its place on a long sheet that's been scrolled" {
     tab.bounding_box(css(".code-layers > * > *", text: "check sagging = 405")),
   )
   expect line.y <= note.y and note.y + note.height <= line.y + line.height and note.y < 800.0
+}
+
+test "the table has a row for every figure that's counted, however many there are" {
+  set_time_limit(120s)
+  tab = open_with("{simple_span}udl 8\n{"check sagging = 100\n".repeat(1000)}check sagging = 50")
+  expect tab.count(css("#checks tbody tr")) == 1001 and tab.count(css("#checks .less_onerous")) == 1
+  expect tab.texts(css(".summary")) == ["1,000 of 1,001 figures within 2%"]
 }

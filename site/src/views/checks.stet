@@ -92,6 +92,6 @@ pub view Summary(tolerance: F64) {
 
   <button class="plain summary verdict {worst.name}" on.click={Window.scroll_into_view("checks")}>
     <VerdictIcon verdict={worst}/>
-    "{agreeing} of {verdicts.size.with_noun("figure", "figures")} {within(tolerance)}"
+    "{agreeing.with_commas()} of {verdicts.size.with_noun("figure", "figures")} {within(tolerance)}"
   </button>
 }

@@ -3,8 +3,8 @@ import extra/data_table { Column, Query }
 import ../engine/report { Extreme }
 import ../sheet/wording { distance, with_unit }
 
-// A calculation sheet shows all of its rows.
-pub const one_page = Query { page_size: 1000 }
+// A calculation sheet shows all of its rows, and this is the largest page that a table takes.
+pub const one_page = Query { page_size: 0xffff_ffff }
 
 // The cells are text in mixed units, so there's no sorting by them.
 pub fn words(field: Str, label: Str) -> Column {
