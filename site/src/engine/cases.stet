@@ -80,37 +80,105 @@ spec fn place_of(axle: Axle, placement: Placement) -> Int {
 pub fn Case.placements(self, beam: Beam, step: Mm, sections: [Mm]) -> List<Placement?> {
   claim result.size > 0
   claim every placement in result { (placement is none) == (@vehicle is none) }
+  claim every joint in beam.joints { stops_at(result, self, joint.x) }
+  claim every load in @loads {
+    if load is :point(x, _) { stops_at(result, self, x) }
+  }
+
+  claim every section in sections { stops_at(result, self, section) }
 
   vehicle = @vehicle else return [none]
   standing = @loads.filter_map(load => if load is :point(x, _) { x } else { none })
   marks = beam.joints.map(joint => joint.x) + standing + sections
 
   // The vehicle is off the beam first, so that's what is named if it makes nothing worse.
-  var placements: List<Placement?> = [waiting]
-  for placement in crossing(vehicle, beam, step, marks) { placements.push(placement) }
+  placements = [some(waiting)]
+    + crossing(vehicle, beam, step, marks, :right)
+    + crossing(vehicle, beam, step, marks, :left)
+  prove every mark in marks { stops_at(placements, self, mark) }
   placements
 }
 
-// The vehicle drives right across and then back. Steps alone would miss the sharp peaks, so each
-// axle also stops on each mark. It stops a millimetre to either side too, since the shear jumps as
-// an axle passes a section.
-fn crossing(vehicle: Vehicle, beam: Beam, step: Mm, marks: [Mm]) -> List<Placement> {
-  var placements = List<Placement>()
-  for heading in Heading.all {
-    var distances = Set<Mm>()
-    for count in 0..=(beam.length() + vehicle.length()) / step { distances.add(count * step) }
-    for mark in marks {
-      reached = if heading is :right { mark } else { beam.length() - mark }
-      for axle in vehicle.axles {
-        for nudge in [0, -1, 1] { distances.add(reached + axle.behind + nudge) }
+// Going each way, each of the case's axles stops on x, and a millimetre to either side of it.
+pub spec fn stops_at(placements: [Placement?], case: Case, x: Mm) -> Bool {
+  vehicle = case.vehicle else return true
+  stops_going(placements, vehicle, x, :right) and stops_going(placements, vehicle, x, :left)
+}
+
+spec fn stops_going(placements: [Placement?], vehicle: Vehicle, x: Mm, heading: Heading) -> Bool {
+  every axle in vehicle.axles {
+    puts(placements, axle, x - 1, heading)
+      and puts(placements, axle, x, heading)
+      and puts(placements, axle, x + 1, heading)
+  }
+}
+
+spec fn puts(placements: [Placement?], axle: Axle, x: Int, heading: Heading) -> Bool {
+  any it in placements {
+    it is some(placed) and placed.heading == heading and place_of(axle, placed) == x
+  }
+}
+
+// The vehicle drives right across. Steps alone would miss the sharp peaks, so each axle also stops
+// on each mark. It stops a millimetre to either side too, since the shear jumps as an axle passes a
+// section.
+fn crossing(
+  vehicle: Vehicle,
+  beam: Beam,
+  step: Mm,
+  marks: [Mm],
+  heading: Heading,
+) -> List<Placement?> {
+  claim every placement in result { placement is not none }
+  claim every mark in marks { stops_going(result, vehicle, mark, heading) }
+
+  length = beam.length()
+  var distances = Set<Mm>()
+  for count in 0..=(length + vehicle.length()) / step { distances.add(count * step) }
+  for done, mark in marks {
+    invariant every it in marks[..done] {
+      reaches(distances, vehicle.axles, if heading is :right { it } else { length - it })
+    }
+
+    add_stops(edit distances, vehicle.axles, if heading is :right { mark } else { length - mark })
+  }
+
+  var placements = List<Placement?>()
+  for distance in distances {
+    invariant every placement in placements { placement is not none }
+    invariant every it in distances {
+      _rest.has(it) or any placement in placements {
+        placement is some(placed)
+          and placed.heading == heading
+          and placed.front == if heading is :right { it } else { length - it }
       }
     }
 
-    for distance in distances {
-      front = if heading is :right { distance } else { beam.length() - distance }
-      placements.push(Placement { front, heading })
-    }
+    front = if heading is :right { distance } else { length - distance }
+    placements.push(Placement { front, heading })
   }
 
   placements
+}
+
+// Adds how far the vehicle has come when each axle has come this far.
+fn add_stops(edit distances: Set<Mm>, axles: [Axle], reached: Mm) {
+  claim every it in old distances { distances.has(it) }
+  claim reaches(distances, axles, reached)
+
+  for done, axle in axles {
+    invariant every it in old distances { distances.has(it) }
+    invariant reaches(distances, axles[..done], reached)
+
+    distances.add(reached + axle.behind)
+    distances.add(reached + axle.behind - 1)
+    distances.add(reached + axle.behind + 1)
+  }
+}
+
+spec fn reaches(distances: Set<Mm>, axles: [Axle], reached: Int) -> Bool {
+  every axle in axles {
+    at = reached + axle.behind
+    distances.has(at - 1) and distances.has(at) and distances.has(at + 1)
+  }
 }

@@ -1,6 +1,6 @@
 // The results for a whole bridge. Every extreme that the sheet shows comes from `Report.extreme`.
 import ./beam { Beam, Mm }
-import ./cases { Case, Placement, axle_loads, have_distinct_names }
+import ./cases { Case, Placement, axle_loads, have_distinct_names, stops_at }
 import ./envelope { Envelope, Station, stations_for }
 import ./frame { Frame, are_at_supports }
 import ./response { Query, Reading, Response }
@@ -57,6 +57,15 @@ spec fn answers(
 }
 
 fn placements_for(beam: Beam, case: Case, step: Mm, queries: [Query]) -> List<Placement?> {
+  claim every joint in beam.joints { stops_at(result, case, joint.x) }
+  claim every load in case.loads {
+    if load is :point(x, _) { stops_at(result, case, x) }
+  }
+
+  claim every query in queries {
+    stops_at(result, case, query.over.from) and stops_at(result, case, query.over.to)
+  }
+
   case.placements(beam, step, queries.flat_map(query => [query.over.from, query.over.to]))
 }
 
