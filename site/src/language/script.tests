@@ -124,6 +124,22 @@ test "a mistake in a check leaves the bridge, and any other mistake doesn't" {
   }
 }
 
+// The sheet would read a zero in any of these places, as if it were a result.
+test "a check has to be on the beam, and a reaction at a support" {
+  overhang = "spans 10 2\nsupports pin roller free\nstiffness 1e5\nudl 1\n"
+  expect complaints(
+    "{overhang}check sag at 12 = 1\ncheck sag at 12.001 = 1\ncheck sag at -0.001 = 1\ncheck sag from B to 10 = 1\ncheck reaction at C = 1\ncheck reaction from 1 to 2 = 1\nsettle 1 at C"
+  )
+    == [
+      "6, 12.001: That’s past the end of the beam, which is 12 m long.",
+      "7, -0.001: Expected a position from 0 to 10000 m.",
+      "8, from B to 10: This has to run from left to right.",
+      "9, C: There’s no support there.",
+      "10, from: Expected “=”, but found “from”.",
+      "11, C: There’s no support there.",
+    ]
+}
+
 const vocabulary: List<Text> = [
   "spans", "supports", "stiffness", "hinge", "case", "udl", "point", "settle", "vehicle", "axles",
   "spacing", "step", "check", "tolerance", "title", "\n", "\n", "at", "on", "span", "from", "to",

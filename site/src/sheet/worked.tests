@@ -1,0 +1,48 @@
+import ../engine/quotes { Measure }
+import ../language/script { read_script }
+
+// The sheet's own figure for each "check" line.
+fn figures(statements: Str) -> List<F64> {
+  Worked(read_script(statements)).comparisons().map(it => it.extreme.reading.value.round_to(3))
+}
+
+// By hand, the reactions are 40 and 110 kN, and the shear is 40, −60 and then 50 kN. The moment is
+// 200 kN·m under the first load and −100 kN·m at B. That load sinks by 20.833 − 6.25 mm, and the
+// tip by 8 − 12.5 mm.
+const overhang =
+  "spans 10 2\nsupports pin roller free\nstiffness 1e5\npoint 100 at 5\npoint 50 at C\n"
+
+// Each measure has a row, so one that's added later can't go untested.
+table by_hand(measure: Measure) -> List<(Str, F64)> {
+  :sagging        => [("sagging", 200.0), ("sagging in span 2", 0.0)]
+  :hogging        => [("hogging", -100.0), ("hogging from 1 to 4", 40.0)]
+  :moment         => [("moment", 200.0), ("moment in span 2", -100.0)]
+  :shear          => [("shear", -60.0), ("shear in span 2", 50.0), ("shear from A to 5", 40.0)]
+  :sag            => [("sag at 5", 14.583), ("sag in span 2", 0.0)]
+  :lift           => [("lift", -4.5), ("lift in span 1", 0.0)]
+  :deflection     => [("deflection from 5 to C", 14.583), ("deflection in span 2", -4.5)]
+  :reaction       => [("reaction", 110.0), ("reaction at A", 40.0)]
+  :least_reaction => [("least reaction", 40.0), ("least reaction at B", 110.0)]
+}
+
+test "each word that can be checked is compared with its own figure" {
+  for (words, figure) in by_hand(each(Measure.all)) {
+    expect figures("{overhang}check {words} = 1") == [figure]
+  }
+}
+
+test "a negative factor turns loads and axles round" {
+  parts = "spans 10\nsupports pin roller\nstiffness 1e5\ncase Wind\npoint 8 at 5\nudl 2\nvehicle Cart\naxles 100\n"
+  checks = "check hogging under Up = 1\ncheck sagging at 5 under Up = 1"
+  expect figures("{parts}case Up = -2 Wind + -0.5 Cart\n{checks}") == [-215.0, -90.0]
+}
+
+test "a spring has a reaction to check, and holds the beam lengthways" {
+  sprung = "spans 10\nsupports spring 500 roller\nstiffness 1e5\npoint 100 at 4\n"
+  expect figures("{sprung}check reaction at A = 1\ncheck sag at A = 1") == [60.0, 120.0]
+}
+
+test "a case with no loads is still compared" {
+  expect figures("spans 10\nsupports pin roller\nstiffness 1e5\ncase Empty\ncheck sagging = 1")
+    == [0.0]
+}
