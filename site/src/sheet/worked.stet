@@ -2,6 +2,7 @@
 import ../engine/outcome { Job, Outcome }
 import ../engine/quotes { Comparison, are_comparisons_of, compare_all }
 import ../engine/report { Report }
+import ../engine/stability { find_weakness }
 import ../language/script { Script }
 
 pub type Worked { pub readonly script: Script, job: Job?, pub readonly outcome: Outcome? }
@@ -35,6 +36,9 @@ spec fn is_solved_from(report: Report, job: Job) -> Bool {
 // This does the solving, which can take seconds.
 pub fn Worked.new(take script: Script) -> Worked {
   claim identical(result.script, script)
+  claim if script.bridge is some(bridge) {
+    (result.outcome is some(:unsupported(_, _))) == (find_weakness(bridge.beam) is not none)
+  }
 
   job = job_for(script)
   Worked { outcome: job?.run(), script, job }
