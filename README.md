@@ -36,21 +36,31 @@ It's written in Stet, whose pages are experimental. It has been tried only in Ch
 The proofs are about calls that return. None of them says that the page can't panic.
 
 **Support reactions balance the applied loads.** Forces have to agree to within 0.001 kN plus a millionth of the total load, and moments to within that times the beam's length. The sheet states this, and shows the sums.
-- This is checked on every call of the solver. It's proved that no reactions get out without passing, against the loads that the solver was given.
+- This is checked on every call of the solver. It's proved that no reactions get out without passing, and that the sums which the sheet is given are the ones that passed.
+- It's proved that the loads in that check are the case's own and each axle that's on the beam, once each and at its place. It's also proved that there's one reaction for each support and no others, and that only a fixed support has a moment.
 - If any position in a crossing fails, the sheet says so and has no results. That happens when stiffnesses differ by many orders of magnitude.
-- That ordinary beams do pass is only tested, and so is each load's force and moment.
+- That ordinary beams do pass is only tested. So are the force and moment of each load and reaction, and the factors in a combination.
 
 **A beam that isn't adequately supported gets an explanation and no results.**
 - It's proved that a beam which is passed as supported can't move up or down without bending a member or straining a support, and has a pin, a spring or a fixed support to hold it lengthways. It's also proved that any other beam gets a reason in place of results.
-- That a beam is refused only when it really can move is tested, against a matrix's rank for 1,944 arrangements of supports and hinges. The explanation's words and picture are tested too.
+- It's proved that a beam is refused for sliding only if it has nothing but rollers. That it's refused as a mechanism only when it really can move is tested, against a matrix's rank for 1,944 arrangements of supports and hinges. The explanation's words and picture are tested too.
 
 **Each reported extreme names exactly one load case and vehicle position that reproduces it.**
 - It's proved that an extreme names one case, with a position just if that case has a vehicle, and that solving them afresh gives the identical value at the identical section.
-- It's proved that no position which was tried, in any case in the tab, reads worse. Values are ranked in whole millionths, up to about 9 × 10¹².
-- It's proved that picking a peak selects the case and position that it names. That the page then draws them is tested.
-- Choosing the positions to try is only tested. On 25 generated beams at the usual step, no random position beat an extreme by more than 0.1% of that beam's biggest value of the same kind.
+- It's proved that this section lies in the length that was asked about, and that the value is what the solved curve, or the support, has there. That's for a length that's on the beam, and has a support if it's asked for a reaction. That no other is ever asked about is only tested.
+- It's proved that no two cases share a name, and that a case's tab shows that case. Which names count as the same is only tested.
+- It's proved that no position which was tried, in any case in the tab, reads worse. For values up to 10⁹, that's proved to within 0.00001. Values are ranked in whole millionths, and those over about 9 × 10¹² all tie. That a reading is the worst along its length is only tested.
+- It's proved that each axle is tried on, and 1 mm to each side of, every joint, point load and quoted section, going each way. The steps between those are only tested. On 25 generated beams at the usual step, no random position beat an extreme by more than 0.1% of that beam's biggest value of the same kind.
+- It's proved that picking a peak or a quoted figure selects the case and position that it names. So does opening that case's tab and entering the front axle's metres, with the vehicle facing the right way. That relies on the axles lying within the vehicle's length, which is checked whenever a vehicle is made. It's also proved that a vehicle is called off the beam just when no axle is on it.
+- The printed digits, the field and the drawing are only tested. On generated beams, each extreme's printed case and position give its printed value, both when they're entered again and by Macaulay's method. One page test pastes them into the field.
 
-**The rest is only tested.** The solver, and the search along the beam for each peak, are compared with textbook formulas, and with a separate solver that uses Macaulay's method on generated beams. Tests also cover reading the statements, keeping case names distinct, and the percentages. Page tests read the tables and drawings back against figures that were worked out separately.
+**Each quoted figure gets its difference and a verdict.**
+- It's proved that on a sheet with results, each `check` line is either compared or listed as a mistake. Each figure that was read has one comparison, with the extreme of its own query and case, from results for its own script. Reading the line's words, and what each word measures, are only tested.
+- It's proved that the difference is the percentage that's defined below, to within 0.00501, for differences up to 10⁹%. A figure agrees just when that rounded difference is within the tolerance, or when both figures are under 0.005.
+- It's proved that any other figure is "More onerous" just when it asks more of the bridge than the sheet's does. So one that misses some uplift never is.
+- The printed digits are tested, for every difference that a tolerance could take in. The table, the margin and the tally are tested too.
+
+**The rest is only tested.** The solver, and the search along the beam for each peak, are compared with textbook formulas, and with a separate solver that uses Macaulay's method on generated beams. Tests also cover reading the statements. Page tests read the tables and drawings back against figures that were worked out separately.
 
 ## What the brief left open
 
@@ -59,6 +69,8 @@ The proofs are about calls that return. None of them says that the page can't pa
 - **If extremes tie,** the earlier case and the position that was tried first are named. If the vehicle makes nothing worse, it's named as off the beam.
 - **Rollers alone aren't adequate,** since the beam could slide. A spring stands for a rubber bearing, which holds it. Every support can hold down, and uplift shows as a negative reaction.
 - **The difference** is the designer's figure less the sheet's, as a percentage of the sheet's. The word says which way a figure goes, so its sign is ignored, except for a reaction. There's no percentage of zero.
+- **More onerous means further the way that the word says,** except where even the greatest reaction is uplift. That support only ever holds the beam down, so more uplift is more onerous.
+- **Names that would look alike are the same name,** whatever their capitals, runs of spaces or invisible characters. Letters from different alphabets aren't matched up. No case can be called "All cases".
 - **A mistake takes the results away,** unless it's in a `check` line. While new results are being worked out, the old ones stay, and fade if that takes long.
 - **Units are kN and m,** with mm for deflection and settlement, and GPa for E. Any other unit is refused, and so is a comma inside a number. Lengths are rounded to the millimetre.
 - **Limits:** 25 spans, 40 cases, 200 loads in a case, 40 axles and 20,000 steps in a crossing. Joints are at least 0.1 m apart. The first example takes about a quarter of a second to work out, and 25 spans with a 20-axle vehicle in three cases take about three seconds.
@@ -68,9 +80,9 @@ The proofs are about calls that return. None of them says that the page can't pa
 
 | In site/src | What's there |
 |-|-|
-| engine/ | The beam, its stability, the solver and the search for extremes. The three rules' claims are here |
+| engine/ | The beam, its stability, the solver and the search for extremes. Most of the claims are here |
 | language/ | Reads statements, and points at their mistakes |
-| sheet/ | Plain functions that choose, lay out and word what's shown |
+| sheet/ | Plain functions that pair a script with its results, and choose, lay out and word what's shown |
 | source.stet, work.stet, viewing.stet | The page's state: what's typed, what's worked out from it, and what's picked |
 | views/ | The markup, whose styles are in site/styles |
 
