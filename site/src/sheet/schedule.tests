@@ -150,3 +150,13 @@ test "any extreme's printed case, position and section give its printed value by
       .any(value => (value - printed).abs() <= rounding + 1e-3 + 1e-7 * value.abs())
   }
 }
+
+test "every kind of support has its greatest and its least reaction listed" {
+  report = solved("spans 4 x 5\nsupports fixed pin free spring 900 roller\nstiffness 1e5\nudl 1")
+  reactions = schedule(report, :all).filter(entry => entry.extreme.query.effect is :reaction)
+  expect reactions.map(entry => "{entry.place}: {entry.name}")
+    == ["A", "B", "D", "E"].flat_map(it => [
+      "Support {it}: Greatest reaction",
+      "Support {it}: Least reaction",
+    ])
+}
