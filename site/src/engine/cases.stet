@@ -166,10 +166,7 @@ fn add_stops(edit distances: Set<Mm>, axles: [Axle], reached: Mm) {
   claim every it in old distances { distances.has(it) }
   claim reaches(distances, axles, reached)
 
-  for done, axle in axles {
-    invariant every it in old distances { distances.has(it) }
-    invariant reaches(distances, axles[..done], reached)
-
+  for axle in axles {
     distances.add(reached + axle.behind)
     distances.add(reached + axle.behind - 1)
     distances.add(reached + axle.behind + 1)

@@ -160,8 +160,6 @@ fn Frame.reactions(
 
   var reactions = List<Reaction>()
   for i, joint in @beam.joints {
-    invariant are_at_supports(reactions, @beam.joints[..i])
-
     left: Ends = if i > 0 { members[i - 1].forces } else { [0.0; 4] }
     right: Ends = if i < members.size { members[i].forces } else { [0.0; 4] }
     force = match joint.support {

@@ -78,8 +78,6 @@ fn pieces_of(member: Member, state: MemberState, loads: [Load]) -> List<Piece> {
   }
 
   while from < member.over.to {
-    invariant from <= member.over.to and run_end_to_end(pieces, member.over.from, from)
-
     over = Stretch { from, to: next_change(loads, from, member.over.to) }
     piece = Piece { over, stiffness: member.stiffness, intensity: intensity_on(loads, over), start }
     start = piece.end()

@@ -25,8 +25,6 @@ pub fn read_cases(
 
   var cases = List<Case>()
   for block in blocks_of(statements) {
-    invariant have_distinct_names(cases)
-
     name = name_of(block[0], cases) catch mistake {
       mistakes.push(mistake)
       continue

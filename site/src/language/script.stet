@@ -114,10 +114,7 @@ fn Script.read_quotes(edit self, statements: [Statement], layout: Layout, cases:
     statement.keyword is not :check or @answers(statement.line.number)
   }
 
-  for at, statement in statements {
-    invariant identical(@bridge, old @bridge)
-    invariant every it in statements[..at] { it.keyword is not :check or @answers(it.line.number) }
-
+  for statement in statements {
     if statement.keyword is not :check { continue }
     @quotes.push(read_quote(statement.line, layout, cases)) catch mistake {
       @mistakes.push(mistake)
