@@ -46,3 +46,15 @@ test "a case with no loads is still compared" {
   expect figures("spans 10\nsupports pin roller\nstiffness 1e5\ncase Empty\ncheck sagging = 1")
     == [0.0]
 }
+
+// The hinge makes the last span a simple one, so its sagging is PL/4.
+test "a short span's peak is found at the end of a long viaduct" {
+  set_time_limit(120s)
+  viaduct = "spans 10 x 200 5\nsupports pin 11 x roller\nhinge at K\nstiffness 1e7\n"
+  expect figures("{viaduct}vehicle Axle\naxles 100\ncheck sagging in span 11 = 120") == [125.0]
+}
+
+test "a step that's as long as the span doesn't jump over it" {
+  span = "spans 10\nsupports pin roller\nstiffness 1e5\nstep 10\n"
+  expect figures("{span}vehicle Axle\naxles 100\ncheck sagging = 240") == [250.0]
+}
