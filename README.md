@@ -50,7 +50,7 @@ The proofs are about calls that return. None of them says that the page can't pa
 - It's proved that this section lies in the length that was asked about, and that the value is what the solved curve, or the support, has there. That's for a length that's on the beam, and has a support if it's asked for a reaction. That no other is ever asked about is only tested.
 - It's proved that no two cases share a name, and that a case's tab shows that case. Which names count as the same is only tested.
 - It's proved that no position which was tried, in any case in the tab, reads worse. For values up to 10⁹, that's proved to within 0.00001. Values are ranked in whole millionths, and those over about 9 × 10¹² all tie. That a reading is the worst along its length is only tested.
-- It's proved that each axle is tried on, and 1 mm to each side of, every joint, point load and quoted section, going each way. The steps between those are only tested. On 25 generated beams at the usual step, no random position beat an extreme by more than 0.1% of that beam's biggest value of the same kind.
+- It's proved that each axle is tried on, and 1 mm to each side of, every joint, point load and quoted section, going each way. The steps between those are only tested. On 25 generated beams at the usual step, no random position beat an extreme by more than 0.1% of that beam's biggest value of the same kind. On 30 with long steps, none did by more than 0.5% of its own span's.
 - It's proved that picking a peak or a quoted figure selects the case and position that it names. So does opening that case's tab and entering the front axle's metres, with the vehicle facing the right way. That relies on the axles lying within the vehicle's length, which is checked whenever a vehicle is made. It's also proved that a vehicle is called off the beam just when no axle is on it.
 - The printed digits, the field and the drawing are only tested. On generated beams, each extreme's printed case and position give its printed value, both when they're entered again and by Macaulay's method. One page test pastes them into the field.
 
@@ -66,6 +66,7 @@ The proofs are about calls that return. None of them says that the page can't pa
 
 - **All cases means all.** A vehicle is a case by itself, so it can give the least reaction there, with no dead load to hold the beam down. Write `under ULS` to check one case.
 - **A case has at most one vehicle,** so one position describes it. It crosses in both directions. Nothing is patterned automatically, and no design code's load models or factors are built in.
+- **A step is the furthest that a vehicle moves,** even one that's typed. Each axle takes at least 40 steps from one support or hinge to the next, so that a short span's peak isn't stepped over.
 - **If extremes tie,** the earlier case and the position that was tried first are named. If the vehicle makes nothing worse, it's named as off the beam.
 - **Rollers alone aren't adequate,** since the beam could slide. A spring stands for a rubber bearing, which holds it. Every support can hold down, and uplift shows as a negative reaction.
 - **The difference** is the designer's figure less the sheet's, as a percentage of the sheet's. The word says which way a figure goes, so its sign is ignored, except for a reaction. There's no percentage of zero.

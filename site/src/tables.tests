@@ -67,11 +67,14 @@ test "the reactions in view are added up against the loads, and the tolerance is
 
 test "the step and the number of loadings are stated" {
   tab = open_with("{carted_span}step 5")
-  expect tab.has_text(css("#basis"), "in steps of 5 m.")
+  expect tab.has_text(
+    css("#basis"),
+    "in steps of 5 m, or shorter where an axle would take fewer than 40",
+  )
 
-  // Each way, two axles stop three times at each end, and only the step to 5 m is anywhere new. The
-  // other two loadings are Dead, and the cart off the beam.
-  expect tab.has_text(css(".tolerance"), "for 28 loadings")
+  // Each way, the cart stops 57 times in 14 m, at steps of 0.25 m. Its two axles also stop on each
+  // side of both ends. The other two loadings are Dead, and the cart off the beam.
+  expect tab.has_text(css(".tolerance"), "for 132 loadings")
 }
 
 test "the extremes can be narrowed to one kind" {

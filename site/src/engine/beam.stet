@@ -48,4 +48,10 @@ pub fn Beam.spans(self) -> List<Stretch> {
   List.filled_by(ends.size - 1, i => Stretch { from: ends[i].x, to: ends[i + 1].x })
 }
 
+// The lengths from each support or hinge to the next. An overhang isn't one.
+pub fn Beam.bays(self) -> List<Stretch> {
+  ends = @joints.filter(joint => joint.is_supported() or joint.is_hinge)
+  List.filled_by(max(ends.size - 1, 0), i => Stretch { from: ends[i].x, to: ends[i + 1].x })
+}
+
 pub fn Beam.joint_at(self, x: Mm) -> Size? { @joints.find_where(joint => joint.x == x) }

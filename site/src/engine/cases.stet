@@ -119,6 +119,10 @@ spec fn puts(placements: [Placement?], axle: Axle, x: Int, heading: Heading) -> 
   }
 }
 
+// A peak between two supports or hinges is missed if the step is long for them, so an axle that's
+// there takes shorter ones. An overhang needs none, since a load does most at one of its ends.
+pub const least_steps_in_a_bay = 40
+
 // The vehicle drives right across. Steps alone would miss the sharp peaks, so each axle also stops
 // on each mark. It stops a millimetre to either side too, since the shear jumps as an axle passes a
 // section.
@@ -135,6 +139,18 @@ fn crossing(
   length = beam.length()
   var distances = Set<Mm>()
   for count in 0..=(length + vehicle.length()) / step { distances.add(count * step) }
+  for bay in beam.bays() {
+    short_step = max(bay.length() / least_steps_in_a_bay, 1)
+    if short_step >= step { continue }
+    start = if heading is :right { bay.from } else { length - bay.to }
+    for axle in vehicle.axles {
+      first = start + axle.behind
+      for count in first / short_step..=(first + bay.length()) / short_step {
+        distances.add(count * short_step)
+      }
+    }
+  }
+
   for done, mark in marks {
     invariant every it in marks[..done] {
       reaches(distances, vehicle.axles, if heading is :right { it } else { length - it })

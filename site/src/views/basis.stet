@@ -3,6 +3,7 @@ import fields
 import extra/data_table
 import ../engine/balance { Balance, least_tolerance, resisting_moment, tolerance_share }
 import ../engine/beam { Beam }
+import ../engine/cases { least_steps_in_a_bay }
 import ../engine/report { Report, Scenario }
 import ../engine/response { Response }
 import ../sheet/wording { describe, distance, fixed, place, plain }
@@ -82,7 +83,7 @@ pub view Basis(report: Report) {
       </li>
       if report.cases.any(case => case.vehicle is not none) {
         <li>
-          "Each vehicle crosses both ways in steps of {distance(report.step)}. Every axle also stops on, and 1 mm to each side of, every support, hinge, point load and quoted section. If positions tie, the first is named."
+          "Each vehicle crosses both ways in steps of {distance(report.step)}, or shorter where an axle would take fewer than {least_steps_in_a_bay} from one support or hinge to the next. Every axle also stops on, and 1 mm to each side of, every support, hinge, point load and quoted section. If positions tie, the first is named."
         </li>
       }
     </ul>
