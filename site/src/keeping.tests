@@ -1,6 +1,6 @@
 // Several tabs share the browser's storage, and none may lose what was typed in another.
 import random
-import test_tabs { BrowserTab, open_tab, wait }
+import test_tabs { BrowserTab, css, open_tab, role, wait }
 import ./app
 import ./visiting { open_with, retype }
 
@@ -27,6 +27,46 @@ test "a reload doesn't lose a sheet because another tab was typed in since" {
   first.reload()
   wait(1s)
   expect is_in_storage(first, "Tern Creek") and is_in_storage(first, "Mill Lane")
+}
+
+fn others(tab: BrowserTab) -> List<Text> {
+  if not tab.is_visible("Other sheets") { return [] }
+  tab.click("Other sheets")
+  labels = tab.texts(role(:menuitem))
+  tab.press("escape")
+  labels
+}
+
+test "two tabs that are typed in by turns each set aside only their latest sheet" {
+  first = open_with("title One")
+  second = open_tab("/")
+  for turn in 1..=2 {
+    retype(second, "title Two, turn {turn}")
+    retype(first, "title One, turn {turn}\n# A note")
+  }
+
+  expect others(first) == ["Two, turn 2, 1 line"] and others(second).is_empty()
+}
+
+test "another sheet changes places with the open one, and goes once it's cleared" {
+  tab = open_with("title One")
+  expect others(tab).is_empty()
+  second = open_tab("/")
+  retype(second, "title Two")
+  second.close()
+  tab.reload()
+  for width in [360, 860] {
+    tab.resize(width, 800)
+    expect not tab.overflows_horizontally(css("html"))
+  }
+
+  tab.click("Other sheets")
+  tab.click("One, 1 line")
+  expect tab.value("Statements") == "title One" and others(tab) == ["Two, 1 line"]
+  tab.click("Other sheets")
+  tab.click("Two, 1 line")
+  retype(tab, "")
+  expect others(tab) == ["One, 1 line"]
 }
 
 // Only typing over a sheet gives it up, and not even that if another tab is still showing it.

@@ -8,9 +8,19 @@ import ./language/script { read_script }
 import ./sheet/examples { Example }
 import ./viewing
 
-live saved = storage.slot<Text>("statements", Example.overbridge.text)
+// Every tab saves to this, and a new one opens on it. A sheet that loses its place there to another
+// tab's is set aside.
+live saved =
+  storage.slot<Text>("statements", Example.overbridge.text, on.outside_change: set_aside(@text))
+
+live aside = storage.slot<List<Text>>("set aside", [])
 
 pub var text: Text = @saved.value
+
+// What the text was before its latest change.
+var earlier: Text = @saved.value
+
+pub live other_sheets = @aside.value.filter(sheet => sheet != @text)
 
 pub live script = read_script(@text)
 
@@ -25,10 +35,41 @@ pub fn go_to_line(number: Size) {
 // The text of the file that was last opened or downloaded, which is safe to replace.
 var filed = ""
 
+fn would_be_missed(sheet: Str) -> Bool {
+  not sheet.is_blank() and sheet != @filed and not Example.all.any(it => it.text == sheet)
+}
+
+fn set_aside(take sheet: Text) {
+  if would_be_missed(sheet) and not @aside.value.has(sheet) {
+    @aside.change(sheets => sheets.push(copy sheet))
+  }
+}
+
+fn save(take statements: Text) {
+  replaced = replace(edit @earlier, statements)
+  if @saved.value != replaced { set_aside(@saved.value) }
+
+  // This tab has taken its sheet up again, so the copy that was set aside is out of date.
+  if @aside.value.has(replaced) { @aside.change(sheets => sheets.retain(it => it != replaced)) }
+  @saved.set(statements)
+}
+
+fn show(statements: Str) {
+  @text = statements
+  save(statements)
+  viewing.start_over()
+}
+
+// The two change places, so there's nothing to ask.
+pub fn open_other(sheet: Str) {
+  left = copy @text
+  show(sheet)
+  set_aside(left)
+}
+
 // Asks first, if that would lose something that was typed.
 fn replace_with(statements: Str) -> Bool {
-  is_kept = @text.is_blank() or @text == @filed or Example.all.any(it => it.text == @text)
-  if not is_kept
+  if would_be_missed(@text)
       and not await dialog.confirm(
         "Replace your statements?",
         detail: "Whatever you haven’t downloaded will be lost.",
@@ -38,9 +79,7 @@ fn replace_with(statements: Str) -> Bool {
     return false
   }
 
-  @text = statements
-  @saved.set(statements)
-  viewing.start_over()
+  show(statements)
   true
 }
 
@@ -83,6 +122,6 @@ pub view Field() {
     language="toml"
     marks={@marks}
     value={edit @text}
-    on.input={@saved.set(value)}
+    on.input={save(value)}
   />
 }

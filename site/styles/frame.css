@@ -21,7 +21,12 @@
   gap: 10px;
   margin: 0 auto 0 0;
   font-size: 1rem;
-  white-space: nowrap;
+  line-height: 1.1;
+}
+
+.other-sheets [role="menuitem"] {
+  white-space: normal;
+  overflow-wrap: anywhere;
 }
 
 .desk {

@@ -19,8 +19,6 @@
   .top-bar h1 {
     gap: 8px;
     font-size: 0.85rem;
-    line-height: 1.1;
-    white-space: normal;
   }
 
   .top-bar > button {

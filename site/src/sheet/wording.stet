@@ -4,6 +4,7 @@ import ../engine/cases { axle_loads }
 import ../engine/report { Report, Scenario, Scope }
 import ../engine/response { Effect }
 import ../engine/stability { Mechanism, Weakness }
+import ../language/script { Script }
 
 // With a true minus sign, which a value that rounds to zero doesn't get.
 pub fn fixed(value: F64, places: Int) -> Text {
@@ -59,6 +60,10 @@ pub fn position_in(report: Report, scenario: Scenario) -> Text {
 
 pub fn describe(report: Report, scenario: Scenario) -> Text {
   "{report.cases[scenario.case].name}, {position_in(report, scenario)}"
+}
+
+pub fn title_of(script: Script) -> Text {
+  if script.title.is_empty() { "Untitled beam" } else { script.title }
 }
 
 pub fn scope_name(report: Report, scope: Scope) -> Text {

@@ -4,7 +4,7 @@ import extra/code_view
 import ../engine/beam { Beam }
 import ../engine/stability { Weakness }
 import ../language/line { Mistake }
-import ../sheet/wording { explain }
+import ../sheet/wording { explain, title_of }
 import ../sheet/worked { Worked }
 import ../source
 import ../work
@@ -32,9 +32,7 @@ view Contents(worked: Worked) {
   <header class="title-block">
     <hgroup>
       <p>"Independent check"</p>
-      <h2>
-        if script.title.is_empty() { "Untitled beam" } else { {script.title} }
-      </h2>
+      <h2>{title_of(script)}</h2>
     </hgroup>
     <Summary tolerance={script.tolerance}/>
   </header>

@@ -3,8 +3,10 @@ import icons { Icon }
 import uploads
 import widgets/dialog
 import widgets/menus
+import ../language/script { read_script }
 import ../language/statements { Keyword, Topic }
 import ../sheet/examples { Example }
+import ../sheet/wording { title_of }
 import ../source
 
 pub view TopBar() {
@@ -14,6 +16,7 @@ pub view TopBar() {
     <h1>
       <img src="/icon.svg" alt="" width="28" height="28"/><span>"Bridge Beam Check Sheet"</span>
     </h1>
+    if not source.other_sheets.is_empty() { <OtherSheets/> }
     <menus.Menu class="ghost" aria-label="Examples">
       view label() { <Icon name={icons.library}/><span>"Examples"</span> }
       for example in Example.all {
@@ -39,6 +42,17 @@ pub view TopBar() {
     </button>
   </header>
   if @shows_help { <Help on.close={@shows_help = false}/> }
+}
+
+view OtherSheets() {
+  <menus.Menu class="ghost" aria-label="Other sheets" popup_class="other-sheets">
+    view label() { <Icon name={icons.files}/><span>"Other sheets"</span> }
+    for i, sheet in source.other_sheets key i {
+      <menus.MenuItem on.click={source.open_other(sheet)}>
+        "{title_of(read_script(sheet))}, {sheet.lines().size.with_noun("line", "lines")}"
+      </menus.MenuItem>
+    }
+  </menus.Menu>
 }
 
 view Help(on.close) {
