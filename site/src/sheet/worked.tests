@@ -58,3 +58,13 @@ test "a step that's as long as the span doesn't jump over it" {
   span = "spans 10\nsupports pin roller\nstiffness 1e5\nstep 10\n"
   expect figures("{span}vehicle Axle\naxles 100\ncheck sagging = 240") == [250.0]
 }
+
+// The overhang's load lifts A by 20 kN. The axle adds from 5 kN of bearing to 2.5 kN more uplift.
+test "a reaction that covers only some of the uplift isn't more onerous" {
+  tied = "spans 10 5\nsupports pin roller free\nstiffness 1e5\ncase Dead\npoint 40 at C\nvehicle Axle\naxles 5\ncase Both = Dead + Axle\n"
+  checks = [-10, -15, -18, -22, -23].map(it => "check reaction at A under Both = {it}").join("\n")
+  expect figures("{tied}check reaction at A under Both = 1\ncheck least reaction at A = 1")
+    == [-15.0, -22.5]
+  expect Worked(read_script("{tied}{checks}")).comparisons().map(it => it.verdict)
+    == [:less_onerous, :agrees, :less_onerous, :less_onerous, :more_onerous]
+}
