@@ -142,6 +142,7 @@ pub fn compare_all(quotes: [Quote], report: Report, tolerance: F64) -> List<Comp
   proved require can_compare(quotes, report)
 
   claim are_comparisons_of(result, quotes, report, tolerance)
+  claim every comparison in result { misses_no_uplift(comparison, report) }
 
   quotes.map(quote => {
     extreme = report.extreme(quote.query(), quote.scope) else panic("each quote's query was asked")
@@ -153,6 +154,18 @@ spec fn can_compare(quotes: [Quote], report: Report) -> Bool {
   report.cases.size > 0 and every quote in quotes {
     report.queries.has(quote.query()) and quote.scope.is_among(report.cases)
   }
+}
+
+// A hold-down has to take the most uplift that any position gives. So where a figure is judged by
+// uplift, it's called more onerous only if it's beyond the least reaction.
+spec fn misses_no_uplift(comparison: Comparison, report: Report) -> Bool {
+  quote = comparison.quote
+  is_about_uplift = quote.measure is :least_reaction
+    or (quote.measure is :reaction and comparison.extreme.reading.value <= -0.005)
+  if not is_about_uplift or comparison.verdict is not :more_onerous { return true }
+  report.extreme(Query { effect: :reaction, sense: :lowest, over: quote.over }, quote.scope)
+      is some(least)
+    and quote.value < least.reading.value
 }
 
 // Each quote has one comparison, which is with the extreme of its own query, in its own cases.
