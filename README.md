@@ -57,7 +57,7 @@ The proofs are about calls that return. None of them says that the page can't pa
 **Each quoted figure gets its difference and a verdict.**
 - It's proved that on a sheet with results, each `check` line is either compared or listed as a mistake. Each figure that was read has one comparison, with the extreme of its own query and case, from results for its own script. Reading the line's words, and what each word measures, are only tested.
 - It's proved that the difference is the percentage that's defined below, to within 0.00501, for differences up to 10⁹%. A figure agrees just when that rounded difference is within the tolerance, or when both figures are under 0.005.
-- It's proved that any other figure is "More onerous" just when it asks more of the bridge than the sheet's does. So one that misses some uplift never is.
+- It's proved that any other figure is "More onerous" just when it asks more of the bridge than the sheet's does. So a least reaction, or a reaction at a support that only ever holds down, is called that only if it covers the most uplift that was found. Where a support also bears, `check reaction` says nothing about its uplift.
 - The printed digits are tested, for every difference that a tolerance could take in. The table, the margin and the tally are tested too.
 
 **The rest is only tested.** The solver, and the search along the beam for each peak, are compared with textbook formulas, and with a separate solver that uses Macaulay's method on generated beams. Tests also cover reading the statements. Page tests read the tables and drawings back against figures that were worked out separately.
@@ -70,7 +70,7 @@ The proofs are about calls that return. None of them says that the page can't pa
 - **If extremes tie,** the earlier case and the position that was tried first are named. If the vehicle makes nothing worse, it's named as off the beam.
 - **Rollers alone aren't adequate,** since the beam could slide. A spring stands for a rubber bearing, which holds it. Every support can hold down, and uplift shows as a negative reaction.
 - **The difference** is the designer's figure less the sheet's, as a percentage of the sheet's. The word says which way a figure goes, so its sign is ignored, except for a reaction. There's no percentage of zero.
-- **More onerous means further the way that the word says,** except where even the greatest reaction is uplift. That support only ever holds the beam down, so more uplift is more onerous.
+- **More onerous means further the way that the word says,** except where even the greatest reaction is uplift. That support only ever holds the beam down, so a figure is more onerous if it has more uplift than even the least reaction. Its difference is still from the greatest.
 - **Names that would look alike are the same name,** whatever their capitals, runs of spaces or invisible characters. Letters from different alphabets aren't matched up. No case can be called "All cases".
 - **A mistake takes the results away,** unless it's in a `check` line. While new results are being worked out, the old ones stay, and fade if that takes long.
 - **Units are kN and m,** with mm for deflection and settlement, and GPa for E. Any other unit is refused, and so is a comma inside a number. Lengths are rounded to the millimetre.

@@ -18,10 +18,12 @@ pub data Job { bridge: Bridge, queries: List<Query> }
 pub fn Job.new(take bridge: Bridge, quotes: [Quote]) -> Job {
   claim identical(result.bridge, bridge)
   claim every quote in quotes { result.queries.has(quote.query()) }
+  claim every quote in quotes { result.queries.has(quote.least_query()) }
 
   var queries = usual_queries(bridge.beam)
   for quote in quotes {
     if not queries.has(quote.query()) { queries.push(quote.query()) }
+    if not queries.has(quote.least_query()) { queries.push(quote.least_query()) }
   }
 
   Job { bridge, queries }

@@ -29,6 +29,9 @@ pub fn Quote.query(self) -> Query {
   Query { effect: @measure.effect, sense: @measure.sense, over: @over }
 }
 
+// For a reaction, this finds the most uplift, which its verdict can turn on.
+pub fn Quote.least_query(self) -> Query { Query { ..@query(), sense: :lowest } }
+
 pub table Verdict | label: Str {
   agrees          | "Agrees"
   less_onerous    | "Less onerous"
@@ -42,8 +45,8 @@ pub data Comparison { quote: Quote, extreme: Extreme, quoted: F64, percent: F64?
 // A figure that's smaller than this is zero, as far as the sheet can show.
 const negligible = 0.005
 
-// `tolerance` is a percentage.
-pub fn compare(quote: Quote, extreme: Extreme, tolerance: F64) -> Comparison {
+// `least` answers the quote's `least_query`, and `tolerance` is a percentage.
+pub fn compare(quote: Quote, extreme: Extreme, least: F64, tolerance: F64) -> Comparison {
   spec ours = extreme.reading.value
   claim identical(result.quote, quote) and identical(result.extreme, extreme)
 
@@ -68,7 +71,7 @@ pub fn compare(quote: Quote, extreme: Extreme, tolerance: F64) -> Comparison {
     }
 
   claim result.verdict is :agrees
-    or (result.verdict is :more_onerous) == asks_more(quote.measure, quote.value, ours)
+    or (result.verdict is :more_onerous) == asks_more(quote.measure, quote.value, ours, least)
 
   // The harm is that a checker passes over a figure that's unsafe. So one that misses some uplift
   // is never called more onerous.
@@ -80,10 +83,17 @@ pub fn compare(quote: Quote, extreme: Extreme, tolerance: F64) -> Comparison {
   quoted = with_our_sign(quote, found)
   percent = percent_over(quoted, found)
   is_close = if percent is some(gap) { gap.abs() <= tolerance } else { quoted.abs() < negligible }
-  sense = onerous_sense(quote.measure, found)
+  sense = quote.measure.sense
+  goes_further = if quote.measure is :reaction and found <= -negligible {
+    // Even the greatest reaction is uplift, so the support only ever holds the beam down.
+    quoted < found and quoted < least
+  } else {
+    sense.score(quoted) > sense.score(found)
+  }
+
   verdict: Verdict = if is_close {
     :agrees
-  } else if sense.score(quoted) > sense.score(found) {
+  } else if goes_further {
     :more_onerous
   } else {
     :less_onerous
@@ -110,19 +120,18 @@ fn to_hundredths(value: F64) -> F64 {
   (value * 100.0).round() / 100.0
 }
 
-// Where even the greatest reaction is uplift, the support only ever holds the beam down.
-fn onerous_sense(measure: Measure, found: F64) -> Sense {
-  if measure is :reaction and found <= -negligible { :lowest } else { measure.sense }
-}
-
 // Whether a bridge that's built for the designer's figure would be built for more than this sheet
 // finds. It doesn't use the table of measures, so that a slip there can't get into both.
-spec fn asks_more(measure: Measure, designers: F64, ours: F64) -> Bool {
+spec fn asks_more(measure: Measure, designers: F64, ours: F64, least: F64) -> Bool {
   match measure {
     :sagging | :sag => designers.abs() > ours
     :hogging | :lift => designers.abs() > -ours
     :moment | :shear | :deflection => designers.abs() > ours.abs()
-    :reaction => if ours <= -0.005 { designers < ours } else { designers > ours }
+    :reaction => if ours <= -0.005 {
+      designers < ours and designers < least
+    } else {
+      designers > ours
+    }
     :least_reaction => designers < ours
   }
 }
@@ -146,13 +155,16 @@ pub fn compare_all(quotes: [Quote], report: Report, tolerance: F64) -> List<Comp
 
   quotes.map(quote => {
     extreme = report.extreme(quote.query(), quote.scope) else panic("each quote's query was asked")
-    compare(quote, extreme, tolerance)
+    least = report.extreme(quote.least_query(), quote.scope) else panic("and so was its least")
+    compare(quote, extreme, least.reading.value, tolerance)
   })
 }
 
 spec fn can_compare(quotes: [Quote], report: Report) -> Bool {
   report.cases.size > 0 and every quote in quotes {
-    report.queries.has(quote.query()) and quote.scope.is_among(report.cases)
+    report.queries.has(quote.query())
+      and report.queries.has(quote.least_query())
+      and quote.scope.is_among(report.cases)
   }
 }
 
@@ -178,14 +190,16 @@ pub spec fn are_comparisons_of(
   comparisons.size == quotes.size and every i, quote in quotes {
     query = Query { effect: quote.measure.effect, sense: quote.measure.sense, over: quote.over }
     report.extreme(query, quote.scope) is some(extreme)
-      and identical(comparisons[i], compare(quote, extreme, tolerance))
+      and report.extreme(Query { ..query, sense: :lowest }, quote.scope) is some(least)
+      and identical(comparisons[i], compare(quote, extreme, least.reading.value, tolerance))
   }
 }
 
-// So the panic in `compare_all` is never reached.
+// So the panics in `compare_all` are never reached.
 pub proof fn each_quote_has_an_extreme(quotes: [Quote], report: Report, i: Size) {
   require can_compare(quotes, report), i < quotes.size
   claim report.extreme(quotes[i].query(), quotes[i].scope) is not none
+  claim report.extreme(quotes[i].least_query(), quotes[i].scope) is not none
 
   // This is a case that's in its scope.
   spec case = if quotes[i].scope is :only(index) { index } else { 0 }

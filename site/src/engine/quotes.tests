@@ -1,6 +1,7 @@
 import ./report { Scenario }
 import ./response { Reading }
 
+// Nothing moves here, so the sheet's figure is its least too.
 fn judged(measure: Measure, designers: F64, ours: F64) -> (F64?, Verdict) {
   quote = Quote {
     line: 1,
@@ -17,7 +18,7 @@ fn judged(measure: Measure, designers: F64, ours: F64) -> (F64?, Verdict) {
     reading: Reading { x: 0, value: ours },
   }
 
-  comparison = compare(quote, extreme, 2.0)
+  comparison = compare(quote, extreme, ours, 2.0)
   (comparison.percent, comparison.verdict)
 }
 

@@ -18,8 +18,9 @@ fn job_for(script: Script) -> Job? {
 
 spec fn is_job_for(job: Job?, script: Script) -> Bool {
   wanted = job else return script.bridge is none
-  identical(some(wanted.bridge), script.bridge)
-    and every quote in script.quotes { wanted.queries.has(quote.query()) }
+  identical(some(wanted.bridge), script.bridge) and every quote in script.quotes {
+    wanted.queries.has(quote.query()) and wanted.queries.has(quote.least_query())
+  }
 }
 
 // It takes both kinds of sameness, since a NaN isn't `==` to itself, and two zeros that are `==`
