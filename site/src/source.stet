@@ -1,5 +1,6 @@
 // The statements as they've been typed, which the browser keeps between visits.
 import browser
+import json { Json }
 import storage
 import extra/code_view
 import widgets/dialog
@@ -8,19 +9,22 @@ import ./language/script { read_script }
 import ./sheet/examples { Example }
 import ./viewing
 
+data Aside { sheets: List<Text> = [] }
+Aside is Json
+
 // Every tab saves to this, and a new one opens on it. A sheet that loses its place there to another
 // tab's is set aside.
 live saved =
   storage.slot<Text>("statements", Example.overbridge.text, on.outside_change: set_aside(@text))
 
-live aside = storage.slot<List<Text>>("set aside", [])
+live aside = storage.slot("set aside", Aside {})
 
 pub var text: Text = @saved.value
 
 // What the text was before its latest change.
 var earlier: Text = @saved.value
 
-pub live other_sheets = @aside.value.filter(sheet => sheet != @text)
+pub live other_sheets = @aside.value.sheets.filter(sheet => sheet != @text)
 
 pub live script = read_script(@text)
 
@@ -40,8 +44,8 @@ fn would_be_missed(sheet: Str) -> Bool {
 }
 
 fn set_aside(take sheet: Text) {
-  if would_be_missed(sheet) and not @aside.value.has(sheet) {
-    @aside.change(sheets => sheets.push(copy sheet))
+  if would_be_missed(sheet) and not @aside.value.sheets.has(sheet) {
+    @aside.change(it => it.sheets.push(copy sheet))
   }
 }
 
@@ -50,7 +54,10 @@ fn save(take statements: Text) {
   if @saved.value != replaced { set_aside(@saved.value) }
 
   // This tab has taken its sheet up again, so the copy that was set aside is out of date.
-  if @aside.value.has(replaced) { @aside.change(sheets => sheets.retain(it => it != replaced)) }
+  if @aside.value.sheets.has(replaced) {
+    @aside.change(it => it.sheets.retain(sheet => sheet != replaced))
+  }
+
   @saved.set(statements)
 }
 
