@@ -42,6 +42,15 @@ test "a combination factors its cases and its vehicle, and can have loads of its
   }
 }
 
+test "a term that could be read in two ways is refused" {
+  winds = "{two_spans}case Wind\nudl 1\ncase X Wind\nudl 10\n"
+  expect complaints("{winds}case ULS = 1.5 X Wind") == [
+    "8, X Wind: “X” could mean times, or be part of the name. Put a * after the factor, as in “1.5 * Wind”.",
+  ]
+  expect complaints("{two_spans}case E\ncase L\ncase ULS = 1.0E+1L")
+    == ["6, 1.0E+1: A factor can’t have an exponent. If E starts a name, put a space before it."]
+}
+
 test "no two cases share a name, and no case has two vehicles" {
   expect complaints("{two_spans}{lorry}case LORRY\ncase Two = Lorry + 2 Lorry\ncase Loop = Loop")
     == [
