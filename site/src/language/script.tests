@@ -51,6 +51,25 @@ test "a term that could be read in two ways is refused" {
     == ["6, 1.0E+1: A factor can’t have an exponent. If E starts a name, put a space before it."]
 }
 
+const awkward_names: List<Text> = ["L", "E", "E1 L", "e-1 L", "X", "X L", "x E", "X X", "m", "m L"]
+
+// Each case has a load of its own size, so the loads show which cases were taken.
+test "a combination has the cases and factors that were meant, or else is refused" {
+  parts = List.filled_by(awkward_names.size, i => "case {awkward_names[i]}\nudl {i + 1}\n").join("")
+  (times, plus) = (each("", " ", " x ", "*", " × "), each("+", " + "))
+  for i, first in awkward_names {
+    for j, second in awkward_names {
+      sum = "1{times}{first}{plus}1{times}{second}"
+      bridge = read_script("{two_spans}{parts}case Sum = {sum}").bridge else {
+        expect times is "" | " " | " x "
+        continue
+      }
+
+      expect bridge.cases.last()?.loads == [i, j].map(it => spread(0, 30_000, F64(it + 1)))
+    }
+  }
+}
+
 test "no two cases share a name, and no case has two vehicles" {
   expect complaints("{two_spans}{lorry}case LORRY\ncase Two = Lorry + 2 Lorry\ncase Loop = Loop")
     == [
