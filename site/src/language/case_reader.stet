@@ -140,7 +140,7 @@ fn add_sum(edit case: Case, edit line: Line, earlier: [Case]) {
   if not line.accept(["="]) { return }
   loop {
     first = line.at
-    factor = line.factor()
+    factor = read_factor(edit line, earlier)
     part = earlier[read_case_name(edit line, earlier)]
     for load in part.loads { add_load(edit case, load.times(factor), line) }
     if part.vehicle is some(vehicle) {
@@ -150,6 +150,25 @@ fn add_sum(edit case: Case, edit line: Line, earlier: [Case]) {
 
     if not line.accept(["+"]) { return }
   }
+}
+
+// Reads the factor in "1.35 Dead" or "1.35 x Dead" if there is one, and otherwise gives 1.
+fn read_factor(edit line: Line, cases: [Case]) -> F64 {
+  if not line.is_at_number() { return 1.0 }
+  factor = line.factor()
+  var as_name = copy line
+  if line.accept_times() and as_name.peek() == "x" {
+    first = as_name.at
+    name = as_name.name()
+    if cases.any(case => are_same_name(case.name, name)) {
+      fail as_name.blame(
+        first,
+        "“{name[..1]}” could mean times, or be part of the name. Put a * after the factor, as in “1.5 * Wind”.",
+      )
+    }
+  }
+
+  factor
 }
 
 fn read_vehicle(name: Str, block: [Statement], edit mistakes: List<Mistake>) -> Vehicle {

@@ -142,10 +142,22 @@ pub fn Line.whole_number(edit self, quantity: Quantity) -> Int {
   value.to_int_clamped()
 }
 
-// Reads the factor in "1.35 Dead" or "1.35 x Dead" if there is one, and otherwise gives 1.
+// "1E+1L" is more likely the sum of two cases than ten times one.
 pub fn Line.factor(edit self) -> F64 {
-  if not @is_at_number() { return 1.0 }
-  factor = @amount(:factor)
-  if is_times(@peek()) and @tokens.get(@at + 1)?.kind == :word { @skip() }
-  factor
+  if @peek().has('e') {
+    @skip()
+    fail @blame(
+      @at - 1,
+      "A factor can’t have an exponent. If E starts a name, put a space before it.",
+    )
+  }
+
+  @amount(:factor)
+}
+
+// Takes the x in "1.35 x Dead" if there is one.
+pub fn Line.accept_times(edit self) -> Bool {
+  is_there = is_times(@peek()) and @tokens.get(@at + 1)?.kind == :word
+  if is_there { @skip() }
+  is_there
 }
