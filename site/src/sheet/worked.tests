@@ -68,3 +68,10 @@ test "a reaction that covers only some of the uplift isn't more onerous" {
   expect Worked(read_script("{tied}{checks}")).comparisons().map(it => it.verdict)
     == [:less_onerous, :agrees, :less_onerous, :less_onerous, :more_onerous]
 }
+
+// The whole cantilever sinks with its support, which takes no force. So the reactions balance even
+// if the answer is far out.
+test "a deflection that rounding has spoiled isn't shown" {
+  thread = "spans 0.1 12\nsupports free free fixed\nstiffness 1\nstiffness 1e9 on span 1\n"
+  expect figures("{thread}settle 20 at C\ncheck sag at A = 20").all(sag => sag == 20.0)
+}
