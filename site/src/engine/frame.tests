@@ -1,5 +1,6 @@
 // The expected values are from the textbook formulas.
-import ./samples { are_near, beam_of, spread }
+import random
+import ./samples { any_beam, are_near, beam_of, spread }
 
 fn reactions_of(beam: Beam, loads: [Load]) -> List<Reaction> {
   solution = Frame(beam).solve(loads) else panic("the reactions don't balance")
@@ -54,4 +55,22 @@ test "an answer that rounding has spoiled is withheld" {
   var beam = beam_of([500, 1], [:fixed, :free, :free])
   beam.stiffness = [1e-3, 1e15]
   expect Frame(beam).solve([:point(501_000, 100.0)]) is none
+}
+
+// If its supports all settle along one straight line, a beam follows them without bending.
+test "however its stiffnesses differ, a beam moves with its supports or has no answer" (seed: u32) {
+  var rng = random.new(seed)
+  for _ in 0..20 {
+    var beam = any_beam(edit rng)
+    scale = 1 + rng.below(10)
+    joints = beam.joints.map(joint => Joint { ..joint, x: joint.x * scale / 5 })
+    beam = Beam { joints, stiffness: beam.stiffness.map(_ => 10.0.powi(rng.below(13))) }
+    tilt = if joints.any(joint => joint.support is :fixed) { 0.0 } else { 0.0001 }
+    loads = joints.map(joint => Load.settlement(joint.x, 20.0 + tilt * F64(joint.x)))
+    solution = Frame(beam).solve(loads) else continue
+    for i, member in solution.members {
+      drops = [i, i + 1].map(it => 20.0 + tilt * F64(joints[it].x))
+      expect are_near([member.moved[0] * 1000.0, member.moved[2] * 1000.0], drops, 0.02)
+    }
+  }
 }
