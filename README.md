@@ -38,7 +38,7 @@ The proofs are about calls that return. None of them says that the page can't pa
 **Support reactions balance the applied loads.** Forces have to agree to within 0.001 kN plus a millionth of the total load, and moments to within that times the beam's length. The sheet states this, and shows the sums.
 - This is checked on every call of the solver. It's proved that no reactions get out without passing, and that the sums which the sheet is given are the ones that passed.
 - It's proved that the loads in that check are the case's own and each axle that's on the beam, once each and at its place. It's also proved that there's one reaction for each support and no others, and that only a fixed support has a moment.
-- If any position in a crossing fails, the sheet says so and has no results. That happens when stiffnesses differ by many orders of magnitude.
+- If any position in a crossing fails, the sheet says so and has no results. That happens when stiffnesses differ by many orders of magnitude. Reactions can balance when a deflection is wrong, so a beam is also refused if rounding would leave fewer than about four true digits. That's only tested.
 - That ordinary beams do pass is only tested. So are the force and moment of each load and reaction, and the factors in a combination.
 
 **A beam that isn't adequately supported gets an explanation and no results.**

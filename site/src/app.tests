@@ -44,7 +44,7 @@ test "an answer that doesn't balance is explained" {
   tab = open_with(
     "spans 500 1\nsupports fixed free free\nstiffness 1\nstiffness 1e12 on span 2\ncase Tip\npoint 100 at C"
   )
-  expect tab.texts(css(".notice h3")) == ["No results: the reactions don’t balance the loads"]
+  expect tab.texts(css(".notice h3")) == ["No results: the answer isn’t accurate enough"]
   expect tab.has_text(role(:alert), "Rounding spoiled the answer for Tip.")
 }
 

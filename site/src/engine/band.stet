@@ -6,8 +6,24 @@ pub const reach = 3
 
 pub type Factored { lower: List<List<F64>> }
 
-// Cholesky's method. A matrix that isn't positive definite gives answers that aren't numbers.
-pub fn factor(take matrix: List<List<F64>>) -> Factored {
+// An unknown's entry on the diagonal, times its entry in the inverse, is about how much rounding
+// errors grow there. This leaves five or six true digits, of which a chain of hinged levers can
+// take two.
+const most_growth = 1e10
+
+// Returns none if rounding would spoil the answers.
+pub fn factor(matrix: [List<F64>]) -> Factored? {
+  factored = cholesky(matrix)
+  for i in 0..matrix.size {
+    inverse = factored.solve(List.filled_by(matrix.size, j => if j == i { 1.0 } else { 0.0 }))
+    if not (matrix[i][i] * inverse[i] <= most_growth) { return none }
+  }
+
+  factored
+}
+
+// A matrix that isn't positive definite gives answers that aren't numbers.
+fn cholesky(take matrix: List<List<F64>>) -> Factored {
   for row in 0..matrix.size {
     first = max(row - reach, 0)
     for column in first..=row {

@@ -11,7 +11,7 @@ pub type Frame {
   pub readonly beam: Beam,
   pub readonly members: List<Member>,
   is_held: List<Bool>,
-  equations: band.Factored,
+  equations: band.Factored?,
 }
   claim find_weakness(@beam) is none
   claim lie_between_joints(@members, @beam)
@@ -108,7 +108,7 @@ pub spec fn are_at_supports(reactions: [Reaction], joints: [Joint]) -> Bool {
   }
 }
 
-// Returns none if rounding has spoiled the answer, so that its reactions don't balance the loads.
+// Returns none if rounding would spoil the answer, or if its reactions don't balance the loads.
 pub fn Frame.solve(self, take loads: List<Load>) -> Solution? {
   claim if result is some(solution) {
     identical(solution.balance.loads, loads)
@@ -116,8 +116,9 @@ pub fn Frame.solve(self, take loads: List<Load>) -> Solution? {
       and are_at_supports(solution.balance.reactions, @beam.joints)
   }
 
+  equations = try @equations
   equivalents = @members.map(member => member.equivalent_loads(loads))
-  movements = @equations.solve(@right_side(loads, equivalents))
+  movements = equations.solve(@right_side(loads, equivalents))
   members = List.filled_by(@members.size, i => state_of(@members[i], movements, equivalents[i]))
   reactions = @reactions(loads, movements, members)
   Solution { balance: try Balance.check(loads, reactions, @beam.length()), members }

@@ -58,7 +58,7 @@ test "an answer that rounding has spoiled is withheld" {
 }
 
 // If its supports all settle along one straight line, a beam follows them without bending.
-test "however its stiffnesses differ, a beam moves with its supports or has no answer" (seed: u32) {
+fn moves_with_its_supports(seed: u32) {
   var rng = random.new(seed)
   for _ in 0..20 {
     var beam = any_beam(edit rng)
@@ -74,3 +74,10 @@ test "however its stiffnesses differ, a beam moves with its supports or has no a
     }
   }
 }
+
+test "however its stiffnesses differ, a beam moves with its supports or has no answer" (seed: u32) {
+  moves_with_its_supports(seed)
+}
+
+// This draws two hinged levers in a row, which multiply an error by 80.
+test "so does a chain of levers" { moves_with_its_supports(3_502_548_417) }

@@ -47,7 +47,7 @@ spec fn run_end_to_end(pieces: [Piece], from: Mm, to: Mm) -> Bool {
     and every i in 1..pieces.size { pieces[i - 1].over.to == pieces[i].over.from }
 }
 
-// Returns none if the reactions don't balance.
+// Returns none if rounding spoils the answer.
 pub fn respond(frame: Frame, take loads: List<Load>) -> Response? {
   claim if result is some(response) {
     identical(response.balance.loads, loads)

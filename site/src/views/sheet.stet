@@ -50,7 +50,7 @@ view Contents(worked: Worked) {
     }
     some(:unbalanced(beam, unbalanced)) => {
       <div class="drawing"><Sketch beam={beam}/></div>
-      <Notice heading="No results: the reactions don’t balance the loads">
+      <Notice heading="No results: the answer isn’t accurate enough">
         <p>
           "Rounding spoiled the answer for {unbalanced.case_name}. That happens when one part of a beam, or a spring, is vastly stiffer than another."
         </p>
