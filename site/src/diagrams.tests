@@ -1,4 +1,4 @@
-import test_tabs { css, role }
+import test_tabs { BrowserTab, css, role }
 import ./app
 import ./visiting { carted_span, heights, open_with, retype }
 
@@ -98,4 +98,17 @@ test "pointing at one diagram reads them all there" {
   expect tab.attribute(css(".shear .cursor"), "d") == "M30 -12 V112"
   tab.hover(css("h1"))
   expect tab.texts(css(".moment .readout")) == ["at 4.5 m: 405.0"]
+}
+
+fn enter(tab: BrowserTab, field: Str, text: Str) {
+  tab.type(field, text)
+  tab.press("enter")
+}
+
+// The cart's worst sag is 35.52 mm at 4.877 m, with its front axle at 8.2 m.
+test "with a keyboard alone, an extreme's position and section give its value" {
+  tab = open_with(carted_span)
+  enter(tab, "Front axle, m", "8.2")
+  enter(tab, "Read at, m", "4.877")
+  expect tab.texts(css(".deflection .readout")) == ["at 4.877 m: 35.52"]
 }
