@@ -112,3 +112,17 @@ test "with a keyboard alone, an extreme's position and section give its value" {
   enter(tab, "Read at, m", "4.877")
   expect tab.texts(css(".deflection .readout")) == ["at 4.877 m: 35.52"]
 }
+
+test "wherever the pointer reads the diagrams, the keyboard gets the same figures" {
+  set_time_limit(120s)
+  tab = open_with(carted_span)
+  enter(tab, "Front axle, m", "7")
+  for share in [0.1, 13.0, 30.0, 52.4, 70.0, 99.9] {
+    tab.point_at(css(".moment svg"), share, 20.0)
+    pointed = tab.texts(css(".readout"))
+    expect pointed.size == 3
+    tab.hover(css("h1"))
+    enter(tab, "Read at, m", pointed[0].words().list()[1])
+    expect tab.texts(css(".readout")) == pointed
+  }
+}
