@@ -21,7 +21,7 @@ check hogging at B under ULS = 3650
 
 - A `check` line gets its percentage difference in the margin, and a verdict on the sheet.
 - Click a peak, a difference or a figure in a table to put the vehicle where it caused it.
-- Drag the vehicle, type its position, turn it round or drive it across. Point at a diagram to read it.
+- Drag the vehicle, type its position, turn it round or drive it across. Point at a diagram, or type a section, to read it.
 - **How to write it** lists every statement, including hinges, springs and settlement. There are five examples, and a sheet can be downloaded, opened or printed.
 
 It's written in Stet, whose pages are experimental. It has been tried only in Chromium.

@@ -126,3 +126,15 @@ test "wherever the pointer reads the diagrams, the keyboard gets the same figure
     expect tab.texts(css(".readout")) == pointed
   }
 }
+
+test "a typed section stays on the beam, and gives way to a peak or to a blank" {
+  tab = open_with(carted_span)
+  enter(tab, "Read at, m", "1e30")
+  expect tab.texts(css(".moment .readout")) == ["at 10 m: 0.0"] and tab.value("Read at, m") == "10"
+  enter(tab, "Read at, m", "")
+  expect tab.texts(css(".moment .readout")) == ["at 4.5 m: 405.0"]
+  enter(tab, "Read at, m", "-3")
+  expect tab.texts(css(".moment .readout")) == ["at 0 m: 0.0"]
+  tab.click("405.0 kN·m at 4.5 m")
+  expect tab.texts(css(".moment .readout")) == ["at 4.5 m: 405.0"] and tab.value("Read at, m") == ""
+}

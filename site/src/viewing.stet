@@ -1,4 +1,5 @@
 // What the checker has picked out on the sheet. Picking anything stops a vehicle that's driving.
+import ./engine/beam { Mm }
 import ./engine/cases { Placement }
 import ./engine/quotes { Quote }
 import ./engine/response { Query }
@@ -9,6 +10,11 @@ import ./work
 const crossing_ms = 8000.0
 
 pub var choice = Choice {}
+
+// A section that's been typed in, to read the diagrams at. Picking a peak goes back to the peak's.
+pub var section: Mm? = none
+
+pub fn read_at(x: Mm?) { @section = x }
 
 // A narrow screen has room for only one of the two panes.
 pub table Side | label: Str {
@@ -23,6 +29,7 @@ pub fn turn_to(wanted: Side) { @side = wanted }
 pub fn start_over() {
   drive.stop()
   @choice = Choice {}
+  @section = none
 }
 
 pub fn open_case(name: Text?) {
@@ -40,6 +47,7 @@ pub fn show_quote(quote: Quote) {
 fn show(take wanted: Choice) {
   drive.stop()
   @choice = wanted
+  @section = none
   @side = :results
   Window.scroll_into_view("elevation")
 }

@@ -141,6 +141,15 @@
   font-size: 0.8rem;
 }
 
+.key.controls {
+  flex-wrap: nowrap;
+  min-height: 0;
+}
+
+.key label {
+  flex: none;
+}
+
 .key + .diagram {
   padding-top: 0;
   border-top: 0;

@@ -8,19 +8,21 @@ import ../sheet/section { section_near, value_at }
 import ../sheet/wording { describe, distance, figure, with_unit }
 import ../viewing
 
-// All the diagrams are read at the same section: the one under the pointer, or else the peak's.
+// All the diagrams are read at the same section: the one under the pointer, or else the one that
+// was typed, or else the peak's.
 pub view DiagramView(
   diagram: Diagram,
   report: Report,
   scope: Scope,
   response: Response?,
   picked: Extreme?,
+  typed: Mm?,
   edit pointed: Mm?,
 ) {
   live layout = Plot(diagram, report, scope)
 
   beam = report.frame.beam
-  section = if @pointed is some(x) and x <= beam.length() { some(x) } else { picked?.reading.x }
+  section = if @pointed is some(x) and x <= beam.length() { some(x) } else { typed else picked?.reading.x }
 
   <figure class="diagram {diagram.name}">
     <figcaption>

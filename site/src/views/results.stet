@@ -1,8 +1,9 @@
 // The part of the sheet that a solved beam gets.
 import widgets/tabs
-import ../engine/beam { Mm }
+import ../engine/beam { Mm, metres }
 import ../engine/names { all_cases }
 import ../engine/report { Report }
+import ../language/line { millimetres }
 import ../sheet/plot { Diagram }
 import ../sheet/wording { scope_name }
 import ../viewing
@@ -16,6 +17,7 @@ pub view Results(report: Report, tolerance: F64) {
   var pointed: Mm? = none
   live scope = viewing.choice.scope(report)
   live picked = viewing.choice.extreme(report)
+  live typed = viewing.section.map(x => x.clamp(0, report.frame.beam.length()))
   live scenario = viewing.choice.scenario(report) else panic("a report has a case to show")
 
   // This is solved afresh, so what's drawn at a peak is a real check of the search that found it.
@@ -24,9 +26,20 @@ pub view Results(report: Report, tolerance: F64) {
   <CaseTabs report={report}/>
   <tabs.Panel id="cases">
     <Elevation report={report} scenario={@scenario} response={@response}/>
-    <p class="key">
-      "The line is this loading, and the pale shape is the envelope of {scope_name(report, @scope)}. Click a peak to see what caused it."
-    </p>
+    <div class="key controls">
+      <p>
+        "The line is this loading, and the pale shape is the envelope of {scope_name(report, @scope)}. Click a peak to see what caused it."
+      </p>
+      <label>
+        "Read at, m"
+        <input
+          type="number"
+          step="any"
+          value={@typed.map(x => metres(x))}
+          on.change={viewing.read_at(value.map(it => millimetres(it)))}
+        />
+      </label>
+    </div>
     for diagram in Diagram.all {
       <DiagramView
         diagram={diagram}
@@ -34,6 +47,7 @@ pub view Results(report: Report, tolerance: F64) {
         scope={@scope}
         response={@response}
         picked={@picked}
+        typed={@typed}
         pointed={edit @pointed}
       />
     }
