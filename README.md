@@ -31,6 +31,17 @@ It's written in Stet, whose pages are experimental. It has been tried only in Ch
     stet prove
     stet release        # writes the site to site/dist
 
+## Questions for the owner
+
+Each of these could mislead a checker, and the brief doesn't settle it.
+
+1. **Should a case with no loads be a mistake?** It's allowed. So `case ULS: 1.35 Dead`, or `case ULS #1 = 1.35 Dead`, where `#` starts a comment, makes an empty case. A check of all cases then leaves the factored load out, and an unfactored figure agrees.
+2. **Should a figure's sign count?** It's ignored, so `check moment at 5 = -125` agrees where the beam sags by 125. And `check hogging at 5 = 0` is "More onerous" there, though the designer is right that there's none.
+3. **Should `check reaction` look at uplift too?** It's compared with the greatest reaction, so it can agree while the vehicle lifts that support elsewhere in its crossing. Only `check least reaction` covers that.
+4. **Should a check with no `under` leave out a bare vehicle?** It doesn't, so a least reaction can show uplift that the dead load would prevent.
+5. **Should a typed step be exact,** to copy a designer's own stepping? It's shortened over a short span, which is the safer choice.
+6. **Should a tiny figure agree with zero?** A shear of 0.04 kN is shown as 0.0, but a quoted 0 is −100% from it.
+
 ## The rules that it keeps
 
 The proofs are about calls that return. None of them says that the page can't panic.
@@ -60,7 +71,7 @@ The proofs are about calls that return. None of them says that the page can't pa
 - It's proved that any other figure is "More onerous" just when it asks more of the bridge than the sheet's does. So a least reaction, or a reaction at a support that only ever holds down, is called that only if it covers the most uplift that was found. Where a support also bears, `check reaction` says nothing about its uplift.
 - The printed digits are tested, for every difference that a tolerance could take in. The table, the margin and the tally are tested too.
 
-**The rest is only tested.** The solver, and the search along the beam for each peak, are compared with textbook formulas, and with a separate solver that uses Macaulay's method on generated beams. Tests also cover reading the statements. Page tests read the tables and drawings back against figures that were worked out separately.
+**The rest is only tested.** The solver, and the search along the beam for each peak, are compared with textbook formulas, and with a separate solver that uses Macaulay's method on generated beams. Tests also cover reading the statements, and keeping them when several tabs are open. Page tests read the tables and drawings back against figures that were worked out separately.
 
 ## What the brief left open
 
@@ -75,7 +86,7 @@ The proofs are about calls that return. None of them says that the page can't pa
 - **A term that could be read in two ways is refused.** That's `1.5 X Wind` where a case is called X Wind, and any factor with an exponent, as in `1E+1L`. A `*` after the factor always does.
 - **A mistake takes the results away,** unless it's in a `check` line. While new results are being worked out, the old ones stay, and fade if that takes long.
 - **Units are kN and m,** with mm for deflection and settlement, and GPa for E. Any other unit is refused, and so is a comma inside a number. Lengths are rounded to the millimetre.
-- **Limits:** 25 spans, 40 cases, 200 loads in a case, 40 axles and 20,000 steps in a crossing. Joints are at least 0.1 m apart. The first example takes about a quarter of a second to work out, and 25 spans with a 20-axle vehicle in three cases take about three seconds.
+- **Limits:** 25 spans, 40 cases, 200 loads in a case, 40 axles and 20,000 steps in a crossing, not counting the extra stops. Joints are at least 0.1 m apart. The first example takes about a quarter of a second to work out, and 25 spans with a 20-axle vehicle in three cases take about three seconds. With 200 point loads as well, that beam takes over seven times the work, and nothing shows its progress.
 - **The browser keeps the statements** that were last edited, in whichever tab, and opens on them. A sheet that they displace from another tab, open or closed, goes in an **Other sheets** menu. Picking it there swaps it with the one that's open. To be rid of one, pick it and clear it.
 
 ## The code
