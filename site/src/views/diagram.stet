@@ -22,7 +22,11 @@ pub view DiagramView(
   live layout = Plot(diagram, report, scope)
 
   beam = report.frame.beam
-  section = if @pointed is some(x) and x <= beam.length() { some(x) } else { typed else picked?.reading.x }
+  section = if @pointed is some(x) and x <= beam.length() {
+    some(x)
+  } else {
+    typed else picked?.reading.x
+  }
 
   <figure class="diagram {diagram.name}">
     <figcaption>
