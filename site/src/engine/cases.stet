@@ -44,6 +44,10 @@ pub spec fn have_distinct_names(cases: [Case]) -> Bool {
   }
 }
 
+pub spec fn are_loaded(cases: [Case]) -> Bool {
+  every case in cases { case.loads.size > 0 or case.vehicle is not none }
+}
+
 // An axle that's off the beam doesn't load it.
 pub fn Case.loads_at(self, placement: Placement?, beam: Beam) -> List<Load> {
   claim identical(result, @loads + axle_loads(self, placement, beam))

@@ -1,6 +1,6 @@
 // Reads all that the checker has typed.
 import ../engine/beam { Beam, Mm, metres }
-import ../engine/cases { Case, have_distinct_names }
+import ../engine/cases { Case, are_loaded, have_distinct_names }
 import ../engine/quotes { Quote }
 import ../engine/report { Bridge }
 import ../engine/steps { least_step, usual_step }
@@ -23,6 +23,8 @@ pub type Script {
   claim if @bridge is some(bridge) {
     every quote in @quotes { quote.scope.is_among(bridge.cases) }
   }
+  // An empty case is likely a mistyped combination, so a sheet that has one is never worked out.
+  claim if @bridge is some(bridge) { are_loaded(bridge.cases) }
 
 pub fn read_script(text: Str) -> Script {
   // On a sheet that has a bridge, no "check" line is passed over in silence.
