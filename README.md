@@ -35,7 +35,6 @@ It's written in Stet, whose pages are experimental. It has been tried only in Ch
 
 Each of these could mislead a checker, and the brief doesn't settle it.
 
-1. **Should a case with no loads be a mistake?** It's allowed. So `case ULS: 1.35 Dead`, or `case ULS #1 = 1.35 Dead`, where `#` starts a comment, makes an empty case. A check of all cases then leaves the factored load out, and an unfactored figure agrees.
 2. **Should a figure's sign count?** It's ignored, so `check moment at 5 = -125` agrees where the beam sags by 125. And `check hogging at 5 = 0` is "More onerous" there, though the designer is right that there's none.
 3. **Should `check reaction` look at uplift too?** It's compared with the greatest reaction, so it can agree while the vehicle lifts that support elsewhere in its crossing. Only `check least reaction` covers that.
 4. **Should a check with no `under` leave out a bare vehicle?** It doesn't, so a least reaction can show uplift that the dead load would prevent.
@@ -65,6 +64,9 @@ The proofs are about calls that return. None of them says that the page can't pa
 - It's proved that picking a peak or a quoted figure selects the case and position that it names. So does opening that case's tab and entering the front axle's metres, with the vehicle facing the right way. That relies on the axles lying within the vehicle's length, which is checked whenever a vehicle is made. It's also proved that a vehicle is called off the beam just when no axle is on it.
 - The printed digits, the field and the drawing are only tested. On generated beams, each extreme's printed case and position give its printed value, both when they're entered again and by Macaulay's method. One page test pastes them into the field.
 
+**A sheet with an empty case never gives a verdict.**
+- It's proved that a sheet is worked out, and its figures compared, only if every case that was read has a load or a vehicle. Which line is blamed, and that no other case is, are tested on generated sheets.
+
 **Each quoted figure gets its difference and a verdict.**
 - It's proved that on a sheet with results, each `check` line is either compared or listed as a mistake. Each figure that was read has one comparison, with the extreme of its own query and case, from results for its own script. Reading the line's words, and what each word measures, are only tested.
 - It's proved that the difference is the percentage that's defined below, to within 0.00501, for differences up to 10⁹%. A figure agrees just when that rounded difference is within the tolerance, or when both figures are under 0.005.
@@ -84,6 +86,7 @@ The proofs are about calls that return. None of them says that the page can't pa
 - **More onerous means further the way that the word says,** except where even the greatest reaction is uplift. That support only ever holds the beam down, so a figure is more onerous if it has more uplift than even the least reaction. Its difference is still from the greatest.
 - **Names that would look alike are the same name,** whatever their capitals, runs of spaces or invisible characters. Letters from different alphabets aren't matched up. No case can be called "All cases".
 - **A term that could be read in two ways is refused.** That's `1.5 X Wind` where a case is called X Wind, and any factor with an exponent, as in `1E+1L`. `1.5 * X Wind` and `1 E + 1 L` are clear.
+- **An empty case is a mistake,** even in a saved sheet. That's one with no load line that adds up nothing, such as `case ULS: 1.35 Dead`. A load of zero counts. A case isn't called empty as well if its own lines have a mistake, and a line under it that starts with an unknown word is taken as its own. A mistyped heading with loads below it stays a name, so that case has only those loads, and nothing warns of it.
 - **A mistake takes the results away,** unless it's in a `check` line. While new results are being worked out, the old ones stay, and fade if that takes long.
 - **Units are kN and m,** with mm for deflection and settlement, and GPa for E. Any other unit is refused, and so is a comma inside a number. Lengths are rounded to the millimetre.
 - **Limits:** 25 spans, 40 cases, 200 loads in a case, 40 axles and 20,000 steps in a crossing, not counting the extra stops. Joints are at least 0.1 m apart. The first example takes about a quarter of a second to work out, and 25 spans with a 20-axle vehicle in three cases take about three seconds. With 200 point loads as well, that beam takes over seven times the work, and nothing shows its progress.

@@ -76,8 +76,8 @@ test "results go as soon as a support does" {
   expect tab.count(css(".diagram, .peak, [role=tab]")) == 0
 }
 
-test "a case that has no loads is drawn flat" {
-  tab = open_with("spans 8\nsupports fixed free\nstiffness 1e5\ncase Nothing")
+test "a case whose load is zero is drawn flat" {
+  tab = open_with("spans 8\nsupports fixed free\nstiffness 1e5\ncase Nothing\nudl 0")
   expect tab.count(css(".peak")) == 0 and heights(tab, ".moment .curve", 50.0) == [50.0]
 }
 

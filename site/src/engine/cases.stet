@@ -44,8 +44,10 @@ pub spec fn have_distinct_names(cases: [Case]) -> Bool {
   }
 }
 
+pub spec fn Case.is_loaded(self) -> Bool { @loads.size > 0 or @vehicle is not none }
+
 pub spec fn are_loaded(cases: [Case]) -> Bool {
-  every case in cases { case.loads.size > 0 or case.vehicle is not none }
+  every case in cases { case.is_loaded() }
 }
 
 // An axle that's off the beam doesn't load it.

@@ -1,11 +1,11 @@
 // Builds the load cases and the vehicles. A load, or a list of axles, belongs to the nearest
 // "case" or "vehicle" line above it.
-import ../engine/cases { Axle, Case, Vehicle, have_distinct_names }
+import ../engine/cases { Axle, Case, Vehicle, are_loaded, have_distinct_names }
 import ../engine/loads { Load }
 import ../engine/names { all_cases, are_same_name }
 import ./line { Line, Mistake, millimetres }
 import ./places { Layout }
-import ./statements { Statement }
+import ./statements { Keyword, Statement }
 
 // These keep a sheet's work within bounds. Cases that add each other up could double it each time.
 const most_cases = 40
@@ -22,6 +22,7 @@ pub fn read_cases(
   edit mistakes: List<Mistake>,
 ) -> List<Case> {
   claim have_distinct_names(result)
+  claim if mistakes.is_empty() { are_loaded(result) }
 
   var cases = List<Case>()
   for block in blocks_of(statements) {
@@ -46,7 +47,7 @@ fn blocks_of(statements: [Statement]) -> List<List<Statement>> {
   var blocks = List<List<Statement>>()
   for statement in statements {
     if statement.keyword.topic is not :loads { continue }
-    if blocks.is_empty() or statement.keyword is :case | :vehicle { blocks.push([]) }
+    if blocks.is_empty() or statement.is_heading() { blocks.push([]) }
     blocks[blocks.size - 1].push(statement)
   }
 
@@ -59,7 +60,7 @@ fn name_of(heading: Statement, earlier: [Case]) -> Text {
     every case in earlier { case.name != result and not are_same_name(case.name, result) }
   }
 
-  if earlier.is_empty() and not (heading.keyword is :case | :vehicle) { return unnamed_case }
+  if earlier.is_empty() and not heading.is_heading() { return unnamed_case }
   if earlier.size == most_cases {
     fail heading.blame("A sheet can have up to {most_cases} cases.")
   }
@@ -93,16 +94,38 @@ fn read_case(
   edit mistakes: List<Mistake>,
 ) -> Case {
   claim result.name == name
+  claim mistakes.size >= old mistakes.size
+  claim if mistakes.is_empty() and are_loaded(earlier) { result.is_loaded() }
 
   var case = Case { name }
-  for statement in block {
+  for at, statement in block {
+    invariant if mistakes.is_empty() and are_loaded(earlier) {
+      case.is_loaded() or block[..at].all(is_only_a_name)
+    }
+
     add_to(edit case, statement, earlier, layout) catch mistake { mistakes.push(mistake) }
+  }
+
+  heading = block[0]
+  if block.all(is_only_a_name) and not mistakes.any(it => it.line == heading.stray_line) {
+    advice = "Put some below it, or write a combination as in “{Keyword.case.example}”."
+    mistakes.push(heading.blame("The case “{name}” has no loads. {advice}"))
   }
 
   case
 }
 
+// Whether it's a heading that adds up nothing, such as "case Dead" or "case ULS: 1.35 Dead".
+fn is_only_a_name(statement: Statement) -> Bool {
+  var line = copy statement.line
+  _ = line.name() catch _ { return false }
+  statement.keyword is :case and line.is_done()
+}
+
 fn add_to(edit case: Case, statement: Statement, earlier: [Case], layout: Layout) {
+  claim if old case.is_loaded() { case.is_loaded() }
+  claim if succeeds and are_loaded(earlier) { case.is_loaded() or is_only_a_name(statement) }
+
   var line = copy statement.line
   match statement.keyword {
     :case => add_sum(edit case, edit line, earlier)

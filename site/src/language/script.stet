@@ -87,6 +87,7 @@ fn Script.read_setting(edit self, statement: Statement) {
 
 fn Script.assemble(edit self, beam: Beam, cases: [Case], statements: [Statement]) {
   proved require have_distinct_names(cases) and @bridge is none and @quotes.is_empty()
+  proved require if @mistakes.is_empty() { are_loaded(cases) }
 
   step = read_step(statements, beam, cases) catch mistake {
     @mistakes.push(mistake)

@@ -47,8 +47,8 @@ test "a term that could be read in two ways is refused" {
   expect complaints("{winds}case ULS = 1.5 X Wind") == [
     "8, X Wind: “X” could mean times, or be part of the name. Put a * after the factor, as in “1.5 * Wind”.",
   ]
-  expect complaints("{two_spans}case E\ncase L\ncase ULS = 1.0E+1L")
-    == ["6, 1.0E+1: A factor can’t have an exponent. If E starts a name, put a space before it."]
+  expect complaints("{two_spans}case E\nudl 1\ncase L\nudl 2\ncase ULS = 1.0E+1L")
+    == ["8, 1.0E+1: A factor can’t have an exponent. If E starts a name, put a space before it."]
 }
 
 const awkward_names: List<Text> = ["L", "E", "E1 L", "e-1 L", "X", "X L", "x E", "X X", "m", "m L"]
@@ -122,8 +122,8 @@ test "names that would look alike on the sheet are the same name" {
     "Dead\u{2009}load",
     "De\u{200b}ad load",
   ] {
-    expect complaints("{two_spans}case Dead load\ncase {twin}")
-      == ["5, {twin}: There’s already a case or a vehicle called “{twin}”."]
+    expect complaints("{two_spans}case Dead load\nudl 1\ncase {twin}")
+      == ["6, {twin}: There’s already a case or a vehicle called “{twin}”."]
     expect read_script(
       "{two_spans}case Deadload\ncase Dead load\ncheck sag under {twin} = 1"
     ).quotes[0].scope == :only(1)

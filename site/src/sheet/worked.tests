@@ -42,9 +42,9 @@ test "a spring has a reaction to check, and holds the beam lengthways" {
   expect figures("{sprung}check reaction at A = 1\ncheck sag at A = 1") == [60.0, 120.0]
 }
 
-test "a case with no loads is still compared" {
-  expect figures("spans 10\nsupports pin roller\nstiffness 1e5\ncase Empty\ncheck sagging = 1")
-    == [0.0]
+test "a case whose load is zero is compared, and one with no loads isn't" {
+  empty = "spans 10\nsupports pin roller\nstiffness 1e5\ncheck sagging = 1\ncase Empty\n"
+  expect figures("{empty}udl 0") == [0.0] and figures(empty).is_empty()
 }
 
 // The hinge makes the last span a simple one, so its sagging is PL/4.
