@@ -1,5 +1,5 @@
 // Sheets on which a verdict could mislead the checker.
-import test_tabs { css }
+import test_tabs { BrowserTab, css, role }
 import ./app
 import ./visiting { open_with, retype, rows_of, simple_span }
 
@@ -30,4 +30,34 @@ test "a case isn't empty if its load is zero, or has a mistake" {
   expect tab.count(css(".mistakes li")) == 0 and tab.texts(css("#checks .verdict")) == ["Agrees"]
   retype(tab, "{dead_span}case Nil\nudl ten\ncheck sagging = 125")
   expect tab.texts(css(".mistakes li")) == ["Line 7 Expected a load, but found “ten”."]
+}
+
+// By hand, each kN/m of Dead puts 4.55 kN on A and 8.45 kN on B. At the tip, V lifts A by 30 kN and
+// puts 130 kN on B.
+fn overhang(udl: Int) -> Text {
+  "spans 10 3\nsupports pin roller free\nstiffness 1e5\ncase Dead\nudl {udl}\nvehicle V\naxles 100\ncase SLS = Dead + V\n"
+}
+
+fn least_at_a(tab: BrowserTab) -> List<Text> {
+  rows_of(tab, "#extremes").filter_map(row => "{try row.strip_prefix("Support A|Least reaction|")}")
+}
+
+test "a vehicle that a case adds in lifts a weightless beam only in its own tab" {
+  tab = open_with(
+    "{overhang(10)}check least reaction at A = 15.5\ncheck least reaction at A under V = -30\ncheck reaction at A = 145.5"
+  )
+  expect rows_of(tab, "#checks") == [
+    "least reaction at A|15.5 kN|15.5 kN|0.00%|Agrees|SLS, front at 13 m, going right",
+    "least reaction at A under V|−30 kN|−30.0 kN|0.00%|Agrees|V, front at 13 m, going right",
+    "reaction at A|145.5 kN|145.5 kN|0.00%|Agrees|SLS, front at 0 m, going right",
+  ]
+  expect least_at_a(tab) == ["15.5 kN|0 m|SLS|front at 13 m, going right"]
+  tab.click(role(:tab, "V"))
+  expect least_at_a(tab) == ["−30.0 kN|0 m|V|front at 13 m, going right"]
+}
+
+test "a vehicle that no case adds in still counts" {
+  tab = open_with("{overhang(10)}vehicle W\naxles 50\ncheck least reaction at A = 15.5")
+  expect least_at_a(tab) == ["−15.0 kN|0 m|W|front at 13 m, going right"]
+  expect tab.texts(css("#checks .verdict")) == ["Less onerous"]
 }
