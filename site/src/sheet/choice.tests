@@ -1,0 +1,61 @@
+import random
+import ../engine/envelope { Envelope }
+import ../engine/study { severity }
+import ../language/script { read_script }
+import ./worked { Worked }
+
+// Each of the cases C0, C1 and so on is a load, a vehicle or a sum. This also gives the indexes of
+// the vehicles that a sum names, from what's typed and not from what's read.
+fn any_cases(seed: u32) -> (Report, List<Size>) {
+  var rng = random.new(seed)
+  var text = "spans 10 3\nsupports pin roller free\nstiffness 1e5\nstep 1\n"
+  var vehicles = List<Size>(), named = List<Size>()
+  for i in 0..=rng.below(6) {
+    match rng.below(if i == 0 { 2 } else { 4 }) {
+      0 => text.add("case C{i}\nudl {rng.below(12)}\n")
+      1 => {
+        text.add("vehicle C{i}\naxles {50 + 50 * rng.below(3)}\n")
+        vehicles.push(i)
+      }
+      else => {
+        part = rng.below(i)
+        text.add("case C{i} = {rng.below(4) - 1} c{part}\n{"udl 10\n".repeat(rng.below(2))}")
+        named.push(part)
+      }
+    }
+  }
+
+  some(:solved(report)) = Worked(read_script(text)).outcome else panic("no results for {text}")
+  (report, vehicles.filter(it => named.has(it)))
+}
+
+test "All cases has the worst of every tab, but for the vehicles that a case adds in" (seed: u32) {
+  set_time_limit(120s)
+  (report, added_in) = any_cases(seed)
+  counted = List.filled_by(report.cases.size, i => i).filter(i => not added_in.has(i))
+  for query in report.queries {
+    extremes = counted.filter_map(i => report.extreme(query, :only(i)))
+    worst_first = extremes.sorted_by(it => -severity(query.sense, it.reading.value))
+    expect report.extreme(query, :all) == worst_first[0]
+  }
+
+  var envelope = Envelope.empty(report.stations.size)
+  for i in counted { envelope.merge(report.envelope(:only(i))) }
+  expect report.envelope(:all) == envelope
+}
+
+test "a vehicle that's moved by hand is drawn in its own tab, and in All cases if it counts there" (
+  seed: u32,
+) {
+  set_time_limit(120s)
+  (report, added_in) = any_cases(seed)
+  placement = Placement { front: 12_345, heading: :left }
+  for i, case in report.cases {
+    if case.vehicle is none { continue }
+    focus = Focus.placed(case.name, placement)
+    expect Choice { case: case.name, focus }.scenario(report) == Scenario { case: i, placement }
+    shown = Choice { focus }.scenario(report) else panic("there's a loading to show")
+    expect not added_in.has(shown.case)
+      and (added_in.has(i) or shown == Scenario { case: i, placement })
+  }
+}
