@@ -37,7 +37,6 @@ Each of these could mislead a checker, and the brief doesn't settle it.
 
 2. **Should a figure's sign count?** It's ignored, so `check moment at 5 = -125` agrees where the beam sags by 125. And `check hogging at 5 = 0` is "More onerous" there, though the designer is right that there's none.
 3. **Should `check reaction` look at uplift too?** It's compared with the greatest reaction, so it can agree while the vehicle lifts that support elsewhere in its crossing. Only `check least reaction` covers that.
-4. **Should a check with no `under` leave out a bare vehicle?** It doesn't, so a least reaction can show uplift that the dead load would prevent.
 5. **Should a typed step be exact,** to copy a designer's own stepping? It's shortened over a short span, which is the safer choice.
 6. **Should a tiny figure agree with zero?** A shear of 0.04 kN is shown as 0.0, but a quoted 0 is −100% from it.
 
@@ -64,6 +63,10 @@ The proofs are about calls that return. None of them says that the page can't pa
 - It's proved that picking a peak or a quoted figure selects the case and position that it names. So does opening that case's tab and entering the front axle's metres, with the vehicle facing the right way. That relies on the axles lying within the vehicle's length, which is checked whenever a vehicle is made. It's also proved that a vehicle is called off the beam just when no axle is on it.
 - The printed digits, the field and the drawing are only tested. On generated beams, each extreme's printed case and position give its printed value, both when they're entered again and by Macaulay's method. One page test pastes them into the field.
 
+**"All cases" leaves out nothing but the vehicles that it says it does.**
+- It's proved that a case is left out of its extremes just when its name is in the list that the sheet is given, and that some case always counts.
+- That the list has just the vehicles that the statements add in, and that the envelope leaves out the same ones, are tested on generated sheets. Page tests read the sentence.
+
 **A sheet with an empty case never gives a verdict.**
 - It's proved that a sheet is worked out, and its figures compared, only if every case that was read has a load or a vehicle. Which line is blamed, and that no other case is, are tested on generated sheets.
 
@@ -77,7 +80,7 @@ The proofs are about calls that return. None of them says that the page can't pa
 
 ## What the brief left open
 
-- **All cases means all.** A vehicle is a case by itself, so it can give the least reaction there, with no dead load to hold the beam down. Write `under ULS` to check one case.
+- **"All cases" leaves out a vehicle by itself once any case adds it in,** whatever the factor, since alone it's on a weightless beam. That goes for its envelope, peaks and extremes, and for any check with no `under`. The sheet names those vehicles below the diagrams, in every tab and in print. Each keeps its own tab, and `under` can name it. If it's moved by hand there, "All cases" goes back to its opening peak. A vehicle that no case adds in still counts, and so does every `case`.
 - **A case has at most one vehicle,** so one position describes it. It crosses in both directions. Nothing is patterned automatically, and no design code's load models or factors are built in.
 - **A step is the furthest that a vehicle moves,** even one that's typed. Each axle takes at least 40 steps from one support or hinge to the next, so that a short span's peak isn't stepped over.
 - **If extremes tie,** the earlier case and the position that was tried first are named. If the vehicle makes nothing worse, it's named as off the beam.

@@ -60,4 +60,22 @@ test "a vehicle that no case adds in still counts" {
   tab = open_with("{overhang(10)}vehicle W\naxles 50\ncheck least reaction at A = 15.5")
   expect least_at_a(tab) == ["−15.0 kN|0 m|W|front at 13 m, going right"]
   expect tab.texts(css("#checks .verdict")) == ["Less onerous"]
+  expect tab.texts(css(".left-out")) == [leaves_out_v]
+}
+
+const leaves_out_v =
+  "“All cases”, and any check with no “under”, leave out “V” by itself, since a case adds it in."
+
+test "the sheet says which vehicles it leaves out, in any tab and in print" {
+  tab = open_with("{dead_span}vehicle V\naxles 100")
+  expect tab.count(css(".left-out")) == 0
+  retype(tab, "{overhang(10)}vehicle W\naxles 50\ncase Nil = 0 W")
+  expect tab.has_text(
+    css(".left-out"),
+    "leave out “V” and “W” by themselves, since cases add them in.",
+  )
+  retype(tab, overhang(10))
+  tab.click(role(:tab, "Dead"))
+  tab.set_printing(true)
+  expect tab.is_visible(leaves_out_v)
 }

@@ -44,6 +44,13 @@ pub spec fn have_distinct_names(cases: [Case]) -> Bool {
   }
 }
 
+// Whether this is a vehicle by itself, which one of the other cases adds in. A vehicle keeps its
+// name wherever it's added, and only its own case has that name.
+pub fn Case.is_a_vehicle_in(self, cases: [Case]) -> Bool {
+  @vehicle?.name == @name
+    and cases.any(other => other.name != @name and other.vehicle?.name == @name)
+}
+
 pub spec fn Case.is_loaded(self) -> Bool { @loads.size > 0 or @vehicle is not none }
 
 pub spec fn are_loaded(cases: [Case]) -> Bool {

@@ -201,7 +201,8 @@ pub proof fn each_quote_has_an_extreme(quotes: [Quote], report: Report, i: Size)
   claim report.extreme(quotes[i].query(), quotes[i].scope) is not none
   claim report.extreme(quotes[i].least_query(), quotes[i].scope) is not none
 
-  // This is a case that's in its scope.
+  // This case is in its scope, or else the one that adds it in is.
   spec case = if quotes[i].scope is :only(index) { index } else { 0 }
-  prove case < report.cases.size and quotes[i].scope.covers(case)
+  prove report.covers(quotes[i].scope, case) or report.cases[case].is_a_vehicle_in(report.cases)
+  prove any c in 0..report.cases.size { report.covers(quotes[i].scope, c) }
 }

@@ -114,13 +114,25 @@ pub fn Report.replay(self, scenario: Scenario) -> Response? {
   replay(@frame, @cases[scenario.case], scenario.placement)
 }
 
-// Which cases to look through: all of them, or the one at an index.
+// Which cases to look through: those of "All cases", or the one at an index.
 pub type Scope = all | only(Size)
 
-pub fn Scope.covers(self, case: Size) -> Bool {
-  claim result == if self is :only(index) { index == case } else { true }
+// "All cases" leaves out a vehicle that a case adds in, since by itself it's on a weightless beam.
+pub fn Report.covers(self, scope: Scope, case: Size) -> Bool {
+  claim result == match scope {
+    :only(index) => index == case
+    :all => not @cases[case].is_a_vehicle_in(@cases)
+  }
 
-  self is :all or self == :only(case)
+  scope == :only(case) or (scope is :all and not @cases[case].is_a_vehicle_in(@cases))
+}
+
+// The names for the sheet to give.
+pub fn Report.vehicles_left_out(self) -> List<Text> {
+  // Nothing is left out in silence, and nothing that counts is said to be left out.
+  claim every c in 0..@cases.size { result.has(@cases[c].name) != @covers(:all, c) }
+
+  @cases.filter(case => case.is_a_vehicle_in(@cases)).map(case => case.name)
 }
 
 pub spec fn Scope.is_among(self, cases: [Case]) -> Bool {
@@ -131,14 +143,14 @@ pub spec fn Scope.is_among(self, cases: [Case]) -> Bool {
 // case is named.
 pub fn Report.extreme(self, query: Query, scope: Scope) -> Extreme? {
   claim (result is not none)
-    == (@queries.has(query) and any c in 0..@cases.size { scope.covers(c) })
+    == (@queries.has(query) and any c in 0..@cases.size { @covers(scope, c) })
 
   // It names one case, and one position just if that case has a vehicle. They reproduce it.
   claim if result is some(extreme) {
     scenario = extreme.scenario
     extreme.query == query
       and scenario.case < @cases.size
-      and scope.covers(scenario.case)
+      and @covers(scope, scenario.case)
       and (scenario.placement is none) == (@cases[scenario.case].vehicle is none)
       and @replay(scenario) is some(response)
       and identical(response.read(query), extreme.reading)
@@ -148,7 +160,7 @@ pub fn Report.extreme(self, query: Query, scope: Scope) -> Extreme? {
   // Nothing that was tried is worse than what's reported.
   claim if result is some(extreme) {
     every c in 0..@cases.size {
-      not scope.covers(c)
+      not @covers(scope, c)
         or every placement in placements_for(@frame.beam, @cases[c], @step, @queries) {
           @replay(Scenario { case: c, placement }) is some(response)
             and severity(query.sense, response.read(query).value)
@@ -161,13 +173,13 @@ pub fn Report.extreme(self, query: Query, scope: Scope) -> Extreme? {
   var worst: Size? = none
   for case in 0..@cases.size {
     invariant match worst {
-      none => every c in 0..case { not scope.covers(c) }
-      some(kept) => kept < case and scope.covers(kept) and every c in 0..case {
-        not scope.covers(c) or @severity_of(c, q) <= @severity_of(kept, q)
+      none => every c in 0..case { not @covers(scope, c) }
+      some(kept) => kept < case and @covers(scope, kept) and every c in 0..case {
+        not @covers(scope, c) or @severity_of(c, q) <= @severity_of(kept, q)
       }
     }
 
-    if not scope.covers(case) { continue }
+    if not @covers(scope, case) { continue }
     if worst is some(kept) and @severity_of(case, q) <= @severity_of(kept, q) { continue }
     worst = case
   }
@@ -188,7 +200,7 @@ fn Report.severity_of(self, case: Size, query: Size) -> Int {
 pub fn Report.envelope(self, scope: Scope) -> Envelope {
   var envelope = Envelope.empty(@stations.size)
   for case, studied in @studies {
-    if scope.covers(case) { envelope.merge(studied.envelope) }
+    if @covers(scope, case) { envelope.merge(studied.envelope) }
   }
 
   envelope

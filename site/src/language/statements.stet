@@ -11,11 +11,11 @@ pub table Keyword | topic: Topic | example: Str                            | mea
   udl             | :loads       | "udl 45 from 3 to B"                    | "A uniform load in kN/m, downward. It covers the whole beam unless you add “on span 2” or “from … to …”."
   point           | :loads       | "point 120 at 30"                       | "A point load in kN, downward."
   settle          | :loads       | "settle 10 at B"                        | "A support sinks by this many mm."
-  vehicle         | :loads       | "vehicle Lorry"                         | "Starts a vehicle, which crosses in both directions. It’s a load case by itself, and carries other loads with it only where a case adds them up."
+  vehicle         | :loads       | "vehicle Lorry"                         | "Starts a vehicle, which crosses in both directions. It’s a load case by itself, and carries other loads with it only where a case adds them up. Once a case does, “All cases” leaves out the vehicle by itself."
   axles           | :loads       | "axles 60 120 120"                      | "Its axle loads in kN, from the front."
   spacing         | :loads       | "spacing 3.6 1.2"                       | "The gaps between its axles in m, from the front."
   step            | :sheet       | "step 0.05"                             | "The furthest that a vehicle moves at a time, in m. It takes shorter steps over a short span. If you leave it out, the sheet chooses."
-  check           | :checks      | "check hogging at B under ULS = 4100"   | "Compares a designer’s figure: sagging, hogging, moment, shear, sag, lift, deflection, reaction or least reaction. Say “in span 2” or “at B”, and “under” which case, or it’s the worst of all."
+  check           | :checks      | "check hogging at B under ULS = 4100"   | "Compares a designer’s figure: sagging, hogging, moment, shear, sag, lift, deflection, reaction or least reaction. Say “in span 2” or “at B”, and “under” which case, or it’s the worst of “All cases”."
   tolerance       | :sheet       | "tolerance 2%"                          | "How close a figure has to be to agree. If you leave it out, it’s 2%."
 }
 

@@ -61,15 +61,17 @@ fn opening_extreme(report: Report, scope: Scope) -> Extreme? {
   report.extreme(Query { effect: :moment, sense: :lowest, over }, scope)
 }
 
-// The vehicle stays where it was put, if another case's tab is opened.
+// The vehicle stays where it was put if another tab is opened, unless that tab leaves it out.
 fn Choice.by_hand(self, report: Report) -> Scenario? {
   :placed(name, placement) = @focus else return none
-  case = match @scope(report) {
+  scope = @scope(report)
+  case = match scope {
     :only(index) => index
     :all => try report.cases.find_where(it => it.name == name)
   }
 
-  if report.cases[case].vehicle is none { none } else { Scenario { case, placement } }
+  if report.cases[case].vehicle is none or not report.covers(scope, case) { return none }
+  Scenario { case, placement }
 }
 
 // The loading to draw.

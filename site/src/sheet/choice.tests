@@ -33,6 +33,7 @@ test "All cases has the worst of every tab, but for the vehicles that a case add
   set_time_limit(120s)
   (report, added_in) = any_cases(seed)
   counted = List.filled_by(report.cases.size, i => i).filter(i => not added_in.has(i))
+  expect report.vehicles_left_out() == added_in.map(i => "C{i}")
   for query in report.queries {
     extremes = counted.filter_map(i => report.extreme(query, :only(i)))
     worst_first = extremes.sorted_by(it => -severity(query.sense, it.reading.value))

@@ -1,6 +1,7 @@
 // How the sheet writes its numbers and places, and explains a beam that it won't solve.
 import ../engine/beam { Beam, Mm, metres }
 import ../engine/cases { axle_loads }
+import ../engine/names { all_cases }
 import ../engine/report { Report, Scenario, Scope }
 import ../engine/response { Effect }
 import ../engine/stability { Mechanism, Weakness }
@@ -68,6 +69,18 @@ pub fn title_of(script: Script) -> Text {
 
 pub fn scope_name(report: Report, scope: Scope) -> Text {
   if scope is :only(case) { report.cases[case].name } else { "all cases" }
+}
+
+pub fn left_out_note(report: Report) -> Text? {
+  var names = report.vehicles_left_out().map(name => "“{name}”")
+  last = try names.pop()
+  which = if names.is_empty() {
+    "{last} by itself, since a case adds it in"
+  } else {
+    "{names.join(", ")} and {last} by themselves, since cases add them in"
+  }
+
+  "“{all_cases}”, and any check with no “under”, leave out {which}."
 }
 
 pub fn place(beam: Beam, x: Mm) -> Text {

@@ -5,7 +5,7 @@ import ../engine/names { all_cases }
 import ../engine/report { Report }
 import ../language/line { millimetres }
 import ../sheet/plot { Diagram }
-import ../sheet/wording { scope_name }
+import ../sheet/wording { left_out_note, scope_name }
 import ../viewing
 import ./basis { Basis, Equilibrium }
 import ./checks { Checks }
@@ -51,6 +51,8 @@ pub view Results(report: Report, tolerance: F64) {
         pointed={edit @pointed}
       />
     }
+    // Every tab has this, since every tab lists all of the checks.
+    if left_out_note(report) is some(note) { <p class="key left-out">{note}</p> }
     <Checks report={report} tolerance={tolerance}/>
     <Extremes report={report} scope={@scope}/>
     <Equilibrium report={report} scenario={@scenario} response={@response}/>
