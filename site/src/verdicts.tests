@@ -79,3 +79,28 @@ test "the sheet says which vehicles it leaves out, in any tab and in print" {
   tab.set_printing(true)
   expect tab.is_visible(leaves_out_v)
 }
+
+test "a reaction's row gives any uplift at its supports, in print too, and still agrees" {
+  tab = open_with(
+    "{overhang(2)}check reaction at A under SLS = 109.1\ncheck reaction = 146.9\ncheck reaction at B = 146.9"
+  )
+  uplift = "Uplift of 20.9 kN at A: SLS, front at 13 m, going right"
+  expect rows_of(tab, "#checks") == [
+    "reaction at A under SLS|109.1 kN|109.1 kN|0.00%|Agrees|SLS, front at 0 m, going right {uplift}",
+    "reaction|146.9 kN|146.9 kN|0.00%|Agrees|SLS, front at 13 m, going right {uplift}",
+    "reaction at B|146.9 kN|146.9 kN|0.00%|Agrees|SLS, front at 13 m, going right",
+  ]
+  expect tab.texts(css(".summary.agrees")) == ["3 of 3 figures within 2%"]
+  tab.set_printing(true)
+  expect tab.is_visible(css("#checks tr[aria-rowindex='2'] .uplift button"))
+}
+
+test "picking an uplift puts the vehicle where it caused it, in that check's own case" {
+  (under, case) = each(("at A under SLS", "SLS"), ("", "All cases"))
+  tab = open_with("{overhang(2)}check reaction {under} = 109.1")
+  tab.click(role(:tab, "V"))
+  tab.click("Uplift of 20.9 kN at A")
+  expect tab.texts(css("[role=tab][aria-selected=true], .shown"))
+    == [case, "SLS, front at 13 m, going right"]
+  expect tab.texts(css(".reaction")) == ["↓ −20.9", "↑ 146.9"]
+}
