@@ -39,8 +39,16 @@ pub table Verdict | label: Str {
 }
 
 // `quoted` is the designer's figure with this sheet's sign. `percent` is how much bigger it is than
-// the sheet's, to two places, and is none if the sheet's is zero.
-pub data Comparison { quote: Quote, extreme: Extreme, quoted: F64, percent: F64?, verdict: Verdict }
+// the sheet's, to two places, and is none if the sheet's is zero. `uplift` is the least reaction,
+// where the greatest was quoted and a support also lifts.
+pub data Comparison {
+  quote: Quote,
+  extreme: Extreme,
+  quoted: F64,
+  percent: F64?,
+  verdict: Verdict,
+  uplift: Extreme? = none,
+}
 
 // A figure that's smaller than this is zero, as far as the sheet can show.
 const negligible = 0.005
@@ -152,6 +160,7 @@ pub fn compare_all(quotes: [Quote], report: Report, tolerance: F64) -> List<Comp
 
   claim are_comparisons_of(result, quotes, report, tolerance)
   claim every comparison in result { misses_no_uplift(comparison, report) }
+  claim every comparison in result { gives_its_uplift(comparison, report) }
 
   quotes.map(quote => {
     extreme = report.extreme(quote.query(), quote.scope) else panic("each quote's query was asked")
@@ -178,6 +187,21 @@ spec fn misses_no_uplift(comparison: Comparison, report: Report) -> Bool {
   report.extreme(Query { effect: :reaction, sense: :lowest, over: quote.over }, quote.scope)
       is some(least)
     and quote.value < least.reading.value
+}
+
+// A reaction's check gives the least reaction of the same supports and cases, just when that would
+// be shown as −0.1 kN or less. It's the report's own extreme, so its case and position reproduce
+// it.
+spec fn gives_its_uplift(comparison: Comparison, report: Report) -> Bool {
+  quote = comparison.quote
+  if quote.measure is not :reaction { return comparison.uplift is none }
+  report.extreme(Query { effect: :reaction, sense: :lowest, over: quote.over }, quote.scope)
+      is some(least)
+    and if least.reading.value <= -0.05 {
+      identical(comparison.uplift, some(least))
+    } else {
+      comparison.uplift is none
+    }
 }
 
 // Each quote has one comparison, which is with the extreme of its own query, in its own cases.
