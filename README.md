@@ -36,7 +36,6 @@ It's written in Stet, whose pages are experimental. It has been tried only in Ch
 Each of these could mislead a checker, and the brief doesn't settle it.
 
 2. **Should a figure's sign count?** It's ignored, so `check moment at 5 = -125` agrees where the beam sags by 125. And `check hogging at 5 = 0` is "More onerous" there, though the designer is right that there's none.
-3. **Should `check reaction` look at uplift too?** It's compared with the greatest reaction, so it can agree while the vehicle lifts that support elsewhere in its crossing. Only `check least reaction` covers that.
 5. **Should a typed step be exact,** to copy a designer's own stepping? It's shortened over a short span, which is the safer choice.
 6. **Should a tiny figure agree with zero?** A shear of 0.04 kN is shown as 0.0, but a quoted 0 is −100% from it.
 
@@ -73,7 +72,8 @@ The proofs are about calls that return. None of them says that the page can't pa
 **Each quoted figure gets its difference and a verdict.**
 - It's proved that on a sheet with results, each `check` line is either compared or listed as a mistake. Each figure that was read has one comparison, with the extreme of its own query and case, from results for its own script. Reading the line's words, and what each word measures, are only tested.
 - It's proved that the difference is the percentage that's defined below, to within 0.00501, for differences up to 10⁹%. A figure agrees just when that rounded difference is within the tolerance, or when both figures are under 0.005.
-- It's proved that any other figure is "More onerous" just when it asks more of the bridge than the sheet's does. So a least reaction, or a reaction at a support that only ever holds down, is called that only if it covers the most uplift that was found. Where a support also bears, `check reaction` says nothing about its uplift.
+- It's proved that any other figure is "More onerous" just when it asks more of the bridge than the sheet's does. So a least reaction, or a reaction at a support that only ever holds down, is called that only if it covers the most uplift that was found.
+- It's proved that a `check reaction` is given the least reaction of the same supports and cases just when that's −0.05 kN or less. It's an extreme like any other, so its case and position reproduce it. That those are the values which are shown below zero is tested, as are the row's words and its button.
 - The printed digits are tested, for every difference that a tolerance could take in. The table, the margin and the tally are tested too.
 
 **The rest is only tested.** The solver, and the search along the beam for each peak, are compared with textbook formulas, and with a separate solver that uses Macaulay's method on generated beams. Tests also cover reading the statements, and keeping them when several tabs are open. Page tests read the tables and drawings back against figures that were worked out separately.
@@ -87,6 +87,7 @@ The proofs are about calls that return. None of them says that the page can't pa
 - **Rollers alone aren't adequate,** since the beam could slide. A spring stands for a rubber bearing, which holds it. Every support can hold down, and uplift shows as a negative reaction.
 - **The difference** is the designer's figure less the sheet's, as a percentage of the sheet's. The word says which way a figure goes, so its sign is ignored, except for a reaction. There's no percentage of zero.
 - **More onerous means further the way that the word says,** except where even the greatest reaction is uplift. That support only ever holds the beam down, so a figure is more onerous if it has more uplift than even the least reaction. Its difference is still from the greatest.
+- **`check reaction` also gives any uplift.** When the least reaction of the same supports and cases would be shown below zero, the row gives it, with its support, case and position, in print too. Picking it places the vehicle there. It changes no difference, verdict or tally.
 - **Names that would look alike are the same name,** whatever their capitals, runs of spaces or invisible characters. Letters from different alphabets aren't matched up. No case can be called "All cases".
 - **A term that could be read in two ways is refused.** That's `1.5 X Wind` where a case is called X Wind, and any factor with an exponent, as in `1E+1L`. `1.5 * X Wind` and `1 E + 1 L` are clear.
 - **An empty case is a mistake,** even in a saved sheet. That's one with no load line that adds up nothing, such as `case ULS: 1.35 Dead`. A load of zero counts. A case isn't called empty as well if its own lines have a mistake, and a line under it that starts with an unknown word is taken as its own. A mistyped heading with loads below it stays a name, so that case has only those loads, and nothing warns of it.

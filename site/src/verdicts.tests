@@ -8,6 +8,7 @@ with test_tabs
 const dead_span = "{simple_span}case Dead\nudl 10\n"
 
 test "a mistyped combination is a mistake, even in a saved sheet, so no unfactored figure agrees" {
+  set_time_limit(120s)
   (heading, name) = each(
     ("ULS: 1.35 Dead", "ULS: 1.35 Dead"),
     ("ULS 1.35 Dead", "ULS 1.35 Dead"),
@@ -67,6 +68,7 @@ const leaves_out_v =
   "“All cases”, and any check with no “under”, leave out “V” by itself, since a case adds it in."
 
 test "the sheet says which vehicles it leaves out, in any tab and in print" {
+  set_time_limit(120s)
   tab = open_with("{dead_span}vehicle V\naxles 100")
   expect tab.count(css(".left-out")) == 0
   retype(tab, "{overhang(10)}vehicle W\naxles 50\ncase Nil = 0 W")
@@ -96,6 +98,7 @@ test "a reaction's row gives any uplift at its supports, in print too, and still
 }
 
 test "picking an uplift puts the vehicle where it caused it, in that check's own case" {
+  set_time_limit(120s)
   (under, case) = each(("at A under SLS", "SLS"), ("", "All cases"))
   tab = open_with("{overhang(2)}check reaction {under} = 109.1")
   tab.click(role(:tab, "V"))

@@ -39,9 +39,9 @@ pub fn open_case(name: Text?) {
 
 pub fn show_peak(query: Query) { show(Choice { ..@choice, focus: :peak(query) }) }
 
-pub fn show_quote(quote: Quote) {
+pub fn show_quote(quote: Quote, query: Query) {
   some(:solved(report)) = work.worked?.outcome else return
-  show(Choice.for_quote(quote, report))
+  show(Choice.for_quote(quote, query, report))
 }
 
 fn show(take wanted: Choice) {

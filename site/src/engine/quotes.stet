@@ -1,7 +1,7 @@
 // The designer's figures, and how they compare with this sheet's.
 import ./beam { Stretch }
 import ./report { Extreme, Report, Scope }
-import ./response { Effect, Query, Sense }
+import ./response { Effect, Query, Sense, is_shown_as_zero }
 
 pub table Measure | words: Str       | effect: Effect | sense: Sense {
   sagging         | "sagging"        | :moment        | :highest
@@ -47,14 +47,14 @@ pub data Comparison {
   quoted: F64,
   percent: F64?,
   verdict: Verdict,
-  uplift: Extreme? = none,
+  uplift: Extreme?,
 }
 
 // A figure that's smaller than this is zero, as far as the sheet can show.
 const negligible = 0.005
 
 // `least` answers the quote's `least_query`, and `tolerance` is a percentage.
-pub fn compare(quote: Quote, extreme: Extreme, least: F64, tolerance: F64) -> Comparison {
+pub fn compare(quote: Quote, extreme: Extreme, least: Extreme, tolerance: F64) -> Comparison {
   spec ours = extreme.reading.value
   claim identical(result.quote, quote) and identical(result.extreme, extreme)
 
@@ -79,7 +79,8 @@ pub fn compare(quote: Quote, extreme: Extreme, least: F64, tolerance: F64) -> Co
     }
 
   claim result.verdict is :agrees
-    or (result.verdict is :more_onerous) == asks_more(quote.measure, quote.value, ours, least)
+    or (result.verdict is :more_onerous)
+      == asks_more(quote.measure, quote.value, ours, least.reading.value)
 
   // The harm is that a checker passes over a figure that's unsafe. So one that misses some uplift
   // is never called more onerous.
@@ -94,7 +95,7 @@ pub fn compare(quote: Quote, extreme: Extreme, least: F64, tolerance: F64) -> Co
   sense = quote.measure.sense
   goes_further = if quote.measure is :reaction and found <= -negligible {
     // Even the greatest reaction is uplift, so the support only ever holds the beam down.
-    quoted < found and quoted < least
+    quoted < found and quoted < least.reading.value
   } else {
     sense.score(quoted) > sense.score(found)
   }
@@ -107,7 +108,9 @@ pub fn compare(quote: Quote, extreme: Extreme, least: F64, tolerance: F64) -> Co
     :less_onerous
   }
 
-  Comparison { quote, extreme, quoted, percent, verdict }
+  lifts = least.reading.value < 0.0 and not is_shown_as_zero(:reaction, least.reading.value)
+  uplift: Extreme? = if quote.measure is :reaction and lifts { least } else { none }
+  Comparison { quote, extreme, quoted, percent, verdict, uplift }
 }
 
 fn percent_over(quoted: F64, found: F64) -> F64? {
@@ -165,7 +168,7 @@ pub fn compare_all(quotes: [Quote], report: Report, tolerance: F64) -> List<Comp
   quotes.map(quote => {
     extreme = report.extreme(quote.query(), quote.scope) else panic("each quote's query was asked")
     least = report.extreme(quote.least_query(), quote.scope) else panic("and so was its least")
-    compare(quote, extreme, least.reading.value, tolerance)
+    compare(quote, extreme, least, tolerance)
   })
 }
 
@@ -215,7 +218,7 @@ pub spec fn are_comparisons_of(
     query = Query { effect: quote.measure.effect, sense: quote.measure.sense, over: quote.over }
     report.extreme(query, quote.scope) is some(extreme)
       and report.extreme(Query { ..query, sense: :lowest }, quote.scope) is some(least)
-      and identical(comparisons[i], compare(quote, extreme, least.reading.value, tolerance))
+      and identical(comparisons[i], compare(quote, extreme, least, tolerance))
   }
 }
 

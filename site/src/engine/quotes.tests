@@ -18,7 +18,7 @@ fn judged(measure: Measure, designers: F64, ours: F64) -> (F64?, Verdict) {
     reading: Reading { x: 0, value: ours },
   }
 
-  comparison = compare(quote, extreme, ours, 2.0)
+  comparison = compare(quote, extreme, extreme, 2.0)
   (comparison.percent, comparison.verdict)
 }
 

@@ -13,6 +13,11 @@ pub table Effect | unit: Str | curve: Curve? {
   reaction       | "kN"      | none
 }
 
+// The sheet shows a deflection to two places, and anything else to one.
+pub fn is_shown_as_zero(effect: Effect, value: F64) -> Bool {
+  value.abs() < if effect is :deflection { 0.005 } else { 0.05 }
+}
+
 // `largest` is the furthest from zero, on either side.
 pub type Sense = highest | lowest | largest
 

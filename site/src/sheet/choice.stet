@@ -19,15 +19,16 @@ pub type Focus =
 // `case` is the tab that's open, or none for all cases.
 pub data Choice { case: Text? = none, focus: Focus = :opening }
 
-// A quoted figure has its own scope, so this opens that tab too.
-pub fn Choice.for_quote(quote: Quote, report: Report) -> Choice {
-  // It shows the very loading that the figure was compared with.
-  claim if report.extreme(quote.query(), quote.scope) is some(extreme) {
+// A quoted figure has its own scope, so this opens that tab too. `query` is the figure's or its
+// uplift's.
+pub fn Choice.for_quote(quote: Quote, query: Query, report: Report) -> Choice {
+  // It shows the very loading that the figure's row names.
+  claim if report.extreme(query, quote.scope) is some(extreme) {
     result.scenario(report) == extreme.scenario
   }
 
   case: Text? = if quote.scope is :only(index) { report.cases[index].name } else { none }
-  Choice { case, focus: :peak(quote.query()) }
+  Choice { case, focus: :peak(query) }
 }
 
 pub fn Choice.scope(self, report: Report) -> Scope {

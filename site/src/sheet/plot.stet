@@ -4,8 +4,8 @@ import ../engine/envelope { Band, Envelope, Station }
 import ../engine/outcome { both_senses }
 import ../engine/piece { Curve }
 import ../engine/report { Extreme, Report, Scope }
-import ../engine/response { Effect, Response }
-import ./wording { figure, is_shown_as_zero }
+import ../engine/response { Effect, Response, is_shown_as_zero }
+import ./wording { figure }
 
 // Moments are drawn on the side that's in tension, and deflections the way that the beam goes.
 pub table Diagram | title: Str       | hint: Str                   | effect: Effect | curve: Curve | grows_down: Bool {

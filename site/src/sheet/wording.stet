@@ -3,7 +3,7 @@ import ../engine/beam { Beam, Mm, metres }
 import ../engine/cases { axle_loads }
 import ../engine/names { all_cases }
 import ../engine/report { Report, Scenario, Scope }
-import ../engine/response { Effect }
+import ../engine/response { Effect, Reading }
 import ../engine/stability { Mechanism, Weakness }
 import ../language/script { Script }
 
@@ -18,10 +18,6 @@ pub fn figure(effect: Effect, value: F64) -> Text {
 }
 
 pub fn with_unit(effect: Effect, value: F64) -> Text { "{figure(effect, value)} {effect.unit}" }
-
-pub fn is_shown_as_zero(effect: Effect, value: F64) -> Bool {
-  figure(effect, value) == figure(effect, 0.0)
-}
 
 // The decimals are dropped only where no tolerance could take the difference in.
 pub fn difference(percent: F64?) -> Text {
@@ -86,6 +82,10 @@ pub fn left_out_note(report: Report) -> Text? {
 pub fn place(beam: Beam, x: Mm) -> Text {
   joint = beam.joints.first_where(it => it.x == x) else return distance(x)
   joint.name else "the hinge at {distance(x)}"
+}
+
+pub fn uplift_at(beam: Beam, reaction: Reading) -> Text {
+  "Uplift of {with_unit(:reaction, -reaction.value)} at {place(beam, reaction.x)}"
 }
 
 pub data Explanation { cause: Text, remedy: Text }

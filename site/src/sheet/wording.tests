@@ -1,3 +1,4 @@
+import ../engine/response { is_shown_as_zero }
 import ../language/quantities { Quantity }
 
 test "a difference that any tolerance could take in is written in full" {
@@ -17,4 +18,13 @@ test within {
   1.9999      => "within 1.9999%"
   0.000_000_1 => "within 0.0000001%"
   -0.0        => "within 0%"
+}
+
+test "a value is taken to be shown as zero just when its digits are" (drawn: F64) {
+  edges = [0.005, 0.05].flat_map(it => [F64.from_bits(it.bits() - 1), it])
+  for effect in Effect.all {
+    for value in (edges + [drawn]).flat_map(it => [it, -it]) {
+      expect is_shown_as_zero(effect, value) == (figure(effect, value) is "0.0" | "0.00")
+    }
+  }
 }

@@ -75,3 +75,12 @@ test "a deflection that rounding has spoiled isn't shown" {
   thread = "spans 0.1 12\nsupports free free fixed\nstiffness 1\nstiffness 1e9 on span 1\n"
   expect figures("{thread}settle 20 at C\ncheck sag at A = 20").all(sag => sag == 20.0)
 }
+
+// A load at the tip lifts A by a tenth of itself.
+test "an uplift is given from when it would be shown, and only for a check of the reaction" {
+  for (load, uplift) in [(0.49, none), (0.51, some(-0.051))] {
+    text = "spans 10 1\nsupports pin roller free\nstiffness 1e5\npoint {load} at C\ncheck reaction = 1\ncheck least reaction = 1\ncheck shear = 1"
+    expect Worked(read_script(text)).comparisons().map(it => it.uplift?.reading.value.round_to(3))
+      == [uplift, none, none]
+  }
+}

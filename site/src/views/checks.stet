@@ -4,7 +4,7 @@ import icons { Icon }
 import extra/data_table
 import ../engine/quotes { Comparison, Verdict }
 import ../engine/report { Report }
-import ../sheet/wording { describe, difference, plain, within }
+import ../sheet/wording { describe, difference, plain, uplift_at, within }
 import ../viewing
 import ../work
 import ./tables { ExtremeButton, numbers, one_page, words }
@@ -60,11 +60,25 @@ pub view Checks(report: Report, tolerance: F64) {
           match field {
             "found" => <ExtremeButton
               extreme={comparison.extreme}
-              on.click={viewing.show_quote(comparison.quote)}
+              on.click={viewing.show_quote(comparison.quote, comparison.extreme.query)}
             />
             "verdict" => <span class="verdict {comparison.verdict.name}">
               <VerdictIcon verdict={comparison.verdict}/>{row.verdict}
             </span>
+            "cause" => <div>
+              {row.cause}
+              if comparison.uplift is some(uplift) {
+                <div class="uplift">
+                  <button
+                    class="link"
+                    on.click={viewing.show_quote(comparison.quote, uplift.query)}
+                  >
+                    {uplift_at(report.frame.beam, uplift.reading)}
+                  </button>
+                  ": {describe(report, uplift.scenario)}"
+                </div>
+              }
+            </div>
             else => "{@table.cell_text(row, field)}"
           }
         }

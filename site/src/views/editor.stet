@@ -37,7 +37,7 @@ view Difference(comparison: Comparison) {
     style.--line={quote.line}
     aria-label="Line {quote.line}: {difference(comparison.percent)}, {verdict.label}"
     data-tip="{verdict.label}. This sheet finds {with_unit(quote.measure.effect, comparison.extreme.reading.value)}."
-    on.click={viewing.show_quote(quote)}
+    on.click={viewing.show_quote(quote, quote.query())}
   >
     <VerdictIcon verdict={verdict}/>{difference(comparison.percent)}
   </button>
