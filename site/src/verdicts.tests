@@ -107,3 +107,31 @@ test "picking an uplift puts the vehicle where it caused it, in that check's own
     == [case, "SLS, front at 13 m, going right"]
   expect tab.texts(css(".reaction")) == ["↓ −20.9", "↑ 146.9"]
 }
+
+test "where the beam never goes the way that's quoted, only a zero agrees" {
+  tab = open_with(
+    "{simple_span}udl 10\ncheck hogging at 5 = 0\ncheck lift at 5 = 0\ncheck hogging at 5 = 125\ncheck sagging at 5 = 0\ncheck moment at 5 = -125"
+  )
+  expect rows_of(tab, "#checks") == [
+    "hogging at 5|0 kN·m|125.0 kN·m|never hogs here|Agrees|Loads, no vehicle",
+    "lift at 5|0 mm|13.02 mm|never lifts here|Agrees|Loads, no vehicle",
+    "hogging at 5|−125 kN·m|125.0 kN·m|never hogs here|More onerous|Loads, no vehicle",
+    "sagging at 5|0 kN·m|125.0 kN·m|−100.00%|Less onerous|Loads, no vehicle",
+    "moment at 5|125 kN·m|125.0 kN·m|0.00%|Agrees|Loads, no vehicle",
+  ]
+  expect tab.texts(css(".margin button"))
+    == ["never hogs here", "never lifts here", "never hogs here", "−100.00%", "0.00%"]
+  expect not tab.overflows_horizontally("Line 5: never hogs here, Agrees")
+}
+
+test "a quoted zero agrees with a value that's shown as zero, and with no other" {
+  tab = open_with(
+    "{simple_span}udl 10\ncheck shear at 4.996 = 0\ncheck shear at 4.996 = 0.04\ncheck shear at 4.994 = 0\ncheck sag at 0.01 = 0"
+  )
+  expect rows_of(tab, "#checks") == [
+    "shear at 4.996|0 kN|0.0 kN|ours is 0|Agrees|Loads, no vehicle",
+    "shear at 4.996|0.04 kN|0.0 kN|0.00%|Agrees|Loads, no vehicle",
+    "shear at 4.994|0 kN|0.1 kN|−100.00%|Less onerous|Loads, no vehicle",
+    "sag at 0.01|0 mm|0.04 mm|−100.00%|Less onerous|Loads, no vehicle",
+  ]
+}
