@@ -88,6 +88,11 @@ pub fn compare(quote: Quote, extreme: Extreme, least: Extreme, tolerance: F64) -
     result.verdict is not :more_onerous
   }
 
+  // Whatever the tolerance, a designer's zero agrees just where the sheet shows none of that thing.
+  claim if quote.value.abs() < 0.005 {
+    (result.verdict is :agrees) == shows_none(quote.measure, ours)
+  }
+
   found = extreme.reading.value
   quoted = with_our_sign(quote, found)
   percent = percent_over(quoted, found)
@@ -129,6 +134,18 @@ fn to_hundredths(value: F64) -> F64 {
   claim if value.abs() <= 1e9 { (result - value).abs() <= 0.005_01 }
 
   (value * 100.0).round() / 100.0
+}
+
+// The sheet's value is rounded to zero, or goes the other way from the word.
+spec fn shows_none(measure: Measure, ours: F64) -> Bool {
+  match measure {
+    :sagging => ours < 0.05
+    :hogging => ours > -0.05
+    :sag => ours < 0.005
+    :lift => ours > -0.005
+    :deflection => ours.abs() < 0.005
+    :moment | :shear | :reaction | :least_reaction => ours.abs() < 0.05
+  }
 }
 
 // Whether a bridge that's built for the designer's figure would be built for more than this sheet
