@@ -31,14 +31,6 @@ It's written in Stet, whose pages are experimental. It has been tried only in Ch
     stet prove
     stet release        # writes the site to site/dist
 
-## Questions for the owner
-
-Each of these could mislead a checker, and the brief doesn't settle it.
-
-2. **Should a figure's sign count?** It's ignored, so `check moment at 5 = -125` agrees where the beam sags by 125. And `check hogging at 5 = 0` is "More onerous" there, though the designer is right that there's none.
-5. **Should a typed step be exact,** to copy a designer's own stepping? It's shortened over a short span, which is the safer choice.
-6. **Should a tiny figure agree with zero?** A shear of 0.04 kN is shown as 0.0, but a quoted 0 is −100% from it.
-
 ## The rules that it keeps
 
 The proofs are about calls that return. None of them says that the page can't panic.
@@ -71,8 +63,9 @@ The proofs are about calls that return. None of them says that the page can't pa
 
 **Each quoted figure gets its difference and a verdict.**
 - It's proved that on a sheet with results, each `check` line is either compared or listed as a mistake. Each figure that was read has one comparison, with the extreme of its own query and case, from results for its own script. Reading the line's words, and what each word measures, are only tested.
-- It's proved that the difference is the percentage that's defined below, to within 0.00501, for differences up to 10⁹%. A figure agrees just when that rounded difference is within the tolerance, or when both figures are under 0.005.
-- It's proved that any other figure is "More onerous" just when it asks more of the bridge than the sheet's does. So a least reaction, or a reaction at a support that only ever holds down, is called that only if it covers the most uplift that was found.
+- It's proved that the difference is the percentage that's defined below, to within 0.00501, for differences up to 10⁹%. A figure other than zero agrees just when it has a percentage, and that's within the tolerance once rounded.
+- It's proved that a quoted zero agrees just when the sheet's value is under 0.05, or 0.005 for a deflection, or goes the other way from the word, whatever the tolerance. So it never agrees where the sheet shows some of what's being checked. That those are the values which are shown as zero is tested.
+- It's proved that a figure which doesn't agree is "More onerous" just when it asks more of the bridge than the sheet's does. So a least reaction, or a reaction at a support that only ever holds down, is called that only if it covers the most uplift that was found.
 - It's proved that a `check reaction` is given the least reaction of the same supports and cases just when that's −0.05 kN or less. It's an extreme like any other, so its case and position reproduce it. That those are the values which are shown below zero is tested, as are the row's words and its button.
 - The printed digits are tested, for every difference that a tolerance could take in. The table, the margin and the tally are tested too.
 
@@ -85,7 +78,10 @@ The proofs are about calls that return. None of them says that the page can't pa
 - **A step is the furthest that a vehicle moves,** even one that's typed. Each axle takes at least 40 steps from one support or hinge to the next, so that a short span's peak isn't stepped over.
 - **If extremes tie,** the earlier case and the position that was tried first are named. If the vehicle makes nothing worse, it's named as off the beam.
 - **Rollers alone aren't adequate,** since the beam could slide. A spring stands for a rubber bearing, which holds it. Every support can hold down, and uplift shows as a negative reaction.
-- **The difference** is the designer's figure less the sheet's, as a percentage of the sheet's. The word says which way a figure goes, so its sign is ignored, except for a reaction. There's no percentage of zero.
+- **The difference** is the designer's figure less the sheet's, as a percentage of the sheet's. It's taken from the unrounded value, and there's no percentage of one under 0.005.
+- **A figure's sign is ignored,** except for a reaction, since designers' conventions differ. `sagging`, `hogging`, `sag` and `lift` check the direction.
+- **Where even the worst value goes the other way** from one of those four words, a quoted zero agrees and any other figure is "More onerous". The row and the margin have words such as "never hogs here" in place of a percentage, and the row still gives the value, case and position. A value under 0.005 goes neither way, and gets "ours is 0".
+- **A quoted zero,** which is any figure under 0.005, also agrees when the sheet's value is shown as zero, with no percentage. It agrees nowhere else, even with `tolerance 100%`.
 - **More onerous means further the way that the word says,** except where even the greatest reaction is uplift. That support only ever holds the beam down, so a figure is more onerous if it has more uplift than even the least reaction. Its difference is still from the greatest.
 - **`check reaction` also gives any uplift.** When the least reaction of the same supports and cases would be shown below zero, the row gives it, with its support, case and position, in print too. Picking it places the vehicle there. It changes no difference, verdict or tally.
 - **Names that would look alike are the same name,** whatever their capitals, runs of spaces or invisible characters. Letters from different alphabets aren't matched up. No case can be called "All cases".

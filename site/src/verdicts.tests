@@ -122,6 +122,9 @@ test "where the beam never goes the way that's quoted, only a zero agrees" {
   expect tab.texts(css(".margin button"))
     == ["never hogs here", "never lifts here", "never hogs here", "−100.00%", "0.00%"]
   expect not tab.overflows_horizontally("Line 5: never hogs here, Agrees")
+  retype(tab, "{simple_span}udl -10\ncheck sagging at 5 = 0\ncheck sag from 1 to 9 = 2")
+  expect tab.texts(css(".margin .agrees, .margin .more_onerous"))
+    == ["never sags here", "never sags here"]
 }
 
 test "a quoted zero agrees with a value that's shown as zero, and with no other" {
@@ -134,4 +137,11 @@ test "a quoted zero agrees with a value that's shown as zero, and with no other"
     "shear at 4.994|0 kN|0.1 kN|−100.00%|Less onerous|Loads, no vehicle",
     "sag at 0.01|0 mm|0.04 mm|−100.00%|Less onerous|Loads, no vehicle",
   ]
+}
+
+test "the help says that a sign is ignored, and how to check a direction" {
+  tab = open_with("")
+  tab.click("How to write it")
+  expect tab.has_text(css(".help"), "A figure’s sign is ignored, except for a reaction")
+  expect tab.has_text(css(".help"), "To check the direction, write “sagging” or “hogging”")
 }

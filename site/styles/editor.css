@@ -10,10 +10,15 @@
 }
 
 .ruled {
+  --note-width: 80px;
   container-type: size;
   display: grid;
-  grid-template: minmax(max-content, 1fr) / minmax(0, 1fr) 88px;
+  grid-template: minmax(max-content, 1fr) / minmax(0, 1fr) calc(var(--note-width) + 8px);
   overflow-y: auto;
+}
+
+.ruled:has(.in-words) {
+  --note-width: 140px;
 }
 
 .ruled .viewer-frame {
@@ -53,7 +58,7 @@
   display: flex;
   align-items: center;
   justify-content: space-between;
-  width: 80px;
+  width: var(--note-width);
   height: calc(var(--line-height) - 2px);
   min-height: 0;
   padding: 0 6px;

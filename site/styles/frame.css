@@ -57,6 +57,10 @@ dialog.help {
   margin: 0;
 }
 
+.help dl + p {
+  margin-top: 12px;
+}
+
 .help dt {
   margin-top: 12px;
   color: var(--ink);

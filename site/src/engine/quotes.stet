@@ -3,16 +3,17 @@ import ./beam { Stretch }
 import ./report { Extreme, Report, Scope }
 import ./response { Effect, Query, Sense, is_shown_as_zero }
 
-pub table Measure | words: Str       | effect: Effect | sense: Sense {
-  sagging         | "sagging"        | :moment        | :highest
-  hogging         | "hogging"        | :moment        | :lowest
-  moment          | "moment"         | :moment        | :largest
-  shear           | "shear"          | :shear         | :largest
-  sag             | "sag"            | :deflection    | :highest
-  lift            | "lift"           | :deflection    | :lowest
-  deflection      | "deflection"     | :deflection    | :largest
-  reaction        | "reaction"       | :reaction      | :highest
-  least_reaction  | "least reaction" | :reaction      | :lowest
+// A measure that has a `verb` goes just one way.
+pub table Measure | words: Str       | effect: Effect | sense: Sense | verb: Str? {
+  sagging         | "sagging"        | :moment        | :highest     | "sags"
+  hogging         | "hogging"        | :moment        | :lowest      | "hogs"
+  moment          | "moment"         | :moment        | :largest     | none
+  shear           | "shear"          | :shear         | :largest     | none
+  sag             | "sag"            | :deflection    | :highest     | "sags"
+  lift            | "lift"           | :deflection    | :lowest      | "lifts"
+  deflection      | "deflection"     | :deflection    | :largest     | none
+  reaction        | "reaction"       | :reaction      | :highest     | none
+  least_reaction  | "least reaction" | :reaction      | :lowest      | none
 }
 
 // `subject` is how the line names the figure, as in "sagging in span 2 under ULS".
@@ -39,13 +40,14 @@ pub table Verdict | label: Str {
 }
 
 // `quoted` is the designer's figure with this sheet's sign. `percent` is how much bigger it is than
-// the sheet's, to two places, and is none if the sheet's is zero. `uplift` is the least reaction,
-// where the greatest was quoted and a support also lifts.
+// the sheet's, to two places, and is none if the sheet's is zero or goes the other way. `uplift` is
+// the least reaction, where the greatest was quoted and a support also lifts.
 pub data Comparison {
   quote: Quote,
   extreme: Extreme,
   quoted: F64,
   percent: F64?,
+  goes_other_way: Bool,
   verdict: Verdict,
   uplift: Extreme?,
 }
@@ -70,13 +72,28 @@ pub fn compare(quote: Quote, extreme: Extreme, least: Extreme, tolerance: F64) -
     :reaction | :least_reaction => quote.value
   })
 
-  claim identical(result.percent, percent_over(result.quoted, ours))
+  claim result.goes_other_way == match quote.measure {
+    :sagging | :sag => ours <= -0.005
+    :hogging | :lift => ours >= 0.005
+    else => false
+  }
+
+  claim if result.goes_other_way
+      or (quote.value.abs() < 0.005 and shows_none(quote.measure, ours)) {
+    result.percent is none
+  } else {
+    identical(result.percent, percent_over(result.quoted, ours))
+  }
+
+  // Whatever the tolerance, a designer's zero agrees just where the sheet shows none of that thing.
   claim (result.verdict is :agrees)
-    == if result.percent is some(percent) {
-      percent.abs() <= tolerance
+    == if quote.value.abs() < 0.005 {
+      shows_none(quote.measure, ours)
     } else {
-      result.quoted.abs() < 0.005
+      result.percent is some(percent) and percent.abs() <= tolerance
     }
+
+  claim if result.goes_other_way and quote.value.abs() >= 0.005 { result.verdict is :more_onerous }
 
   claim result.verdict is :agrees
     or (result.verdict is :more_onerous)
@@ -88,16 +105,14 @@ pub fn compare(quote: Quote, extreme: Extreme, least: Extreme, tolerance: F64) -
     result.verdict is not :more_onerous
   }
 
-  // Whatever the tolerance, a designer's zero agrees just where the sheet shows none of that thing.
-  claim if quote.value.abs() < 0.005 {
-    (result.verdict is :agrees) == shows_none(quote.measure, ours)
-  }
-
   found = extreme.reading.value
   quoted = with_our_sign(quote, found)
-  percent = percent_over(quoted, found)
-  is_close = if percent is some(gap) { gap.abs() <= tolerance } else { quoted.abs() < negligible }
   sense = quote.measure.sense
+  goes_other_way = quote.measure.verb is not none and sense.score(found) <= -negligible
+  is_zero = quoted.abs() < negligible
+  has_none = goes_other_way or (is_zero and is_shown_as_zero(quote.measure.effect, found))
+  percent = if has_none { none } else { percent_over(quoted, found) }
+  is_close = if is_zero { has_none } else { percent is some(gap) and gap.abs() <= tolerance }
   goes_further = if quote.measure is :reaction and found <= -negligible {
     // Even the greatest reaction is uplift, so the support only ever holds the beam down.
     quoted < found and quoted < least.reading.value
@@ -115,7 +130,7 @@ pub fn compare(quote: Quote, extreme: Extreme, least: Extreme, tolerance: F64) -
 
   lifts = least.reading.value < 0.0 and not is_shown_as_zero(:reaction, least.reading.value)
   uplift: Extreme? = if quote.measure is :reaction and lifts { least } else { none }
-  Comparison { quote, extreme, quoted, percent, verdict, uplift }
+  Comparison { quote, extreme, quoted, percent, goes_other_way, verdict, uplift }
 }
 
 fn percent_over(quoted: F64, found: F64) -> F64? {

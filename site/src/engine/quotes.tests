@@ -2,7 +2,7 @@ import ./report { Scenario }
 import ./response { Reading }
 
 // Nothing moves here, so the sheet's figure is its least too.
-fn judged(measure: Measure, designers: F64, ours: F64) -> (F64?, Verdict) {
+fn judged(measure: Measure, designers: F64, ours: F64, tolerance: F64 = 2.0) -> (F64?, Verdict) {
   quote = Quote {
     line: 1,
     subject: "",
@@ -18,7 +18,7 @@ fn judged(measure: Measure, designers: F64, ours: F64) -> (F64?, Verdict) {
     reading: Reading { x: 0, value: ours },
   }
 
-  comparison = compare(quote, extreme, extreme, 2.0)
+  comparison = compare(quote, extreme, extreme, tolerance)
   (comparison.percent, comparison.verdict)
 }
 
@@ -44,7 +44,7 @@ test "a moment, a shear or a deflection may be quoted with either sign" {
 }
 
 test "hogging that's quoted where the beam sags doesn't agree" {
-  expect judged(:hogging, 200.0, 200.0) == (-200.0, :more_onerous)
+  expect judged(:hogging, 200.0, 200.0) == (none, :more_onerous)
 }
 
 test "a designer who has missed uplift is less onerous" {
@@ -64,4 +64,15 @@ test "where even the greatest reaction is uplift, less uplift is less onerous" {
 test "there's no percentage of zero" {
   expect judged(:hogging, 0.0, 1e-12) == (none, :agrees)
   expect judged(:hogging, 5.0, 1e-12) == (none, :more_onerous)
+}
+
+test "no tolerance lets a quoted zero agree with something that's shown" {
+  expect judged(:sagging, 0.0, 125.0, tolerance: 100.0) == (-100.0, :less_onerous)
+  expect judged(:sag, 0.004_95, 0.005) == (-1.0, :less_onerous)
+}
+
+test "a reaction has no other way, so a zero is compared with it whatever its sign" {
+  expect judged(:reaction, 0.0, -15.0) == (-100.0, :less_onerous)
+  expect judged(:least_reaction, 0.0, 15.0) == (-100.0, :more_onerous)
+  expect judged(:least_reaction, 0.0, -0.04) == (none, :agrees)
 }

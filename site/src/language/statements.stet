@@ -7,7 +7,7 @@ pub table Keyword | topic: Topic | example: Str                            | mea
   supports        | :beam        | "supports pin roller spring 90000 free" | "One for each end of a span: pin, roller, fixed, free, or spring with its rate in kN/m."
   stiffness       | :beam        | "stiffness E 34 I 0.12 on span 2"       | "E in GPa and I in m⁴, or just EI in kN·m². It’s for the whole beam unless you say where, and a later line overrides an earlier one."
   hinge           | :beam        | "hinge at 22.5"                         | "A joint that carries no moment. A position is a letter, or m from the left end."
-  case            | :loads       | "case ULS = 1.35 Dead + 1.5 Lorry"      | "Starts a load case, which has the loads below it. After an =, it can also add up earlier cases and one vehicle, with factors. A case that does neither is a mistake."
+  case            | :loads       | "case ULS = 1.35 Dead + 1.5 Lorry"      | "Starts a load case, which has the loads below it. After an =, it can also add up earlier cases and one vehicle, with factors. A case with no loads and no sum is a mistake."
   udl             | :loads       | "udl 45 from 3 to B"                    | "A uniform load in kN/m, downward. It covers the whole beam unless you add “on span 2” or “from … to …”."
   point           | :loads       | "point 120 at 30"                       | "A point load in kN, downward."
   settle          | :loads       | "settle 10 at B"                        | "A support sinks by this many mm."

@@ -2,6 +2,7 @@
 import ../engine/beam { Beam, Mm, metres }
 import ../engine/cases { axle_loads }
 import ../engine/names { all_cases }
+import ../engine/quotes { Comparison }
 import ../engine/report { Report, Scenario, Scope }
 import ../engine/response { Effect, Reading }
 import ../engine/stability { Mechanism, Weakness }
@@ -19,8 +20,16 @@ pub fn figure(effect: Effect, value: F64) -> Text {
 
 pub fn with_unit(effect: Effect, value: F64) -> Text { "{figure(effect, value)} {effect.unit}" }
 
+pub fn difference_in(comparison: Comparison) -> Text {
+  if comparison.goes_other_way and comparison.quote.measure.verb is some(verb) {
+    "never {verb} here"
+  } else {
+    difference(comparison.percent)
+  }
+}
+
 // The decimals are dropped only where no tolerance could take the difference in.
-pub fn difference(percent: F64?) -> Text {
+fn difference(percent: F64?) -> Text {
   value = percent else return "ours is 0"
   "{if value > 0.0 { "+" } else { "" }}{fixed(value, if value.abs() < 101.0 { 2 } else { 0 })}%"
 }

@@ -4,7 +4,7 @@ import icons { Icon }
 import extra/data_table
 import ../engine/quotes { Comparison, Verdict }
 import ../engine/report { Report }
-import ../sheet/wording { describe, difference, plain, uplift_at, within }
+import ../sheet/wording { describe, difference_in, plain, uplift_at, within }
 import ../viewing
 import ../work
 import ./tables { ExtremeButton, numbers, one_page, words }
@@ -28,7 +28,7 @@ fn row_for(comparison: Comparison, report: Report) -> CheckRow {
     subject: quote.subject,
     quoted: "{plain(comparison.quoted)} {quote.measure.effect.unit}",
     found: comparison.extreme.reading.value,
-    difference: difference(comparison.percent),
+    difference: difference_in(comparison),
     verdict: comparison.verdict.label,
     cause: describe(report, comparison.extreme.scenario),
   }
@@ -52,7 +52,7 @@ pub view Checks(report: Report, tolerance: F64) {
       <p>"Quote one to compare it, as in “check sagging in span 1 = 1200”."</p>
     } else {
       <p>
-        "The difference is the designer’s figure less this sheet’s, as a percentage of this sheet’s. They agree if it’s {within(tolerance)}."
+        "The difference is the designer’s figure less this sheet’s, as a percentage of this sheet’s. They agree if it’s {within(tolerance)}. A quoted zero agrees only where this sheet shows none."
       </p>
       <data_table.Table table={@table} label="The designer’s figures" class="in-pane">
         view cell(row, field) {

@@ -1,7 +1,7 @@
 // The pane where statements are typed, with a margin that answers them line by line.
 import icons { Icon }
 import ../engine/quotes { Comparison }
-import ../sheet/wording { difference, with_unit }
+import ../sheet/wording { difference_in, with_unit }
 import ../source
 import ../viewing
 import ../work
@@ -34,11 +34,12 @@ view Difference(comparison: Comparison) {
 
   <button
     class="plain note verdict {verdict.name}"
+    class.in-words={comparison.goes_other_way}
     style.--line={quote.line}
-    aria-label="Line {quote.line}: {difference(comparison.percent)}, {verdict.label}"
+    aria-label="Line {quote.line}: {difference_in(comparison)}, {verdict.label}"
     data-tip="{verdict.label}. This sheet finds {with_unit(quote.measure.effect, comparison.extreme.reading.value)}."
     on.click={viewing.show_quote(quote, quote.query())}
   >
-    <VerdictIcon verdict={verdict}/>{difference(comparison.percent)}
+    <VerdictIcon verdict={verdict}/>{difference_in(comparison)}
   </button>
 }

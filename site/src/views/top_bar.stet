@@ -75,6 +75,14 @@ view Help(on.close) {
           <dd>{keyword.meaning}</dd>
         }
       </dl>
+      if topic is :checks {
+        <p>
+          "A figure’s sign is ignored, except for a reaction, since designers’ conventions differ. To check the direction, write “sagging” or “hogging” in place of “moment”, and “sag” or “lift” in place of “deflection”."
+        </p>
+        <p>
+          "A quoted zero agrees only where the sheet’s value is shown as zero, or the beam never goes that way."
+        </p>
+      }
     }
   </dialog.Sheet>
 }
