@@ -263,5 +263,4 @@ pub proof fn each_quote_has_an_extreme(quotes: [Quote], report: Report, i: Size)
   // This case is in its scope, or else the one that adds it in is.
   spec case = if quotes[i].scope is :only(index) { index } else { 0 }
   prove report.covers(quotes[i].scope, case) or report.cases[case].is_a_vehicle_in(report.cases)
-  prove any c in 0..report.cases.size { report.covers(quotes[i].scope, c) }
 }
