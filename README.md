@@ -51,7 +51,7 @@ The proofs are about calls that return. None of them says that the page can't pa
 - It's proved that no two cases share a name, and that a case's tab shows that case. Which names count as the same is only tested.
 - It's proved that no position which was tried, in any case in the tab, reads worse. For values up to 10⁹, that's proved to within 0.00001. Values are ranked in whole millionths, and those over about 9 × 10¹² all tie. That a reading is the worst along its length is only tested.
 - It's proved that each axle is tried on, and 1 mm to each side of, every joint, point load and quoted section, going each way. The steps between those are only tested. On 25 generated beams at the usual step, no random position beat an extreme by more than 0.1% of that beam's biggest value of the same kind. On 30 with long steps, none did by more than 0.5% of its own span's.
-- It's proved that picking a peak or a quoted figure selects the case and position that it names. So does opening that case's tab and entering the front axle's metres, with the vehicle facing the right way. That relies on the axles lying within the vehicle's length, which is checked whenever a vehicle is made. It's also proved that a vehicle is called off the beam just when no axle is on it.
+- It's proved that picking a peak, a quoted figure or its uplift selects the case and position that it names. So does opening that case's tab and entering the front axle's metres, with the vehicle facing the right way. That relies on the axles lying within the vehicle's length, which is checked whenever a vehicle is made. It's also proved that a vehicle is called off the beam just when no axle is on it.
 - The printed digits, the field and the drawing are only tested. On generated beams, each extreme's printed case and position give its printed value, both when they're entered again and by Macaulay's method. One page test pastes them into the field.
 
 **"All cases" leaves out nothing but the vehicles that it says it does.**
@@ -63,7 +63,7 @@ The proofs are about calls that return. None of them says that the page can't pa
 
 **Each quoted figure gets its difference and a verdict.**
 - It's proved that on a sheet with results, each `check` line is either compared or listed as a mistake. Each figure that was read has one comparison, with the extreme of its own query and case, from results for its own script. Reading the line's words, and what each word measures, are only tested.
-- It's proved that the difference is the percentage that's defined below, to within 0.00501, for differences up to 10⁹%. A figure other than zero agrees just when it has a percentage, and that's within the tolerance once rounded.
+- It's proved that the difference, where there is one, is the percentage that's defined below, to within 0.00501, for differences up to 10⁹%. A figure other than zero agrees just when it has a percentage, and that's within the tolerance once rounded.
 - It's proved that a quoted zero agrees just when the sheet's value is under 0.05, or 0.005 for a deflection, or goes the other way from the word, whatever the tolerance. So it never agrees where the sheet shows some of what's being checked. That those are the values which are shown as zero is tested.
 - It's proved that a figure which doesn't agree is "More onerous" just when it asks more of the bridge than the sheet's does. So a least reaction, or a reaction at a support that only ever holds down, is called that only if it covers the most uplift that was found.
 - It's proved that a `check reaction` is given the least reaction of the same supports and cases just when that's −0.05 kN or less. It's an extreme like any other, so its case and position reproduce it. That those are the values which are shown below zero is tested, as are the row's words and its button.
