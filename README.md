@@ -73,8 +73,13 @@ The proofs are about calls that return. None of them says that the page can't pa
 
 ## What the brief left open
 
-- **"All cases" leaves out a vehicle by itself once any case adds it in,** whatever the factor, since alone it's on a weightless beam. That goes for its envelope, peaks and extremes, and for any check with no `under`. The sheet names those vehicles below the diagrams, in every tab and in print. Each keeps its own tab, and `under` can name it. If it's moved by hand there, "All cases" goes back to its opening peak. A vehicle that no case adds in still counts, and so does every `case`.
-- **A case has at most one vehicle,** so one position describes it. It crosses in both directions. Nothing is patterned automatically, and no design code's load models or factors are built in.
+- **"All cases" leaves out traffic by itself once any case adds it in,** whatever the factor, since alone it's on a weightless beam. Traffic is a vehicle, or a case that has a lane load and nothing else but perhaps a vehicle. That goes for its envelope, peaks and extremes, and for any check with no `under`. The sheet names what's left out below the diagrams, in every tab and in print. Each keeps its own tab, and `under` can name it. If it's moved by hand there, "All cases" goes back to its opening peak. Traffic that no case adds in still counts, and so does every other `case`.
+- **A case has at most one vehicle,** so one position describes it. It crosses in both directions. Nothing but a lane load is patterned, and no design code's load models or factors are built in.
+- **`lane 27` is a load of 27 kN/m that stands only where it makes a figure worse,** under the vehicle too. A case's lane loads add up, with their factors, and share one set of lengths. Those can be parts of spans, and end on whole millimetres. The section, the vehicle's position and the lengths are the worst together, and each sign has its own lengths. The envelope has the worst lengths for each of its sections.
+- **A length that makes no difference stays unloaded,** so `lane 0` always gives "no lane load". A distant length is still loaded, and named, until its effect is lost in rounding.
+- **A lane load is a mistake** if it says where it goes, is under a `vehicle` heading, or is below zero. Each term of a sum is judged by itself, so `2 Lane + -1 Lane` is refused. A lane load doesn't count towards a case's 200 loads.
+- **The field for the lengths** takes them as they're printed, with or without "lane on" and "m", and in any order. Empty means none, and so does "no lane load". Lengths that touch are joined. Those that overlap, don't run from left to right or leave the beam are refused, and the drawing stays as it was.
+- **What's set by hand goes with you to another tab,** if that case has a vehicle or a lane load to take it. Whatever wasn't set is then off the beam. If an edit shortens the beam past the lengths, the sheet goes back to its opening peak.
 - **A step is the furthest that a vehicle moves,** even one that's typed. Each axle takes at least 40 steps from one support or hinge to the next, so that a short span's peak isn't stepped over.
 - **If extremes tie,** the earlier case and the position that was tried first are named. If the vehicle makes nothing worse, it's named as off the beam.
 - **Rollers alone aren't adequate,** since the beam could slide. A spring stands for a rubber bearing, which holds it. Every support can hold down, and uplift shows as a negative reaction.
