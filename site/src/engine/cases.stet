@@ -1,5 +1,6 @@
 // Load cases, the vehicles that cross in them, and the positions that a crossing tries.
 import ./beam { Beam, Mm }
+import ./lengths { Lengths }
 import ./loads { Load }
 import ./names { are_same_name }
 
@@ -31,9 +32,9 @@ pub fn Placement.x_of(self, axle: Axle) -> Mm {
 // Just short of the left end, with every axle off the beam.
 pub const waiting = Placement { front: -1, heading: :right }
 
-// A case has at most one vehicle, so one placement says all that there is to say about it. Its
-// loads and axles have their factors in them already.
-pub data Case { name: Text, loads: List<Load> = [], vehicle: Vehicle? = none }
+// A case has at most one vehicle and one lane load, in kN/m. So one placement and one set of lengths
+// say all that there is to say about it. Its loads and axles have their factors in them already.
+pub data Case { name: Text, loads: List<Load> = [], vehicle: Vehicle? = none, lane: F64? = none }
 
 pub spec fn have_distinct_names(cases: [Case]) -> Bool {
   every later in 0..cases.size {
@@ -51,15 +52,15 @@ pub fn Case.is_a_vehicle_in(self, cases: [Case]) -> Bool {
     and cases.any(other => other.name != @name and other.vehicle?.name == @name)
 }
 
-pub spec fn Case.is_loaded(self) -> Bool { @loads.size > 0 or @vehicle is not none }
+pub spec fn Case.is_loaded(self) -> Bool { @loads.size > 0 or @vehicle is not none or @lane is not none }
 
 pub spec fn are_loaded(cases: [Case]) -> Bool {
   every case in cases { case.is_loaded() }
 }
 
 // An axle that's off the beam doesn't load it.
-pub fn Case.loads_at(self, placement: Placement?, beam: Beam) -> List<Load> {
-  claim identical(result, @loads + axle_loads(self, placement, beam))
+pub fn Case.loads_at(self, placement: Placement?, beam: Beam, lengths: Lengths? = none) -> List<Load> {
+  claim identical(result, @loads + axle_loads(self, placement, beam) + lane_loads(self, lengths))
 
   var loads = @loads
   if @vehicle is some(vehicle) and placement is some(placed) {
@@ -69,7 +70,17 @@ pub fn Case.loads_at(self, placement: Placement?, beam: Beam) -> List<Load> {
     }
   }
 
+  if @lane is some(intensity) and lengths is some(loaded) {
+    for part in loaded.parts { loads.push(:spread(part, intensity)) }
+  }
+
   loads
+}
+
+// The lane load, once on each of the lengths and nowhere else.
+pub spec fn lane_loads(case: Case, lengths: Lengths?) -> [Load] {
+  (some(intensity), some(loaded)) = (case.lane, lengths) else return []
+  loaded.parts.map(part => Load.spread(part, intensity))
 }
 
 // A point load for each axle that's on the beam. This shares no code with `loads_at`, so that a

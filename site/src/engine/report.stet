@@ -1,8 +1,9 @@
 // The results for a whole bridge. Every extreme that the sheet shows comes from `Report.extreme`.
 import ./beam { Beam, Mm }
-import ./cases { Case, Placement, axle_loads, have_distinct_names, stops_at }
+import ./cases { Case, Placement, axle_loads, have_distinct_names, lane_loads, stops_at }
 import ./envelope { Envelope, Station, stations_for }
 import ./frame { Frame, are_at_supports }
+import ./lengths { Lengths }
 import ./response { Query, Reading, Response }
 import ./stability { Weakness, find_weakness }
 import ./study { Peak, Study, Unbalanced, is_no_worse, replay, reproduces, severity }
@@ -17,8 +18,8 @@ pub fn Bridge.new(take beam: Beam, take cases: List<Case>, step: Mm) -> Bridge {
   Bridge { beam, cases, step }
 }
 
-// One loading: a case, by its index, and where its vehicle is if it has one.
-pub data Scenario { case: Size, placement: Placement? }
+// One loading: a case, by its index, and where its vehicle and its lane load are if it has them.
+pub data Scenario { case: Size, placement: Placement?, lengths: Lengths? = none }
 
 pub data Extreme { query: Query, scenario: Scenario, reading: Reading }
 
@@ -102,16 +103,22 @@ pub fn Report.new(bridge: Bridge, queries: [Query]) -> Report fails Weakness | U
 
 // What the page draws when it's asked for a scenario.
 pub fn Report.replay(self, scenario: Scenario) -> Response? {
-  // The beam's own supports balance the case's own loads, and each axle that's on the beam.
+  // The beam's own supports balance the case's own loads, each axle that's on the beam, and the
+  // lane load on just the scenario's lengths.
   claim if result is some(response) {
     case = @cases[scenario.case]
     balance = response.balance
-    identical(balance.loads, case.loads + axle_loads(case, scenario.placement, @frame.beam))
+    identical(
+      balance.loads,
+      case.loads
+        + axle_loads(case, scenario.placement, @frame.beam)
+        + lane_loads(case, scenario.lengths),
+    )
       and are_at_supports(balance.reactions, @frame.beam.joints)
       and balance.length == @frame.beam.length()
   }
 
-  replay(@frame, @cases[scenario.case], scenario.placement)
+  replay(@frame, @cases[scenario.case], scenario.placement, scenario.lengths)
 }
 
 // Which cases to look through: those of "All cases", or the one at an index.

@@ -1,5 +1,6 @@
 import ./beam { Stretch }
 import ./cases { Axle, Vehicle, waiting }
+import ./lengths { nowhere }
 import ./response { Effect, Sense }
 import ./samples { are_near, beam_of, spread }
 
@@ -87,4 +88,20 @@ test "the envelope has the lowest and the highest of the cases in its scope" {
 
 test "a beam that isn't supported has no report" {
   expect Report(crossed_by(beam_of([10], [:pin, :free]), [(100.0, 0)]), []) fails Weakness.moves(_)
+}
+
+test "a lane load is carried on just the lengths that a scenario names" {
+  beam = beam_of([20, 20], [:pin, :roller, :roller])
+  case = Case { name: "SLS", loads: [spread(0, 40_000, 4.0)], lane: 10.0 }
+  report = Report(Bridge { beam, cases: [case], step: 100 }, [])
+  parts = [Stretch { from: 5000, to: 12_000 }, Stretch { from: 30_000, to: 40_000 }]
+  for (lengths, load, reactions) in [
+    (Lengths.of(parts, 40_000), 330.0, [58.9, 177.4, 93.7]),
+    (nowhere, 160.0, [30.0, 100.0, 30.0]),
+  ] {
+    response =
+      report.replay(Scenario { case: 0, placement: none, lengths }) else panic("it balances")
+    expect response.balance.forces.applied == load
+    expect are_near(response.balance.reactions.map(it => it.force), reactions, 0.05)
+  }
 }

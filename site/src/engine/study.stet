@@ -2,6 +2,7 @@
 import ./cases { Case, Placement }
 import ./envelope { Envelope, Station }
 import ./frame { Frame }
+import ./lengths { Lengths }
 import ./response { Query, Reading, Response, Sense, respond }
 
 pub data Peak { placement: Placement?, reading: Reading }
@@ -12,8 +13,8 @@ pub data Study { peaks: List<Peak>, envelope: Envelope, positions: Size, imbalan
 // Rounding spoiled the answer for this case.
 pub data Unbalanced { case_name: Text }
 
-pub fn replay(frame: Frame, case: Case, placement: Placement?) -> Response? {
-  respond(frame, case.loads_at(placement, frame.beam))
+pub fn replay(frame: Frame, case: Case, placement: Placement?, lengths: Lengths? = none) -> Response? {
+  respond(frame, case.loads_at(placement, frame.beam, lengths))
 }
 
 // Values are ranked in whole millionths. Two positions that differ only by rounding, such as mirror
