@@ -1,7 +1,7 @@
 // The lowest and highest that each curve gets at a row of stations, for the diagrams.
-import ./beam { Beam, Mm }
+import ./beam { Beam, Mm, Stretch }
 import ./loads { Load }
-import ./piece { Curve, Piece }
+import ./piece { Curve }
 import ./response { Response }
 
 // A curve may jump at x, so a station says which side of x it reads.
@@ -35,15 +35,15 @@ pub fn stations_for(beam: Beam, loads: [Load]) -> List<Station> {
 pub fn sample(response: Response, curve: Curve, stations: [Station]) -> List<F64> {
   var values = List.filled(stations.size, 0.0), at = 0
   for i, station in stations {
-    while is_past(station, response.pieces[at]) { at += 1 }
+    while station.is_past(response.pieces[at].over) { at += 1 }
     values[i] = response.pieces[at].value(curve, station.x)
   }
 
   values
 }
 
-fn is_past(station: Station, piece: Piece) -> Bool {
-  station.x > piece.over.to or (station.x == piece.over.to and not station.reads_left)
+pub fn Station.is_past(self, over: Stretch) -> Bool {
+  @x > over.to or (@x == over.to and not @reads_left)
 }
 
 // Each list has a value for each station.

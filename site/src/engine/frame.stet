@@ -176,6 +176,57 @@ fn Frame.reactions(
   reactions
 }
 
+// How far each member's ends are moved by these loads, when the member `cut` also has a slip or a
+// kink in it that would move them by `gap` if they were free. That gap is left out of its answer.
+//
+// An influence line has to tell a small height from none at all. So what's left out of balance is
+// solved for again, which wins back the digits that rounding took.
+pub fn Frame.shape(self, loads: [Load], cut: Size, gap: Ends) -> List<Ends> {
+  equations = @equations else panic("only a beam that has been solved has its shape asked for")
+  var movements = List.filled(@is_held.size, 0.0)
+  for i, joint in @beam.joints {
+    drop = drop_of(@members, i)
+    if @is_held[drop] { movements[drop] = settlement_at(loads, joint.x) }
+  }
+
+  for _ in 0..3 {
+    for i, more in equations.solve(@out_of_balance(loads, movements, cut, gap)) {
+      if not @is_held[i] { movements[i] += more }
+    }
+  }
+
+  List.filled_by(@members.size, i => @strained(i, movements, cut, gap))
+}
+
+fn Frame.out_of_balance(self, loads: [Load], movements: [F64], cut: Size, gap: Ends) -> List<F64> {
+  var forces = List.filled(movements.size, 0.0)
+  for i, joint in @beam.joints {
+    drop = drop_of(@members, i)
+    forces[drop] = force_at(loads, joint.x)
+    if joint.support is :spring(rate) {
+      forces[drop] += rate * (settlement_at(loads, joint.x) - movements[drop])
+    }
+  }
+
+  for i, member in @members {
+    equivalent = member.equivalent_loads(loads)
+    for end, force in member.forces_for(@strained(i, movements, cut, gap)) {
+      forces[member.unknowns[end]] += equivalent[end] - force
+    }
+  }
+
+  forces
+}
+
+fn Frame.strained(self, member: Size, movements: [F64], cut: Size, gap: Ends) -> Ends {
+  var moved = @members[member].ends_in(movements)
+  if member == cut {
+    for end in 0..4 { moved[end] -= gap[end] }
+  }
+
+  moved
+}
+
 // The point loads that are exactly at x.
 pub fn force_at(loads: [Load], x: Mm) -> F64 {
   loads.sum(load => if load is :point(at, force) and at == x { force } else { 0.0 })
