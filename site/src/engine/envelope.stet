@@ -60,6 +60,13 @@ pub fn Band.widen(edit self, values: [F64]) {
   }
 }
 
+fn Band.add(edit self, other: Band, factor: F64) {
+  for i in 0..@low.size {
+    @low[i] += factor * other.low[i]
+    @high[i] += factor * other.high[i]
+  }
+}
+
 pub data Envelope { shear: Band, moment: Band, deflection: Band }
 
 pub fn Envelope.empty(size: Size) -> Envelope {
@@ -76,4 +83,11 @@ pub fn Envelope.merge(edit self, other: Envelope) {
   for values in [other.shear.low, other.shear.high] { @shear.widen(values) }
   for values in [other.moment.low, other.moment.high] { @moment.widen(values) }
   for values in [other.deflection.low, other.deflection.high] { @deflection.widen(values) }
+}
+
+// Adds a load that can do its worst at any station, whatever else is on the beam.
+pub fn Envelope.add(edit self, other: Envelope, factor: F64) {
+  @shear.add(other.shear, factor)
+  @moment.add(other.moment, factor)
+  @deflection.add(other.deflection, factor)
 }

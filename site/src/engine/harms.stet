@@ -3,17 +3,39 @@
 // That takes an influence line for each section, which is too slow to do for each position of a
 // vehicle. So it's charted once for the beam, closely enough to say where to look.
 import ./beam { Mm, Stretch }
-import ./envelope { Station }
+import ./envelope { Band, Envelope, Station }
 import ./frame { Frame }
 import ./influence { Influence }
 import ./member { Member }
 import ./parabola { Parabola }
 import ./response { Effect, Sense }
 
-// How far it can raise a figure, and how far it can lower it.
-pub data Harm { up: F64, down: F64 }
+// There's a chart for each effect. The envelope isn't taken from those, and is exact.
+pub type Harms { charts: List<Chart>, pub readonly envelope: Envelope }
 
-pub fn harm_at(frame: Frame, effect: Effect, station: Station) -> Harm {
+// Returns none if rounding would spoil them.
+pub fn Harms.of(frame: Frame, stations: [Station]) -> Harms? {
+  _ = try frame.solve([])
+  envelope = Envelope {
+    shear: band_of(frame, :shear, stations),
+    moment: band_of(frame, :moment, stations),
+    deflection: band_of(frame, :deflection, stations),
+  }
+
+  Harms { charts: Effect.all.map(effect => Chart(frame, effect)), envelope }
+}
+
+pub fn Harms.cells(self, effect: Effect, sense: Sense) -> [Cell] { @charts[Int(effect)].cells(sense) }
+
+fn band_of(frame: Frame, effect: Effect, stations: [Station]) -> Band {
+  harms = stations.map(station => harm_at(frame, effect, station))
+  Band { low: harms.map(harm => -harm.down), high: harms.map(harm => harm.up) }
+}
+
+// How far it can raise a figure, and how far it can lower it.
+data Harm { up: F64, down: F64 }
+
+fn harm_at(frame: Frame, effect: Effect, station: Station) -> Harm {
   influence = Influence(frame, effect, station)
   Harm { up: influence.harm(:highest), down: influence.harm(:lowest) }
 }
@@ -22,14 +44,14 @@ pub fn harm_at(frame: Frame, effect: Effect, station: Station) -> Harm {
 pub data Cell { curve: Parabola, most: F64 }
 
 // The cells go from left to right, and none crosses a joint. A reaction has one at each support.
-pub type Chart { up: List<Cell> = [], down: List<Cell> = [] }
+type Chart { up: List<Cell> = [], down: List<Cell> = [] }
 
 // The sense is :highest or :lowest.
-pub fn Chart.cells(self, sense: Sense) -> [Cell] {
+fn Chart.cells(self, sense: Sense) -> [Cell] {
   if sense is :highest { @up } else { @down }
 }
 
-pub fn Chart.new(frame: Frame, effect: Effect) -> Chart {
+fn Chart.new(frame: Frame, effect: Effect) -> Chart {
   var chart = Chart {}
   if effect is :reaction {
     for joint in frame.beam.joints {

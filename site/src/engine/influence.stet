@@ -10,7 +10,7 @@ import ./frame { Frame }
 import ./lengths { Lengths }
 import ./loads { Load }
 import ./member { Ends, Member }
-import ./response { Effect, Sense }
+import ./response { Effect, Query, Sense }
 
 // Each lobe's area is what 1 kN/m on its length does to the figure.
 pub type Influence { lobes: List<Lobe> }
@@ -47,6 +47,23 @@ pub fn Influence.harm(self, sense: Sense) -> F64 {
 pub fn Influence.lengths(self, sense: Sense, beam: Beam) -> Lengths {
   harmful = @lobes.filter(lobe => sense.score(lobe.area) > 0.0).map(lobe => lobe.over)
   Lengths.of(harmful, beam.length()) catch _ { panic("lobes follow each other along the beam") }
+}
+
+// The worst lengths for a query at its section x. Each sign has its own, and so may each side of x.
+// As in `Response.read`, a length of the beam reads only its own side of its ends.
+pub fn worst_lengths(frame: Frame, query: Query, x: Mm) -> List<Lengths> {
+  seen = if query.over.length() == 0 { frame.beam.whole() } else { query.over }
+  var found = List<Lengths>()
+  for reads_left in [true, false] {
+    if x == (if reads_left { seen.from } else { seen.to }) { continue }
+    influence = Influence(frame, query.effect, Station { x, reads_left })
+    for sense in query.sense.signs() {
+      lengths = influence.lengths(sense, frame.beam)
+      if not found.has(lengths) { found.push(lengths) }
+    }
+  }
+
+  found
 }
 
 // Movements are in metres, so this makes a line's heights mm for each kN, or kN for each kN.

@@ -3,8 +3,10 @@ import ./beam { Beam, Mm }
 import ./cases { Case, Placement, axle_loads, have_distinct_names, lane_loads, stops_at }
 import ./envelope { Envelope, Station, stations_for }
 import ./frame { Frame, are_at_supports }
+import ./harms { Harms }
 import ./lengths { Lengths }
 import ./response { Query, Reading, Response }
+import ./settle { is_settled }
 import ./stability { Weakness, find_weakness }
 import ./study { Peak, Study, Unbalanced, is_no_worse, replay, reproduces, severity }
 
@@ -51,9 +53,11 @@ spec fn answers(
   peaks: [Peak],
 ) -> Bool {
   peaks.size == queries.size and every q in 0..queries.size {
-    reproduces(frame, case, queries[q], peaks[q]) and every placement in placements {
-      is_no_worse(frame, case, placement, queries[q], peaks[q])
-    }
+    reproduces(frame, case, queries[q], peaks[q])
+      and is_settled(frame, case, queries[q], peaks[q])
+      and every placement in placements {
+        is_no_worse(frame, case, placement, queries[q], peaks[q])
+      }
   }
 }
 
@@ -81,6 +85,8 @@ pub fn Report.new(bridge: Bridge, queries: [Query]) -> Report fails Weakness | U
 
   frame = Frame(bridge.beam)
   stations = stations_for(frame.beam, bridge.cases.flat_map(case => case.loads))
+  has_lane = bridge.cases.any(case => case.lane is not none)
+  harms = if has_lane { Harms.of(frame, stations) } else { none }
   var studies = List<Study>()
   for at, case in bridge.cases {
     invariant studies.size == at
@@ -95,7 +101,7 @@ pub fn Report.new(bridge: Bridge, queries: [Query]) -> Report fails Weakness | U
     }
 
     placements = placements_for(frame.beam, case, bridge.step, queries)
-    studies.push(study.study(frame, case, placements, queries, stations))
+    studies.push(study.study(frame, case, placements, queries, stations, harms))
   }
 
   Report { frame, cases: bridge.cases, step: bridge.step, queries, stations, studies }
@@ -164,7 +170,18 @@ pub fn Report.extreme(self, query: Query, scope: Scope) -> Extreme? {
       and response.bears_out(query, extreme.reading)
   }
 
-  // Nothing that was tried is worse than what's reported.
+  // It names lengths just if its case has a lane load, and they're on the beam. The lengths that
+  // the influence lines give for its own section are no worse.
+  claim if result is some(extreme) {
+    scenario = extreme.scenario
+    is_settled(@frame, @cases[scenario.case], query, Peak {
+      placement: scenario.placement,
+      lengths: scenario.lengths,
+      reading: extreme.reading,
+    })
+  }
+
+  // No position that was tried is worse than what's reported, with any lane load left off.
   claim if result is some(extreme) {
     every c in 0..@cases.size {
       not @covers(scope, c)
@@ -195,7 +212,7 @@ pub fn Report.extreme(self, query: Query, scope: Scope) -> Extreme? {
   peak = @studies[named].peaks[q]
   Extreme {
     query,
-    scenario: Scenario { case: named, placement: peak.placement },
+    scenario: Scenario { case: named, placement: peak.placement, lengths: peak.lengths },
     reading: peak.reading,
   }
 }

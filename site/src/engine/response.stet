@@ -30,6 +30,11 @@ pub fn Sense.score(self, value: F64) -> F64 {
   }
 }
 
+// The ways that it looks in.
+pub fn Sense.signs(self) -> List<Sense> {
+  if self is :largest { [:highest, :lowest] } else { [self] }
+}
+
 // Asks for an extreme of one effect, over a length of the beam or at one section of it.
 pub data Query { effect: Effect, sense: Sense, over: Stretch }
 

@@ -2,13 +2,24 @@
 import ./cases { Case, Placement }
 import ./envelope { Envelope, Station }
 import ./frame { Frame }
+import ./harms { Harms }
 import ./lengths { Lengths }
 import ./response { Query, Reading, Response, Sense, respond }
+import ./scout { Scout }
+import ./settle { is_settled, settle }
 
-pub data Peak { placement: Placement?, reading: Reading }
+pub data Peak { placement: Placement?, lengths: Lengths? = none, reading: Reading }
 
-// `peaks[i]` answers query i. `imbalance` is the most, in kN, that any position's forces were out.
-pub data Study { peaks: List<Peak>, envelope: Envelope, positions: Size, imbalance: F64 }
+// How many loadings have been solved, and the most, in kN, that any one's forces were out.
+pub data Audit { loadings: Int = 0, imbalance: F64 = 0.0 }
+
+pub fn Audit.note(edit self, response: Response) {
+  @loadings += 1
+  @imbalance = max(@imbalance, response.balance.forces.residual())
+}
+
+// `peaks[i]` answers query i.
+pub data Study { peaks: List<Peak>, envelope: Envelope, audit: Audit }
 
 // Rounding spoiled the answer for this case.
 pub data Unbalanced { case_name: Text }
@@ -23,11 +34,11 @@ pub fn severity(sense: Sense, value: F64) -> Int {
   (sense.score(value) * 1e6).round().to_int_clamped()
 }
 
-// Solving the case afresh, with its vehicle where the peak says, gives the very same reading, which
-// is what the beam's curve or its support has there.
+// Solving the case afresh, with its vehicle and its lane load where the peak says, gives the very
+// same reading, which is what the beam's curve or its support has there.
 pub spec fn reproduces(frame: Frame, case: Case, query: Query, peak: Peak) -> Bool {
   (peak.placement is none) == (case.vehicle is none)
-    and replay(frame, case, peak.placement) is some(response)
+    and replay(frame, case, peak.placement, peak.lengths) is some(response)
     and identical(response.read(query), peak.reading)
     and response.bears_out(query, peak.reading)
 }
@@ -44,26 +55,40 @@ pub spec fn is_no_worse(
       <= severity(query.sense, peak.reading.value)
 }
 
+// `harms` are needed only for a case that has a lane load.
 pub fn study(
   frame: Frame,
   case: Case,
   placements: [Placement?],
   queries: [Query],
   stations: [Station],
+  harms: Harms?,
 ) -> Study fails Unbalanced {
   proved require placements.size > 0
   proved require every placement in placements { (placement is none) == (case.vehicle is none) }
 
-  claim fails == (any placement in placements { replay(frame, case, placement) is none })
+  claim if any placement in placements { replay(frame, case, placement) is none } { fails }
+  claim if fails and case.lane is none {
+    any placement in placements { replay(frame, case, placement) is none }
+  }
+
   claim if succeeds {
     result.peaks.size == queries.size and every q in 0..queries.size {
-      reproduces(frame, case, queries[q], result.peaks[q]) and every placement in placements {
-        is_no_worse(frame, case, placement, queries[q], result.peaks[q])
-      }
+      reproduces(frame, case, queries[q], result.peaks[q])
+        and is_settled(frame, case, queries[q], result.peaks[q])
+        and every placement in placements {
+          is_no_worse(frame, case, placement, queries[q], result.peaks[q])
+        }
     }
   }
 
-  var peaks = List<Peak>(), envelope = Envelope.empty(stations.size), imbalance = 0.0
+  var scouts = List<Scout>()
+  if case.lane is some(intensity) {
+    charted = harms else fail Unbalanced { case_name: case.name }
+    scouts = queries.map(query => Scout(charted, query, intensity, placements[0]))
+  }
+
+  var peaks = List<Peak>(), envelope = Envelope.empty(stations.size), audit = Audit {}
   for at, placement in placements {
     invariant peaks.size == if at == 0 { 0 } else { queries.size }
     invariant every q in 0..peaks.size { reproduces(frame, case, queries[q], peaks[q]) }
@@ -75,6 +100,10 @@ pub fn study(
 
     response = replay(frame, case, placement) else fail Unbalanced { case_name: case.name }
     found = queries.map(query => Peak { placement, reading: response.read(query) })
+    if harms is some(charted) {
+      for q in 0..scouts.size { scouts[q].look(charted, placement, response, found[q].reading.value) }
+    }
+
     peaks = if at == 0 {
       found
     } else {
@@ -82,10 +111,17 @@ pub fn study(
     }
 
     envelope.include(response, stations)
-    imbalance = max(imbalance, response.balance.forces.residual())
+    audit.note(response)
   }
 
-  Study { peaks, envelope, positions: placements.size, imbalance }
+  if case.lane is some(intensity) and harms is some(charted) {
+    envelope.add(charted.envelope, intensity)
+    for q, scout in scouts {
+      peaks[q] = settle(frame, case, queries[q], peaks[q], scout.lead, edit audit)
+    }
+  }
+
+  Study { peaks, envelope, audit }
 }
 
 fn worse_of(sense: Sense, kept: Peak, found: Peak) -> Peak {

@@ -1,0 +1,87 @@
+// Turns a lead into a peak that has its lane load on the lengths that are worst for its own
+// section.
+import ./beam { Mm }
+import ./cases { Case, Placement }
+import ./frame { Frame }
+import ./influence { worst_lengths }
+import ./lengths { Lengths, nowhere }
+import ./response { Query }
+import ./scout { Lead }
+import ./study { Audit, Peak, Unbalanced, replay, reproduces, severity }
+
+// A peak has lengths just if its case has a lane load. Then they're on the beam, and the lengths
+// that the influence lines give for its section make it no worse.
+pub spec fn is_settled(frame: Frame, case: Case, query: Query, peak: Peak) -> Bool {
+  named = peak.lengths else return case.lane is none
+  case.lane is not none
+    and named.fit(frame.beam.length())
+    and (case.lane == 0.0 or bears_each(frame, case, query, peak, peak.reading.x))
+}
+
+spec fn bears_each(frame: Frame, case: Case, query: Query, peak: Peak, x: Mm) -> Bool {
+  every lengths in worst_lengths(frame, query, x) {
+    replay(frame, case, peak.placement, lengths) is some(response)
+      and severity(query.sense, response.read(query).value) <= rank(query, peak)
+  }
+}
+
+fn rank(query: Query, peak: Peak) -> Int { severity(query.sense, peak.reading.value) }
+
+// `bare` is the worst peak with no lane load.
+pub fn settle(
+  frame: Frame,
+  case: Case,
+  query: Query,
+  bare: Peak,
+  lead: Lead,
+  edit audit: Audit,
+) -> Peak fails Unbalanced {
+  proved require case.lane is not none
+    and bare.lengths is none
+    and reproduces(frame, case, query, bare)
+  proved require (lead.placement is none) == (case.vehicle is none)
+
+  claim if succeeds {
+    reproduces(frame, case, query, result)
+      and is_settled(frame, case, query, result)
+      and rank(query, result) >= rank(query, bare)
+  }
+
+  var peak = Peak { ..bare, lengths: nowhere }
+  if case.lane == 0.0 { return peak }
+  led = worst_for(frame, case, query, lead.placement, lead.x, edit audit)
+  if rank(query, led) > rank(query, peak) { peak = led }
+
+  // New lengths can move the peak, which then has new lengths. Each round finds a worse peak, or
+  // one that ties and has lengths that haven't been tried, so this ends.
+  var tried: List<Lengths?> = [peak.lengths]
+  loop {
+    next = worst_for(frame, case, query, peak.placement, peak.reading.x, edit audit)
+    (was, now) = (rank(query, peak), rank(query, next))
+    if now < was or (now == was and tried.has(next.lengths)) { return peak }
+    tried.push(next.lengths)
+    peak = next
+  }
+}
+
+// Solves the lengths that are worst at x. In a tie the shorter are kept, since what the others have
+// besides makes no difference.
+fn worst_for(
+  frame: Frame,
+  case: Case,
+  query: Query,
+  placement: Placement?,
+  x: Mm,
+  edit audit: Audit,
+) -> Peak fails Unbalanced {
+  var worst: Peak? = none
+  for lengths in worst_lengths(frame, query, x).sorted_by(it => it.total()) {
+    response = replay(frame, case, placement, lengths) else fail Unbalanced { case_name: case.name }
+    audit.note(response)
+    found = Peak { placement, lengths, reading: response.read(query) }
+    if worst is some(kept) and rank(query, found) <= rank(query, kept) { continue }
+    worst = found
+  }
+
+  worst else panic("a section has at least one side")
+}

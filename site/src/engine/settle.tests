@@ -1,0 +1,169 @@
+import random
+import ./beam { Beam, Stretch }
+import ./cases { Axle, Heading, Vehicle, waiting }
+import ./envelope { Station }
+import ./influence { Influence }
+import ./macaulay { model_of }
+import ./outcome { Job }
+import ./report { Bridge, Extreme, Report, Scenario }
+import ./response { Effect, Sense }
+import ./samples { any_beam, any_load, are_near, beam_of, spread }
+import ./steps { usual_step }
+
+// It has the usual queries, and these too.
+fn solved(beam: Beam, case: Case, queries: [Query] = []) -> Report {
+  bridge = Bridge(beam, [case], usual_step(beam, [case]))
+  Report(bridge, Job(bridge, []).queries + queries)
+}
+
+fn ask(effect: Effect, sense: Sense, from: Mm, to: Mm) -> Query {
+  Query { effect, sense, over: Stretch { from, to } }
+}
+
+fn answer(report: Report, query: Query) -> Extreme {
+  report.extreme(query, :all) else panic("it was asked")
+}
+
+fn parts_of(extreme: Extreme) -> List<Stretch> {
+  extreme.scenario.lengths?.parts else panic("the case has a lane load")
+}
+
+test "the envelope has the worst lengths for each of its sections" {
+  case = Case { name: "Both", loads: [spread(0, 40_000, 1.0)], lane: 9.0 }
+  report = solved(beam_of([20, 20], [:pin, :roller, :roller]), case)
+  at = report.stations.find(Station { x: 18_000 }) else panic("there are 120 in a span")
+  moment = report.envelope(:all).moment
+  expect are_near([moment.low[at], moment.high[at]], [-27.0 - 265.0, -27.0 + 22.0])
+}
+
+test "of two mirror images the first is named, and a vehicle that does no harm is off the beam" {
+  axles: List<Axle> = [Axle { weight: 50.0, behind: 0 }, Axle { weight: 150.0, behind: 4000 }]
+  case = Case { name: "Both", vehicle: Vehicle { name: "Cart", axles }, lane: each(0.0, 3.0, 90.0) }
+  report = solved(beam_of([each(10, 13, 31)], [:pin, :roller]), case)
+  length = report.frame.beam.length()
+  expect answer(report, ask(:moment, :highest, 0, length)).scenario.placement?.heading == :right
+  expect answer(report, ask(:reaction, :lowest, 0, 0)).scenario
+    == Scenario { case: 0, placement: waiting, lengths: nowhere }
+}
+
+// Some loads lift, so the peaks aren't always where they usually are.
+fn any_report(edit rng: random.Rng, has_vehicle: Bool) -> Report {
+  beam = any_beam(edit rng)
+  var axles = List<Axle>(), behind = 0
+  for _ in 0..=rng.below(3) {
+    axles.push(Axle { weight: F64(20 + rng.below(200)), behind })
+    behind += 700 + rng.below(4000)
+  }
+
+  case = Case {
+    name: "Any",
+    loads: List.filled_by(rng.below(4), _ => any_load(edit rng, beam).times(F64(rng.below(3) - 1))),
+    vehicle: if has_vehicle { Vehicle { name: "Any", axles } } else { none },
+    lane: F64(1 + rng.below(80)),
+  }
+
+  var queries = List<Query>()
+  for effect in [Effect.shear, :moment, :deflection] {
+    (a, b) = (500 * rng.below(beam.length() / 500 + 1), rng.below(beam.length() + 1))
+    for sense in Sense.all {
+      queries.extend([ask(effect, sense, a, a), ask(effect, sense, min(a, b), max(a, b))])
+    }
+  }
+
+  solved(beam, case, queries + [ask(:reaction, :lowest, 0, beam.length())])
+}
+
+// The slow model: a load on each short length is solved by itself, by Macaulay's method, and those
+// that do harm are added up. It knows nothing of influence lines.
+test "no other lengths make an extreme worse at its section, and none of its own are idle" (
+  seed: u32,
+) {
+  set_time_limit(120s)
+  var rng = random.new(seed)
+  report = any_report(edit rng, rng.below(4) == 0)
+  (beam, case) = (report.frame.beam, report.cases[0])
+  lane = case.lane else panic("it has one")
+  strips = List.filled_by(beam.length() / 250, i => Stretch { from: 250 * i, to: 250 * i + 250 })
+  models = strips.map(strip => model_of(beam, [:spread(strip, lane)]))
+  for query in report.queries {
+    extreme = answer(report, query)
+    (x, value, parts) = (extreme.reading.x, extreme.reading.value, parts_of(extreme))
+    slack = 1e-4 + 1e-7 * value.abs()
+    standing = case.loads_at(extreme.scenario.placement, beam)
+    named = model_of(beam, standing + parts.map(part => spread(part.from, part.to, lane)))
+    expect named.values_at(query.effect, x, query.over).any(it => (it - value).abs() <= slack)
+
+    for side, bare in model_of(beam, standing).values_at(query.effect, x, query.over) {
+      effects = models.map(model => model.values_at(query.effect, x, query.over)[side])
+      for sign in query.sense.signs() {
+        worst = sign.score(bare) + effects.sum(effect => max(sign.score(effect), 0.0))
+        expect worst <= query.sense.score(value) + slack
+      }
+    }
+
+    for part in parts {
+      alone = model_of(beam, [:spread(part, 1e6)]).values_at(query.effect, x, query.over)
+      expect alone.any(it => query.sense.score(it) > 0.0)
+    }
+  }
+}
+
+fn biggest(report: Report, effect: Effect) -> F64 {
+  var size = 0.0
+  for query in report.queries {
+    if query.effect == effect { size = max(size, answer(report, query).reading.value.abs()) }
+  }
+
+  size
+}
+
+// Each section is tried with its own worst lengths, and an axle is often on it or beside it.
+fn expect_nothing_worse(edit rng: random.Rng, report: Report, share: F64) {
+  beam = report.frame.beam
+  extremes = report.queries.map(query => answer(report, query))
+  slacks = Effect.all.map(effect => 1e-5 + share * biggest(report, effect))
+  for _ in 0..6 {
+    for extreme in extremes {
+      (effect, sense, over) = (extreme.query.effect, extreme.query.sense, extreme.query.over)
+      near = (extreme.reading.x + rng.below(601) - 300).clamp(over.from, over.to)
+      x = if effect is :reaction {
+        extreme.reading.x
+      } else if rng.below(2) == 0 {
+        near
+      } else {
+        over.from + rng.below(over.length() + 1)
+      }
+
+      heading: Heading = if rng.below(2) == 0 { :right } else { :left }
+      front = if rng.below(2) == 0 { x } else { rng.below(beam.length() + 20_000) - 10_000 }
+      placement = extreme.scenario.placement.map(it => if rng.below(2) == 0 {
+        Placement { front, heading }
+      } else {
+        Placement { ..it, front: it.front + x - extreme.reading.x }
+      })
+
+      signs = sense.signs()
+      influence = Influence(report.frame, effect, Station { x, reads_left: x == over.to })
+      lengths = influence.lengths(signs[rng.below(signs.size)], beam)
+      response = report.replay(Scenario { case: 0, placement, lengths }) else panic("it balances")
+      expect sense.score(response.read(extreme.query).value)
+        <= sense.score(extreme.reading.value) + slacks[Int(effect)]
+    }
+  }
+}
+
+test "with no vehicle, no section and lengths beat an extreme by 0.001% of the beam's biggest" (
+  seed: u32,
+) {
+  set_time_limit(120s)
+  var rng = random.new(seed)
+  report = any_report(edit rng, false)
+  expect_nothing_worse(edit rng, report, 0.000_01)
+}
+
+test "no position, section and lengths beat an extreme by 0.1% of the beam's biggest" {
+  set_time_limit(120s)
+  var rng = random.new(each(0..25))
+  report = any_report(edit rng, true)
+  expect_nothing_worse(edit rng, report, 0.001)
+}
