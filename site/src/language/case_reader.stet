@@ -133,6 +133,14 @@ fn add_to(edit case: Case, statement: Statement, earlier: [Case], layout: Layout
       intensity = line.amount(:intensity)
       add_load(edit case, :spread(layout.stretch(edit line), intensity), line)
     }
+    :lane => {
+      case.lane = (case.lane else 0.0) + line.amount(:lane)
+      if line.peek() is "on" | "in" | "from" | "at" {
+        first = line.at
+        _ = line.rest()
+        fail line.blame(first, "A lane load goes wherever it’s worst. For a load that stays put, use “udl”.")
+      }
+    }
     :point => {
       force = line.amount(:force)
       line.demand("at")
@@ -169,6 +177,11 @@ fn add_sum(edit case: Case, edit line: Line, earlier: [Case]) {
     if part.vehicle is some(vehicle) {
       if case.vehicle is not none { fail line.blame(first, "A case can have only one vehicle.") }
       case.vehicle = vehicle.times(factor)
+    }
+
+    if part.lane is some(intensity) {
+      if intensity * factor < 0.0 { fail line.blame(first, "This would make a lane load less than zero.") }
+      case.lane = (case.lane else 0.0) + intensity * factor
     }
 
     if not line.accept(["+"]) { return }

@@ -13,6 +13,7 @@ pub table Quantity | noun: Str                 | unit: Str | low: F64 | high: F6
   force            | "a load"                  | "kN"      | -1e6     | 1e6
   axle             | "an axle's load"          | "kN"      | 0.001    | 1e6
   intensity        | "a load"                  | "kN/m"    | -1e6     | 1e6
+  lane             | "a lane load"             | "kN/m"    | 0.0      | 1e6
   settlement       | "a settlement"            | "mm"      | -1000.0  | 1000.0
   factor           | "a factor"                | ""        | -10.0    | 10.0
   percent          | "a tolerance"             | "%"       | 0.0      | 100.0
