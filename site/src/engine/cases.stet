@@ -32,9 +32,16 @@ pub fn Placement.x_of(self, axle: Axle) -> Mm {
 // Just short of the left end, with every axle off the beam.
 pub const waiting = Placement { front: -1, heading: :right }
 
-// A case has at most one vehicle and one lane load, in kN/m. So one placement and one set of lengths
-// say all that there is to say about it. Its loads and axles have their factors in them already.
-pub data Case { name: Text, loads: List<Load> = [], vehicle: Vehicle? = none, lane: F64? = none }
+// A case has at most one vehicle and one lane load, in kN/m. So one placement and one set of
+// lengths say all that there is to say about it. Its loads and axles have their factors in them
+// already, and `parts` has the indexes of the earlier cases that it adds up.
+pub data Case {
+  name: Text,
+  loads: List<Load> = [],
+  vehicle: Vehicle? = none,
+  lane: F64? = none,
+  parts: List<Size> = [],
+}
 
 pub spec fn have_distinct_names(cases: [Case]) -> Bool {
   every later in 0..cases.size {
@@ -45,11 +52,15 @@ pub spec fn have_distinct_names(cases: [Case]) -> Bool {
   }
 }
 
-// Whether this is a vehicle by itself, which one of the other cases adds in. A vehicle keeps its
-// name wherever it's added, and only its own case has that name.
-pub fn Case.is_a_vehicle_in(self, cases: [Case]) -> Bool {
-  @vehicle?.name == @name
-    and cases.any(other => other.name != @name and other.vehicle?.name == @name)
+// Whether this case is traffic by itself, which a later one adds in.
+pub fn is_added_traffic(cases: [Case], index: Size) -> Bool {
+  cases[index].is_only_traffic() and cases[index + 1..].any(later => later.parts.has(index))
+}
+
+// It's a vehicle, or a lane load with nothing else but perhaps a vehicle. A vehicle keeps its name
+// wherever it's added, and only its own case has that name.
+fn Case.is_only_traffic(self) -> Bool {
+  @vehicle?.name == @name or (@lane is not none and @loads.is_empty())
 }
 
 pub spec fn Case.is_loaded(self) -> Bool { @loads.size > 0 or @vehicle is not none or @lane is not none }

@@ -260,7 +260,7 @@ pub proof fn each_quote_has_an_extreme(quotes: [Quote], report: Report, i: Size)
   claim report.extreme(quotes[i].query(), quotes[i].scope) is not none
   claim report.extreme(quotes[i].least_query(), quotes[i].scope) is not none
 
-  // This case is in its scope, or else the one that adds it in is.
-  spec case = if quotes[i].scope is :only(index) { index } else { 0 }
-  prove report.covers(quotes[i].scope, case) or report.cases[case].is_a_vehicle_in(report.cases)
+  // Nothing adds in the last case.
+  spec case = if quotes[i].scope is :only(index) { index } else { report.cases.size - 1 }
+  prove report.covers(quotes[i].scope, case)
 }

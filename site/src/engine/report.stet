@@ -1,6 +1,6 @@
 // The results for a whole bridge. Every extreme that the sheet shows comes from `Report.extreme`.
 import ./beam { Beam, Mm }
-import ./cases { Case, Placement, axle_loads, have_distinct_names, lane_loads, stops_at }
+import ./cases { Case, Placement, axle_loads, have_distinct_names, is_added_traffic, lane_loads, stops_at }
 import ./envelope { Envelope, Station, stations_for }
 import ./frame { Frame, are_at_supports }
 import ./harms { Harms }
@@ -130,22 +130,34 @@ pub fn Report.replay(self, scenario: Scenario) -> Response? {
 // Which cases to look through: those of "All cases", or the one at an index.
 pub type Scope = all | only(Size)
 
-// "All cases" leaves out a vehicle that a case adds in, since by itself it's on a weightless beam.
+// "All cases" leaves out traffic that a case adds in, since by itself it's on a weightless beam.
 pub fn Report.covers(self, scope: Scope, case: Size) -> Bool {
   claim result == match scope {
     :only(index) => index == case
-    :all => not @cases[case].is_a_vehicle_in(@cases)
+    :all => not is_added_traffic(@cases, case)
   }
 
-  scope == :only(case) or (scope is :all and not @cases[case].is_a_vehicle_in(@cases))
+  // The harm is that a load which stays on the bridge drops out of its extremes, or that traffic
+  // does when no other case has it.
+  claim if scope is :all and not result {
+    (@cases[case].loads.is_empty() or @cases[case].vehicle?.name == @cases[case].name)
+      and any other in @cases { other.parts.has(case) }
+  }
+
+  scope == :only(case) or (scope is :all and not is_added_traffic(@cases, case))
 }
 
 // The names for the sheet to give.
-pub fn Report.vehicles_left_out(self) -> List<Text> {
+pub fn Report.names_left_out(self) -> List<Text> {
   // Nothing is left out in silence, and nothing that counts is said to be left out.
   claim every c in 0..@cases.size { result.has(@cases[c].name) != @covers(:all, c) }
 
-  @cases.filter(case => case.is_a_vehicle_in(@cases)).map(case => case.name)
+  var names = List<Text>()
+  for c, case in @cases {
+    if is_added_traffic(@cases, c) { names.push(case.name) }
+  }
+
+  names
 }
 
 pub spec fn Scope.is_among(self, cases: [Case]) -> Bool {

@@ -172,7 +172,9 @@ fn add_sum(edit case: Case, edit line: Line, earlier: [Case]) {
   loop {
     first = line.at
     factor = read_factor(edit line, earlier)
-    part = earlier[read_case_name(edit line, earlier)]
+    index = read_case_name(edit line, earlier)
+    part = earlier[index]
+    case.parts.push(index)
     for load in part.loads { add_load(edit case, load.times(factor), line) }
     if part.vehicle is some(vehicle) {
       if case.vehicle is not none { fail line.blame(first, "A case can have only one vehicle.") }

@@ -9,7 +9,7 @@ pub table Keyword | topic: Topic | example: Str                            | mea
   hinge           | :beam        | "hinge at 22.5"                         | "A joint that carries no moment. A position is a letter, or m from the left end."
   case            | :loads       | "case ULS = 1.35 Dead + 1.5 Lorry"      | "Starts a load case, which has the loads below it. After an =, it can also add up earlier cases and one vehicle, with factors. A case with no loads and no sum is a mistake."
   udl             | :loads       | "udl 45 from 3 to B"                    | "A uniform load in kN/m, downward. It covers the whole beam unless you add “on span 2” or “from … to …”."
-  lane | :loads | "lane 27" | "A lane load in kN/m, downward. For each figure, it stands on just the lengths where it makes that figure worse, under a vehicle too. A case’s lane loads add up. Once a case adds it in, “All cases” leaves out a case that has nothing else but perhaps a vehicle."
+  lane            | :loads       | "lane 27"                               | "A lane load in kN/m, downward. For each figure, it stands on just the lengths where it makes that figure worse, under a vehicle too. A case’s lane loads add up. Once a case adds it in, “All cases” leaves out a case that has nothing else but perhaps a vehicle."
   point           | :loads       | "point 120 at 30"                       | "A point load in kN, downward."
   settle          | :loads       | "settle 10 at B"                        | "A support sinks by this many mm."
   vehicle         | :loads       | "vehicle Lorry"                         | "Starts a vehicle, which crosses in both directions. It’s a load case by itself, and carries other loads with it only where a case adds them up. Once a case does, “All cases” leaves out the vehicle by itself."

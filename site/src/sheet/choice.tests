@@ -4,36 +4,49 @@ import ../engine/study { severity }
 import ../language/script { read_script }
 import ./worked { Worked }
 
-// Each of the cases C0, C1 and so on is a load, a vehicle or a sum. This also gives the indexes of
-// the vehicles that a sum names, from what's typed and not from what's read.
+// Each of the cases C0, C1 and so on is a load, a vehicle, a lane load or a sum. This also gives
+// the indexes of the traffic that a sum names, from what's typed and not from what's read.
 fn any_cases(seed: u32) -> (Report, List<Size>) {
   var rng = random.new(seed)
   var text = "spans 10 3\nsupports pin roller free\nstiffness 1e5\nstep 1\n"
-  var vehicles = List<Size>(), named = List<Size>()
+  var vehicles = List<Size>(), named = List<Size>(), with_lane = Set<Size>(), with_udl = Set<Size>()
   for i in 0..=rng.below(6) {
-    match rng.below(if i == 0 { 2 } else { 4 }) {
-      0 => text.add("case C{i}\nudl {rng.below(12)}\n")
+    match rng.below(if i == 0 { 3 } else { 6 }) {
+      0 => {
+        text.add("case C{i}\nudl {rng.below(12)}\n")
+        with_udl.add(i)
+      }
       1 => {
         text.add("vehicle C{i}\naxles {50 + 50 * rng.below(3)}\n")
         vehicles.push(i)
       }
+      2 => {
+        text.add("case C{i}\nlane {5 * rng.below(3)}\n")
+        with_lane.add(i)
+      }
       else => {
-        part = rng.below(i)
-        text.add("case C{i} = {rng.below(4) - 1} c{part}\n{"udl 10\n".repeat(rng.below(2))}")
+        (part, own) = (rng.below(i), ["", "udl 10", "lane 3"][rng.below(3)])
+        factor = if with_lane.has(part) { rng.below(3) } else { rng.below(4) - 1 }
+        text.add("case C{i} = {factor} c{part}\n{own}\n")
         named.push(part)
+        if with_udl.has(part) or own == "udl 10" { with_udl.add(i) }
+        if with_lane.has(part) or own == "lane 3" { with_lane.add(i) }
       }
     }
   }
 
   some(:solved(report)) = Worked(read_script(text)).outcome else panic("no results for {text}")
-  (report, vehicles.filter(it => named.has(it)))
+  traffic = List
+    .filled_by(report.cases.size, i => Size(i))
+    .filter(i => vehicles.has(i) or (with_lane.has(i) and not with_udl.has(i)))
+  (report, traffic.filter(it => named.has(it)))
 }
 
-test "All cases has the worst of every tab, but for the vehicles that a case adds in" (seed: u32) {
+test "All cases has the worst of every tab, but for the traffic that a case adds in" (seed: u32) {
   set_time_limit(120s)
   (report, added_in) = any_cases(seed)
   counted = List.filled_by(report.cases.size, i => i).filter(i => not added_in.has(i))
-  expect report.vehicles_left_out() == added_in.map(i => "C{i}")
+  expect report.names_left_out() == added_in.map(i => "C{i}")
   for query in report.queries {
     extremes = counted.filter_map(i => report.extreme(query, :only(i)))
     worst_first = extremes.sorted_by(it => -severity(query.sense, it.reading.value))

@@ -77,7 +77,7 @@ pub fn scope_name(report: Report, scope: Scope) -> Text {
 }
 
 pub fn left_out_note(report: Report) -> Text? {
-  var names = report.vehicles_left_out().map(name => "“{name}”")
+  var names = report.names_left_out().map(name => "“{name}”")
   last = try names.pop()
   which = if names.is_empty() {
     "{last} by itself, since a case adds it in"
