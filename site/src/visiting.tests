@@ -23,6 +23,12 @@ pub const simple_span = "spans 10\nsupports pin roller\nstiffness 1e5\n"
 // with its front axle at 8.5 m, and its worst shear is 150 + 50 × 0.6 = 180 kN.
 pub const carted_span = "{simple_span}case Dead\nudl 10\nvehicle Cart\naxles 50 150\nspacing 4\n"
 
+pub const two_spans = "spans 20 20\nsupports pin roller roller\nstiffness 1e6\n"
+
+pub const traffic = "case Traffic\nlane 10\n"
+
+pub const dead_and_traffic = "{two_spans}case Dead\nudl 4\n{traffic}case SLS = Dead + Traffic\n"
+
 // The corners of a polygon or a polyline, in its box of 100 by 100.
 pub fn corners(tab: BrowserTab, selector: Str) -> List<(F64, F64)> {
   points = tab.attribute(css(selector), "points") else panic("{selector} has no points")

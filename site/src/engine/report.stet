@@ -127,6 +127,8 @@ pub fn Report.replay(self, scenario: Scenario) -> Response? {
   replay(@frame, @cases[scenario.case], scenario.placement, scenario.lengths)
 }
 
+pub fn Report.has_lane(self) -> Bool { @cases.any(case => case.lane is not none) }
+
 // Which cases to look through: those of "All cases", or the one at an index.
 pub type Scope = all | only(Size)
 

@@ -1,6 +1,7 @@
 // How the sheet writes its numbers and places, and explains a beam that it won't solve.
 import ../engine/beam { Beam, Mm, metres }
 import ../engine/cases { axle_loads }
+import ../engine/lengths { Lengths }
 import ../engine/names { all_cases }
 import ../engine/quotes { Comparison }
 import ../engine/report { Report, Scenario, Scope }
@@ -64,8 +65,26 @@ pub fn position_in(report: Report, scenario: Scenario) -> Text {
   "front at {distance(placement.front)}, going {placement.heading.name}"
 }
 
+// As in "0 to 18, 44 to 62 m", or nothing if there are none.
+pub fn list_of(lengths: Lengths) -> Text {
+  ranges = lengths.parts.map(
+    part => "{metres(part.from).without_exponent()} to {metres(part.to).without_exponent()}"
+  )
+  if ranges.is_empty() { "" } else { "{ranges.join(", ")} m" }
+}
+
+// Says where the lane load is, exactly enough to put it there again.
+pub fn lane_in(scenario: Scenario) -> Text {
+  match scenario.lengths {
+    some(lengths) if not lengths.parts.is_empty() => "lane on {list_of(lengths)}"
+    else => "no lane load"
+  }
+}
+
 pub fn describe(report: Report, scenario: Scenario) -> Text {
-  "{report.cases[scenario.case].name}, {position_in(report, scenario)}"
+  case = report.cases[scenario.case]
+  words = "{case.name}, {position_in(report, scenario)}"
+  if case.lane is none { words } else { "{words}, {lane_in(scenario)}" }
 }
 
 pub fn title_of(script: Script) -> Text {

@@ -86,6 +86,11 @@ pub view Basis(report: Report) {
           "Each vehicle crosses both ways in steps of {distance(report.step)}, or shorter where an axle would take fewer than {least_steps_in_a_bay} from one support or hinge to the next. Every axle also stops on, and 1 mm to each side of, every support, hinge, point load and quoted section. If positions tie, the first is named."
         </li>
       }
+      if report.has_lane() {
+        <li>
+          "For each figure, and for each section of an envelope, a lane load stands on just the lengths where it makes that worse, under the vehicle too. They come from the section’s influence line, to the nearest millimetre."
+        </li>
+      }
     </ul>
   </section>
 }

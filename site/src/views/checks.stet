@@ -41,7 +41,7 @@ pub view Checks(report: Report, tolerance: F64) {
     numbers("found", "This sheet"),
     numbers("difference", "Difference"),
     words("verdict", "Verdict"),
-    words("cause", "Case and vehicle"),
+    words("cause", if report.has_lane() { "Case, vehicle and lane load" } else { "Case and vehicle" }),
   ]
   live rows = work.comparisons.map(comparison => row_for(comparison, report))
   live table = data_table.table(@rows, row => "{row.line}", @columns, one_page)

@@ -1,9 +1,9 @@
-// The table of extremes, each with the one case and position that gives it.
+// The table of extremes, each with the one loading that gives it.
 import fields
 import extra/data_table
 import ../engine/report { Report, Scope }
 import ../sheet/schedule { Entry, schedule }
-import ../sheet/wording { distance, position_in, scope_name }
+import ../sheet/wording { distance, lane_in, position_in, scope_name }
 import ../viewing
 import ./tables { ExtremeButton, numbers, one_page, words }
 
@@ -15,6 +15,7 @@ data ExtremeRow {
   x: Text,
   case: Text,
   vehicle: Text,
+  lane: Text,
 }
 
 ExtremeRow is fields.Fields
@@ -29,10 +30,12 @@ fn row_for(index: Size, entry: Entry, report: Report) -> ExtremeRow {
     x: distance(extreme.reading.x),
     case: report.cases[extreme.scenario.case].name,
     vehicle: position_in(report, extreme.scenario),
+    lane: lane_in(extreme.scenario),
   }
 }
 
 pub view Extremes(report: Report, scope: Scope) {
+  live lane_column: List<data_table.Column> = if report.has_lane() { [words("lane", "Lane load")] } else { [] }
   live columns = [
     data_table.column("place", "Where", sortable: false, filter: true),
     data_table.column("name", "Extreme", sortable: false, filter: true),
@@ -40,7 +43,7 @@ pub view Extremes(report: Report, scope: Scope) {
     numbers("x", "At"),
     words("case", "Case"),
     words("vehicle", "Vehicle"),
-  ]
+  ] + @lane_column
   live entries = schedule(report, scope)
   live rows = List.filled_by(@entries.size, i => row_for(i, @entries[i], report))
   var query = one_page

@@ -1,0 +1,106 @@
+// What the sheet finds for a lane load, and how it names the lengths.
+import test_tabs { BrowserTab, css, role }
+import ./app
+import ./visiting {
+  carted_span, dead_and_traffic, open_with, retype, rows_of, simple_span, traffic, two_spans,
+}
+
+with test_tabs
+
+// The value, section, case, vehicle and lane load in one row of the extremes.
+fn extreme(tab: BrowserTab, place: Str, name: Str) -> Text {
+  rows_of(tab, "#extremes")
+    .filter_map(row => "{try row.strip_prefix("{place}|{name}|")}")
+    .join("\n")
+}
+
+// Each check's value, verdict and cause.
+fn findings(tab: BrowserTab) -> List<Text> {
+  rows_of(tab, "#checks").map(row => {
+    cells = row.split('|').list()
+    "{cells[2]}|{cells[4]}|{cells[5]}"
+  })
+}
+
+test "on one span, each sign of shear has its own lengths, and the larger counts" {
+  tab = open_with("{simple_span}{traffic}check shear at 4 = 18\ncheck shear at 7 = 24.5")
+  expect extreme(tab, "Span 1", "Sagging") == "125.0 kN·m|5 m|Traffic|no vehicle|lane on 0 to 10 m"
+  expect extreme(tab, "Support A", "Least reaction") == "0.0 kN|0 m|Traffic|no vehicle|no lane load"
+  expect findings(tab) == [
+    "18.0 kN|Agrees|Traffic, no vehicle, lane on 4 to 10 m",
+    "−24.5 kN|Agrees|Traffic, no vehicle, lane on 0 to 7 m",
+  ]
+  expect tab.attribute(css(".moment .peak"), "data-tip")
+    == "At 5 m. Traffic, no vehicle, lane on 0 to 10 m"
+  expect tab.texts(css("#balance > p"))[0] == "For Traffic, no vehicle, lane on 0 to 10 m."
+}
+
+test "on two spans the lengths can be parts of a span, and two lane loads share them" {
+  set_time_limit(120s)
+  lanes = each("lane 10", "lane 4\nlane 6")
+  tab = open_with(
+    "{two_spans}case Traffic\n{lanes}\ncheck sagging at 18 = 24.4\ncheck hogging at 18 = 294.4"
+  )
+  expect ["Sagging", "Sag", "Hogging"].map(it => extreme(tab, "Span 1", it)) == [
+    "382.8 kN·m|8.75 m|Traffic|no vehicle|lane on 0 to 20 m",
+    "14.64 mm|9.449 m|Traffic|no vehicle|lane on 0 to 20 m",
+    "−500.0 kN·m|20 m|Traffic|no vehicle|lane on 0 to 40 m",
+  ]
+  expect findings(tab) == [
+    "24.4 kN·m|Agrees|Traffic, no vehicle, lane on 14.907 to 20 m",
+    "−294.4 kN·m|Agrees|Traffic, no vehicle, lane on 0 to 14.907, 20 to 40 m",
+  ]
+
+  // Both spans have the peak over the pier, and it's drawn once.
+  expect tab.texts(css(".moment .peak")) == ["382.8", "−500.0", "382.8"]
+}
+
+test "a lane load that a case adds in lifts a weightless beam only in its own tab" {
+  tab = open_with(
+    "{dead_and_traffic}check reaction at A = 117.5\ncheck reaction at A under Traffic = 87.5"
+  )
+  expect tab.has_text(css(".left-out"), "leave out “Traffic” by itself, since a case adds it in.")
+  expect extreme(tab, "Support A", "Least reaction")
+    == "17.5 kN|0 m|SLS|no vehicle|lane on 20 to 40 m"
+  expect findings(tab) == [
+    "117.5 kN|Agrees|SLS, no vehicle, lane on 0 to 20 m",
+    "87.5 kN|Agrees|Traffic, no vehicle, lane on 0 to 20 m Uplift of 12.5 kN at A: Traffic, no vehicle, lane on 20 to 40 m",
+  ]
+  tab.click(role(:tab, "Traffic"))
+  expect extreme(tab, "Support A", "Least reaction")
+    == "−12.5 kN|0 m|Traffic|no vehicle|lane on 20 to 40 m"
+  tab.click(role(:tab, "Dead"))
+  expect tab.texts(css(".shown")) == ["Dead, no vehicle"]
+}
+
+test "a length beyond a hinge stays unloaded" {
+  tab = open_with(
+    "spans 24 42 24\nsupports pin roller roller roller\nhinges at 33 57\nstiffness 1e5\n{traffic}check sagging at 45 = 720"
+  )
+  expect extreme(tab, "Span 1", "Hogging")
+    == "−1485.0 kN·m|24 m|Traffic|no vehicle|lane on 24 to 57 m"
+  expect extreme(tab, "Support A", "Least reaction")
+    == "−61.9 kN|0 m|Traffic|no vehicle|lane on 24 to 57 m"
+  expect findings(tab) == ["720.0 kN·m|Agrees|Traffic, no vehicle, lane on 33 to 57 m"]
+}
+
+const viaduct = "spans 25 x 30\nsupports pin 25 x roller\nstiffness 8e6\n{traffic}check sagging at 375 = 750\ncheck hogging at M = 1024.5"
+
+test "on 25 spans every second one is loaded, and the lengths are given in full" {
+  set_time_limit(120s)
+  tab = open_with(viaduct)
+  odd_spans = List.filled_by(13, i => "{60 * i} to {60 * i + 30}").join(", ")
+  expect findings(tab) == [
+    "750.0 kN·m|Agrees|Traffic, no vehicle, lane on {odd_spans} m",
+    "−1024.5 kN·m|Agrees|Traffic, no vehicle, lane on 30 to 60, 90 to 120, 150 to 180, 210 to 240, 270 to 300, 330 to 390, 420 to 450, 480 to 510, 540 to 570, 600 to 630, 660 to 690, 720 to 750 m",
+  ]
+}
+
+test "a lane load of zero counts as a load, and a sheet with none never mentions one" {
+  tab = open_with("{two_spans}case Traffic\nlane 0")
+  expect tab.count(css(".mistakes li")) == 0
+    and tab.texts(css(".shown")) == ["Traffic, no vehicle, no lane load"]
+  expect tab.has_text(css(".sheet"), "a lane load stands")
+  retype(tab, "{carted_span}check sagging = 405")
+  expect not tab.texts(css(".sheet"))[0].lower_ascii().contains("lane")
+}
