@@ -19,5 +19,6 @@
   --rule: light-dark(#d9dcdc, #2e3945);
   --concrete: light-dark(#c9ced3, #56626f);
   --load: light-dark(#1f5f8b, #7fbdea);
+  --lane: light-dark(#a1307f, #f29bd6);
   --fault: light-dark(#b3261e, #ff8f85);
 }

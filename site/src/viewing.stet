@@ -1,6 +1,7 @@
 // What the checker has picked out on the sheet. Picking anything stops a vehicle that's driving.
 import ./engine/beam { Mm }
 import ./engine/cases { Placement }
+import ./engine/lengths { Lengths }
 import ./engine/quotes { Quote }
 import ./engine/response { Query }
 import ./sheet/choice { Choice }
@@ -52,12 +53,12 @@ fn show(take wanted: Choice) {
   Window.scroll_into_view("elevation")
 }
 
-pub fn place(case: Str, placement: Placement) {
+pub fn place(case: Str, placement: Placement?, lengths: Lengths?) {
   drive.stop()
-  @choice.focus = :placed(case, placement)
+  @choice.focus = :placed(case, placement, lengths)
 }
 
-pub action drive(case: Text, route: Route) {
+pub action drive(case: Text, route: Route, lengths: Lengths?) {
   restart if running
 
   var elapsed = 0.0, last_frame = await Window.next_frame()
@@ -67,7 +68,7 @@ pub action drive(case: Text, route: Route) {
     // A hidden tab gets no frames, so a long gap counts as a short one.
     elapsed += min(now - last_frame, 250.0)
     last_frame = now
-    @choice.focus = :placed(case, route.part_way(elapsed / crossing_ms))
+    @choice.focus = :placed(case, route.part_way(elapsed / crossing_ms), lengths)
   }
 }
 

@@ -96,6 +96,29 @@
   stroke-width: 2;
 }
 
+.drawing.has-lane {
+  padding-top: 32px;
+}
+
+.lane rect,
+.lane path {
+  stroke: var(--lane);
+}
+
+.lane path {
+  fill: none;
+}
+
+.sketch .lane text {
+  fill: var(--lane);
+  font-weight: 600;
+  text-anchor: start;
+}
+
+.sketch .lane .on-right {
+  text-anchor: end;
+}
+
 .sketch .reaction.uplift text {
   fill: var(--fault);
 }

@@ -1,7 +1,8 @@
 // Which results the checker is looking at. It goes by names and queries, and not by indexes, so it
 // still means the same after the statements have been edited.
 import ../engine/beam { Mm, metres }
-import ../engine/cases { Placement, Vehicle, axle_loads }
+import ../engine/cases { Placement, Vehicle, axle_loads, waiting }
+import ../engine/lengths { Lengths, nowhere }
 import ../engine/quotes { Quote }
 import ../engine/report { Extreme, Report, Scenario, Scope }
 import ../engine/response { Query }
@@ -11,10 +12,10 @@ import ./driving { Route }
 pub type Focus =
   // Nothing has been picked yet.
   | opening
-  // The vehicle follows this extreme, even as edits move it.
+  // The vehicle and the lane load follow this extreme, even as edits move it.
   | peak(Query)
-  // The vehicle has been moved by hand.
-  | placed(case: Text, placement: Placement)
+  // One of them has been moved by hand. This has where each is, if the case has it.
+  | placed(case: Text, placement: Placement?, lengths: Lengths?)
 
 // `case` is the tab that's open, or none for all cases.
 pub data Choice { case: Text? = none, focus: Focus = :opening }
@@ -43,13 +44,13 @@ pub fn Choice.scope(self, report: Report) -> Scope {
   }
 }
 
-// The extreme that's in view, if the vehicle hasn't been moved by hand. One that has gone from the
+// The extreme that's in view, if nothing has been moved by hand. One that has gone from the
 // sheet gives way to the one that the sheet opens on.
 pub fn Choice.extreme(self, report: Report) -> Extreme? {
   scope = @scope(report)
   match @focus {
     :peak(query) if report.queries.has(query) => report.extreme(query, scope)
-    :placed(_, _) if @by_hand(report) is not none => none
+    :placed(_, _, _) if @by_hand(report) is not none => none
     else => opening_extreme(report, scope)
   }
 }
@@ -62,22 +63,40 @@ fn opening_extreme(report: Report, scope: Scope) -> Extreme? {
   report.extreme(Query { effect: :moment, sense: :lowest, over }, scope)
 }
 
-// The vehicle stays where it was put if another tab is opened, unless that tab leaves it out.
+// The vehicle and the lane load stay where they were put if another tab is opened, unless that tab
+// leaves them out. One that wasn't put anywhere is off the beam.
 fn Choice.by_hand(self, report: Report) -> Scenario? {
-  :placed(name, placement) = @focus else return none
+  :placed(name, placement, lengths) = @focus else return none
   scope = @scope(report)
   case = match scope {
     :only(index) => index
     :all => try report.cases.find_where(it => it.name == name)
   }
 
-  if report.cases[case].vehicle is none or not report.covers(scope, case) { return none }
-  Scenario { case, placement }
+  (has_vehicle, has_lane) =
+    (report.cases[case].vehicle is not none, report.cases[case].lane is not none)
+  applies = (has_vehicle and placement is not none) or (has_lane and lengths is not none)
+  if not applies or not report.covers(scope, case) { return none }
+
+  // An edit may have shortened the beam since.
+  loaded = lengths else nowhere
+  if has_lane and not loaded.fit(report.frame.beam.length()) { return none }
+  Scenario {
+    case,
+    placement: if has_vehicle { placement else waiting } else { none },
+    lengths: if has_lane { loaded } else { none },
+  }
 }
 
 // The loading to draw.
 pub fn Choice.scenario(self, report: Report) -> Scenario? {
-  // Picking a peak shows the case and the position that it names.
+  // What's drawn has lengths just if its case has a lane load, and they're on the beam.
+  claim if result is some(shown) {
+    (shown.lengths is none) == (report.cases[shown.case].lane is none)
+      and (shown.lengths?.fit(report.frame.beam.length()) else true)
+  }
+
+  // Picking a peak shows the case, the position and the lengths that it names.
   claim if @focus is :peak(query) and report.extreme(query, @scope(report)) is some(extreme) {
     result == extreme.scenario
   }
@@ -86,22 +105,25 @@ pub fn Choice.scenario(self, report: Report) -> Scenario? {
 }
 
 // Opening the tab of the case that an extreme names, and typing in its front axle's metres with the
-// vehicle facing the way that it says, shows that very loading.
+// vehicle facing the way that it says, shows that very loading. Any lengths stay as they were.
 pub proof fn a_named_position_can_be_typed_in(
   report: Report,
   case: Size,
   vehicle: Vehicle,
   placement: Placement,
+  lengths: Lengths?,
 ) {
   require case < report.cases.size, identical(report.cases[case].vehicle, some(vehicle))
   require not axle_loads(report.cases[case], placement, report.frame.beam).is_empty()
   require placement.front.abs() <= 1_000_000_000
+  require (lengths is none) == (report.cases[case].lane is none)
+  require lengths?.fit(report.frame.beam.length()) else true
 
   spec name = report.cases[case].name
   spec route = Route(report.frame.beam, vehicle, placement.heading)
   claim if route.typed(metres(placement.front)) returns typed {
-    Choice { case: name, focus: :placed(name, typed) }.scenario(report)
-      == Scenario { case, placement }
+    Choice { case: name, focus: :placed(name, typed, lengths) }.scenario(report)
+      == Scenario { case, placement, lengths }
   }
 
   metres_lose_nothing(placement.front)

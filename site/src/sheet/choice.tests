@@ -1,5 +1,6 @@
 import random
 import ../engine/envelope { Envelope }
+import ../engine/beam { Stretch }
 import ../engine/study { severity }
 import ../language/script { read_script }
 import ./worked { Worked }
@@ -58,18 +59,21 @@ test "All cases has the worst of every tab, but for the traffic that a case adds
   expect report.envelope(:all) == envelope
 }
 
-test "a vehicle that's moved by hand is drawn in its own tab, and in All cases if it counts there" (
+test "traffic that's moved by hand is drawn in its own tab, and in All cases if it counts there" (
   seed: u32,
 ) {
   set_time_limit(120s)
   (report, added_in) = any_cases(seed)
-  placement = Placement { front: 12_345, heading: :left }
+  typed = Lengths.of([Stretch { from: 2000, to: 13_000 }], 13_000)
   for i, case in report.cases {
-    if case.vehicle is none { continue }
-    focus = Focus.placed(case.name, placement)
-    expect Choice { case: case.name, focus }.scenario(report) == Scenario { case: i, placement }
+    if case.vehicle is none and case.lane is none { continue }
+    placement = case.vehicle.map(_ => Placement { front: 12_345, heading: :left })
+    lengths = case.lane.map(_ => typed)
+    focus = Focus.placed(case.name, placement, lengths)
+    expect Choice { case: case.name, focus }.scenario(report)
+      == Scenario { case: i, placement, lengths }
     shown = Choice { focus }.scenario(report) else panic("there's a loading to show")
     expect not added_in.has(shown.case)
-      and (added_in.has(i) or shown == Scenario { case: i, placement })
+      and (added_in.has(i) or shown == Scenario { case: i, placement, lengths })
   }
 }

@@ -123,7 +123,7 @@ test "any extreme's printed case and position, typed in again, give its printed 
     case = report.cases.first_where(it => it.name == name) else panic("{name} has no tab")
     if case.vehicle is some(vehicle) {
       route = Route(report.frame.beam, vehicle, heading)
-      choice.focus = :placed(name, route.typed(front else 99_999.0))
+      choice.focus = :placed(name, route.typed(front else 99_999.0), none)
     }
 
     scenario = choice.scenario(report) else panic("there's a loading to show")

@@ -2,12 +2,13 @@
 import icons { Icon }
 import ../engine/beam { Beam, Mm, metres }
 import ../engine/cases { Placement }
+import ../engine/lengths { Lengths }
 import ../engine/report { Report, Scenario }
 import ../engine/response { Response }
 import ../sheet/driving { Route, to_centimetre }
 import ../sheet/wording { describe, plain }
 import ../viewing
-import ./loads { Loads, Lorry, Reactions }
+import ./loads { LaneLoad, Loads, Lorry, Reactions }
 import ./sketch { Sketch }
 
 // How far the lorry's body reaches past its axles, in pixels.
@@ -41,13 +42,13 @@ pub view Elevation(report: Report, scenario: Scenario, response: Response?) {
 
   fn drag(event: PointerEvent) {
     (some(way), some(offset)) = (@route, @grip) else return
-    viewing.place(@case.name, way.at(length_of(event.x, event) + offset))
+    viewing.place(@case.name, way.at(length_of(event.x, event) + offset), scenario.lengths)
   }
 
   beam = report.frame.beam
 
   <div class="elevation" id="elevation">
-    <div class="drawing" class.drivable={@route is not none}>
+    <div class="drawing" class.drivable={@route is not none} class.has-lane={@case.lane is not none}>
       <Sketch
         beam={beam}
         on.pointerdown={take_hold(event)}
@@ -59,6 +60,9 @@ pub view Elevation(report: Report, scenario: Scenario, response: Response?) {
           <Lorry beam={beam} vehicle={vehicle} placement={placement}/>
         }
         <Loads beam={beam} loads={@case.loads}/>
+        if @case.lane is some(intensity) and scenario.lengths is some(lengths) {
+          <LaneLoad beam={beam} intensity={intensity} lengths={lengths}/>
+        }
         if response is some(shown) {
           <Reactions beam={beam} reactions={shown.balance.reactions}/>
         }
@@ -74,13 +78,14 @@ pub view Elevation(report: Report, scenario: Scenario, response: Response?) {
         }
       </p>
       if @route is some(route) and scenario.placement is some(placement) {
-        <Controls case={@case.name} route={route} placement={placement}/>
+        <Controls case={@case.name} route={route} placement={placement} lengths={scenario.lengths}/>
       }
     </div>
   </div>
 }
 
-view Controls(case: Str, route: Route, placement: Placement) {
+// Moving the vehicle leaves a lane load on its lengths.
+view Controls(case: Str, route: Route, placement: Placement, lengths: Lengths?) {
   <label>
     "Front axle, m"
     <input
@@ -88,16 +93,16 @@ view Controls(case: Str, route: Route, placement: Placement) {
       step="any"
       value={metres(placement.front)}
       on.focus={viewing.stop_driving()}
-      on.change={viewing.place(case, route.typed(value))}
+      on.change={viewing.place(case, route.typed(value), lengths)}
     />
   </label>
-  <button class="small" on.click={viewing.place(case, route.turned(placement.front))}>
+  <button class="small" on.click={viewing.place(case, route.turned(placement.front), lengths)}>
     <Icon name={icons.arrow_left_right}/>"Turn round"
   </button>
   <button
     class="small drive"
     on.click={
-      if viewing.drive.running { viewing.stop_driving() } else { viewing.drive(case, route) }
+      if viewing.drive.running { viewing.stop_driving() } else { viewing.drive(case, route, lengths) }
     }
   >
     if viewing.drive.running {

@@ -1,7 +1,8 @@
-// What's drawn on the sketch for one loading: its loads, its vehicle and the reactions.
+// What's drawn on the sketch for one loading: its loads, its lane load, its vehicle and the reactions.
 import ../engine/balance { Reaction }
 import ../engine/beam { Beam }
 import ../engine/cases { Placement, Vehicle }
+import ../engine/lengths { Lengths }
 import ../engine/loads { Load }
 import ../sheet/driving { Route }
 import ../sheet/loading { Strip, forces_of, settlements_of, strips_of }
@@ -65,6 +66,39 @@ view StripLoad(beam: Beam, strip: Strip, room: F64, height: F64) {
       "{plain(strip.intensity)} kN/m"
     </text>
   </svg>
+}
+
+// A lane load has a row of its own, above the top of the usual drawing.
+const lane_top = -12.0
+const lane_height = 11.0
+
+pub view LaneLoad(beam: Beam, intensity: F64, lengths: Lengths) {
+  first = lengths.parts.first() else return
+
+  // There's one label, since each length may be too short for its own. It runs towards the middle.
+  is_on_right = first.from > beam.length() / 2
+
+  <g class="lane">
+    <pattern id="lane-down" y={lane_top} width="10" height={lane_height} patternUnits="userSpaceOnUse">
+      <path d="M5 0 V{lane_height} m-2.5 -4 l2.5 4 l2.5 -4"/>
+    </pattern>
+    for part in lengths.parts key part.from {
+      <rect
+        x="{percent(beam, part.from)}%"
+        y={lane_top}
+        width="{percent(beam, part.length())}%"
+        height={lane_height}
+        fill="url(#lane-down)"
+      />
+    }
+    <text
+      class.on-right={is_on_right}
+      x="{percent(beam, if is_on_right { first.to } else { first.from })}%"
+      y={lane_top - 4.0}
+    >
+      "lane {plain(intensity)} kN/m"
+    </text>
+  </g>
 }
 
 // The wheels are to scale, and the body is stretched between the first and the last.
