@@ -1,7 +1,7 @@
 // Drawing a lane load, and trying it by hand.
 import test_tabs { BrowserTab, css, role, wait }
 import ./app
-import ./visiting { dead_and_traffic, open_with, rows_of }
+import ./visiting { dead_and_traffic, open_with, retype, rows_of }
 
 with test_tabs
 
@@ -61,4 +61,74 @@ test "moving, turning, dragging or driving the vehicle keeps the lengths and the
   wait(9s)
   expect shown(tab) == "All, off the beam, lane on 0 to 20 m" and drawn(tab) == ["0% 50%"]
   expect rows_of(tab, "#checks") + rows_of(tab, "#extremes") == tables
+}
+
+fn enter(tab: BrowserTab, lengths: Str) {
+  tab.type("Lane on", lengths)
+  tab.press("enter")
+}
+
+test "typed lengths are drawn and balanced, and refused ones leave the drawing as it was" {
+  set_time_limit(120s)
+  tab = open_with("{dead_and_traffic}check reaction at A = 117.5")
+  tab.click(role(:tab, "SLS"))
+  tables = rows_of(tab, "#checks") + rows_of(tab, "#extremes")
+  expect tab.value("Lane on") == "0 to 20 m"
+  enter(tab, "5 to 12, 30 to 40")
+  expect rows_of(tab, "#balance")[4] == "Applied loads|330.000|7295.000"
+  for (lengths, reason) in [
+    ("5 to 12, 10 to 15", "5 to 12 m and 10 to 15 m overlap."),
+    ("12 to 5", "“12 to 5” has to run from left to right."),
+    ("30 to 41", "30 to 41 m leaves the beam, which runs from 0 to 40 m."),
+  ] {
+    enter(tab, lengths)
+    expect tab.texts(role(:alert)) == [reason] and tab.value("Lane on") == lengths
+    expect tab.texts(css(".reaction")) == ["↑ 58.9", "↑ 177.4", "↑ 93.7"]
+    expect shown(tab) == "SLS, no vehicle, lane on 5 to 12, 30 to 40 m"
+      and drawn(tab) == ["12.5% 17.5%", "75% 25%"]
+  }
+
+  enter(tab, "")
+  expect tab.texts(css(".reaction")) == ["↑ 30.0", "↑ 100.0", "↑ 30.0"]
+  expect shown(tab) == "SLS, no vehicle, no lane load" and tab.count(role(:alert)) == 0
+  expect rows_of(tab, "#checks") + rows_of(tab, "#extremes") == tables
+
+  // Picking a figure does away with a refusal too.
+  enter(tab, "12 to 5")
+  tab.click(css("#checks td button"))
+  expect tab.value("Lane on") == "0 to 20 m" and tab.count(role(:alert)) == 0
+}
+
+test "typing lengths keeps the vehicle where it is, even in the middle of a drive" {
+  set_time_limit(120s)
+  tab = open_with(with_axle)
+  tab.set_frame_rate(5)
+  tab.click(css("#checks td button"))
+  enter(tab, "lane on 20 to 40 m")
+  expect shown(tab) == "All, front at 10 m, going right, lane on 20 to 40 m"
+
+  tab.click("Drive across")
+  wait(2s)
+  front = tab.value("Front axle, m")
+  enter(tab, "1 to 2")
+  wait(2s)
+  expect shown(tab) == "All, front at {front} m, going right, lane on 1 to 2 m"
+}
+
+test "typed lengths go to another tab that has a lane load, and last until the beam is too short" {
+  set_time_limit(120s)
+  tab = open_with(with_axle)
+  tab.click(role(:tab, "Traffic"))
+  enter(tab, "30 to 40")
+  for (case, loading) in [
+    ("All", "All, off the beam, lane on 30 to 40 m"),
+    ("Dead", "Dead, no vehicle"),
+    ("SLS", "SLS, no vehicle, lane on 30 to 40 m"),
+  ] {
+    tab.click(role(:tab, case))
+    expect shown(tab) == loading and tab.is_visible("Lane on") == (case != "Dead")
+  }
+
+  retype(tab, with_axle.replace("spans 20 20", "spans 20 19"))
+  expect shown(tab) == "SLS, no vehicle, lane on 0 to 20 m"
 }

@@ -96,6 +96,7 @@
   .panes-divider,
   .pane:has(.editor),
   .sheet [role="tablist"],
+  .lengths,
   .controls :is(label, button) {
     display: none !important;
   }

@@ -177,6 +177,27 @@
   min-width: 7.6rem;
 }
 
+.controls.lengths {
+  min-height: 0;
+}
+
+.controls.lengths label {
+  width: 100%;
+  white-space: nowrap;
+}
+
+.controls.lengths input {
+  flex: 1;
+  min-width: 0;
+  text-overflow: ellipsis;
+}
+
+.lengths p {
+  color: var(--fault);
+  font-size: 0.85rem;
+  overflow-wrap: anywhere;
+}
+
 .drivable .sketch {
   cursor: ew-resize;
   touch-action: pan-y;

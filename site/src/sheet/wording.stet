@@ -7,6 +7,7 @@ import ../engine/quotes { Comparison }
 import ../engine/report { Report, Scenario, Scope }
 import ../engine/response { Effect, Reading }
 import ../engine/stability { Mechanism, Weakness }
+import ../language/lengths_reader { range }
 import ../language/script { Script }
 
 // With a true minus sign, which a value that rounds to zero doesn't get.
@@ -67,9 +68,7 @@ pub fn position_in(report: Report, scenario: Scenario) -> Text {
 
 // As in "0 to 18, 44 to 62 m", or nothing if there are none.
 pub fn list_of(lengths: Lengths) -> Text {
-  ranges = lengths.parts.map(
-    part => "{metres(part.from).without_exponent()} to {metres(part.to).without_exponent()}"
-  )
+  ranges = lengths.parts.map(part => range(part))
   if ranges.is_empty() { "" } else { "{ranges.join(", ")} m" }
 }
 

@@ -1,12 +1,13 @@
-// The sketch with one loading on it, the words that name that loading, and the vehicle's controls.
+// The sketch with one loading on it, the words that name that loading, and the controls to change it.
 import icons { Icon }
 import ../engine/beam { Beam, Mm, metres }
 import ../engine/cases { Placement }
 import ../engine/lengths { Lengths }
 import ../engine/report { Report, Scenario }
 import ../engine/response { Response }
+import ../language/lengths_reader { read_lengths }
 import ../sheet/driving { Route, to_centimetre }
-import ../sheet/wording { describe, plain }
+import ../sheet/wording { describe, list_of, plain }
 import ../viewing
 import ./loads { LaneLoad, Loads, Lorry, Reactions }
 import ./sketch { Sketch }
@@ -81,6 +82,9 @@ pub view Elevation(report: Report, scenario: Scenario, response: Response?) {
         <Controls case={@case.name} route={route} placement={placement} lengths={scenario.lengths}/>
       }
     </div>
+    if scenario.lengths is some(lengths) {
+      <LengthsField beam={beam} case={@case.name} placement={scenario.placement} lengths={lengths}/>
+    }
   </div>
 }
 
@@ -111,4 +115,44 @@ view Controls(case: Str, route: Route, placement: Placement, lengths: Lengths?) 
       <Icon name={icons.play}/>"Drive across"
     }
   </button>
+}
+
+data Refusal { typed: Text, reason: Text }
+
+// Typing the lengths leaves a vehicle where it is.
+view LengthsField(beam: Beam, case: Str, placement: Placement?, lengths: Lengths) {
+  // What's refused stays in the field to be put right, until another loading is shown.
+  var refusal: Refusal? = none
+
+  task forget {
+    restart on viewing.choice, lengths, beam
+
+    @refusal = none
+  }
+
+  fn enter(typed: Str) {
+    wanted = read_lengths(typed, beam) catch mistake {
+      @refusal = Refusal { typed, reason: mistake.message }
+      return
+    }
+
+    @refusal = none
+    viewing.place(case, placement, wanted)
+  }
+
+  <div class="controls lengths">
+    <label>
+      "Lane on"
+      <input
+        placeholder="No lane load. Type lengths, as in 2 to 5, 8 to 10"
+        autocomplete="off"
+        aria-invalid={@refusal is not none}
+        aria-describedby="refusal"
+        value={@refusal?.typed else list_of(lengths)}
+        on.focus={viewing.stop_driving()}
+        on.change={enter(value)}
+      />
+    </label>
+    if @refusal is some(refusal) { <p id="refusal" role="alert">{refusal.reason}</p> }
+  </div>
 }
