@@ -1,6 +1,7 @@
 // What the sheet finds for a lane load, and how it names the lengths.
 import test_tabs { BrowserTab, css, role }
 import ./app
+import ./sheet/examples { Example }
 import ./visiting {
   carted_span, dead_and_traffic, open_with, retype, rows_of, simple_span, traffic, two_spans,
 }
@@ -82,6 +83,26 @@ test "a length beyond a hinge stays unloaded" {
   expect extreme(tab, "Support A", "Least reaction")
     == "−61.9 kN|0 m|Traffic|no vehicle|lane on 24 to 57 m"
   expect findings(tab) == ["720.0 kN·m|Agrees|Traffic, no vehicle, lane on 33 to 57 m"]
+}
+
+// The row gives this value to within 0.1%, under ULS and with these lengths.
+fn is_found(finding: Str, value: F64, verdict: Str, lengths: Str) -> Bool {
+  found = finding.cut(' ').0.replace("−", "-").to_float() else panic("{finding} has no value")
+  (found / value - 1.0).abs() <= 0.001
+    and finding.contains("|{verdict}|ULS, front at ")
+    and finding.ends_with(", lane on {lengths} m")
+}
+
+test "in the example, a designer who loaded every span is less onerous" {
+  set_time_limit(120s)
+  tab = open_with(Example.lane.text)
+  expect tab.has_text(css(".left-out"), "leave out “Lane”, “TS” and “LM1” by themselves")
+  rows = findings(tab)
+  expect is_found(rows[0], 4873.4, "Less onerous", "0 to 18, 44 to 62")
+  expect is_found(rows[1], 6336.7, "Agrees", "18 to 44")
+  expect is_found(rows[2], -6225.9, "Agrees", "0 to 44")
+  expect is_found(rows[3], 621.3, "Agrees", "0 to 18, 30 to 44")
+  expect is_found(rows[4], 79.7, "Agrees", "18 to 44")
 }
 
 const viaduct = "spans 25 x 30\nsupports pin 25 x roller\nstiffness 8e6\n{traffic}check sagging at 375 = 750\ncheck hogging at M = 1024.5"
