@@ -125,3 +125,31 @@ test "a lane load of zero counts as a load, and a sheet with none never mentions
   retype(tab, "{carted_span}check sagging = 405")
   expect not tab.texts(css(".sheet"))[0].lower_ascii().contains("lane")
 }
+
+// On a phone the table scrolls sideways, but the lengths are in view without that.
+test "25 spans' lengths fit a phone and a printed page, and no figure is cut short" {
+  set_time_limit(120s)
+  tab = open_with(viaduct.replace("x 30", "x 30.125"))
+  for (width, is_printing) in [(390, false), (720, true)] {
+    tab.resize(width, 800)
+    tab.set_printing(is_printing)
+    if is_printing {
+      expect tab.bounding_boxes(css("table")).all(box => box.x + box.width <= F64(width))
+    } else {
+      expect not tab.overflows_horizontally(css("html"))
+        and not tab.overflows_horizontally(css(".desk"))
+    }
+
+    boxes = tab.bounding_boxes(css(".phrase"))
+    expect boxes.size > 1000
+    expect boxes.all(
+      box => box.width > 0.0 and box.x + box.width <= F64(width) and box.height < 30.0
+    )
+    for column in 1..=4 {
+      cell = css("#extremes tr[aria-rowindex='3'] > :nth-child({column})")
+      expect not tab.overflows_horizontally(cell)
+    }
+
+    expect tab.is_visible("Lane on") != is_printing
+  }
+}

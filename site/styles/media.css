@@ -96,7 +96,7 @@
   .panes-divider,
   .pane:has(.editor),
   .sheet [role="tablist"],
-  .lengths,
+  #refusal,
   .controls :is(label, button) {
     display: none !important;
   }

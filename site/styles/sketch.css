@@ -96,7 +96,7 @@
   stroke-width: 2;
 }
 
-.drawing.has-lane {
+.has-lane .drawing {
   padding-top: 32px;
 }
 
@@ -177,25 +177,27 @@
   min-width: 7.6rem;
 }
 
-.controls.lengths {
-  min-height: 0;
+/* The lengths can be long, so the words get a row to themselves, and the controls stay still. */
+.has-lane .controls p {
+  width: 100%;
+  overflow-wrap: anywhere;
 }
 
-.controls.lengths label {
-  width: 100%;
+.controls .lengths {
+  flex: 1 1 16rem;
   white-space: nowrap;
 }
 
-.controls.lengths input {
+.controls .lengths input {
   flex: 1;
   min-width: 0;
   text-overflow: ellipsis;
 }
 
-.lengths p {
+#refusal {
+  order: 1;
   color: var(--fault);
   font-size: 0.85rem;
-  overflow-wrap: anywhere;
 }
 
 .drivable .sketch {
@@ -217,5 +219,9 @@
   .sheet section button,
   .peak {
     scroll-margin-top: 240px;
+  }
+
+  .sheet:has(.elevation.has-lane) :is(section, section button, .peak) {
+    scroll-margin-top: 340px;
   }
 }

@@ -67,6 +67,49 @@
   padding-block: 4px;
 }
 
+.has-lane .phrase {
+  display: inline-block;
+}
+
+#checks.has-lane .wrap {
+  min-width: 5.5rem;
+}
+
+#checks.has-lane thead th:last-child {
+  width: 34%;
+}
+
+/* A lane load's lengths are too long for a column, so they get a line under the rest of their row. */
+#extremes.has-lane table {
+  display: grid;
+  grid-template-columns: repeat(4, minmax(max-content, auto)) auto auto;
+  min-width: min-content;
+}
+
+#extremes.has-lane :is(thead, tbody, tr) {
+  display: grid;
+  grid-column: 1 / -1;
+  grid-template-columns: subgrid;
+}
+
+#extremes.has-lane tr {
+  border-bottom: 1px solid var(--rule);
+  break-inside: avoid;
+}
+
+#extremes.has-lane :is(td, th) {
+  border: 0;
+  box-shadow: none;
+}
+
+#extremes.has-lane tr > :last-child {
+  grid-column: 1 / -1;
+  contain: inline-size;
+  max-width: calc(100vw - 20px);
+  padding-top: 0;
+  color: var(--pencil);
+}
+
 .sheet section > .tolerance {
   margin: 10px 0 0;
 }

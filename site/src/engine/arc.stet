@@ -34,8 +34,8 @@ fn mix(a: F64, b: F64, share: F64) -> F64 { a * (1.0 - share) + b * share }
 // A length over which a curve keeps to one side of zero, and the area that it makes there.
 pub data Lobe { over: Stretch, area: F64 }
 
-// Adds them from left to right. Heights within `noise` count as zero, and make no lobe. A millimetre
-// in which the curve crosses zero goes with the side that has more of it.
+// Adds them from left to right. Heights within `noise` count as zero, and make no lobe. A
+// millimetre in which the curve crosses zero goes with the side that has more of it.
 pub fn Arc.add_lobes(self, edit lobes: List<Lobe>, noise: F64) {
   rises = @points.any(point => point > noise)
   falls = @points.any(point => point < -noise)

@@ -63,14 +63,21 @@ fn Case.is_only_traffic(self) -> Bool {
   @vehicle?.name == @name or (@lane is not none and @loads.is_empty())
 }
 
-pub spec fn Case.is_loaded(self) -> Bool { @loads.size > 0 or @vehicle is not none or @lane is not none }
+pub spec fn Case.is_loaded(self) -> Bool {
+  @loads.size > 0 or @vehicle is not none or @lane is not none
+}
 
 pub spec fn are_loaded(cases: [Case]) -> Bool {
   every case in cases { case.is_loaded() }
 }
 
 // An axle that's off the beam doesn't load it.
-pub fn Case.loads_at(self, placement: Placement?, beam: Beam, lengths: Lengths? = none) -> List<Load> {
+pub fn Case.loads_at(
+  self,
+  placement: Placement?,
+  beam: Beam,
+  lengths: Lengths? = none,
+) -> List<Load> {
   claim identical(result, @loads + axle_loads(self, placement, beam) + lane_loads(self, lengths))
 
   var loads = @loads

@@ -25,7 +25,9 @@ pub fn Harms.of(frame: Frame, stations: [Station]) -> Harms? {
   Harms { charts: Effect.all.map(effect => Chart(frame, effect)), envelope }
 }
 
-pub fn Harms.cells(self, effect: Effect, sense: Sense) -> [Cell] { @charts[Int(effect)].cells(sense) }
+pub fn Harms.cells(self, effect: Effect, sense: Sense) -> [Cell] {
+  @charts[Int(effect)].cells(sense)
+}
 
 fn band_of(frame: Frame, effect: Effect, stations: [Station]) -> Band {
   harms = stations.map(station => harm_at(frame, effect, station))

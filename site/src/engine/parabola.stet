@@ -18,7 +18,10 @@ pub fn Parabola.at(self, x: Mm) -> F64 {
 
 // Where in its length it's highest.
 pub fn Parabola.summit(self) -> Mm {
-  if not (@bend > 0.0) { return if @slope > 0.0 { @over.to } else { @over.from } }
+  if not (@bend > 0.0) {
+    return if @slope > 0.0 { @over.to } else { @over.from }
+  }
+
   x = (F64(@over.from + @over.to) + @slope / @bend) / 2.0
   x.round().to_int_clamped(@over.from, @over.to)
 }

@@ -1,6 +1,8 @@
 // The results for a whole bridge. Every extreme that the sheet shows comes from `Report.extreme`.
 import ./beam { Beam, Mm }
-import ./cases { Case, Placement, axle_loads, have_distinct_names, is_added_traffic, lane_loads, stops_at }
+import ./cases {
+  Case, Placement, axle_loads, have_distinct_names, is_added_traffic, lane_loads, stops_at,
+}
 import ./envelope { Envelope, Station, stations_for }
 import ./frame { Frame, are_at_supports }
 import ./harms { Harms }

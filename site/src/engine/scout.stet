@@ -13,12 +13,7 @@ pub data Lead { placement: Placement?, x: Mm, to_beat: F64 }
 // One sign of a query. Its cells are those from `first` up to `end`, and `most` is their most.
 data Watch { sense: Sense, first: Size, end: Size, most: F64 }
 
-pub type Scout {
-  query: Query,
-  intensity: F64,
-  watches: List<Watch>,
-  pub readonly lead: Lead,
-}
+pub type Scout { query: Query, intensity: F64, watches: List<Watch>, pub readonly lead: Lead }
 
 pub fn Scout.new(harms: Harms, query: Query, intensity: F64, placement: Placement?) -> Scout {
   watches = query.sense.signs().map(sense => {
@@ -90,8 +85,8 @@ fn Scout.total(self, piece: Piece, curve: Curve, sense: Sense, cell: Cell, x: Mm
   sense.score(piece.value(curve, x)) + @intensity * cell.curve.at(x)
 }
 
-// Scores that are this close, in all and as a share of the lane load's part, are a tie as far as the
-// chart can tell. So the first of two mirror images is kept.
+// Scores that are this close, in all and as a share of the lane load's part, are a tie as far as
+// the chart can tell. So the first of two mirror images is kept.
 const tie = 1e-6
 
 fn Scout.offer(edit self, placement: Placement?, x: Mm, without_lane: F64, harm: F64) {

@@ -24,7 +24,12 @@ pub data Study { peaks: List<Peak>, envelope: Envelope, audit: Audit }
 // Rounding spoiled the answer for this case.
 pub data Unbalanced { case_name: Text }
 
-pub fn replay(frame: Frame, case: Case, placement: Placement?, lengths: Lengths? = none) -> Response? {
+pub fn replay(
+  frame: Frame,
+  case: Case,
+  placement: Placement?,
+  lengths: Lengths? = none,
+) -> Response? {
   respond(frame, case.loads_at(placement, frame.beam, lengths))
 }
 
@@ -101,7 +106,9 @@ pub fn study(
     response = replay(frame, case, placement) else fail Unbalanced { case_name: case.name }
     found = queries.map(query => Peak { placement, reading: response.read(query) })
     if harms is some(charted) {
-      for q in 0..scouts.size { scouts[q].look(charted, placement, response, found[q].reading.value) }
+      for q in 0..scouts.size {
+        scouts[q].look(charted, placement, response, found[q].reading.value)
+      }
     }
 
     peaks = if at == 0 {

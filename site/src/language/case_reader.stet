@@ -138,7 +138,10 @@ fn add_to(edit case: Case, statement: Statement, earlier: [Case], layout: Layout
       if line.peek() is "on" | "in" | "from" | "at" {
         first = line.at
         _ = line.rest()
-        fail line.blame(first, "A lane load goes wherever it’s worst. For a load that stays put, use “udl”.")
+        fail line.blame(
+          first,
+          "A lane load goes wherever it’s worst. For a load that stays put, use “udl”.",
+        )
       }
     }
     :point => {
@@ -182,7 +185,10 @@ fn add_sum(edit case: Case, edit line: Line, earlier: [Case]) {
     }
 
     if part.lane is some(intensity) {
-      if intensity * factor < 0.0 { fail line.blame(first, "This would make a lane load less than zero.") }
+      if intensity * factor < 0.0 {
+        fail line.blame(first, "This would make a lane load less than zero.")
+      }
+
       case.lane = (case.lane else 0.0) + intensity * factor
     }
 

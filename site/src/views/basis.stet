@@ -53,7 +53,8 @@ pub view Equilibrium(report: Report, scenario: Scenario, response: Response?) {
 
   live table = data_table.table(@rows, row => row.item, @columns, one_page)
   live loadings = report.studies.sum(study => study.audit.loadings)
-  live worst = report.studies.map(study => study.audit.imbalance).max_by(it => it.ordered_bits()) else 0.0
+  live worst =
+    report.studies.map(study => study.audit.imbalance).max_by(it => it.ordered_bits()) else 0.0
 
   <section id="balance">
     <h3>"Reactions against loads"</h3>

@@ -7,7 +7,7 @@ import ../engine/report { Report }
 import ../sheet/wording { describe, difference_in, plain, uplift_at, within }
 import ../viewing
 import ../work
-import ./tables { ExtremeButton, numbers, one_page, words }
+import ./tables { ExtremeButton, Phrases, numbers, one_page, words }
 
 data CheckRow {
   line: Int,
@@ -41,12 +41,15 @@ pub view Checks(report: Report, tolerance: F64) {
     numbers("found", "This sheet"),
     numbers("difference", "Difference"),
     words("verdict", "Verdict"),
-    words("cause", if report.has_lane() { "Case, vehicle and lane load" } else { "Case and vehicle" }),
+    words(
+      "cause",
+      if report.has_lane() { "Case, vehicle and lane load" } else { "Case and vehicle" },
+    ),
   ]
   live rows = work.comparisons.map(comparison => row_for(comparison, report))
   live table = data_table.table(@rows, row => "{row.line}", @columns, one_page)
 
-  <section id="checks">
+  <section id="checks" class.has-lane={report.has_lane()}>
     <h3>"The designer’s figures"</h3>
     if @rows.is_empty() {
       <p>"Quote one to compare it, as in “check sagging in span 1 = 1200”."</p>
@@ -66,7 +69,7 @@ pub view Checks(report: Report, tolerance: F64) {
               <VerdictIcon verdict={comparison.verdict}/>{row.verdict}
             </span>
             "cause" => <div>
-              {row.cause}
+              <Phrases text={row.cause}/>
               if comparison.uplift is some(uplift) {
                 <div class="uplift">
                   <button
@@ -75,7 +78,7 @@ pub view Checks(report: Report, tolerance: F64) {
                   >
                     {uplift_at(report.frame.beam, uplift.reading)}
                   </button>
-                  ": {describe(report, uplift.scenario)}"
+                  ": "<Phrases text={describe(report, uplift.scenario)}/>
                 </div>
               }
             </div>

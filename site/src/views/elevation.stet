@@ -1,4 +1,5 @@
-// The sketch with one loading on it, the words that name that loading, and the controls to change it.
+// The sketch with one loading on it, the words that name that loading, and the controls to change
+// it.
 import icons { Icon }
 import ../engine/beam { Beam, Mm, metres }
 import ../engine/cases { Placement }
@@ -11,6 +12,7 @@ import ../sheet/wording { describe, list_of, plain }
 import ../viewing
 import ./loads { LaneLoad, Loads, Lorry, Reactions }
 import ./sketch { Sketch }
+import ./tables { Phrases }
 
 // How far the lorry's body reaches past its axles, in pixels.
 const overhang = 16.0
@@ -48,8 +50,8 @@ pub view Elevation(report: Report, scenario: Scenario, response: Response?) {
 
   beam = report.frame.beam
 
-  <div class="elevation" id="elevation">
-    <div class="drawing" class.drivable={@route is not none} class.has-lane={@case.lane is not none}>
+  <div class="elevation" id="elevation" class.has-lane={@case.lane is not none}>
+    <div class="drawing" class.drivable={@route is not none}>
       <Sketch
         beam={beam}
         on.pointerdown={take_hold(event)}
@@ -71,20 +73,25 @@ pub view Elevation(report: Report, scenario: Scenario, response: Response?) {
     </div>
     <div class="controls">
       <p>
-        <b class="shown">{describe(report, scenario)}</b>
+        <b class="shown"><Phrases text={describe(report, scenario)}/></b>
         if @case.vehicle is some(vehicle) {
           <small class="axles">
             "{vehicle.name}: {vehicle.axles.map(axle => plain(axle.weight)).join(" + ")} kN"
           </small>
         }
       </p>
+      if scenario.lengths is some(lengths) {
+        <LengthsField
+          beam={beam}
+          case={@case.name}
+          placement={scenario.placement}
+          lengths={lengths}
+        />
+      }
       if @route is some(route) and scenario.placement is some(placement) {
         <Controls case={@case.name} route={route} placement={placement} lengths={scenario.lengths}/>
       }
     </div>
-    if scenario.lengths is some(lengths) {
-      <LengthsField beam={beam} case={@case.name} placement={scenario.placement} lengths={lengths}/>
-    }
   </div>
 }
 
@@ -106,7 +113,11 @@ view Controls(case: Str, route: Route, placement: Placement, lengths: Lengths?) 
   <button
     class="small drive"
     on.click={
-      if viewing.drive.running { viewing.stop_driving() } else { viewing.drive(case, route, lengths) }
+      if viewing.drive.running {
+        viewing.stop_driving()
+      } else {
+        viewing.drive(case, route, lengths)
+      }
     }
   >
     if viewing.drive.running {
@@ -140,19 +151,17 @@ view LengthsField(beam: Beam, case: Str, placement: Placement?, lengths: Lengths
     viewing.place(case, placement, wanted)
   }
 
-  <div class="controls lengths">
-    <label>
-      "Lane on"
-      <input
-        placeholder="No lane load. Type lengths, as in 2 to 5, 8 to 10"
-        autocomplete="off"
-        aria-invalid={@refusal is not none}
-        aria-describedby="refusal"
-        value={@refusal?.typed else list_of(lengths)}
-        on.focus={viewing.stop_driving()}
-        on.change={enter(value)}
-      />
-    </label>
-    if @refusal is some(refusal) { <p id="refusal" role="alert">{refusal.reason}</p> }
-  </div>
+  <label class="lengths">
+    "Lane on"
+    <input
+      placeholder="None. Type lengths, as in 2 to 5, 8 to 10"
+      autocomplete="off"
+      aria-invalid={@refusal is not none}
+      aria-describedby="refusal"
+      value={@refusal?.typed else list_of(lengths)}
+      on.focus={viewing.stop_driving()}
+      on.change={enter(value)}
+    />
+  </label>
+  if @refusal is some(refusal) { <p id="refusal" role="alert">{refusal.reason}</p> }
 }

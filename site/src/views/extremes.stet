@@ -5,7 +5,7 @@ import ../engine/report { Report, Scope }
 import ../sheet/schedule { Entry, schedule }
 import ../sheet/wording { distance, lane_in, position_in, scope_name }
 import ../viewing
-import ./tables { ExtremeButton, numbers, one_page, words }
+import ./tables { ExtremeButton, Phrases, numbers, one_page, words }
 
 data ExtremeRow {
   index: Int,
@@ -35,7 +35,12 @@ fn row_for(index: Size, entry: Entry, report: Report) -> ExtremeRow {
 }
 
 pub view Extremes(report: Report, scope: Scope) {
-  live lane_column: List<data_table.Column> = if report.has_lane() { [words("lane", "Lane load")] } else { [] }
+  live lane_column: List<data_table.Column> = if report.has_lane() {
+    [words("lane", "Lane load")]
+  } else {
+    []
+  }
+
   live columns = [
     data_table.column("place", "Where", sortable: false, filter: true),
     data_table.column("name", "Extreme", sortable: false, filter: true),
@@ -55,7 +60,7 @@ pub view Extremes(report: Report, scope: Scope) {
     on.query: @query = value,
   )
 
-  <section id="extremes">
+  <section id="extremes" class.has-lane={report.has_lane()}>
     <header>
       <h3>"Extremes of {scope_name(report, scope)}"</h3>
       <data_table.Filter table={@table} field="place"/>
@@ -69,6 +74,7 @@ pub view Extremes(report: Report, scope: Scope) {
             extreme={entry.extreme}
             on.click={viewing.show_peak(entry.extreme.query)}
           />
+          "lane" => <Phrases text={row.lane}/>
           else => "{@table.cell_text(row, field)}"
         }
       }

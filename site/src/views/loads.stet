@@ -1,4 +1,5 @@
-// What's drawn on the sketch for one loading: its loads, its lane load, its vehicle and the reactions.
+// What's drawn on the sketch for one loading: its loads, its lane load, its vehicle and the
+// reactions.
 import ../engine/balance { Reaction }
 import ../engine/beam { Beam }
 import ../engine/cases { Placement, Vehicle }
@@ -79,7 +80,13 @@ pub view LaneLoad(beam: Beam, intensity: F64, lengths: Lengths) {
   is_on_right = first.from > beam.length() / 2
 
   <g class="lane">
-    <pattern id="lane-down" y={lane_top} width="10" height={lane_height} patternUnits="userSpaceOnUse">
+    <pattern
+      id="lane-down"
+      y={lane_top}
+      width="10"
+      height={lane_height}
+      patternUnits="userSpaceOnUse"
+    >
       <path d="M5 0 V{lane_height} m-2.5 -4 l2.5 4 l2.5 -4"/>
     </pattern>
     for part in lengths.parts key part.from {

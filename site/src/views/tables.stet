@@ -21,3 +21,14 @@ pub view ExtremeButton(extreme: Extreme, ...button) {
     {with_unit(extreme.query.effect, extreme.reading.value)}
   </button>
 }
+
+// Words that may have a long list of lengths in them. On a sheet with a lane load, lines break at
+// their commas, so that a length is never split.
+pub view Phrases(text: Str) {
+  phrases = text.split_text(", ").list()
+
+  for i, phrase in phrases key i {
+    if i > 0 { " " }
+    <span class="phrase">"{phrase}{if i < phrases.size - 1 { "," } else { "" }}"</span>
+  }
+}

@@ -7,7 +7,7 @@ stiffness E 34 I 0.21
 case Dead
   udl 32
 
-# This stands only where it makes each figure worse
+# It goes only where it does harm
 case Lane
   lane 27
 
@@ -18,7 +18,7 @@ vehicle TS
 case LM1 = TS + Lane
 case ULS = 1.35 Dead + 1.35 LM1
 
-# The designer loaded every span for the first of these
+# The first has every span loaded
 check sagging in span 1 = 4314
 check sagging in span 2 = 6337
 check hogging at B = 6226
