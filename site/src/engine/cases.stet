@@ -1,6 +1,6 @@
 // Load cases, the vehicles that cross in them, and the positions that a crossing tries.
 import ./beam { Beam, Mm }
-import ./lengths { Lengths }
+import ./lengths { Lengths, nowhere }
 import ./loads { Load }
 import ./names { are_same_name }
 
@@ -69,6 +69,11 @@ pub spec fn Case.is_loaded(self) -> Bool {
 
 pub spec fn are_loaded(cases: [Case]) -> Bool {
   every case in cases { case.is_loaded() }
+}
+
+// The lengths that leave off its lane load, if it has one.
+pub fn Case.no_lengths(self) -> Lengths? {
+  if @lane is none { none } else { nowhere }
 }
 
 // An axle that's off the beam doesn't load it.

@@ -50,8 +50,11 @@ pub fn Influence.lengths(self, sense: Sense, beam: Beam) -> Lengths {
 }
 
 // The worst lengths for a query at its section x. Each sign has its own, and so may each side of x.
-// As in `Response.read`, a length of the beam reads only its own side of its ends.
+// As in `Response.read`, a length of the beam reads only its own side of its ends. The shortest
+// come first.
 pub fn worst_lengths(frame: Frame, query: Query, x: Mm) -> List<Lengths> {
+  claim every lengths in result { lengths.fit(frame.beam.length()) }
+
   seen = if query.over.length() == 0 { frame.beam.whole() } else { query.over }
   var found = List<Lengths>()
   for reads_left in [true, false] {
@@ -63,7 +66,7 @@ pub fn worst_lengths(frame: Frame, query: Query, x: Mm) -> List<Lengths> {
     }
   }
 
-  found
+  found.sorted_by(lengths => lengths.total())
 }
 
 // Movements are in metres, so this makes a line's heights mm for each kN, or kN for each kN.

@@ -58,7 +58,7 @@ spec fn answers(
     reproduces(frame, case, queries[q], peaks[q])
       and is_settled(frame, case, queries[q], peaks[q])
       and every placement in placements {
-        is_no_worse(frame, case, placement, queries[q], peaks[q])
+        is_no_worse(frame, case, placement, case.no_lengths(), queries[q], peaks[q])
       }
   }
 }
@@ -171,6 +171,7 @@ pub spec fn Scope.is_among(self, cases: [Case]) -> Bool {
 // Returns none if the query wasn't asked, or there's no case in the scope. In a tie, the earlier
 // case is named.
 pub fn Report.extreme(self, query: Query, scope: Scope) -> Extreme? {
+  claim never panics
   claim (result is not none)
     == (@queries.has(query) and any c in 0..@cases.size { @covers(scope, c) })
 
@@ -202,7 +203,8 @@ pub fn Report.extreme(self, query: Query, scope: Scope) -> Extreme? {
     every c in 0..@cases.size {
       not @covers(scope, c)
         or every placement in placements_for(@frame.beam, @cases[c], @step, @queries) {
-          @replay(Scenario { case: c, placement }) is some(response)
+          @replay(Scenario { case: c, placement, lengths: @cases[c].no_lengths() })
+              is some(response)
             and severity(query.sense, response.read(query).value)
               <= severity(query.sense, extreme.reading.value)
         }

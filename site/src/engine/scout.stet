@@ -1,21 +1,21 @@
 // Watches a crossing for the position and the section that a lane load would make worst. These are
 // only leads, which `settle` then solves in full, so nothing here is ever shown.
 import ./beam { Mm, Stretch }
-import ./cases { Placement }
 import ./harms { Cell, Harms }
 import ./parabola { Parabola }
 import ./piece { Curve, Piece }
 import ./response { Query, Response, Sense }
 
-// A later lead has to score more than `to_beat` to take its place.
-pub data Lead { placement: Placement?, x: Mm, to_beat: F64 }
+// `position` counts along the crossing. A later lead has to score more than `to_beat` to take its
+// place.
+pub data Lead { position: Size, x: Mm, to_beat: F64 }
 
 // One sign of a query. Its cells are those from `first` up to `end`, and `most` is their most.
 data Watch { sense: Sense, first: Size, end: Size, most: F64 }
 
 pub type Scout { query: Query, intensity: F64, watches: List<Watch>, pub readonly lead: Lead }
 
-pub fn Scout.new(harms: Harms, query: Query, intensity: F64, placement: Placement?) -> Scout {
+pub fn Scout.new(harms: Harms, query: Query, intensity: F64) -> Scout {
   watches = query.sense.signs().map(sense => {
     cells = harms.cells(query.effect, sense)
     first = cells.partition_point(cell => cell.curve.over.to < query.over.from)
@@ -25,13 +25,13 @@ pub fn Scout.new(harms: Harms, query: Query, intensity: F64, placement: Placemen
     Watch { sense, first, end, most }
   })
 
-  lead = Lead { placement, x: query.over.from, to_beat: -F64.infinity() }
+  lead = Lead { position: 0, x: query.over.from, to_beat: -F64.infinity() }
   Scout { query, intensity, watches, lead }
 }
 
 // `response` has no lane load, and `peak` is its own answer to the query. No section of it scores
 // more than that, which rules out most of them at a glance.
-pub fn Scout.look(edit self, harms: Harms, placement: Placement?, response: Response, peak: F64) {
+pub fn Scout.look(edit self, harms: Harms, position: Size, response: Response, peak: F64) {
   ceiling = @query.sense.score(peak)
   for w in 0..@watches.size {
     watch = copy @watches[w]
@@ -43,14 +43,14 @@ pub fn Scout.look(edit self, harms: Harms, placement: Placement?, response: Resp
       if ceiling + @intensity * cell.most <= @lead.to_beat { continue }
       curve = @query.effect.curve else {
         reaction = response.balance.reactions[i]
-        @offer(placement, reaction.x, watch.sense.score(reaction.force), cell.most)
+        @offer(position, reaction.x, watch.sense.score(reaction.force), cell.most)
         continue
       }
 
       while response.pieces[first_piece].over.to < cell.curve.over.from { first_piece += 1 }
       for piece in response.pieces[first_piece..] {
         if piece.over.from > cell.curve.over.to { break }
-        @look_along(placement, piece, curve, watch.sense, cell)
+        @look_along(position, piece, curve, watch.sense, cell)
       }
     }
   }
@@ -58,7 +58,7 @@ pub fn Scout.look(edit self, harms: Harms, placement: Placement?, response: Resp
 
 fn Scout.look_along(
   edit self,
-  placement: Placement?,
+  position: Size,
   piece: Piece,
   curve: Curve,
   sense: Sense,
@@ -78,7 +78,7 @@ fn Scout.look_along(
     @total(piece, curve, sense, cell, over.middle()),
     @total(piece, curve, sense, cell, over.to),
   ).summit()
-  @offer(placement, x, sense.score(piece.value(curve, x)), cell.curve.at(x))
+  @offer(position, x, sense.score(piece.value(curve, x)), cell.curve.at(x))
 }
 
 fn Scout.total(self, piece: Piece, curve: Curve, sense: Sense, cell: Cell, x: Mm) -> F64 {
@@ -89,9 +89,9 @@ fn Scout.total(self, piece: Piece, curve: Curve, sense: Sense, cell: Cell, x: Mm
 // the chart can tell. So the first of two mirror images is kept.
 const tie = 1e-6
 
-fn Scout.offer(edit self, placement: Placement?, x: Mm, without_lane: F64, harm: F64) {
+fn Scout.offer(edit self, position: Size, x: Mm, without_lane: F64, harm: F64) {
   score = without_lane + @intensity * harm
   if score > @lead.to_beat {
-    @lead = Lead { placement, x, to_beat: score + tie * (1.0 + @intensity * harm.abs()) }
+    @lead = Lead { position, x, to_beat: score + tie * (1.0 + @intensity * harm.abs()) }
   }
 }

@@ -6,8 +6,7 @@ import ./frame { Frame }
 import ./influence { worst_lengths }
 import ./lengths { Lengths, nowhere }
 import ./response { Query }
-import ./scout { Lead }
-import ./study { Audit, Peak, Unbalanced, replay, reproduces, severity }
+import ./study { Audit, Peak, Unbalanced, is_no_worse, replay, reproduces, severity }
 
 // A peak has lengths just if its case has a lane load. Then they're on the beam, and the lengths
 // that the influence lines give for its section make it no worse.
@@ -20,26 +19,26 @@ pub spec fn is_settled(frame: Frame, case: Case, query: Query, peak: Peak) -> Bo
 
 spec fn bears_each(frame: Frame, case: Case, query: Query, peak: Peak, x: Mm) -> Bool {
   every lengths in worst_lengths(frame, query, x) {
-    replay(frame, case, peak.placement, lengths) is some(response)
-      and severity(query.sense, response.read(query).value) <= rank(query, peak)
+    is_no_worse(frame, case, peak.placement, lengths, query, peak)
   }
 }
 
 fn rank(query: Query, peak: Peak) -> Int { severity(query.sense, peak.reading.value) }
 
-// `bare` is the worst peak with no lane load.
+// `bare` is the worst peak with no lane load, and the placement and x are the lead.
 pub fn settle(
   frame: Frame,
   case: Case,
   query: Query,
   bare: Peak,
-  lead: Lead,
+  placement: Placement?,
+  x: Mm,
   edit audit: Audit,
 ) -> Peak fails Unbalanced {
   proved require case.lane is not none
-    and bare.lengths is none
+    and bare.lengths == nowhere
     and reproduces(frame, case, query, bare)
-  proved require (lead.placement is none) == (case.vehicle is none)
+  proved require (placement is none) == (case.vehicle is none)
 
   claim if succeeds {
     reproduces(frame, case, query, result)
@@ -47,15 +46,17 @@ pub fn settle(
       and rank(query, result) >= rank(query, bare)
   }
 
-  var peak = Peak { ..bare, lengths: nowhere }
-  if case.lane == 0.0 { return peak }
-  led = worst_for(frame, case, query, lead.placement, lead.x, edit audit)
-  if rank(query, led) > rank(query, peak) { peak = led }
+  if case.lane == 0.0 { return bare }
+  led = worst_for(frame, case, query, placement, x, edit audit)
+  var peak = if rank(query, led) > rank(query, bare) { led } else { bare }
 
   // New lengths can move the peak, which then has new lengths. Each round finds a worse peak, or
   // one that ties and has lengths that haven't been tried, so this ends.
   var tried: List<Lengths?> = [peak.lengths]
   loop {
+    invariant reproduces(frame, case, query, peak) and rank(query, peak) >= rank(query, bare)
+    invariant peak.lengths is some(named) and named.fit(frame.beam.length())
+
     next = worst_for(frame, case, query, peak.placement, peak.reading.x, edit audit)
     (was, now) = (rank(query, peak), rank(query, next))
     if now < was or (now == was and tried.has(next.lengths)) { return peak }
@@ -64,8 +65,8 @@ pub fn settle(
   }
 }
 
-// Solves the lengths that are worst at x. In a tie the shorter are kept, since what the others have
-// besides makes no difference.
+// Solves the lengths that are worst at x. In a tie the first are kept, which are the shorter, since
+// what the others have besides makes no difference.
 fn worst_for(
   frame: Frame,
   case: Case,
@@ -74,8 +75,28 @@ fn worst_for(
   x: Mm,
   edit audit: Audit,
 ) -> Peak fails Unbalanced {
+  proved require (placement is none) == (case.vehicle is none)
+
+  claim if succeeds {
+    result.placement == placement
+      and reproduces(frame, case, query, result)
+      and result.lengths is some(named)
+      and named.fit(frame.beam.length())
+      and bears_each(frame, case, query, result, x)
+  }
+
   var worst: Peak? = none
-  for lengths in worst_lengths(frame, query, x).sorted_by(it => it.total()) {
+  choices = worst_lengths(frame, query, x)
+  for at, lengths in choices {
+    invariant match worst {
+      none => at == 0
+      some(kept) => kept.placement == placement
+        and reproduces(frame, case, query, kept)
+        and kept.lengths is some(named)
+        and named.fit(frame.beam.length())
+        and every it in choices[..at] { is_no_worse(frame, case, placement, it, query, kept) }
+    }
+
     response = replay(frame, case, placement, lengths) else fail Unbalanced { case_name: case.name }
     audit.note(response)
     found = Peak { placement, lengths, reading: response.read(query) }

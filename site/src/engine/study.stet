@@ -8,7 +8,7 @@ import ./response { Query, Reading, Response, Sense, respond }
 import ./scout { Scout }
 import ./settle { is_settled, settle }
 
-pub data Peak { placement: Placement?, lengths: Lengths? = none, reading: Reading }
+pub data Peak { placement: Placement?, lengths: Lengths?, reading: Reading }
 
 // How many loadings have been solved, and the most, in kN, that any one's forces were out.
 pub data Audit { loadings: Int = 0, imbalance: F64 = 0.0 }
@@ -24,12 +24,7 @@ pub data Study { peaks: List<Peak>, envelope: Envelope, audit: Audit }
 // Rounding spoiled the answer for this case.
 pub data Unbalanced { case_name: Text }
 
-pub fn replay(
-  frame: Frame,
-  case: Case,
-  placement: Placement?,
-  lengths: Lengths? = none,
-) -> Response? {
+pub fn replay(frame: Frame, case: Case, placement: Placement?, lengths: Lengths?) -> Response? {
   respond(frame, case.loads_at(placement, frame.beam, lengths))
 }
 
@@ -52,10 +47,11 @@ pub spec fn is_no_worse(
   frame: Frame,
   case: Case,
   placement: Placement?,
+  lengths: Lengths?,
   query: Query,
   peak: Peak,
 ) -> Bool {
-  replay(frame, case, placement) is some(response)
+  replay(frame, case, placement, lengths) is some(response)
     and severity(query.sense, response.read(query).value)
       <= severity(query.sense, peak.reading.value)
 }
@@ -72,9 +68,14 @@ pub fn study(
   proved require placements.size > 0
   proved require every placement in placements { (placement is none) == (case.vehicle is none) }
 
-  claim if any placement in placements { replay(frame, case, placement) is none } { fails }
+  claim if any placement in placements {
+    replay(frame, case, placement, case.no_lengths()) is none
+  } {
+    fails
+  }
+
   claim if fails and case.lane is none {
-    any placement in placements { replay(frame, case, placement) is none }
+    any placement in placements { replay(frame, case, placement, case.no_lengths()) is none }
   }
 
   claim if succeeds {
@@ -82,7 +83,7 @@ pub fn study(
       reproduces(frame, case, queries[q], result.peaks[q])
         and is_settled(frame, case, queries[q], result.peaks[q])
         and every placement in placements {
-          is_no_worse(frame, case, placement, queries[q], result.peaks[q])
+          is_no_worse(frame, case, placement, case.no_lengths(), queries[q], result.peaks[q])
         }
     }
   }
@@ -90,24 +91,27 @@ pub fn study(
   var scouts = List<Scout>()
   if case.lane is some(intensity) {
     charted = harms else fail Unbalanced { case_name: case.name }
-    scouts = queries.map(query => Scout(charted, query, intensity, placements[0]))
+    scouts = queries.map(query => Scout(charted, query, intensity))
   }
 
+  // The vehicle crosses with any lane load left off, and the scouts allow for it.
+  lengths = case.no_lengths()
   var peaks = List<Peak>(), envelope = Envelope.empty(stations.size), audit = Audit {}
   for at, placement in placements {
     invariant peaks.size == if at == 0 { 0 } else { queries.size }
+    invariant every peak in peaks { peak.lengths == lengths }
     invariant every q in 0..peaks.size { reproduces(frame, case, queries[q], peaks[q]) }
     invariant every q in 0..peaks.size {
       every p in 0..at {
-        is_no_worse(frame, case, placements[p], queries[q], peaks[q])
+        is_no_worse(frame, case, placements[p], case.no_lengths(), queries[q], peaks[q])
       }
     }
 
-    response = replay(frame, case, placement) else fail Unbalanced { case_name: case.name }
-    found = queries.map(query => Peak { placement, reading: response.read(query) })
+    response = replay(frame, case, placement, lengths) else fail Unbalanced { case_name: case.name }
+    found = queries.map(query => Peak { placement, lengths, reading: response.read(query) })
     if harms is some(charted) {
       for q in 0..scouts.size {
-        scouts[q].look(charted, placement, response, found[q].reading.value)
+        scouts[q].look(charted, at, response, found[q].reading.value)
       }
     }
 
@@ -123,9 +127,22 @@ pub fn study(
 
   if case.lane is some(intensity) and harms is some(charted) {
     envelope.add(charted.envelope, intensity)
-    for q, scout in scouts {
-      peaks[q] = settle(frame, case, queries[q], peaks[q], scout.lead, edit audit)
+    var settled = List<Peak>()
+    for q, bare in peaks {
+      invariant settled.size == q and every done in 0..q {
+        reproduces(frame, case, queries[done], settled[done])
+          and is_settled(frame, case, queries[done], settled[done])
+          and severity(queries[done].sense, settled[done].reading.value)
+            >= severity(queries[done].sense, peaks[done].reading.value)
+      }
+
+      lead = scouts[q].lead
+      settled.push(
+        settle(frame, case, queries[q], bare, placements[lead.position], lead.x, edit audit)
+      )
     }
+
+    peaks = settled
   }
 
   Study { peaks, envelope, audit }
