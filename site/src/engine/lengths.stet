@@ -22,8 +22,20 @@ pub fn Lengths.of(parts: [Stretch], beam_length: Mm) -> Lengths fails Misfit {
 
   claim if succeeds { result.fit(beam_length) }
 
+  // Nothing is loaded that wasn't asked for, and nothing is dropped.
+  claim if succeeds {
+    every x: Int { take_in(result.parts, x) == take_in(parts, x) }
+  }
+
+  // Lengths that the sheet names are never refused.
+  claim if are_apart(parts) and parts.all(part => part.to <= beam_length) { succeeds }
+
   var joined = List<Stretch>()
-  for part in parts.sorted_by(it => it.from) {
+  in_order = parts.sorted_by(it => it.from)
+  for at, part in in_order {
+    invariant every x: Int { take_in(joined, x) == take_in(in_order[..at], x) }
+    invariant if at == 0 { joined.is_empty() } else { joined.last()?.to == in_order[at - 1].to }
+
     if part.from < 0 or part.to > beam_length { fail Misfit.off_the_beam(part) }
     match joined.last() {
       some(last) if part.from < last.to => fail Misfit.overlap(last, part)
@@ -33,6 +45,11 @@ pub fn Lengths.of(parts: [Stretch], beam_length: Mm) -> Lengths fails Misfit {
   }
 
   Lengths { parts: joined }
+}
+
+// Whether one of them has the millimetre that starts at x.
+spec fn take_in(parts: [Stretch], x: Int) -> Bool {
+  any part in parts { part.from <= x < part.to }
 }
 
 pub fn Lengths.fit(self, beam_length: Mm) -> Bool { @parts.all(part => part.to <= beam_length) }

@@ -129,6 +129,17 @@ pub proof fn a_named_position_can_be_typed_in(
   metres_lose_nothing(placement.front)
 }
 
+// So does entering the lengths that it names, with any vehicle where it says.
+pub proof fn named_lengths_can_be_typed_in(report: Report, named: Scenario, lengths: Lengths) {
+  require named.case < report.cases.size, report.cases[named.case].lane is not none
+  require (named.placement is none) == (report.cases[named.case].vehicle is none)
+  require named.lengths == lengths, lengths.fit(report.frame.beam.length())
+
+  spec name = report.cases[named.case].name
+  claim Choice { case: name, focus: :placed(name, named.placement, lengths) }.scenario(report)
+    == named
+}
+
 proof fn metres_lose_nothing(x: Mm) {
   require -1_000_000_000 <= x <= 1_000_000_000
   claim millimetres(metres(x)) == x
