@@ -1,10 +1,11 @@
 // Takes the words that the sheet prints for each extreme, as a checker would, and tries them.
 import random
-import ../engine/beam { Beam, Joint, Mm }
+import ../engine/beam { Beam, Joint, Mm, Stretch }
 import ../engine/cases { Heading }
 import ../engine/loads { Load }
 import ../engine/macaulay { model_of }
 import ../engine/samples { any_beam, spread }
+import ../language/lengths_reader { read_lengths }
 import ../language/script { read_script }
 import ./choice { Choice }
 import ./driving { Route }
@@ -13,7 +14,7 @@ import ./worked { Worked }
 
 // What's typed, kept as numbers too, so that the answers don't depend on the reader. Each axle is a
 // weight and its distance behind the front.
-data Typed { beam: Beam, udl: F64, point: (Mm, F64), axles: List<(F64, Mm)> }
+data Typed { beam: Beam, udl: F64, point: (Mm, F64), axles: List<(F64, Mm)>, lane: F64? = none }
 
 fn any_typed(edit rng: random.Rng) -> Typed {
   var beam = any_beam(edit rng)
@@ -31,6 +32,13 @@ fn any_typed(edit rng: random.Rng) -> Typed {
 
   point = (rng.below(beam.length() + 1), F64(rng.below(120) - 20))
   Typed { beam, udl: F64(rng.below(30)), point, axles }
+}
+
+// The same sheet, without a lane load and then with one.
+fn any_sheets(seed: u32) -> List<Typed> {
+  var rng = random.new(seed)
+  typed = any_typed(edit rng)
+  [typed, Typed { ..typed, lane: F64(rng.below(40)) }]
 }
 
 fn written(x: Mm) -> Text { "{x / 1000}.{(x % 1000).zero_pad(3)}" }
@@ -57,6 +65,7 @@ fn Typed.statements(self) -> Text {
   }
 
   lines.push("case ULS = 1.35 Dead load + 1.5 Lorry")
+  if @lane is some(intensity) { lines.push("lane {intensity}") }
   for i, stiffness in @beam.stiffness {
     (from, to) = (written(@beam.joints[i].x), written(@beam.joints[i + 1].x))
     lines.push("stiffness {stiffness} from {from} to {to}")
@@ -66,7 +75,7 @@ fn Typed.statements(self) -> Text {
   lines.join("\n")
 }
 
-fn Typed.loads(self, case: Str, front: Mm?, heading: Heading) -> List<Load> {
+fn Typed.loads(self, case: Str, front: Mm?, heading: Heading, lane: Str?) -> List<Load> {
   (dead, moving) = match case {
     "Dead load" => (1.0, 0.0)
     "Lorry" => (0.0, 1.0)
@@ -78,6 +87,14 @@ fn Typed.loads(self, case: Str, front: Mm?, heading: Heading) -> List<Load> {
     spread(0, @beam.length(), @udl * dead),
     :point(@point.0, @point.1 * dead),
   ]
+  if lane?.strip_prefix("lane on ")?.strip_suffix(" m") is some(list) {
+    for range in list.split_text(", ") {
+      [from, "to", to] = range.words().list() else panic("can't read {range}")
+      over = Stretch { from: in_millimetres(pasted(from)), to: in_millimetres(pasted(to)) }
+      loads.push(:spread(over, @lane else panic("no lane load was typed")))
+    }
+  }
+
   at = front else return loads
   for (weight, behind) in @axles {
     x = if heading is :right { at - behind } else { at + behind }
@@ -95,13 +112,18 @@ fn pasted(number: Str) -> F64 {
 
 fn in_millimetres(metres: F64) -> Mm { (metres * 1000.0).round().to_int_clamped() }
 
-// Reads "Lorry, front at 8.5 m, going right" as a case, a number of metres and a heading.
-fn read_back(words: Str) -> (Text, F64?, Heading) {
-  (case, some(position)) = words.cut_text(", ") else panic("{words} has no position")
-  if position is "no vehicle" | "off the beam" { return (case, none, :right) }
+// Reads "ULS, front at 8.5 m, going right, no lane load" as a case, a number of metres, a heading
+// and any words about a lane load.
+fn read_back(words: Str) -> (Text, F64?, Heading, Text?) {
+  (case, some(rest)) = words.cut_text(", ") else panic("{words} has no position")
+  lane_at = rest.bytes.find_bytes(", lane on ")
+    else (rest.bytes.find_bytes(", no lane load") else rest.size)
+  position = rest[..lane_at]
+  lane: Text? = if lane_at < rest.size { rest[lane_at + 2..] } else { none }
+  if position is "no vehicle" | "off the beam" { return (case, none, :right, lane) }
   ["front", "at", front, "m,", "going", way] =
     position.words().list() else panic("can't read {words}")
-  (case, pasted(front), Heading.from_name(way) else panic("{way} isn't a heading"))
+  (case, pasted(front), Heading.from_name(way) else panic("{way} isn't a heading"), lane)
 }
 
 fn solved(statements: Str) -> Report {
@@ -112,42 +134,48 @@ fn solved(statements: Str) -> Report {
 
 const scopes: List<Scope> = [:all, :only(0), :only(1), :only(2)]
 
-test "any extreme's printed case and position, typed in again, give its printed value" (seed: u32) {
-  set_time_limit(120s)
-  var rng = random.new(seed)
-  report = solved(any_typed(edit rng).statements())
-  for entry in scopes.flat_map(scope => schedule(report, scope)) {
-    (query, reading) = (entry.extreme.query, entry.extreme.reading)
-    (name, front, heading) = read_back(describe(report, entry.extreme.scenario))
-    var choice = Choice { case: name }
-    case = report.cases.first_where(it => it.name == name) else panic("{name} has no tab")
-    if case.vehicle is some(vehicle) {
-      route = Route(report.frame.beam, vehicle, heading)
-      choice.focus = :placed(name, route.typed(front else 99_999.0), none)
-    }
-
-    scenario = choice.scenario(report) else panic("there's a loading to show")
-    response = report.replay(scenario) else panic("it balances")
-    expect response.read(query) == reading
-  }
-}
-
-test "any extreme's printed case, position and section give its printed value by Macaulay's method" (
+test "any extreme's printed case, position and lengths, typed in again, give its printed value" (
   seed: u32,
 ) {
   set_time_limit(120s)
-  var rng = random.new(seed)
-  typed = any_typed(edit rng)
-  report = solved(typed.statements())
-  for entry in scopes.flat_map(scope => schedule(report, scope)) {
-    (query, reading) = (entry.extreme.query, entry.extreme.reading)
-    (case, front, heading) = read_back(describe(report, entry.extreme.scenario))
-    model = model_of(typed.beam, typed.loads(case, front.map(it => in_millimetres(it)), heading))
-    x = in_millimetres(pasted(distance(reading.x).replace(" m", "")))
-    printed = pasted(figure(query.effect, reading.value).replace("−", "-"))
-    rounding = if query.effect is :deflection { 0.005 } else { 0.05 }
-    expect model.values_at(query.effect, x, query.over)
-      .any(value => (value - printed).abs() <= rounding + 1e-3 + 1e-7 * value.abs())
+  for typed in any_sheets(seed) {
+    report = solved(typed.statements())
+    for entry in scopes.flat_map(scope => schedule(report, scope)) {
+      (query, reading) = (entry.extreme.query, entry.extreme.reading)
+      (name, front, heading, lane) = read_back(describe(report, entry.extreme.scenario))
+      var choice = Choice { case: name }
+      case = report.cases.first_where(it => it.name == name) else panic("{name} has no tab")
+      expect (lane is none) == (case.lane is none)
+      if case.vehicle is some(vehicle) {
+        route = Route(report.frame.beam, vehicle, heading)
+        lengths = lane.map(words => read_lengths(words, report.frame.beam))
+        choice.focus = :placed(name, route.typed(front else 99_999.0), lengths)
+      }
+
+      scenario = choice.scenario(report) else panic("there's a loading to show")
+      response = report.replay(scenario) else panic("it balances")
+      expect response.read(query) == reading
+    }
+  }
+}
+
+test "any extreme's printed loading and section give its printed value by Macaulay's method" (
+  seed: u32,
+) {
+  set_time_limit(120s)
+  for typed in any_sheets(seed) {
+    report = solved(typed.statements())
+    for entry in scopes.flat_map(scope => schedule(report, scope)) {
+      (query, reading) = (entry.extreme.query, entry.extreme.reading)
+      (case, front, heading, lane) = read_back(describe(report, entry.extreme.scenario))
+      model =
+        model_of(typed.beam, typed.loads(case, front.map(it => in_millimetres(it)), heading, lane))
+      x = in_millimetres(pasted(distance(reading.x).replace(" m", "")))
+      printed = pasted(figure(query.effect, reading.value).replace("−", "-"))
+      rounding = if query.effect is :deflection { 0.005 } else { 0.05 }
+      expect model.values_at(query.effect, x, query.over)
+        .any(value => (value - printed).abs() <= rounding + 1e-3 + 1e-7 * value.abs())
+    }
   }
 }
 
