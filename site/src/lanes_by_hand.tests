@@ -132,3 +132,8 @@ test "typed lengths go to another tab that has a lane load, and last until the b
   retype(tab, with_axle.replace("spans 20 20", "spans 20 19"))
   expect shown(tab) == "SLS, no vehicle, lane on 0 to 20 m"
 }
+
+test "random clicks and typing break nothing on a sheet with a lane load" {
+  set_time_limit(120s)
+  open_with(with_axle).run_random_steps(40)
+}
