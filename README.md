@@ -1,6 +1,6 @@
 # Bridge Beam Check Sheet
 
-A quick second opinion on a bridge designer's figures. Type a continuous beam, its loads and a vehicle, and the page draws a calculation sheet: a sketch, diagrams of shear, bending and deflection, and the worst position of the vehicle for each. It all runs in the browser.
+A quick second opinion on a bridge designer's figures. Type a continuous beam, its loads and a vehicle, and the page draws a calculation sheet: a sketch, diagrams of shear, bending and deflection, and the worst position of the vehicle, and of any lane load, for each. It all runs in the browser.
 
 ```
 spans 18 26 18
@@ -20,9 +20,10 @@ check hogging at B under ULS = 3650
 ```
 
 - A `check` line gets its percentage difference in the margin, and a verdict on the sheet.
-- Click a peak, a difference or a figure in a table to put the vehicle where it caused it.
-- Drag the vehicle, type its position, turn it round or drive it across. Point at a diagram, or type a section, to read it.
-- **How to write it** lists every statement, including hinges, springs and settlement. There are five examples, and a sheet can be downloaded, opened or printed.
+- A `lane` line is a uniform load that stands only where it makes each figure worse.
+- Click a peak, a difference or a figure in a table to put the vehicle and the lane load where they caused it.
+- Drag the vehicle, type its position, turn it round or drive it across, or type the lane load's lengths. Point at a diagram, or type a section, to read it.
+- **How to write it** lists every statement, including hinges, springs and settlement. There are six examples, and a sheet can be downloaded, opened or printed.
 
 It's written in Stet, whose pages are experimental. It has been tried only in Chromium.
 
@@ -37,36 +38,42 @@ The proofs are about calls that return. None of them says that the page can't pa
 
 **Support reactions balance the applied loads.** Forces have to agree to within 0.001 kN plus a millionth of the total load, and moments to within that times the beam's length. The sheet states this, and shows the sums.
 - This is checked on every call of the solver. It's proved that no reactions get out without passing, and that the sums which the sheet is given are the ones that passed.
-- It's proved that the loads in that check are the case's own and each axle that's on the beam, once each and at its place. It's also proved that there's one reaction for each support and no others, and that only a fixed support has a moment.
-- If any position in a crossing fails, the sheet says so and has no results. That happens when stiffnesses differ by many orders of magnitude. Reactions can balance when a deflection is wrong, so a beam is also refused if rounding would leave fewer than about four true digits. That's only tested.
+- It's proved that the loads in that check are the case's own, each axle that's on the beam, and any lane load on just the loading's lengths, once each and at its place. Those lengths are proved never to overlap. It's also proved that there's one reaction for each support and no others, and that only a fixed support has a moment.
+- If any position in a crossing fails, or any set of lengths that's tried, the sheet says so and has no results. That happens when stiffnesses differ by many orders of magnitude. Reactions can balance when a deflection is wrong, so a beam is also refused if rounding would leave fewer than about four true digits. That's only tested.
 - That ordinary beams do pass is only tested. So are the force and moment of each load and reaction, and the factors in a combination.
 
 **A beam that isn't adequately supported gets an explanation and no results.**
 - It's proved that a beam which is passed as supported can't move up or down without bending a member or straining a support, and has a pin, a spring or a fixed support to hold it lengthways. It's also proved that any other beam gets a reason in place of results.
 - It's proved that a beam is refused for sliding only if it has nothing but rollers. That it's refused as a mechanism only when it really can move is tested, against a matrix's rank for 1,944 arrangements of supports and hinges. The explanation's words and picture are tested too.
 
-**Each reported extreme names exactly one load case and vehicle position that reproduces it.**
-- It's proved that an extreme names one case, with a position just if that case has a vehicle, and that solving them afresh gives the identical value at the identical section.
+**Each reported extreme names exactly one load case, vehicle position and set of lengths that reproduces it.**
+- It's proved that an extreme names one case, with a position just if that case has a vehicle and lengths just if it has a lane load, and that solving them afresh gives the identical value at the identical section.
 - It's proved that this section lies in the length that was asked about, and that the value is what the solved curve, or the support, has there. That's for a length that's on the beam, and has a support if it's asked for a reaction. That no other is ever asked about is only tested.
 - It's proved that no two cases share a name, and that a case's tab shows that case. Which names count as the same is only tested.
-- It's proved that no position which was tried, in any case in the tab, reads worse. For values up to 10⁹, that's proved to within 0.00001. Values are ranked in whole millionths, and those over about 9 × 10¹² all tie. That a reading is the worst along its length is only tested.
+- It's proved that no position which was tried, in any case in the tab, reads worse with any lane load left off. For values up to 10⁹, that's proved to within 0.00001. Values are ranked in whole millionths, and those over about 9 × 10¹² all tie. That a reading is the worst along its length is only tested.
 - It's proved that each axle is tried on, and 1 mm to each side of, every joint, point load and quoted section, going each way. The steps between those are only tested. On 25 generated beams at the usual step, no random position beat an extreme by more than 0.1% of that beam's biggest value of the same kind. On 30 with long steps, none did by more than 0.5% of its own span's.
-- It's proved that picking a peak, a quoted figure or its uplift selects the case and position that it names. So does opening that case's tab and entering the front axle's metres, with the vehicle facing the right way. That relies on the axles lying within the vehicle's length, which is checked whenever a vehicle is made. It's also proved that a vehicle is called off the beam just when no axle is on it.
-- The printed digits, the field and the drawing are only tested. On generated beams, each extreme's printed case and position give its printed value, both when they're entered again and by Macaulay's method. One page test pastes them into the field.
+- It's proved that picking a peak, a quoted figure or its uplift selects the case, position and lengths that it names. So does opening that case's tab and entering the front axle's metres, with the vehicle facing the right way, and the lengths. That relies on the axles lying within the vehicle's length, which is checked whenever a vehicle is made. It's also proved that a vehicle is called off the beam just when no axle is on it.
+- It's proved that the lengths which are drawn are on the beam, and that once typed lengths have been read as numbers, they're either refused or loaded just as given. An extreme's own are never refused.
+- The printed digits, the fields and the drawing are only tested. On generated beams, each extreme's printed case, position and lengths give its printed value, both when they're entered again and by Macaulay's method. One page test pastes positions into their field, and others type lengths into theirs.
 
-**"All cases" leaves out nothing but the vehicles that it says it does.**
-- It's proved that a case is left out of its extremes just when its name is in the list that the sheet is given, and that some case always counts.
-- That the list has just the vehicles that the statements add in, and that the envelope leaves out the same ones, are tested on generated sheets. Page tests read the sentence.
+**No other lengths make a figure worse at its section.**
+- It's proved that the lengths which the influence lines give for an extreme's own section, with its vehicle where it says, read no worse than it does. That's for a lane load other than zero.
+- That those are the worst lengths, for each sign and each side of the section, is only tested. On generated beams, Macaulay's method finds no millimetre on the wrong side of an end, and no choice of 0.25 m strips that beats an extreme. That a length beyond a hinge stays unloaded is tested too, as is the envelope.
+- That the section, the position and the lengths are the worst together is only tested. On 25 generated beams, no random choice beat an extreme by more than 0.1% of that beam's biggest value of the same kind. With no vehicle, none did by 0.001%.
+
+**"All cases" leaves out nothing but the traffic that it says it does.**
+- It's proved that a case is left out of its extremes just when its name is in the list that the sheet is given, and that some case always counts. A case is left out only if another adds it in, and it's a vehicle or has no standing loads.
+- That the list has just the traffic that the statements add in, and that the envelope leaves out the same ones, are tested on generated sheets. Page tests read the sentence.
 
 **A sheet with an empty case never gives a verdict.**
-- It's proved that a sheet is worked out, and its figures compared, only if every case that was read has a load or a vehicle. Which line is blamed, and that no other case is, are tested on generated sheets.
+- It's proved that a sheet is worked out, and its figures compared, only if every case that was read has a load, a lane load or a vehicle. Which line is blamed, and that no other case is, are tested on generated sheets.
 
 **Each quoted figure gets its difference and a verdict.**
 - It's proved that on a sheet with results, each `check` line is either compared or listed as a mistake. Each figure that was read has one comparison, with the extreme of its own query and case, from results for its own script. Reading the line's words, and what each word measures, are only tested.
 - It's proved that the difference, where there is one, is the percentage that's defined below, to within 0.00501, for differences up to 10⁹%. A figure other than zero agrees just when it has a percentage, and that's within the tolerance once rounded.
 - It's proved that a quoted zero agrees just when the sheet's value is under 0.05, or 0.005 for a deflection, or goes the other way from the word, whatever the tolerance. So it never agrees where the sheet shows some of what's being checked. That those are the values which are shown as zero is tested.
 - It's proved that a figure which doesn't agree is "More onerous" just when it asks more of the bridge than the sheet's does. So a least reaction, or a reaction at a support that only ever holds down, is called that only if it covers the most uplift that was found.
-- It's proved that a `check reaction` is given the least reaction of the same supports and cases just when that's −0.05 kN or less. It's an extreme like any other, so its case and position reproduce it. That those are the values which are shown below zero is tested, as are the row's words and its button.
+- It's proved that a `check reaction` is given the least reaction of the same supports and cases just when that's −0.05 kN or less. It's an extreme like any other, so its case, position and lengths reproduce it. That those are the values which are shown below zero is tested, as are the row's words and its button.
 - The printed digits are tested, for every difference that a tolerance could take in. The table, the margin and the tally are tested too.
 
 **The rest is only tested.** The solver, and the search along the beam for each peak, are compared with textbook formulas, and with a separate solver that uses Macaulay's method on generated beams. Tests also cover reading the statements, and keeping them when several tabs are open. Page tests read the tables and drawings back against figures that were worked out separately.
@@ -81,30 +88,32 @@ The proofs are about calls that return. None of them says that the page can't pa
 - **The field for the lengths** takes them as they're printed, with or without "lane on" and "m", and in any order. Empty means none, and so does "no lane load". Lengths that touch are joined. Those that overlap, don't run from left to right or leave the beam are refused, and the drawing stays as it was.
 - **What's set by hand goes with you to another tab,** if that case has a vehicle or a lane load to take it. Whatever wasn't set is then off the beam. If an edit shortens the beam past the lengths, the sheet goes back to its opening peak.
 - **A step is the furthest that a vehicle moves,** even one that's typed. Each axle takes at least 40 steps from one support or hinge to the next, so that a short span's peak isn't stepped over.
-- **If extremes tie,** the earlier case and the position that was tried first are named. If the vehicle makes nothing worse, it's named as off the beam.
+- **If extremes tie,** the earlier case and the position that was tried first are named. With a lane load, positions tie if they differ by under a millionth of its effect. If the vehicle makes nothing worse, it's named as off the beam.
 - **Rollers alone aren't adequate,** since the beam could slide. A spring stands for a rubber bearing, which holds it. Every support can hold down, and uplift shows as a negative reaction.
 - **The difference** is the designer's figure less the sheet's, as a percentage of the sheet's. It's taken from the unrounded value, and there's no percentage of one under 0.005.
 - **A figure's sign is ignored,** except for a reaction, since designers' conventions differ. `sagging`, `hogging`, `sag` and `lift` check the direction.
 - **Where even the worst value goes the other way** from one of those four words, a quoted zero agrees and any other figure is "More onerous". The row and the margin have words such as "never hogs here" in place of a percentage, and the row still gives the value, case and position. A value under 0.005 goes neither way, and gets "ours is 0".
 - **A quoted zero,** which is any figure under 0.005, also agrees when the sheet's value is shown as zero, with no percentage. It agrees nowhere else, even with `tolerance 100%`.
 - **More onerous means further the way that the word says,** except where even the greatest reaction is uplift. That support only ever holds the beam down, so a figure is more onerous if it has more uplift than even the least reaction. Its difference is still from the greatest.
-- **`check reaction` also gives any uplift.** When the least reaction of the same supports and cases would be shown below zero, the row gives it, with its support, case and position, in print too. Picking it places the vehicle there. It changes no difference, verdict or tally.
+- **`check reaction` also gives any uplift.** When the least reaction of the same supports and cases would be shown below zero, the row gives it, with its support and loading, in print too. Picking it shows that loading. It changes no difference, verdict or tally.
 - **Names that would look alike are the same name,** whatever their capitals, runs of spaces or invisible characters. Letters from different alphabets aren't matched up. No case can be called "All cases".
 - **A term that could be read in two ways is refused.** That's `1.5 X Wind` where a case is called X Wind, and any factor with an exponent, as in `1E+1L`. `1.5 * X Wind` and `1 E + 1 L` are clear.
 - **An empty case is a mistake,** even in a saved sheet. That's one with no load line that adds up nothing, such as `case ULS: 1.35 Dead`. A load of zero counts. A case isn't called empty as well if its own lines have a mistake, and a line under it that starts with an unknown word is taken as its own. A mistyped heading with loads below it stays a name, so that case has only those loads, and nothing warns of it.
 - **A mistake takes the results away,** unless it's in a `check` line. While new results are being worked out, the old ones stay, and fade if that takes long.
 - **Units are kN and m,** with mm for deflection and settlement, and GPa for E. Any other unit is refused, and so is a comma inside a number. Lengths are rounded to the millimetre.
-- **Limits:** 25 spans, 40 cases, 200 loads in a case, 40 axles and 20,000 steps in a crossing, not counting the extra stops. Joints are at least 0.1 m apart. The first example takes about a quarter of a second to work out, and 25 spans with a 20-axle vehicle in three cases take about three seconds. With 200 point loads as well, that beam takes over seven times the work, and nothing shows its progress.
+- **Limits:** 25 spans, 40 cases, 200 loads in a case, 40 axles and 20,000 steps in a crossing, not counting the extra stops. Joints are at least 0.1 m apart. The first example takes about a quarter of a second to work out, and 25 spans with a 20-axle vehicle in three cases take about three seconds. With 200 point loads as well, that beam takes over seven times the work, and nothing shows its progress. The example with a lane load takes about 0.3 s. On 25 spans a lane load typically adds a third to the time, and the most that was measured was 2.4 times as long.
 - **The browser keeps the statements** that were last edited, in whichever tab, and opens on them. A sheet that they displace from another tab, open or closed, goes in an **Other sheets** menu, unless it's blank or an example, or that tab has it in a file. Picking it there swaps it with the one that's open. To be rid of one, pick it and clear it.
 
 ## The code
 
 | In site/src | What's there |
 |-|-|
-| engine/ | The beam, its stability, the solver and the search for extremes. Most of the claims are here |
+| engine/ | The beam, its stability, the solver, influence lines and the search for extremes. Most of the claims are here |
 | language/ | Reads statements, and points at their mistakes |
 | sheet/ | Plain functions that pair a script with its results, and choose, lay out and word what's shown |
 | source.stet, work.stet, viewing.stet | The page's state: what's typed, what's worked out from it, and what's picked |
 | views/ | The markup, whose styles are in site/styles |
+
+A lane load isn't part of a crossing. In engine/, harms.stet charts the most that it can do at each section, scout.stet adds that to each position to find the worst, and settle.stet solves that one loading in full.
 
 The page uses Stet's look, panes, code field, data table, tabs, menus, dialogs, toasts, tooltips, file button and icons. It leaves out extra/zoomable, because the four drawings have to stay lined up and a drag already moves the vehicle. It leaves out widgets/shortcuts, because the keyboard is nearly always in the editor and there are few commands.
