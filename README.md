@@ -101,7 +101,7 @@ The proofs are about calls that return. None of them says that the page can't pa
 - **An empty case is a mistake,** even in a saved sheet. That's one with no load line that adds up nothing, such as `case ULS: 1.35 Dead`. A load of zero counts. A case isn't called empty as well if its own lines have a mistake, and a line under it that starts with an unknown word is taken as its own. A mistyped heading with loads below it stays a name, so that case has only those loads, and nothing warns of it.
 - **A mistake takes the results away,** unless it's in a `check` line. While new results are being worked out, the old ones stay, and fade if that takes long.
 - **Units are kN and m,** with mm for deflection and settlement, and GPa for E. Any other unit is refused, and so is a comma inside a number. Lengths are rounded to the millimetre.
-- **Limits:** 25 spans, 40 cases, 200 loads in a case, 40 axles and 20,000 steps in a crossing, not counting the extra stops. Joints are at least 0.1 m apart. The first example takes about a quarter of a second to work out, and 25 spans with a 20-axle vehicle in three cases take about three seconds. With 200 point loads as well, that beam takes over seven times the work, and nothing shows its progress. The example with a lane load takes about 0.3 s. On 25 spans a lane load typically adds a third to the time, and the most that was measured was 2.4 times as long.
+- **Limits:** 25 spans, 40 cases, 200 loads in a case, 40 axles and 20,000 steps in a crossing, not counting the extra stops. Joints are at least 0.1 m apart. The first example takes about a quarter of a second to work out, and 25 spans with a 20-axle vehicle in three cases take about three seconds. With 200 point loads as well, that beam takes over seven times the work, and nothing shows its progress. The example with a lane load takes about 0.3 s. On 25 spans one takes half a second by itself. With 20 axles it typically adds a third to the time, and the most that was measured was 2.4 times as long.
 - **The browser keeps the statements** that were last edited, in whichever tab, and opens on them. A sheet that they displace from another tab, open or closed, goes in an **Other sheets** menu, unless it's blank or an example, or that tab has it in a file. Picking it there swaps it with the one that's open. To be rid of one, pick it and clear it.
 
 ## The code
