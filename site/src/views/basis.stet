@@ -63,7 +63,13 @@ pub view Equilibrium(report: Report, scenario: Scenario, response: Response?) {
       table={@table}
       label="Reactions against loads"
       cards={false}
-      empty={if scenario.lengths is none { "They don’t balance with the vehicle here, so nothing is drawn for this position." } else { "They don’t balance with the traffic here, so nothing is drawn for this loading." }}
+      empty={
+        if scenario.lengths is none {
+          "They don’t balance with the vehicle here, so nothing is drawn for this position."
+        } else {
+          "They don’t balance with the traffic here, so nothing is drawn for this loading."
+        }
+      }
     />
     <p class="tolerance">
       "Forces have to balance to within {plain(least_tolerance)} kN plus {plain(tolerance_share * 1e6)} part in a million of the load, and moments to within that times the beam’s length. "
