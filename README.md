@@ -20,6 +20,7 @@ check hogging at B under ULS = 3650
 ```
 
 - A `check` line gets its percentage difference in the margin, and a verdict on the sheet.
+- `check total reaction from B to C = 260` checks what several supports carry together, and gives each one's share.
 - A `lane` line is a uniform load that stands only where it makes each figure worse.
 - Click a peak, a difference or a figure in a table to put the vehicle and the lane load where they caused it.
 - Drag the vehicle, type its position, turn it round or drive it across, or type the lane load's lengths. Point at a diagram, or type a section, to read it.
@@ -39,7 +40,7 @@ The proofs are about calls that return. None of them says that the page can't pa
 **Support reactions balance the applied loads.** Forces have to agree to within 0.001 kN plus a millionth of the total load, and moments to within that times the beam's length. The sheet states this, and shows the sums.
 - This is checked on every call of the solver. It's proved that no reactions get out without passing, and that the sums which the sheet is given are the ones that passed.
 - It's proved that the loads in that check are the case's own, each axle that's on the beam, and any lane load on just the loading's lengths, once each and at its place. Those lengths are proved never to overlap. It's also proved that there's one reaction for each support and no others, and that only a fixed support has a moment.
-- If any position in a crossing fails, or any set of lengths that's tried, the sheet says so and has no results. That happens when stiffnesses differ by many orders of magnitude. Reactions can balance when a deflection is wrong, so a beam is also refused if rounding would leave fewer than about four true digits. That's only tested.
+- If any position in a crossing fails, or any set of lengths that's tried, the sheet says so and has no results. That's so even if the lengths were tried for just one `check` line, and happens when stiffnesses differ by many orders of magnitude. Reactions can balance when a deflection is wrong, so a beam is also refused if rounding would leave fewer than about four true digits. That's only tested.
 - That ordinary beams do pass is only tested. So are the force and moment of each load and reaction, and the factors in a combination.
 
 **A beam that isn't adequately supported gets an explanation and no results.**
@@ -96,6 +97,10 @@ The proofs are about calls that return. None of them says that the page can't pa
 - **A quoted zero,** which is any figure under 0.005, also agrees when the sheet's value is shown as zero, with no percentage. It agrees nowhere else, even with `tolerance 100%`.
 - **More onerous means further the way that the word says,** except where even the greatest reaction is uplift. That support only ever holds the beam down, so a figure is more onerous if it has more uplift than even the least reaction. Its difference is still from the greatest.
 - **`check reaction` also gives any uplift.** When the least reaction of the same supports and cases would be shown below zero, the row gives it, with its support and loading, in print too. Picking it shows that loading. It changes no difference, verdict or tally.
+- **`total reaction` and `least total reaction` add up the upward forces at the supports in a length,** with those at its ends. That's the whole beam if none is given. Springs count, a fixing moment adds nothing, and a length with no support is a mistake in that line. They're judged as `reaction` and `least reaction` are, and get no rows in the table of extremes.
+- **A total is of one loading,** with the case, the vehicle's position and the lane load's lengths that are worst for the total itself. So it can be less than the sum of each support's greatest reaction. The shares are that loading's, and are rounded only to be shown, so their digits may not add up to the total's. Where several positions give the same total, as they do for the whole beam, the shares are those of the one that's named.
+- **Only the supports in a total's length matter,** and not where it ends. It adds no stops to a crossing, so it changes no other figure. Picking it reads the diagrams at its first support.
+- **`check total reaction` gives any uplift of the total,** as in "at A to B", or "at B" if it has just one support. That uplift has no shares of its own in the row, but picking it draws its reactions. A share below zero isn't called uplift.
 - **Names that would look alike are the same name,** whatever their capitals, runs of spaces or invisible characters. Letters from different alphabets aren't matched up. No case can be called "All cases".
 - **A term that could be read in two ways is refused.** That's `1.5 X Wind` where a case is called X Wind, and any factor with an exponent, as in `1E+1L`. `1.5 * X Wind` and `1 E + 1 L` are clear.
 - **An empty case is a mistake,** even in a saved sheet. That's one with no load line that adds up nothing, such as `case ULS: 1.35 Dead`. A load of zero counts. A case isn't called empty as well if its own lines have a mistake, and a line under it that starts with an unknown word is taken as its own. A mistyped heading with loads below it stays a name, so that case has only those loads, and nothing warns of it.
