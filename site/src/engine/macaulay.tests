@@ -108,6 +108,15 @@ pub fn Model.shear(self, x: Mm) -> F64 { total(@beam, @terms, 0, F64(x) / 1000.0
 pub fn Model.moment(self, x: Mm) -> F64 { total(@beam, @terms, 1, F64(x) / 1000.0) }
 pub fn Model.deflection(self, x: Mm) -> F64 { total(@beam, @terms, 3, F64(x) / 1000.0) * 1000.0 }
 
+pub fn Model.total_reaction(self, over: Stretch) -> F64 {
+  var sum = 0.0
+  for i, joint in @beam.joints.filter(it => it.support is not :free) {
+    if joint.x >= over.from and joint.x <= over.to { sum += @reactions[i] }
+  }
+
+  sum
+}
+
 // The values that an effect has at x, as seen from within `over`. A curve may jump there, and a
 // section sees both sides of it, but nothing sees past the beam's ends.
 pub fn Model.values_at(self, effect: Effect, x: Mm, over: Stretch) -> List<F64> {

@@ -46,6 +46,14 @@ test "one axle hogs a pier most from L/√3, by PL/6√3" {
   expect are_near([extreme.reading.value], [-96.225], 1e-3)
 }
 
+// A and B each take the whole axle in turn. Together they take most when it lifts C most, by P/6√3.
+test "a total is of one position, so it's less than the sum of its supports' greatest" {
+  bridge = crossed_by(beam_of([10, 10], [:pin, :roller, :roller]), [(100.0, 0)], step: 10)
+  extreme = worst(bridge, Query { ..ask(:reaction, :highest, 0, 10_000), is_total: true })
+  expect extreme.scenario.placement == Placement { front: 5770, heading: :right }
+  expect are_near([extreme.reading.value], [109.6225], 1e-3)
+}
+
 const three_cases = Bridge {
   beam: beam_of([10], [:pin, :roller]),
   cases: [

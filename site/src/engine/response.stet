@@ -1,5 +1,5 @@
 // All that one loading does to the beam, and the questions that can be asked of it.
-import ./balance { Balance }
+import ./balance { Balance, Reaction }
 import ./beam { Mm, Stretch }
 import ./frame { Frame, MemberState, are_at_supports, force_at }
 import ./loads { Load }
@@ -35,8 +35,10 @@ pub fn Sense.signs(self) -> List<Sense> {
   if self is :largest { [:highest, :lowest] } else { [self] }
 }
 
-// Asks for an extreme of one effect, over a length of the beam or at one section of it.
-pub data Query { effect: Effect, sense: Sense, over: Stretch }
+// Asks for an extreme of one effect, over a length of the beam or at one section of it. A total
+// adds up the reactions in its length, where otherwise the worst of them is read.
+pub data Query { effect: Effect, sense: Sense, over: Stretch, is_total: Bool = false }
+  where effect is :reaction or not is_total
 
 pub data Reading { x: Mm, value: F64 }
 
@@ -125,9 +127,13 @@ fn intensity_on(loads: [Load], piece: Stretch) -> F64 {
 }
 
 // Where a curve jumps, a section reads both sides of the jump, and a length reads only its own.
-// A query that takes in no support has a reaction of zero.
+// A query that takes in no support has a reaction of zero. A total's section is where it starts.
 pub fn Response.read(self, query: Query) -> Reading {
   claim @bears_out(query, result)
+
+  if query.is_total {
+    return Reading { x: query.over.from, value: @reactions_in(query.over).sum(it => it.force) }
+  }
 
   var worst: Reading? = none
   if query.effect.curve is some(curve) {
@@ -170,9 +176,15 @@ pub fn Response.read(self, query: Query) -> Reading {
   worst else Reading { x: query.over.from, value: 0.0 }
 }
 
+// From left to right, with those at the length's ends.
+pub fn Response.reactions_in(self, over: Stretch) -> List<Reaction> {
+  @balance.reactions.filter(reaction => over.from <= reaction.x <= over.to)
+}
+
 // A reading's section lies in the length that was asked about, and its value is the curve's value
-// there, or the reaction of the support that's there. So the zero that `read` falls back on is
-// never given for a curve on the beam, or for a length that has a support.
+// there, the reaction of the support that's there, or the total that was asked for. So the zero
+// that `read` falls back on is never given for a curve on the beam, or for a length that has a
+// support.
 pub spec fn Response.bears_out(self, query: Query, reading: Reading) -> Bool {
   opaque
 
@@ -182,6 +194,7 @@ pub spec fn Response.bears_out(self, query: Query, reading: Reading) -> Bool {
     some(curve) => over.from < 0
       or over.to > @balance.length
       or any piece in @pieces { is_on(piece, curve, over, reading) }
+    none if query.is_total => identical(reading.value, @reactions_in(over).sum(it => it.force))
     none => (every it in reactions { not (over.from <= it.x <= over.to) })
       or any it in reactions { it.x == reading.x and identical(it.force, reading.value) }
   }

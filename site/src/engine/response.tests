@@ -107,3 +107,21 @@ test "any length or section reads a value that's there, and none there is worse"
     }
   }
 }
+
+test "a total adds up the supports in its length, with those at its ends, and no others" (
+  seed: u32,
+) {
+  var rng = random.new(seed)
+  beam = any_beam(edit rng)
+  loads = List.filled_by(rng.below(6), _ => any_load(edit rng, beam))
+  (response, model) = (response_of(beam, loads), model_of(beam, loads))
+  ends = beam.joints.flat_map(joint => [joint.x - 1, joint.x, joint.x + 1])
+  for _ in 0..10 {
+    (a, b) = (ends[rng.below(ends.size)], ends[rng.below(ends.size)])
+    over = Stretch { from: min(a, b), to: max(a, b) }
+    for sense in Sense.all {
+      total = response.read(Query { effect: :reaction, sense, over, is_total: true })
+      expect are_near([total.value], [model.total_reaction(over)], 1e-3)
+    }
+  }
+}
