@@ -4,7 +4,7 @@
 // move by one unit against that figure. That's a slip for shear, a kink for a moment and a
 // settlement for a reaction. For a deflection, it's the shape under a load at the section.
 import ./arc { Arc, Lobe }
-import ./beam { Beam, Mm, metres }
+import ./beam { Beam, Mm, Stretch, metres }
 import ./envelope { Station }
 import ./frame { Frame }
 import ./lengths { Lengths }
@@ -20,15 +20,27 @@ const noise_share = 1e-12
 
 // A reaction's station has to be at its support.
 pub fn Influence.new(frame: Frame, effect: Effect, station: Station) -> Influence {
-  arcs = line_of(frame, effect, station)
-
-  // A line can be zero everywhere, so the movement that made it counts towards its size.
-  var size = match effect {
+  movement = match effect {
     :shear | :reaction => 1.0
     :moment => metres(frame.beam.length())
     :deflection => 0.0
   }
 
+  Influence.along(line_of(frame, effect, station), movement)
+}
+
+// For a total reaction, all the supports in its length settle together.
+pub fn Influence.of_total(frame: Frame, over: Stretch) -> Influence {
+  settlements = frame.beam.joints
+    .filter(joint => joint.is_supported() and over.from <= joint.x <= over.to)
+    .map(joint => Load.settlement(joint.x, thousand))
+  shape = frame.shape(settlements, 0, [0.0; 4])
+  Influence.along(List.filled_by(shape.size, i => Arc(frame.members[i].over, shape[i])), 1.0)
+}
+
+// A line can be zero everywhere, so the movement that made it counts towards its size.
+fn Influence.along(arcs: [Arc], movement: F64) -> Influence {
+  var size = movement
   for arc in arcs {
     for point in arc.points { size = max(size, point.abs()) }
   }
@@ -59,7 +71,12 @@ pub fn worst_lengths(frame: Frame, query: Query, x: Mm) -> List<Lengths> {
   var found = List<Lengths>()
   for reads_left in [true, false] {
     if x == (if reads_left { seen.from } else { seen.to }) { continue }
-    influence = Influence(frame, query.effect, Station { x, reads_left })
+    influence = if query.is_total {
+      Influence.of_total(frame, query.over)
+    } else {
+      Influence(frame, query.effect, Station { x, reads_left })
+    }
+
     for sense in query.sense.signs() {
       lengths = influence.lengths(sense, frame.beam)
       if not found.has(lengths) { found.push(lengths) }

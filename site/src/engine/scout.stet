@@ -1,7 +1,9 @@
 // Watches a crossing for the position and the section that a lane load would make worst. These are
 // only leads, which `settle` then solves in full, so nothing here is ever shown.
 import ./beam { Mm, Stretch }
+import ./frame { Frame }
 import ./harms { Cell, Harms }
+import ./influence { Influence }
 import ./parabola { Parabola }
 import ./piece { Curve, Piece }
 import ./response { Query, Response, Sense }
@@ -11,12 +13,18 @@ import ./response { Query, Response, Sense }
 pub data Lead { position: Size, x: Mm, to_beat: F64 }
 
 // One sign of a query. Its cells are those from `first` up to `end`, and `most` is their most.
+// A total has no cells, since it has just one influence line, and `most` is that line's harm.
 data Watch { sense: Sense, first: Size, end: Size, most: F64 }
 
 pub type Scout { query: Query, intensity: F64, watches: List<Watch>, pub readonly lead: Lead }
 
-pub fn Scout.new(harms: Harms, query: Query, intensity: F64) -> Scout {
+pub fn Scout.new(frame: Frame, harms: Harms, query: Query, intensity: F64) -> Scout {
   watches = query.sense.signs().map(sense => {
+    if query.is_total {
+      harm = Influence.of_total(frame, query.over).harm(sense)
+      return Watch { sense, first: 0, end: 0, most: harm }
+    }
+
     cells = harms.cells(query.effect, sense)
     first = cells.partition_point(cell => cell.curve.over.to < query.over.from)
     end = cells.partition_point(cell => cell.curve.over.from <= query.over.to)
@@ -36,6 +44,11 @@ pub fn Scout.look(edit self, harms: Harms, position: Size, response: Response, p
   for w in 0..@watches.size {
     watch = copy @watches[w]
     if ceiling + @intensity * watch.most <= @lead.to_beat { continue }
+    if @query.is_total {
+      @offer(position, @query.over.from, watch.sense.score(peak), watch.most)
+      continue
+    }
+
     cells = harms.cells(@query.effect, watch.sense)
     var first_piece = 0
     for i in watch.first..watch.end {

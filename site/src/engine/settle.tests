@@ -47,21 +47,24 @@ test "of two mirror images the first is named, and a vehicle that does no harm i
 }
 
 // Some loads lift, so the peaks aren't always where they usually are.
-fn any_report(edit rng: random.Rng, has_vehicle: Bool) -> Report {
-  beam = any_beam(edit rng)
+fn any_case(edit rng: random.Rng, beam: Beam, has_vehicle: Bool) -> Case {
   var axles = List<Axle>(), behind = 0
   for _ in 0..=rng.below(3) {
     axles.push(Axle { weight: F64(20 + rng.below(200)), behind })
     behind += 700 + rng.below(4000)
   }
 
-  case = Case {
+  Case {
     name: "Any",
     loads: List.filled_by(rng.below(4), _ => any_load(edit rng, beam).times(F64(rng.below(3) - 1))),
     vehicle: if has_vehicle { Vehicle { name: "Any", axles } } else { none },
     lane: F64(1 + rng.below(80)),
   }
+}
 
+fn any_report(edit rng: random.Rng, has_vehicle: Bool) -> Report {
+  beam = any_beam(edit rng)
+  case = any_case(edit rng, beam, has_vehicle)
   var queries = List<Query>()
   for effect in [Effect.shear, :moment, :deflection] {
     (a, b) = (500 * rng.below(beam.length() / 500 + 1), rng.below(beam.length() + 1))
@@ -166,4 +169,67 @@ test "no position, section and lengths beat an extreme by 0.1% of the beam's big
   var rng = random.new(each(0..25))
   report = any_report(edit rng, true)
   expect_nothing_worse(edit rng, report, 0.001)
+}
+
+fn total(sense: Sense, from: Mm, to: Mm) -> Query {
+  Query { ..ask(:reaction, sense, from, to), is_total: true }
+}
+
+// By the tables for three spans, B and C each take 1.2wL with two spans loaded, and 1.1wL with all
+// three. The last span alone puts wL/60 on A and −wL/10 on B.
+test "a total has the lengths that are worst for it, and not for each of its supports" {
+  beam = beam_of([20, 20, 20], [:pin, :roller, :roller, :roller])
+  queries = [total(:highest, 20_000, 40_000), total(:lowest, 0, 20_000), total(:lowest, 0, 60_000)]
+  report = solved(beam, Case { name: "Lane", lane: 10.0 }, queries)
+  extremes = queries.map(query => answer(report, query))
+  expect are_near(extremes.map(it => it.reading.value), [440.0, -50.0 / 3.0, 0.0])
+  expect extremes.map(it => parts_of(it).map(part => (part.from, part.to)))
+    == [[(0, 60_000)], [(40_000, 60_000)], []]
+}
+
+// The slow model again. A lane load's worst doesn't depend on where the vehicle is, so it's added
+// to each of many positions.
+test "a total is what its loading gives, no other is worse, and none of its lengths are idle" (
+  seed: u32,
+) {
+  set_time_limit(120s)
+  var rng = random.new(seed)
+  beam = any_beam(edit rng)
+  case = any_case(edit rng, beam, rng.below(2) == 0)
+  lane = case.lane else panic("it has one")
+  xs = beam.joints.filter(joint => joint.is_supported()).map(joint => joint.x)
+  (a, b) = (xs[rng.below(xs.size)], xs[rng.below(xs.size)])
+  queries = Sense.all.map(sense => total(sense, min(a, b), max(a, b)))
+  report = Report(Bridge(beam, [case], usual_step(beam, [case])), queries)
+  over = queries[0].over
+  strips = List.filled_by(
+    beam.length() / 250,
+    i => model_of(beam, [spread(250 * i, 250 * i + 250, lane)]).total_reaction(over),
+  )
+
+  others = List.filled_by(if case.vehicle is none { 1 } else { 60 }, _ => {
+    heading: Heading = if rng.below(2) == 0 { :right } else { :left }
+    placement = Placement { front: rng.below(beam.length() + 20_000) - 10_000, heading }
+    model_of(beam, case.loads_at(placement, beam)).total_reaction(over)
+  })
+
+  for query in queries {
+    extreme = answer(report, query)
+    (value, parts) = (extreme.reading.value, parts_of(extreme))
+    slack = 1e-4 + 1e-7 * value.abs()
+    standing = case.loads_at(extreme.scenario.placement, beam)
+    named = model_of(beam, standing + parts.map(part => spread(part.from, part.to, lane)))
+    expect are_near([named.total_reaction(over)], [value], slack)
+
+    between_steps = if case.vehicle is none { 0.0 } else { 0.001 * biggest(report, :reaction) }
+    for sign in query.sense.signs() {
+      room = query.sense.score(value) + slack - strips.sum(it => max(sign.score(it), 0.0))
+      expect sign.score(model_of(beam, standing).total_reaction(over)) <= room
+      expect others.all(other => sign.score(other) <= room + between_steps)
+    }
+
+    for part in parts {
+      expect query.sense.score(model_of(beam, [:spread(part, 1e6)]).total_reaction(over)) > 0.0
+    }
+  }
 }

@@ -91,7 +91,7 @@ pub fn study(
   var scouts = List<Scout>()
   if case.lane is some(intensity) {
     charted = harms else fail Unbalanced { case_name: case.name }
-    scouts = queries.map(query => Scout(charted, query, intensity))
+    scouts = queries.map(query => Scout(frame, charted, query, intensity))
   }
 
   // The vehicle crosses with any lane load left off, and the scouts allow for it.
