@@ -4,19 +4,24 @@ import ./report { Extreme, Report, Scope }
 import ./response { Effect, Query, Sense, is_shown_as_zero }
 
 // A measure that has a `verb` goes just one way.
-pub table Measure | words: Str       | effect: Effect | sense: Sense | verb: Str? {
-  sagging         | "sagging"        | :moment        | :highest     | "sags"
-  hogging         | "hogging"        | :moment        | :lowest      | "hogs"
-  moment          | "moment"         | :moment        | :largest     | none
-  shear           | "shear"          | :shear         | :largest     | none
-  sag             | "sag"            | :deflection    | :highest     | "sags"
-  lift            | "lift"           | :deflection    | :lowest      | "lifts"
-  deflection      | "deflection"     | :deflection    | :largest     | none
-  reaction        | "reaction"       | :reaction      | :highest     | none
-  least_reaction  | "least reaction" | :reaction      | :lowest      | none
+pub table Measure | words: Str             | effect: Effect | sense: Sense | verb: Str? {
+  sagging         | "sagging"              | :moment        | :highest     | "sags"
+  hogging         | "hogging"              | :moment        | :lowest      | "hogs"
+  moment          | "moment"               | :moment        | :largest     | none
+  shear           | "shear"                | :shear         | :largest     | none
+  sag             | "sag"                  | :deflection    | :highest     | "sags"
+  lift            | "lift"                 | :deflection    | :lowest      | "lifts"
+  deflection      | "deflection"           | :deflection    | :largest     | none
+  reaction        | "reaction"             | :reaction      | :highest     | none
+  least_reaction  | "least reaction"       | :reaction      | :lowest      | none
+  total           | "total reaction"       | :reaction      | :highest     | none
+  least_total     | "least total reaction" | :reaction      | :lowest      | none
 }
 
-// `subject` is how the line names the figure, as in "sagging in span 2 under ULS".
+pub fn Measure.is_total(self) -> Bool { self is :total | :least_total }
+
+// `subject` is how the line names the figure, as in "sagging in span 2 under ULS". A total's `over`
+// runs from its first support to its last.
 pub data Quote {
   line: Size,
   subject: Text,
@@ -26,8 +31,10 @@ pub data Quote {
   value: F64,
 }
 
+// A total of one support asks for that support's own reaction, so the two can't differ.
 pub fn Quote.query(self) -> Query {
-  Query { effect: @measure.effect, sense: @measure.sense, over: @over }
+  is_total = @measure.is_total() and @over.from < @over.to
+  Query { effect: @measure.effect, sense: @measure.sense, over: @over, is_total }
 }
 
 // For a reaction, this finds the most uplift, which its verdict can turn on.
@@ -41,7 +48,7 @@ pub table Verdict | label: Str {
 
 // `quoted` is the designer's figure with this sheet's sign. `percent` is how much bigger it is than
 // the sheet's, to two places, and is none if the sheet's is zero or goes the other way. `uplift` is
-// the least reaction, where the greatest was quoted and a support also lifts.
+// the least reaction, where the greatest was quoted and a support or a total also lifts.
 pub data Comparison {
   quote: Quote,
   extreme: Extreme,
@@ -69,7 +76,7 @@ pub fn compare(quote: Quote, extreme: Extreme, least: Extreme, tolerance: F64) -
     } else {
       quote.value.abs()
     }
-    :reaction | :least_reaction => quote.value
+    :reaction | :least_reaction | :total | :least_total => quote.value
   })
 
   claim result.goes_other_way == match quote.measure {
@@ -113,7 +120,8 @@ pub fn compare(quote: Quote, extreme: Extreme, least: Extreme, tolerance: F64) -
   has_none = goes_other_way or (is_zero and is_shown_as_zero(quote.measure.effect, found))
   percent = if has_none { none } else { percent_over(quoted, found) }
   is_close = if is_zero { has_none } else { percent is some(gap) and gap.abs() <= tolerance }
-  goes_further = if quote.measure is :reaction and found <= -negligible {
+  is_greatest_reaction = quote.measure is :reaction | :total
+  goes_further = if is_greatest_reaction and found <= -negligible {
     // Even the greatest reaction is uplift, so the support only ever holds the beam down.
     quoted < found and quoted < least.reading.value
   } else {
@@ -129,7 +137,7 @@ pub fn compare(quote: Quote, extreme: Extreme, least: Extreme, tolerance: F64) -
   }
 
   lifts = least.reading.value < 0.0 and not is_shown_as_zero(:reaction, least.reading.value)
-  uplift: Extreme? = if quote.measure is :reaction and lifts { least } else { none }
+  uplift: Extreme? = if is_greatest_reaction and lifts { least } else { none }
   Comparison { quote, extreme, quoted, percent, goes_other_way, verdict, uplift }
 }
 
@@ -159,7 +167,7 @@ spec fn shows_none(measure: Measure, ours: F64) -> Bool {
     :sag => ours < 0.005
     :lift => ours > -0.005
     :deflection => ours.abs() < 0.005
-    :moment | :shear | :reaction | :least_reaction => ours.abs() < 0.05
+    :moment | :shear | :reaction | :least_reaction | :total | :least_total => ours.abs() < 0.05
   }
 }
 
@@ -170,12 +178,12 @@ spec fn asks_more(measure: Measure, designers: F64, ours: F64, least: F64) -> Bo
     :sagging | :sag => designers.abs() > ours
     :hogging | :lift => designers.abs() > -ours
     :moment | :shear | :deflection => designers.abs() > ours.abs()
-    :reaction => if ours <= -0.005 {
+    :reaction | :total => if ours <= -0.005 {
       designers < ours and designers < least
     } else {
       designers > ours
     }
-    :least_reaction => designers < ours
+    :least_reaction | :least_total => designers < ours
   }
 }
 
@@ -212,26 +220,38 @@ spec fn can_compare(quotes: [Quote], report: Report) -> Bool {
   }
 }
 
+spec fn adds_up_several(quote: Quote) -> Bool {
+  (quote.measure is :total | :least_total) and quote.over.from != quote.over.to
+}
+
+spec fn least_reaction_for(quote: Quote, report: Report) -> Extreme? {
+  query = Query {
+    effect: :reaction,
+    sense: :lowest,
+    over: quote.over,
+    is_total: adds_up_several(quote),
+  }
+
+  report.extreme(query, quote.scope)
+}
+
 // A hold-down has to take the most uplift that any position gives. So where a figure is judged by
 // uplift, it's called more onerous only if it's beyond the least reaction.
 spec fn misses_no_uplift(comparison: Comparison, report: Report) -> Bool {
   quote = comparison.quote
-  is_about_uplift = quote.measure is :least_reaction
-    or (quote.measure is :reaction and comparison.extreme.reading.value <= -0.005)
+  is_about_uplift = (quote.measure is :least_reaction | :least_total)
+    or ((quote.measure is :reaction | :total) and comparison.extreme.reading.value <= -0.005)
   if not is_about_uplift or comparison.verdict is not :more_onerous { return true }
-  report.extreme(Query { effect: :reaction, sense: :lowest, over: quote.over }, quote.scope)
-      is some(least)
-    and quote.value < least.reading.value
+  least_reaction_for(quote, report) is some(least) and quote.value < least.reading.value
 }
 
 // A reaction's check gives the least reaction of the same supports and cases, just when that would
-// be shown as −0.1 kN or less. It's the report's own extreme, so its case and position reproduce
-// it.
+// be shown as −0.1 kN or less, and a total's gives their least total. It's the report's own
+// extreme, so its case and position reproduce it.
 spec fn gives_its_uplift(comparison: Comparison, report: Report) -> Bool {
   quote = comparison.quote
-  if quote.measure is not :reaction { return comparison.uplift is none }
-  report.extreme(Query { effect: :reaction, sense: :lowest, over: quote.over }, quote.scope)
-      is some(least)
+  if quote.measure is not :reaction | :total { return comparison.uplift is none }
+  least_reaction_for(quote, report) is some(least)
     and if least.reading.value <= -0.05 {
       identical(comparison.uplift, some(least))
     } else {
@@ -247,7 +267,13 @@ pub spec fn are_comparisons_of(
   tolerance: F64,
 ) -> Bool {
   comparisons.size == quotes.size and every i, quote in quotes {
-    query = Query { effect: quote.measure.effect, sense: quote.measure.sense, over: quote.over }
+    query = Query {
+      effect: quote.measure.effect,
+      sense: quote.measure.sense,
+      over: quote.over,
+      is_total: adds_up_several(quote),
+    }
+
     report.extreme(query, quote.scope) is some(extreme)
       and report.extreme(Query { ..query, sense: :lowest }, quote.scope) is some(least)
       and identical(comparisons[i], compare(quote, extreme, least, tolerance))

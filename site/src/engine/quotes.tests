@@ -76,3 +76,14 @@ test "a reaction has no other way, so a zero is compared with it whatever its si
   expect judged(:least_reaction, 0.0, 15.0) == (-100.0, :more_onerous)
   expect judged(:least_reaction, 0.0, -0.04) == (none, :agrees)
 }
+
+test "a total is judged as a reaction is" {
+  values = [-10.0, -0.04, 0.0, 0.04, 10.0, 10.1]
+  for (total, reaction) in [(Measure.total, Measure.reaction), (:least_total, :least_reaction)] {
+    for quoted in values {
+      for found in values {
+        expect judged(total, quoted, found) == judged(reaction, quoted, found)
+      }
+    }
+  }
+}

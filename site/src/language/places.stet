@@ -41,6 +41,12 @@ pub fn Layout.support(self, edit line: Line) -> Mm {
   x
 }
 
+// Cuts a length back to the supports that are in it, or returns none if there are none.
+pub fn Layout.first_to_last_support(self, over: Stretch) -> Stretch? {
+  supports = @ends.filter(x => over.from <= x <= over.to and not @free_ends.has(x))
+  Stretch { from: try supports.min(), to: try supports.max() }
+}
+
 // Reads "on span 2" or "from 3 to B". With neither, it's the whole beam.
 pub fn Layout.stretch(self, edit line: Line) -> Stretch {
   first = line.at

@@ -28,11 +28,17 @@ pub fn read_quote(take line: Line, layout: Layout, cases: [Case]) -> Quote {
 
 fn read_measure(edit line: Line) -> Measure {
   if line.accept(["least", "min"]) {
+    is_total = line.accept(["total"])
     line.demand("reaction")
-    return :least_reaction
+    return if is_total { :least_total } else { :least_reaction }
   }
 
   _ = line.accept(["max"])
+  if line.accept(["total"]) {
+    line.demand("reaction")
+    return :total
+  }
+
   for measure in Measure.all {
     if line.accept([measure.words]) { return measure }
   }
@@ -47,5 +53,10 @@ fn read_where(edit line: Line, measure: Measure, layout: Layout) -> Stretch {
     return Stretch { from: x, to: x }
   }
 
-  if is_reaction { layout.whole() } else { layout.stretch(edit line) }
+  if not measure.is_total() {
+    return if is_reaction { layout.whole() } else { layout.stretch(edit line) }
+  }
+
+  layout.first_to_last_support(layout.stretch(edit line))
+    else fail line.blame(1, "There’s no support in that length.")
 }

@@ -1,3 +1,4 @@
+import ../engine/quotes { Measure }
 import ../engine/beam { Stretch }
 import ../engine/cases { Axle, Vehicle }
 import ../engine/samples { spread }
@@ -203,11 +204,51 @@ test "a check has to be on the beam, and a reaction at a support" {
     ]
 }
 
+test "a total's length is cut back to its first and last supports" {
+  beam = "spans 2 10 20 3\nsupports free spring 900 free fixed free\nstiffness 1e5\nudl 1\n"
+  for (words, measure, from, to) in [
+    ("total reaction", Measure.total, 2000, 32_000),
+    ("Max Total Reaction from 1 to 33 under Loads", :total, 2000, 32_000),
+    ("least total reaction from B to D", :least_total, 2000, 32_000),
+    ("min total reaction from 2.001 to E", :least_total, 32_000, 32_000),
+    ("total reaction from A to 31.999", :total, 2000, 2000),
+    ("total reaction in span 3", :total, 32_000, 32_000),
+    ("total reaction at B", :total, 2000, 2000),
+  ] {
+    quotes = read_script("{beam}check {words} = 1 kN").quotes
+    expect quotes.map(it => (it.measure, it.over)) == [(measure, Stretch { from, to })]
+  }
+}
+
+test "a total with no support is a mistake in its own line" {
+  overhang = "spans 10 2\nsupports pin roller free\nstiffness 1e5\nudl 1\n"
+  checks = [
+    "total reaction from 0.001 to 9.999",
+    "least total reaction from 11 to C",
+    "total reaction at C",
+    "total reaction from B to A",
+    "total shear",
+    "least total",
+  ]
+  text = overhang + checks.map(it => "check {it} = 1").join("\n")
+  expect read_script(text).bridge is not none
+  expect complaints(text) == [
+    "5, total reaction from 0.001 to 9.999: There’s no support in that length.",
+    "6, least total reaction from 11 to C: There’s no support in that length.",
+    "7, C: There’s no support there.",
+    "8, from B to A: This has to run from left to right.",
+    "9, shear: Expected “reaction”, but found “shear”.",
+    "10, =: Expected “reaction”, but found “=”.",
+  ]
+  expect complaints("spans 10\nsupports free free\nstiffness 1e5\ncheck total reaction = 0")
+    == ["4, total reaction: There’s no support in that length."]
+}
+
 const vocabulary: List<Text> = [
   "spans", "supports", "stiffness", "hinge", "case", "udl", "point", "settle", "vehicle", "axles",
   "spacing", "step", "check", "tolerance", "title", "\n", "\n", "at", "on", "span", "from", "to",
-  "under", "=", "+", "x", "E", "I", "B", "Lorry", "pin", "spring", "reaction", "least", "shear",
-  "0", "1", "2", "30", "-1", "1e99", "m", "é", "#",
+  "under", "=", "+", "x", "E", "I", "B", "Lorry", "pin", "spring", "reaction", "least", "total",
+  "shear", "0", "1", "2", "30", "-1", "1e99", "m", "é", "#",
 ]
 
 test "any jumble of words is read, or is blamed where it stands" (

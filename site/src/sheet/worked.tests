@@ -23,6 +23,8 @@ table by_hand(measure: Measure) -> List<(Str, F64)> {
   :deflection     => [("deflection from 5 to C", 14.583), ("deflection in span 2", -4.5)]
   :reaction       => [("reaction", 110.0), ("reaction at A", 40.0)]
   :least_reaction => [("least reaction", 40.0), ("least reaction at B", 110.0)]
+  :total          => [("total reaction", 150.0), ("total reaction in span 2", 110.0)]
+  :least_total    => [("least total reaction", 150.0), ("least total reaction from A to 9", 40.0)]
 }
 
 test "each word that can be checked is compared with its own figure" {
@@ -83,4 +85,27 @@ test "an uplift is given from when it would be shown, and only for a check of th
     expect Worked(read_script(text)).comparisons().map(it => it.uplift?.reading.value.round_to(3))
       == [uplift, none, none]
   }
+}
+
+const trafficked = "spans 12 1.5 17 3\nsupports pin roller spring 90000 roller free\nstiffness 2e6\nstep 0.7\ncase Dead\nudl 3\nvehicle Cart\naxles 50 150\nspacing 3.3\ncase Both = Dead + Cart\nlane 9\n"
+
+test "a total of one support is judged as its own reaction is, on a sheet of its own" {
+  set_time_limit(120s)
+  (least, figure) = (each("", "least "), each(-40, 0, 400))
+  (own, total) = ("reaction at B", "total reaction from 8.123 to 13.456")
+  [alone, added] = [own, total].map(words => {
+    comparison = Worked(read_script("{trafficked}check {least}{words} = {figure}")).comparisons()[0]
+    (comparison.extreme, comparison.percent, comparison.verdict, comparison.uplift)
+  }) else panic("there are two")
+
+  expect alone == added
+}
+
+// The vehicle's steps are long, so one more stop could find a worse peak.
+test "a total changes no other figure" {
+  set_time_limit(120s)
+  checks = "check sagging in span 1 = 1\ncheck sag = 1\ncheck reaction at B = 1\n"
+  totals = "check total reaction from 5.432 to 21.987 = 1\ncheck least total reaction = 1"
+  expect Worked(read_script("{trafficked}{checks}{totals}")).comparisons()[..3]
+    == Worked(read_script("{trafficked}{checks}")).comparisons()
 }
