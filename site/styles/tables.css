@@ -67,7 +67,7 @@
   padding-block: 4px;
 }
 
-.has-lane .phrase {
+:is(.has-lane, .shares) .phrase {
   display: inline-block;
 }
 
@@ -77,6 +77,24 @@
 
 #checks.has-lane thead th:last-child {
   width: 34%;
+}
+
+/* A total's shares run on below it, and it stays level with the designer's figure. */
+.shares {
+  color: var(--pencil);
+  white-space: normal;
+}
+
+.shares .phrase {
+  white-space: nowrap;
+}
+
+#checks tr:has(.shares) > * {
+  vertical-align: top;
+}
+
+#checks.has-lane:has(.shares) thead th:is(:nth-child(3), :last-child) {
+  width: 24%;
 }
 
 /* A lane load's lengths are too long for a column, so they get a line under the rest of their row. */

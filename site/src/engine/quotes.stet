@@ -1,4 +1,5 @@
 // The designer's figures, and how they compare with this sheet's.
+import ./balance { Reaction }
 import ./beam { Stretch }
 import ./report { Extreme, Report, Scope }
 import ./response { Effect, Query, Sense, is_shown_as_zero }
@@ -48,7 +49,8 @@ pub table Verdict | label: Str {
 
 // `quoted` is the designer's figure with this sheet's sign. `percent` is how much bigger it is than
 // the sheet's, to two places, and is none if the sheet's is zero or goes the other way. `uplift` is
-// the least reaction, where the greatest was quoted and a support or a total also lifts.
+// the least reaction, where the greatest was quoted and a support or a total also lifts. Only a
+// total has `shares`.
 pub data Comparison {
   quote: Quote,
   extreme: Extreme,
@@ -57,6 +59,7 @@ pub data Comparison {
   goes_other_way: Bool,
   verdict: Verdict,
   uplift: Extreme?,
+  shares: List<Reaction> = [],
 }
 
 // A figure that's smaller than this is zero, as far as the sheet can show.
@@ -208,8 +211,16 @@ pub fn compare_all(quotes: [Quote], report: Report, tolerance: F64) -> List<Comp
   quotes.map(quote => {
     extreme = report.extreme(quote.query(), quote.scope) else panic("each quote's query was asked")
     least = report.extreme(quote.least_query(), quote.scope) else panic("and so was its least")
-    compare(quote, extreme, least, tolerance)
+    Comparison { ..compare(quote, extreme, least, tolerance), shares: shares_of(quote, report) }
   })
+}
+
+// What each of a total's supports carries, in the loading that its extreme names.
+fn shares_of(quote: Quote, report: Report) -> List<Reaction> {
+  if not quote.measure.is_total() { return [] }
+  extreme = report.extreme(quote.query(), quote.scope) else panic("each quote's query was asked")
+  response = report.replay(extreme.scenario) else panic("an extreme's loading has been solved")
+  response.reactions_in(quote.over)
 }
 
 spec fn can_compare(quotes: [Quote], report: Report) -> Bool {
@@ -276,7 +287,10 @@ pub spec fn are_comparisons_of(
 
     report.extreme(query, quote.scope) is some(extreme)
       and report.extreme(Query { ..query, sense: :lowest }, quote.scope) is some(least)
-      and identical(comparisons[i], compare(quote, extreme, least, tolerance))
+      and identical(comparisons[i], Comparison {
+        ..compare(quote, extreme, least, tolerance),
+        shares: shares_of(quote, report),
+      })
   }
 }
 

@@ -1,11 +1,12 @@
 // How the sheet writes its numbers and places, and explains a beam that it won't solve.
+import ../engine/balance { Reaction }
 import ../engine/beam { Beam, Mm, metres }
 import ../engine/cases { axle_loads }
 import ../engine/lengths { Lengths }
 import ../engine/names { all_cases }
 import ../engine/quotes { Comparison }
-import ../engine/report { Report, Scenario, Scope }
-import ../engine/response { Effect, Reading }
+import ../engine/report { Extreme, Report, Scenario, Scope }
+import ../engine/response { Effect }
 import ../engine/stability { Mechanism, Weakness }
 import ../language/lengths_reader { range }
 import ../language/script { Script }
@@ -111,8 +112,19 @@ pub fn place(beam: Beam, x: Mm) -> Text {
   joint.name else "the hinge at {distance(x)}"
 }
 
-pub fn uplift_at(beam: Beam, reaction: Reading) -> Text {
-  "Uplift of {with_unit(:reaction, -reaction.value)} at {place(beam, reaction.x)}"
+pub fn uplift_at(beam: Beam, uplift: Extreme) -> Text {
+  supports = if uplift.query.is_total {
+    "{place(beam, uplift.query.over.from)} to {place(beam, uplift.query.over.to)}"
+  } else {
+    place(beam, uplift.reading.x)
+  }
+
+  "Uplift of {with_unit(:reaction, -uplift.reading.value)} at {supports}"
+}
+
+// As in "B 105.0, C 155.0".
+pub fn list_shares(beam: Beam, shares: [Reaction]) -> Text {
+  shares.map(share => "{place(beam, share.x)} {figure(:reaction, share.force)}").join(", ")
 }
 
 pub data Explanation { cause: Text, remedy: Text }

@@ -4,7 +4,7 @@ import icons { Icon }
 import extra/data_table
 import ../engine/quotes { Comparison, Verdict }
 import ../engine/report { Report }
-import ../sheet/wording { describe, difference_in, plain, uplift_at, within }
+import ../sheet/wording { describe, difference_in, list_shares, plain, uplift_at, within }
 import ../viewing
 import ../work
 import ./tables { ExtremeButton, Phrases, numbers, one_page, words }
@@ -61,10 +61,17 @@ pub view Checks(report: Report, tolerance: F64) {
         view cell(row, field) {
           comparison = work.comparisons.first_where(it => it.quote.line == row.line) else return
           match field {
-            "found" => <ExtremeButton
-              extreme={comparison.extreme}
-              on.click={viewing.show_quote(comparison.quote, comparison.extreme.query)}
-            />
+            "found" => <div>
+              <ExtremeButton
+                extreme={comparison.extreme}
+                on.click={viewing.show_quote(comparison.quote, comparison.extreme.query)}
+              />
+              if not comparison.shares.is_empty() {
+                <div class="shares">
+                  <Phrases text={list_shares(report.frame.beam, comparison.shares)}/>
+                </div>
+              }
+            </div>
             "verdict" => <span class="verdict {comparison.verdict.name}">
               <VerdictIcon verdict={comparison.verdict}/>{row.verdict}
             </span>
@@ -76,7 +83,7 @@ pub view Checks(report: Report, tolerance: F64) {
                     class="link"
                     on.click={viewing.show_quote(comparison.quote, uplift.query)}
                   >
-                    {uplift_at(report.frame.beam, uplift.reading)}
+                    {uplift_at(report.frame.beam, uplift)}
                   </button>
                   ": "<Phrases text={describe(report, uplift.scenario)}/>
                 </div>

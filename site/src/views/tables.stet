@@ -17,13 +17,20 @@ pub fn numbers(field: Str, label: Str) -> Column {
 
 // An extreme's value, as a button that shows what caused it.
 pub view ExtremeButton(extreme: Extreme, ...button) {
-  <button class="link" data-tip="Show this, at {distance(extreme.reading.x)}" ...>
+  over = extreme.query.over
+  place = if extreme.query.is_total {
+    "from {distance(over.from)} to {distance(over.to)}"
+  } else {
+    "at {distance(extreme.reading.x)}"
+  }
+
+  <button class="link" data-tip="Show this, {place}" ...>
     {with_unit(extreme.query.effect, extreme.reading.value)}
   </button>
 }
 
-// Words that may have a long list of lengths in them. On a sheet with a lane load, lines break at
-// their commas, so that a length is never split.
+// Words that may have a long list in them. In a total's shares, and on a sheet with a lane load,
+// lines break at their commas, so that a share or a length is never split.
 pub view Phrases(text: Str) {
   phrases = text.split_text(", ").list()
 
