@@ -135,3 +135,10 @@ test "26 shares fit a phone and a printed page, and none is split" {
     }
   }
 }
+
+test "the help has both totals, and says how to give their length" {
+  tab = open_with("")
+  tab.click("How to write it")
+  expect tab.has_text(css(".help"), "total reaction or least total reaction")
+  expect tab.has_text(css(".help"), "“check total reaction from B to C = 260”")
+}

@@ -16,7 +16,7 @@ pub table Keyword | topic: Topic | example: Str                            | mea
   axles           | :loads       | "axles 60 120 120"                      | "Its axle loads in kN, from the front."
   spacing         | :loads       | "spacing 3.6 1.2"                       | "The gaps between its axles in m, from the front."
   step            | :sheet       | "step 0.05"                             | "The furthest that a vehicle moves at a time, in m. It takes shorter steps over a short span. If you leave it out, the sheet chooses."
-  check           | :checks      | "check hogging at B under ULS = 4100"   | "Compares a designer’s figure: sagging, hogging, moment, shear, sag, lift, deflection, reaction or least reaction. Say “in span 2” or “at B”, and “under” which case, or it’s the worst of “All cases”. A reaction is the greatest, and its row also gives any uplift."
+  check           | :checks      | "check hogging at B under ULS = 4100"   | "Compares a designer’s figure: sagging, hogging, moment, shear, sag, lift, deflection, reaction, least reaction, total reaction or least total reaction. Say “in span 2” or “at B”, and “under” which case, or it’s the worst of “All cases”. A reaction is the greatest, and its row also gives any uplift."
   tolerance       | :sheet       | "tolerance 2%"                          | "How close a figure has to be to agree. If you leave it out, it’s 2%."
 }
 

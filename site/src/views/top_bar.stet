@@ -77,6 +77,9 @@ view Help(on.close) {
       </dl>
       if topic is :checks {
         <p>
+          "A total adds up the reactions in a length, with those at its ends, as in “check total reaction from B to C = 260”. With no length, it’s the whole beam’s. Its row gives each support’s share of it, and it’s judged as a reaction is."
+        </p>
+        <p>
           "A figure’s sign is ignored, except for a reaction, since designers’ conventions differ. To check the direction, write “sagging” or “hogging” in place of “moment”, and “sag” or “lift” in place of “deflection”."
         </p>
         <p>
