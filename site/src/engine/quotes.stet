@@ -2,7 +2,9 @@
 import ./balance { Reaction }
 import ./beam { Stretch }
 import ./report { Extreme, Report, Scope }
-import ./response { Effect, Query, Sense, is_shown_as_zero }
+import ./response {
+  Effect, Query, Sense, are_just_those_in, counts_each_support_once, is_shown_as_zero,
+}
 
 // A measure that has a `verb` goes just one way.
 pub table Measure | words: Str             | effect: Effect | sense: Sense | verb: Str? {
@@ -208,18 +210,30 @@ pub fn compare_all(quotes: [Quote], report: Report, tolerance: F64) -> List<Comp
   claim every comparison in result { misses_no_uplift(comparison, report) }
   claim every comparison in result { gives_its_uplift(comparison, report) }
 
-  quotes.map(quote => {
-    extreme = report.extreme(quote.query(), quote.scope) else panic("each quote's query was asked")
-    least = report.extreme(quote.least_query(), quote.scope) else panic("and so was its least")
-    Comparison { ..compare(quote, extreme, least, tolerance), shares: shares_of(quote, report) }
-  })
+  quotes.map(quote => comparison_for(quote, report, tolerance))
+}
+
+fn comparison_for(quote: Quote, report: Report, tolerance: F64) -> Comparison {
+  claim misses_no_uplift(result, report) and gives_its_uplift(result, report)
+
+  extreme = report.extreme(quote.query(), quote.scope) else panic("each quote's query was asked")
+  least = report.extreme(quote.least_query(), quote.scope) else panic("and so was its least")
+  Comparison { ..compare(quote, extreme, least, tolerance), shares: shares_of(quote, report) }
 }
 
 // What each of a total's supports carries, in the loading that its extreme names.
 fn shares_of(quote: Quote, report: Report) -> List<Reaction> {
+  claim if quote.measure is :total | :least_total {
+    report.extreme(quote.query(), quote.scope) is some(extreme)
+      and are_shares_of(result, quote.over, extreme, report)
+  } else {
+    result.is_empty()
+  }
+
   if not quote.measure.is_total() { return [] }
   extreme = report.extreme(quote.query(), quote.scope) else panic("each quote's query was asked")
   response = report.replay(extreme.scenario) else panic("an extreme's loading has been solved")
+  proof counts_each_support_once(response, report.frame.beam, quote.over)
   response.reactions_in(quote.over)
 }
 
@@ -270,6 +284,21 @@ spec fn gives_its_uplift(comparison: Comparison, report: Report) -> Bool {
     }
 }
 
+// They're reactions of the loading that's named, and the value is their sum, or the only one.
+spec fn are_shares_of(shares: [Reaction], over: Stretch, total: Extreme, report: Report) -> Bool {
+  opaque
+
+  value = total.reading.value
+  report.replay(total.scenario) is some(response)
+    and identical(shares, response.reactions_in(over))
+    and are_just_those_in(shares, report.frame.beam, over)
+    and if over.from == over.to {
+      every share in shares { identical(share.force, value) }
+    } else {
+      identical(shares.sum(share => share.force), value)
+    }
+}
+
 // Each quote has one comparison, which is with the extreme of its own query, in its own cases.
 pub spec fn are_comparisons_of(
   comparisons: [Comparison],
@@ -294,7 +323,7 @@ pub spec fn are_comparisons_of(
   }
 }
 
-// So the panics in `compare_all` are never reached.
+// So the panics in `comparison_for` are never reached.
 pub proof fn each_quote_has_an_extreme(quotes: [Quote], report: Report, i: Size) {
   require can_compare(quotes, report), i < quotes.size
   claim report.extreme(quotes[i].query(), quotes[i].scope) is not none
@@ -303,4 +332,23 @@ pub proof fn each_quote_has_an_extreme(quotes: [Quote], report: Report, i: Size)
   // Nothing adds in the last case.
   spec case = if quotes[i].scope is :only(index) { index } else { report.cases.size - 1 }
   prove report.covers(quotes[i].scope, case)
+}
+
+// Whatever the sheet, a total of one support is given the very extreme that a check of that
+// support's reaction is, and the same difference, verdict and uplift.
+pub proof fn a_total_of_one_is_its_reaction(
+  own: Quote,
+  total: Quote,
+  extreme: Extreme,
+  least: Extreme,
+  tolerance: F64,
+) {
+  require own.over.from == own.over.to, total.over == own.over, identical(total.value, own.value)
+  require (own.measure, total.measure) is (:reaction, :total) | (:least_reaction, :least_total)
+
+  claim total.query() == own.query() and total.least_query() == own.least_query()
+  claim identical(compare(total, extreme, least, tolerance), Comparison {
+    ..compare(own, extreme, least, tolerance),
+    quote: total,
+  })
 }

@@ -1,6 +1,6 @@
 // All that one loading does to the beam, and the questions that can be asked of it.
 import ./balance { Balance, Reaction }
-import ./beam { Mm, Stretch }
+import ./beam { Beam, Mm, Stretch }
 import ./frame { Frame, MemberState, are_at_supports, force_at }
 import ./loads { Load }
 import ./member { Member }
@@ -179,6 +179,25 @@ pub fn Response.read(self, query: Query) -> Reading {
 // From left to right, with those at the length's ends.
 pub fn Response.reactions_in(self, over: Stretch) -> List<Reaction> {
   @balance.reactions.filter(reaction => over.from <= reaction.x <= over.to)
+}
+
+// There's one for each support in the length and no other, from left to right.
+pub spec fn are_just_those_in(shares: [Reaction], beam: Beam, over: Stretch) -> Bool {
+  supports = beam.joints.filter(joint => joint.support is not :free)
+  (every it in supports {
+    it.x < over.from or it.x > over.to or any share in shares { share.x == it.x }
+  })
+    and (every share in shares {
+      over.from <= share.x <= over.to and any it in supports { it.x == share.x }
+    })
+    and every later in 0..shares.size {
+      every earlier in 0..later { shares[earlier].x < shares[later].x }
+    }
+}
+
+pub proof fn counts_each_support_once(response: Response, beam: Beam, over: Stretch) {
+  require are_at_supports(response.balance.reactions, beam.joints)
+  claim are_just_those_in(response.reactions_in(over), beam, over)
 }
 
 // A reading's section lies in the length that was asked about, and its value is the curve's value

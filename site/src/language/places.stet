@@ -43,8 +43,21 @@ pub fn Layout.support(self, edit line: Line) -> Mm {
 
 // Cuts a length back to the supports that are in it, or returns none if there are none.
 pub fn Layout.first_to_last_support(self, over: Stretch) -> Stretch? {
+  claim (result is none) == every x in @ends { not @has_support_in(over, x) }
+
+  // It starts and ends on a support, and none is gained or lost.
+  claim if result is some(cut) {
+    @has_support_in(over, cut.from)
+      and @has_support_in(over, cut.to)
+      and every x in @ends { @has_support_in(cut, x) == @has_support_in(over, x) }
+  }
+
   supports = @ends.filter(x => over.from <= x <= over.to and not @free_ends.has(x))
   Stretch { from: try supports.min(), to: try supports.max() }
+}
+
+spec fn Layout.has_support_in(self, over: Stretch, x: Mm) -> Bool {
+  @ends.has(x) and not @free_ends.has(x) and x >= over.from and x <= over.to
 }
 
 // Reads "on span 2" or "from 3 to B". With neither, it's the whole beam.
