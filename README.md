@@ -49,7 +49,7 @@ The proofs are about calls that return. None of them says that the page can't pa
 
 **Each reported extreme names exactly one load case, vehicle position and set of lengths that reproduces it.**
 - It's proved that an extreme names one case, with a position just if that case has a vehicle and lengths just if it has a lane load, and that solving them afresh gives the identical value at the identical section.
-- It's proved that this section lies in the length that was asked about, and that the value is what the solved curve, or the support, has there. That's for a length that's on the beam, and has a support if it's asked for a reaction. That no other is ever asked about is only tested.
+- It's proved that this section lies in the length that was asked about, and that the value is what the solved curve, or the support, has there, or else a total of the supports. That's for a length that's on the beam, and has a support if it's asked for a reaction. That no other is ever asked about is only tested.
 - It's proved that no two cases share a name, and that a case's tab shows that case. Which names count as the same is only tested.
 - It's proved that no position which was tried, in any case in the tab, reads worse with any lane load left off. For values up to 10⁹, that's proved to within 0.00001. Values are ranked in whole millionths, and those over about 9 × 10¹² all tie. That a reading is the worst along its length is only tested.
 - It's proved that each axle is tried on, and 1 mm to each side of, every joint, point load and quoted section, going each way. The steps between those are only tested. On 25 generated beams at the usual step, no random position beat an extreme by more than 0.1% of that beam's biggest value of the same kind. On 30 with long steps, none did by more than 0.5% of its own span's.
@@ -74,8 +74,14 @@ The proofs are about calls that return. None of them says that the page can't pa
 - It's proved that the difference, where there is one, is the percentage that's defined below, to within 0.00501, for differences up to 10⁹%. A figure other than zero agrees just when it has a percentage, and that's within the tolerance once rounded.
 - It's proved that a quoted zero agrees just when the sheet's value is under 0.05, or 0.005 for a deflection, or goes the other way from the word, whatever the tolerance. So it never agrees where the sheet shows some of what's being checked. That those are the values which are shown as zero is tested.
 - It's proved that a figure which doesn't agree is "More onerous" just when it asks more of the bridge than the sheet's does. So a least reaction, or a reaction at a support that only ever holds down, is called that only if it covers the most uplift that was found.
-- It's proved that a `check reaction` is given the least reaction of the same supports and cases just when that's −0.05 kN or less. It's an extreme like any other, so its case, position and lengths reproduce it. That those are the values which are shown below zero is tested, as are the row's words and its button.
+- It's proved that a `check reaction` is given the least reaction of the same supports and cases, and a `check total reaction` their least total, just when that's −0.05 kN or less. It's an extreme like any other, so its case, position and lengths reproduce it. That those are the values which are shown below zero is tested, as are the row's words and its button.
 - The printed digits are tested, for every difference that a tolerance could take in. The table, the margin and the tally are tested too.
+
+**A total counts each support in its length once, and no other.**
+- It's proved that a total has one share for each support in its length, from left to right, and no others. Each is that support's reaction in the loading that the row names, and the total is their unrounded sum.
+- It's proved that cutting a length back to its first and last supports gains and loses none, and finds nothing just when it has none. Reading the length, and that the reader's list of supports is the beam's, are only tested.
+- It's proved that a total of one support asks the very question that its own reaction does, and gets the same difference, verdict and uplift.
+- A total is an extreme like any other, so what's proved above about its case, position and lengths holds for it. That no other loading is worse is only tested, by Macaulay's method on generated beams: no choice of 0.25 m strips beat one, and no random position did by more than 0.1% of that beam's biggest total. Page tests read back the shares and the uplift, and measure them on a phone and in print.
 
 **The rest is only tested.** The solver, and the search along the beam for each peak, are compared with textbook formulas, and with a separate solver that uses Macaulay's method on generated beams. Tests also cover reading the statements, and keeping them when several tabs are open. Page tests read the tables and drawings back against figures that were worked out separately.
 
@@ -106,7 +112,7 @@ The proofs are about calls that return. None of them says that the page can't pa
 - **An empty case is a mistake,** even in a saved sheet. That's one with no load line that adds up nothing, such as `case ULS: 1.35 Dead`. A load of zero counts. A case isn't called empty as well if its own lines have a mistake, and a line under it that starts with an unknown word is taken as its own. A mistyped heading with loads below it stays a name, so that case has only those loads, and nothing warns of it.
 - **A mistake takes the results away,** unless it's in a `check` line. While new results are being worked out, the old ones stay, and fade if that takes long.
 - **Units are kN and m,** with mm for deflection and settlement, and GPa for E. Any other unit is refused, and so is a comma inside a number. Lengths are rounded to the millimetre.
-- **Limits:** 25 spans, 40 cases, 200 loads in a case, 40 axles and 20,000 steps in a crossing, not counting the extra stops. Joints are at least 0.1 m apart. The first example takes about a quarter of a second to work out, and 25 spans with a 20-axle vehicle in three cases take about three seconds. With 200 point loads as well, that beam takes over seven times the work, and nothing shows its progress. The example with a lane load takes about 0.3 s. On 25 spans one takes half a second by itself. With 20 axles it typically adds a third to the time, and the most that was measured was 2.4 times as long.
+- **Limits:** 25 spans, 40 cases, 200 loads in a case, 40 axles and 20,000 steps in a crossing, not counting the extra stops. Joints are at least 0.1 m apart. The first example takes about a quarter of a second to work out, and 25 spans with a 20-axle vehicle in three cases take about three seconds. With 200 point loads as well, that beam takes over seven times the work, and nothing shows its progress. The example with a lane load takes about 0.3 s. On 25 spans one takes half a second by itself. With 20 axles it typically adds a third to the time, and the most that was measured was 2.4 times as long. On that beam 26 totals add under a tenth, and all 325 that it can have about double the time.
 - **The browser keeps the statements** that were last edited, in whichever tab, and opens on them. A sheet that they displace from another tab, open or closed, goes in an **Other sheets** menu, unless it's blank or an example, or that tab has it in a file. Picking it there swaps it with the one that's open. To be rid of one, pick it and clear it.
 
 ## The code
