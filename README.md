@@ -81,7 +81,7 @@ The proofs are about calls that return. None of them says that the page can't pa
 - It's proved that a total has one share for each support in its length, from left to right, and no others. Each is that support's reaction in the loading that the row names, and the total is their unrounded sum.
 - It's proved that cutting a length back to its first and last supports gains and loses none, and finds nothing just when it has none. Reading the length, and that the reader's list of supports is the beam's, are only tested.
 - It's proved that a total of one support asks the very question that its own reaction does, and gets the same difference, verdict and uplift.
-- A total is an extreme like any other, so what's proved above about its case, position and lengths holds for it. That no other loading is worse is only tested, by Macaulay's method on generated beams: no choice of 0.25 m strips beat one, and no random position did by more than 0.1% of that beam's biggest total. Page tests read back the shares and the uplift, and measure them on a phone and in print.
+- A total is an extreme like any other, so what's proved above about its case, position and lengths holds for it. That no other loading is worse is only tested, by Macaulay's method on generated beams: no choice of 0.25 m strips beat one, and no random position did by more than 0.1% of that total's biggest value. Page tests read back the shares and the uplift, and measure them on a phone and in print.
 
 **The rest is only tested.** The solver, and the search along the beam for each peak, are compared with textbook formulas, and with a separate solver that uses Macaulay's method on generated beams. Tests also cover reading the statements, and keeping them when several tabs are open. Page tests read the tables and drawings back against figures that were worked out separately.
 
