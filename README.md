@@ -106,7 +106,7 @@ The proofs are about calls that return. None of them says that the page can't pa
 - **`total reaction` and `least total reaction` add up the upward forces at the supports in a length,** with those at its ends. That's the whole beam if none is given. Springs count, a fixing moment adds nothing, and a length with no support is a mistake in that line. They're judged as `reaction` and `least reaction` are, and get no rows in the table of extremes.
 - **A total is of one loading,** with the case, the vehicle's position and the lane load's lengths that are worst for the total itself. So it can be less than the sum of each support's greatest reaction. The shares are that loading's, and are rounded only to be shown, so their digits may not add up to the total's. Where several positions give the same total, as they do for the whole beam, the shares are those of the one that's named.
 - **Only the supports in a total's length matter,** and not where it ends. It adds no stops to a crossing, so it changes no other figure. Picking it reads the diagrams at its first support.
-- **`check total reaction` gives any uplift of the total,** as in "at A to B", or "at B" if it has just one support. That uplift has no shares of its own in the row, but picking it draws its reactions. A share below zero isn't called uplift.
+- **`check total reaction` gives any uplift of the total,** as in "at A to B", or "at B" if it has just one support. That uplift has no shares of its own in the row, but picking it lists its reactions in the balance table. A share below zero isn't called uplift.
 - **Names that would look alike are the same name,** whatever their capitals, runs of spaces or invisible characters. Letters from different alphabets aren't matched up. No case can be called "All cases".
 - **A term that could be read in two ways is refused.** That's `1.5 X Wind` where a case is called X Wind, and any factor with an exponent, as in `1E+1L`. `1.5 * X Wind` and `1 E + 1 L` are clear.
 - **An empty case is a mistake,** even in a saved sheet. That's one with no load line that adds up nothing, such as `case ULS: 1.35 Dead`. A load of zero counts. A case isn't called empty as well if its own lines have a mistake, and a line under it that starts with an unknown word is taken as its own. A mistyped heading with loads below it stays a name, so that case has only those loads, and nothing warns of it.
