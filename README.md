@@ -35,55 +35,64 @@ It's written in Stet, whose pages are experimental. It has been tried only in Ch
 
 ## The rules that it keeps
 
-The proofs are about calls that return. None of them says that the page can't panic.
+Each rule says which part of it is proved. These gaps apply to them all:
+
+- **That the figures are right is only tested.** The proofs cover what's done with the solver's answers, and not the answers themselves. The solver, and the search along the beam for each peak, are compared with textbook formulas, and on generated beams with a separate solver that uses Macaulay's method.
+- **Reading the statements is only tested.** That includes what each word measures, and the factors in a combination. The proofs start from the beam, loads and checks as they were read.
+- **Places are read in whole millimetres, and each span is rounded by itself.** So with `spans 3 x 16.6667`, the distance 33.3334 is read as 1 mm short of C. A check there reads only one side of the shear, and a total that ends there leaves C out. Name a support by its letter.
+- **The page itself is only tested:** its digits, words, tables, drawings, fields and buttons, and keeping the statements when several tabs are open. Tests read the tables and drawings back against figures that were worked out separately. No proof says that the page can't panic.
 
 **Support reactions balance the applied loads.** Forces have to agree to within 0.001 kN plus a millionth of the total load, and moments to within that times the beam's length. The sheet states this, and shows the sums.
-- This is checked on every call of the solver. It's proved that no reactions get out without passing, and that the sums which the sheet is given are the ones that passed.
-- It's proved that the loads in that check are the case's own, each axle that's on the beam, and any lane load on just the loading's lengths, once each and at its place. Those lengths are proved never to overlap. It's also proved that there's one reaction for each support and no others, and that only a fixed support has a moment.
-- If any position in a crossing fails, or any set of lengths that's tried, the sheet says so and has no results. That's so even if the lengths were tried for just one `check` line, and happens when stiffnesses differ by many orders of magnitude. Reactions can balance when a deflection is wrong, so a beam is also refused if rounding would leave fewer than about four true digits. That's only tested.
-- That ordinary beams do pass is only tested. So are the force and moment of each load and reaction, and the factors in a combination.
+- This is checked on every call of the solver. It's proved that no reactions get out without passing, and that the sheet is given the sums that passed.
+- It's proved that the check counts the case's own loads, each axle that's on the beam, and any lane load on its lengths, once each and at its place. Those lengths never overlap.
+- It's proved that there's one reaction for each support and no others, and that only a fixed support has a moment.
+- If any loading that's tried fails the check, even for just one `check` line, the sheet says so and has no results. It does the same if rounding would leave fewer than about four true digits. Both happen when stiffnesses differ by many orders of magnitude. These refusals are only tested, and so is that ordinary beams pass.
+- Working out the force and moment of each load and reaction is only tested.
 
 **A beam that isn't adequately supported gets an explanation and no results.**
-- It's proved that a beam which is passed as supported can't move up or down without bending a member or straining a support, and has a pin, a spring or a fixed support to hold it lengthways. It's also proved that any other beam gets a reason in place of results.
-- It's proved that a beam is refused for sliding only if it has nothing but rollers. That it's refused as a mechanism only when it really can move is tested, against a matrix's rank for 1,944 arrangements of supports and hinges. The explanation's words and picture are tested too.
+- It's proved that a beam which is accepted can't move up or down without bending or straining a support, and has a pin, a spring or a fixed support to hold it lengthways. Any other beam gets a reason in place of results.
+- It's proved that a beam is refused for sliding only if it has nothing but rollers.
+- That a beam which is called a mechanism really can move is only tested, on 1,944 arrangements of supports and hinges.
 
 **Each reported extreme names exactly one load case, vehicle position and set of lengths that reproduces it.**
-- It's proved that an extreme names one case, with a position just if that case has a vehicle and lengths just if it has a lane load, and that solving them afresh gives the identical value at the identical section.
-- It's proved that this section lies in the length that was asked about, and that the value is what the solved curve, or the support, has there, or else a total of the supports. That's for a length that's on the beam, and has a support if it's asked for a reaction. That no other is ever asked about is only tested.
+- It's proved that an extreme names one case, with a position if that case has a vehicle, and lengths if it has a lane load. Solving them afresh gives the identical value at the identical section.
+- It's proved that this section lies in the length that was asked about, and that the value is the solver's for that section, support or total. That the length is always on the beam, and has a support if a reaction is wanted, is only tested.
 - It's proved that no two cases share a name, and that a case's tab shows that case. Which names count as the same is only tested.
-- It's proved that no position which was tried, in any case in the tab, reads worse with any lane load left off. For values up to 10⁹, that's proved to within 0.00001. Values are ranked in whole millionths, and those over about 9 × 10¹² all tie. That a reading is the worst along its length is only tested.
-- It's proved that each axle is tried on, and 1 mm to each side of, every joint, point load and quoted section, going each way. The steps between those are only tested. On 25 generated beams at the usual step, no random position beat an extreme by more than 0.1% of that beam's biggest value of the same kind. On 30 with long steps, none did by more than 0.5% of its own span's.
-- It's proved that picking a peak, a quoted figure or its uplift selects the case, position and lengths that it names. So does opening that case's tab and entering the front axle's metres, with the vehicle facing the right way, and the lengths. That relies on the axles lying within the vehicle's length, which is checked whenever a vehicle is made. It's also proved that a vehicle is called off the beam just when no axle is on it.
-- It's proved that the lengths which are drawn are on the beam, and that once typed lengths have been read as numbers, they're either refused or loaded just as given. An extreme's own are never refused.
-- The printed digits, the fields and the drawing are only tested. On generated beams, each extreme's printed case, position and lengths give its printed value, both when they're entered again and by Macaulay's method. One page test pastes positions into their field, and others type lengths into theirs.
+- It's proved that picking a peak, a quoted figure or its uplift selects the loading that it names. So does opening that case's tab, facing the vehicle the right way, and entering its position and the lengths.
+- It's proved that a vehicle is called off the beam just when no axle is on it.
+- It's proved that the lengths which are shown are on the beam, and that typed ones are either refused or loaded just as given. An extreme's own are never refused.
+- That the printed digits are exact enough to reproduce the value is only tested, on generated beams.
 
-**No other lengths make a figure worse at its section.**
-- It's proved that the lengths which the influence lines give for an extreme's own section, with its vehicle where it says, read no worse than it does. That's for a lane load other than zero.
-- That those are the worst lengths, for each sign and each side of the section, is only tested. On generated beams, Macaulay's method finds no millimetre on the wrong side of an end, and no choice of 0.25 m strips that beats an extreme. That a length beyond a hinge stays unloaded is tested too, as is the envelope.
+**An extreme is the worst of the vehicle positions that were tried.** A worse one can lie between two steps.
+- It's proved that each axle is tried on, and 1 mm to each side of, every support, hinge, point load and quoted section, going each way.
+- It's proved that no position which was tried, in any case in the tab, reads worse by more than 0.00001. That's for values up to 10⁹, and with any lane load left off. Values over about 9 × 10¹² all tie.
+- The steps in between are only tested. On 25 generated beams at the usual step, no random position beat an extreme by more than 0.1% of that beam's biggest value of the same kind. On 30 with long steps, none did by more than 0.5% of its own span's. Those aren't limits: a peak of shear at the end of an upward `udl` has been missed by 1.1%, with a long step.
+
+**No other lengths of a lane load make a figure worse at its section.** Most of this is only tested.
+- The sheet finds the lengths from a section's influence line. It's proved that an extreme is at least as bad as the lengths found for its own section give, with the vehicle where it says. That's for any lane load but zero.
+- That those really are the worst lengths is only tested. On generated beams, Macaulay's method finds no end that's a millimetre out, and no choice of 0.25 m strips that beats an extreme. The envelope is tested too, and so is leaving a length beyond a hinge unloaded.
 - That the section, the position and the lengths are the worst together is only tested. On 25 generated beams, no random choice beat an extreme by more than 0.1% of that beam's biggest value of the same kind. With no vehicle, none did by 0.001%.
 
 **"All cases" leaves out nothing but the traffic that it says it does.**
-- It's proved that a case is left out of its extremes just when its name is in the list that the sheet is given, and that some case always counts. A case is left out only if another adds it in, and it's a vehicle or has no standing loads.
-- That the list has just the traffic that the statements add in, and that the envelope leaves out the same ones, are tested on generated sheets. Page tests read the sentence.
+- It's proved that the cases which are left out of its extremes are just those that the sheet is given to name, and that some case always counts.
+- It's proved that a case is left out only if another adds it in, and it's a vehicle or has no standing loads. That doesn't mean that the other case is as severe, since its factor may be small.
+- That the envelope leaves out the same cases is only tested.
 
 **A sheet with an empty case never gives a verdict.**
-- It's proved that a sheet is worked out, and its figures compared, only if every case that was read has a load, a lane load or a vehicle. Which line is blamed, and that no other case is, are tested on generated sheets.
+- It's proved that a sheet is worked out only if every case has a load, a lane load or a vehicle. Which line is blamed is only tested.
 
-**Each quoted figure gets its difference and a verdict.**
-- It's proved that on a sheet with results, each `check` line is either compared or listed as a mistake. Each figure that was read has one comparison, with the extreme of its own query and case, from results for its own script. Reading the line's words, and what each word measures, are only tested.
-- It's proved that the difference, where there is one, is the percentage that's defined below, to within 0.00501, for differences up to 10⁹%. A figure other than zero agrees just when it has a percentage, and that's within the tolerance once rounded.
-- It's proved that a quoted zero agrees just when the sheet's value is under 0.05, or 0.005 for a deflection, or goes the other way from the word, whatever the tolerance. So it never agrees where the sheet shows some of what's being checked. That those are the values which are shown as zero is tested.
-- It's proved that a figure which doesn't agree is "More onerous" just when it asks more of the bridge than the sheet's does. So a least reaction, or a reaction at a support that only ever holds down, is called that only if it covers the most uplift that was found.
-- It's proved that a `check reaction` is given the least reaction of the same supports and cases, and a `check total reaction` their least total, just when that's −0.05 kN or less. It's an extreme like any other, so its case, position and lengths reproduce it. That those are the values which are shown below zero is tested, as are the row's words and its button.
-- The printed digits are tested, for every difference that a tolerance could take in. The table, the margin and the tally are tested too.
+**Each quoted figure gets its difference and a verdict.** All of these are proved:
+- On a sheet with results, each `check` line is either compared or listed as a mistake. It's compared once, with the extreme that it asks for, in results that were worked out from the same statements.
+- The difference is the percentage that's defined below, to two decimal places, for differences up to 10⁹%. A figure other than zero agrees just when it has a percentage, and that's within the tolerance.
+- Whatever the tolerance, a quoted zero agrees just when the sheet's value is under 0.05, or 0.005 for a deflection, or goes the other way from the word.
+- A figure that doesn't agree is "More onerous" just when it asks more of the bridge than the sheet's does. For a least reaction, or a support that only ever holds the beam down, it has to cover the most uplift that was found.
+- `check reaction` is also given the least reaction of the same supports and cases, just when that's −0.05 kN or less. `check total reaction` is given their least total in the same way. That uplift is an extreme, so its loading reproduces it.
 
 **A total counts each support in its length once, and no other.**
 - It's proved that a total has one share for each support in its length, from left to right, and no others. Each is that support's reaction in the loading that the row names, and the total is their unrounded sum.
-- It's proved that cutting a length back to its first and last supports gains and loses none, and finds nothing just when it has none. Reading the length, and that the reader's list of supports is the beam's, are only tested.
-- It's proved that a total of one support asks the very question that its own reaction does, and gets the same difference, verdict and uplift.
-- A total is an extreme like any other, so what's proved above about its case, position and lengths holds for it. That no other loading is worse is only tested, by Macaulay's method on generated beams: no choice of 0.25 m strips beat one, and no random position did by more than 0.1% of that total's biggest value. Page tests read back the shares and the uplift, and measure them on a phone and in print.
-
-**The rest is only tested.** The solver, and the search along the beam for each peak, are compared with textbook formulas, and with a separate solver that uses Macaulay's method on generated beams. Tests also cover reading the statements, and keeping them when several tabs are open. Page tests read the tables and drawings back against figures that were worked out separately.
+- The length is first cut back to its first and last supports, which is proved to gain and lose none. That this step is given the beam's own supports is only tested.
+- It's proved that a total of one support gets the same value, difference, verdict and uplift as that support's own reaction.
+- A total is an extreme, so what's proved above about extremes holds for it. That no other loading is worse is only tested, by Macaulay's method on generated beams. No choice of 0.25 m strips beat a total, and no random position did by more than 0.1% of its biggest value.
 
 ## What the brief left open
 
