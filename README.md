@@ -118,7 +118,12 @@ Each rule says which part of it is proved. These gaps apply to them all:
 - **`check total reaction` gives any uplift of the total,** as in "at A to B", or "at B" if it has just one support. That uplift has no shares of its own in the row, but picking it lists its reactions in the balance table. A share below zero isn't called uplift.
 - **Names that would look alike are the same name,** whatever their capitals, runs of spaces or invisible characters. Letters from different alphabets aren't matched up. No case can be called "All cases".
 - **A term that could be read in two ways is refused.** That's `1.5 X Wind` where a case is called X Wind, and any factor with an exponent, as in `1E+1L`. `1.5 * X Wind` and `1 E + 1 L` are clear.
-- **An empty case is a mistake,** even in a saved sheet. That's one with no load line that adds up nothing, such as `case ULS: 1.35 Dead`. A load of zero counts. A case isn't called empty as well if its own lines have a mistake, and a line under it that starts with an unknown word is taken as its own. A mistyped heading with loads below it stays a name, so that case has only those loads, and nothing warns of it.
+- **An empty case is a mistake,** even in a saved sheet. That's one with no load line that adds up nothing, such as `case ULS 2 Dead`. A load of zero counts. A case isn't called empty as well if its own lines have a mistake, and a line under it that starts with an unknown word is taken as its own.
+- **Three slips are mistakes,** since the page can't know what was meant. Each gets advice, and is its line's only mistake.
+  - A `case` heading with no `=` that ends with an earlier case's or vehicle's name, and has a colon or a number with a decimal point anywhere before that name, as in `case ULS: 1.35 Dead`. `2.` and `.9` are such numbers. A name isn't matched as the end of a longer word, such as `Undead` or `G2Dead`, but it is after a bare number, a hyphen or any other sign.
+  - A `title`, `case` or `vehicle` line whose comment starts with `#` straight before a letter or digit, as in `case ULS #1`.
+  - `lanes`, which could give a count or a load. Every other keyword does in the singular or the plural.
+- **Other slips still pass, with no warning,** if the case has a load below it. The heading is then just a name, and the case has only those loads. That's so with no colon and no decimal point (`case ULS 2 Dead`, `case ULS 1,35 Dead`, `case SLS Dead`), with anything after the name (`case ULS: Dead x 1.35`), and with a name that's misspelt, joined to an x or not yet given (`case ULS: 1.35 Daed`, `case ULS 1.35xDead`). A comment with a space still hides a sum (`case ULS # 1 = 1.35 Dead`), and on other lines any `#` hides what follows (`udl 10 #on span 2`). A vehicle's name is never taken for a sum, and `lane 2` is always 2 kN/m.
 - **A mistake takes the results away,** unless it's in a `check` line. While new results are being worked out, the old ones stay, and fade if that takes long.
 - **Units are kN and m,** with mm for deflection and settlement, and GPa for E. Any other unit is refused, and so is a comma inside a number. Lengths are rounded to the millimetre.
 - **Limits:** 25 spans, 40 cases, 200 loads in a case, 40 axles and 20,000 steps in a crossing, not counting the extra stops. Joints are at least 0.1 m apart. The first example takes about a quarter of a second to work out, and 25 spans with a 20-axle vehicle in three cases take about three seconds. With 200 point loads as well, that beam takes over seven times the work, and nothing shows its progress. The example with a lane load takes about 0.3 s. On 25 spans one takes half a second by itself. With 20 axles it typically adds a third to the time, and the most that was measured was 2.4 times as long. On that beam 26 totals add under a tenth, and all 325 that it can have about double the time.

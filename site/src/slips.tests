@@ -5,9 +5,9 @@ import ./visiting { open_with, retype, rows_of, simple_span }
 
 with test_tabs
 
-const sum_advice = "This looks like a combination, but has no “=”. Write it as in “case ULS = 1.35 Dead + 1.5 Lorry”, or give the case another name."
+pub const sum_advice = "This looks like a combination, but has no “=”. Write it as in “case ULS = 1.35 Dead + 1.5 Lorry”, or give the case another name."
 
-const comment_advice = "A # starts a comment, so this would be left out. Take out the #, or put a space after it if this is a comment."
+pub const comment_advice = "A # starts a comment, so this would be left out. Take out the #, or put a space after it if this is a comment."
 
 fn headed(heading: Str) -> Text {
   "{simple_span}case Dead\nudl 10\n{heading}\npoint 20 at 5\ncheck sagging = 125"

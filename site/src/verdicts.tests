@@ -1,23 +1,27 @@
 // Sheets on which a verdict could mislead the checker.
 import test_tabs { BrowserTab, css, role }
 import ./app
+import ./slips { comment_advice, sum_advice }
 import ./visiting { open_with, retype, rows_of, simple_span }
 
 with test_tabs
 
 const dead_span = "{simple_span}case Dead\nudl 10\n"
 
+const empty_advice =
+  "Put some below it, or write a combination as in “case ULS = 1.35 Dead + 1.5 Lorry”."
+
 test "a mistyped combination is a mistake, even in a saved sheet, so no unfactored figure agrees" {
   set_time_limit(120s)
-  (heading, name) = each(
-    ("ULS: 1.35 Dead", "ULS: 1.35 Dead"),
-    ("ULS 1.35 Dead", "ULS 1.35 Dead"),
-    ("ULS #1 = 1.35 Dead", "ULS"),
+  (heading, advice) = each(
+    ("ULS: 1.35 Dead", sum_advice),
+    ("ULS 1.35 Dead", sum_advice),
+    ("ULS #1 = 1.35 Dead", comment_advice),
+    ("ULS 2 Dead", "The case “ULS 2 Dead” has no loads. {empty_advice}"),
+    ("ULS # 1 = 1.35 Dead", "The case “ULS” has no loads. {empty_advice}"),
   )
   tab = open_with("{dead_span}case {heading}\ncheck sagging = 125")
-  expect tab.texts(css(".mistakes li")) == [
-    "Line 6 The case “{name}” has no loads. Put some below it, or write a combination as in “case ULS = 1.35 Dead + 1.5 Lorry”.",
-  ]
+  expect tab.texts(css(".mistakes li")) == ["Line 6 {advice}"]
   expect tab.count(css(".verdict, .diagram, #checks")) == 0
   retype(tab, "{dead_span}case ULS = 1.35 Dead\ncheck sagging = 125")
 

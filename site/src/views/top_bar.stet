@@ -64,7 +64,7 @@ view Help(on.close) {
       </button>
     </header>
     <p>
-      "Write one statement on each line. You can leave out the units, and a # starts a comment."
+      "Write one statement on each line. You can leave out the units, and a # starts a comment. On a title, case or vehicle line, put a space after the #. One that’s straight before a letter or digit, as in “case ULS #1”, is a mistake there."
     </p>
     for topic in Topic.all {
       <h3>{topic.heading}</h3>
