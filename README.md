@@ -39,7 +39,6 @@ Each rule says which part of it is proved. These gaps apply to them all:
 
 - **That the figures are right is only tested.** The proofs cover what's done with the solver's answers, and not the answers themselves. The solver, and the search along the beam for each peak, are compared with textbook formulas, and on generated beams with a separate solver that uses Macaulay's method.
 - **Reading the statements is only tested.** That includes what each word measures, and the factors in a combination. The proofs start from the beam, loads and checks as they were read.
-- **Places are read in whole millimetres, and each span is rounded by itself.** So with `spans 3 x 16.6667`, the distance 33.3334 is read as 1 mm short of C. A check there reads only one side of the shear, and a total that ends there leaves C out. Name a support by its letter.
 - **The page itself is only tested:** its digits, words, tables, drawings, fields and buttons, and keeping the statements when several tabs are open. Tests read the tables and drawings back against figures that were worked out separately. No proof says that the page can't panic.
 
 **Support reactions balance the applied loads.** Forces have to agree to within 0.001 kN plus a millionth of the total load, and moments to within that times the beam's length. The sheet states this, and shows the sums.
@@ -88,6 +87,9 @@ Each rule says which part of it is proved. These gaps apply to them all:
 - A figure that doesn't agree is "More onerous" just when it asks more of the bridge than the sheet's does. For a least reaction, or a support that only ever holds the beam down, it has to cover the most uplift that was found.
 - `check reaction` is also given the least reaction of the same supports and cases, just when that's −0.05 kN or less. `check total reaction` is given their least total in the same way. That uplift is an extreme, so its loading reproduces it.
 
+**A support gets the same answers by its letter or its exact distance.** This is only tested.
+- Wherever a position is typed, in a statement or a field, the exact sum of the typed spans up to a letter means that letter's place. So does the distance that the sheet shows for it. That's tested on generated spans with up to 24 decimals, most of which end on or very near half a millimetre.
+
 **A total counts each support in its length once, and no other.**
 - It's proved that a total has one share for each support in its length, from left to right, and no others. Each is that support's reaction in the loading that the row names, and the total is their unrounded sum.
 - The length is first cut back to its first and last supports, which is proved to gain and lose none. That this step is given the beam's own supports is only tested.
@@ -125,7 +127,8 @@ Each rule says which part of it is proved. These gaps apply to them all:
   - `lanes`, which could give a count or a load. Every other keyword does in the singular or the plural.
 - **Other slips still pass, with no warning,** if the case has a load below it. The heading is then just a name, and the case has only those loads. That's so with no colon and no decimal point (`case ULS 2 Dead`, `case ULS 1,35 Dead`, `case SLS Dead`), with anything after the name (`case ULS: Dead x 1.35`), and with a name that's misspelt, joined to an x or not yet given (`case ULS: 1.35 Daed`, `case ULS 1.35xDead`). A comment with a space still hides a sum (`case ULS # 1 = 1.35 Dead`), and on other lines any `#` hides what follows (`udl 10 #on span 2`). A vehicle's name is never taken for a sum, and `lane 2` is always 2 kN/m.
 - **A mistake takes the results away,** unless it's in a `check` line. While new results are being worked out, the old ones stay, and fade if that takes long.
-- **Units are kN and m,** with mm for deflection and settlement, and GPa for E. Any other unit is refused, and so is a comma inside a number. Lengths are rounded to the millimetre.
+- **Units are kN and m,** with mm for deflection and settlement, and GPa for E. Any other unit is refused, and so is a comma inside a number.
+- **Places are whole millimetres.** A letter's place is its exact distance from A, rounded once. So `spans 3 x 16.6667` puts C at 33.333 m, and its spans are drawn as 16.667, 16.666 and 16.667 m. Adding up spans that have each been rounded can miss it, as 33.334 does. A vehicle's spacings are each rounded by themselves.
 - **Limits:** 25 spans, 40 cases, 200 loads in a case, 40 axles and 20,000 steps in a crossing, not counting the extra stops. Joints are at least 0.1 m apart. The first example takes about a quarter of a second to work out, and 25 spans with a 20-axle vehicle in three cases take about three seconds. With 200 point loads as well, that beam takes over seven times the work, and nothing shows its progress. The example with a lane load takes about 0.3 s. On 25 spans one takes half a second by itself. With 20 axles it typically adds a third to the time, and the most that was measured was 2.4 times as long. On that beam 26 totals add under a tenth, and all 325 that it can have about double the time.
 - **The browser keeps the statements** that were last edited, in whichever tab, and opens on them. A sheet that they displace from another tab, open or closed, goes in an **Other sheets** menu, unless it's blank or an example, or that tab has it in a file. Picking it there swaps it with the one that's open. To be rid of one, pick it and clear it.
 

@@ -1,6 +1,7 @@
 // Builds the beam from its spans, supports, stiffness and hinges, which can come in any order.
 import ../engine/beam { Beam, Joint, Mm, Stretch, Support, metres }
 import ./line { Line, Mistake, millimetres }
+import ./numeral { Numeral }
 import ./places { Layout, letter, most_spans }
 import ./statements { Statement }
 
@@ -8,13 +9,18 @@ import ./statements { Statement }
 const shortest_member = 100
 
 pub fn read_spans(take line: Line) -> Layout {
-  spans = line.amounts(:span)
+  spans = line.amounts_with_digits(:span)
   if spans.size > most_spans {
     fail line.blame(1, "A beam can have up to {most_spans} spans.")
   }
 
-  var ends: List<Mm> = [0]
-  for span in spans { ends.push(ends[ends.size - 1] + millimetres(span)) }
+  // Each end's exact distance is rounded, as it would be if it were typed as a position.
+  var ends: List<Mm> = [0], distance = numeral.zero
+  for (_, digits) in spans {
+    distance = distance.plus(Numeral.read(digits) else panic("a span is a number above zero"))
+    ends.push(millimetres(distance.value()))
+  }
+
   Layout { ends }
 }
 

@@ -125,10 +125,16 @@ pub fn millimetres(metres: F64) -> Mm { (metres * 1000.0).round().to_int_clamped
 
 // Reads the rest of the line as a list, in which "3 x 20" stands for "20 20 20".
 pub fn Line.amounts(edit self, quantity: Quantity) -> List<F64> {
-  var amounts = List<F64>()
+  @amounts_with_digits(quantity).map(((amount, _)) => amount)
+}
+
+// The same, with each as it was typed, in lower case.
+pub fn Line.amounts_with_digits(edit self, quantity: Quantity) -> List<(F64, Text)> {
+  var amounts = List<(F64, Text)>()
   while amounts.is_empty() or not @is_done() {
     count = @repeats()
-    amounts.grow_by(count, @amount(quantity))
+    digits = @peek()
+    amounts.grow_by(count, (@amount(quantity), digits))
   }
 
   amounts

@@ -3,7 +3,7 @@
 
 pub table Quantity | noun: Str                 | unit: Str | low: F64 | high: F64 {
   span             | "a span"                  | "m"       | 0.1      | 500.0
-  position         | "a position"              | "m"       | 0.0      | 10_000.0
+  position         | "a position"              | "m"       | 0.0      | 12_500.0
   lane_end         | "a position in m"         | "m"       | -1e9     | 1e9
   spacing          | "a spacing"               | "m"       | 0.1      | 100.0
   step             | "a step"                  | "m"       | 0.001    | 10.0

@@ -196,7 +196,7 @@ test "a check has to be on the beam, and a reaction at a support" {
   )
     == [
       "6, 12.001: That’s past the end of the beam, which is 12 m long.",
-      "7, -0.001: Expected a position from 0 to 10000 m.",
+      "7, -0.001: Expected a position from 0 to 12500 m.",
       "8, from B to 10: This has to run from left to right.",
       "9, C: There’s no support there.",
       "10, from: Expected “=”, but found “from”.",
