@@ -1,0 +1,18 @@
+// The statements at the end of a printout, which are the paper's only record of them.
+import test_tabs { css }
+import ./app
+import ./visiting { open_with, simple_span }
+
+with test_tabs
+
+test "a long sheet prints every line in order" {
+  set_time_limit(120s)
+  lines = "{simple_span}udl 10".lines().map(line => "{line}")
+    + List.filled_by(each(301, 1000) - 4, i => "# note {i + 5}")
+  tab = open_with(lines.join("\n"))
+
+  // A real printout gives the page no turn to draw once it has its print styles, as this test does.
+  expect tab.count(css(".as-typed [data-line]")) == lines.size
+  tab.set_printing(true)
+  expect tab.texts(css(".as-typed [data-line]")) == lines
+}
