@@ -30,6 +30,7 @@ It's written in Stet, whose pages are experimental. It has been tried only in Ch
 
     stet run --watch    # serves it at http://127.0.0.1:8080
     stet test           # the page's tests need Chromium
+    stet test --scripts # also prints sheets to PDF, and reads them back
     stet prove
     stet release        # writes the site to site/dist
 
@@ -96,6 +97,8 @@ Each rule says which part of it is proved. These gaps apply to them all:
 - It's proved that a total of one support gets the same value, difference, verdict and uplift as that support's own reaction.
 - A total is an extreme, so what's proved above about extremes holds for it. That no other loading is worse is only tested, by Macaulay's method on generated beams. No choice of 0.25 m strips beat a total, and no random position did by more than 0.1% of its biggest value.
 
+**A printout ends with every line of the statements, and has no blank page.** This is only tested, in real PDFs of up to 10,001 lines.
+
 ## What the brief left open
 
 - **"All cases" leaves out traffic by itself once any case adds it in,** whatever the factor, since alone it's on a weightless beam. Traffic is a vehicle, or a case that has a lane load and nothing else but perhaps a vehicle. That goes for its envelope, peaks and extremes, and for any check with no `under`. The sheet names what's left out below the diagrams, in every tab and in print. Each keeps its own tab, and `under` can name it. If it's moved by hand there, "All cases" goes back to its opening peak. Traffic that no case adds in still counts, and so does every other `case`.
@@ -144,4 +147,4 @@ Each rule says which part of it is proved. These gaps apply to them all:
 
 A lane load isn't part of a crossing. In engine/, harms.stet charts the most that it can do at each section, scout.stet adds that to each position to find the worst, and settle.stet solves that one loading in full.
 
-The page uses Stet's look, panes, code field, data table, tabs, menus, dialogs, toasts, tooltips, file button and icons. It leaves out extra/zoomable, because the four drawings have to stay lined up and a drag already moves the vehicle. It leaves out widgets/shortcuts, because the keyboard is nearly always in the editor and there are few commands.
+The page uses Stet's look, panes, code field, data table, tabs, menus, dialogs, toasts, tooltips, file button and icons. It leaves out extra/zoomable, because the four drawings have to stay lined up and a drag already moves the vehicle. It leaves out widgets/shortcuts, because the keyboard is nearly always in the editor and there are few commands. The printed statements are a plain list, because extra/code_view draws none of a text of over 300 lines while it's hidden, and so prints blank pages.

@@ -16,3 +16,12 @@ test "a long sheet prints every line in order" {
   tab.set_printing(true)
   expect tab.texts(css(".as-typed [data-line]")) == lines
 }
+
+test "a long line is wrapped, and not cut off" {
+  tab = open_with("{simple_span}# {"word ".repeat(60)}\n# {"w".repeat(300)}")
+  tab.resize(700, 900)
+  tab.set_printing(true)
+  expect not tab.overflows_horizontally(css(".as-typed, .as-typed li"))
+  expect tab.bounding_boxes(css(".as-typed li")).map(box => box.height > 30.0)
+    == [false, false, false, true, true]
+}

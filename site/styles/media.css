@@ -111,8 +111,36 @@
     print-color-adjust: exact;
   }
 
-  .as-typed {
+  /* Any space after the last line could spill onto a page of its own. */
+  .sheet .as-typed {
     display: block;
+    padding-bottom: 0;
+  }
+
+  .as-typed h3 {
+    break-after: avoid;
+  }
+
+  .as-typed ol {
+    margin: 8px 0 0;
+    padding: 0;
+    font: 13px / 20px ui-monospace, monospace;
+  }
+
+  .as-typed li {
+    display: flex;
+    gap: 2ch;
+    margin: 0;
+    white-space: pre-wrap;
+    overflow-wrap: anywhere;
+  }
+
+  .as-typed li::before {
+    content: attr(data-line);
+    flex: none;
+    min-width: 4ch;
+    color: var(--pencil);
+    text-align: end;
   }
 
   .sheet[aria-busy="true"]::before {

@@ -1,6 +1,5 @@
 // The calculation sheet: its title, and then the results or the reason that there are none.
 import icons { Icon }
-import extra/code_view
 import ../engine/beam { Beam }
 import ../engine/stability { Weakness }
 import ../language/line { Mistake }
@@ -19,11 +18,19 @@ pub view Sheet() {
     } else {
       <p class="empty">"Working it out…"</p>
     }
-    <section class="as-typed">
-      <h3>"Statements"</h3>
-      <code_view.Lines text={source.text} title="Statements as typed" wrap={true}/>
-    </section>
+    <AsTyped/>
   </article>
+}
+
+// This shows only in print, and a printout gets just what's in the page already. So every line is
+// always drawn, which code_view doesn't do for a long text.
+view AsTyped() {
+  <section class="as-typed">
+    <h3>"Statements"</h3>
+    <ol translate="no">
+      for i, line in source.text.lines() key i { <li data-line={i + 1}>{line}</li> }
+    </ol>
+  </section>
 }
 
 view Contents(worked: Worked) {
