@@ -82,6 +82,10 @@ pub spec fn is_a_check(number: Size, words: Str) -> Bool {
   not line.is_done() and keyword_for(line.peek()) == :check
 }
 
+pub spec fn count_checks(lines: [Str]) -> Int {
+  range_list(0, lines.size).count(index => is_a_check(index + 1, lines[index]))
+}
+
 spec fn has_each_check(statements: [Statement], lines: [Str]) -> Bool {
   every index, words in lines {
     not is_a_check(index + 1, words)

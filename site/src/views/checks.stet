@@ -4,6 +4,7 @@ import icons { Icon }
 import extra/data_table
 import ../engine/quotes { Comparison, Verdict }
 import ../engine/report { Report }
+import ../sheet/tally { Tally }
 import ../sheet/wording { describe, difference_in, list_shares, plain, uplift_at, within }
 import ../viewing
 import ../work
@@ -108,14 +109,11 @@ pub view VerdictIcon(verdict: Verdict) {
 }
 
 // The tally in the title block, which takes the color of the worst verdict.
-pub view Summary(tolerance: F64) {
-  verdicts = work.comparisons.map(comparison => comparison.verdict)
-  worst =
-    [Verdict.less_onerous, :more_onerous, :agrees].first_where(it => verdicts.has(it)) else return
-  agreeing = verdicts.count(verdict => verdict is :agrees)
+pub view Summary(tally: Tally, tolerance: F64) {
+  worst = tally.verdict else return
 
   <button class="plain summary verdict {worst.name}" on.click={Window.scroll_into_view("checks")}>
     <VerdictIcon verdict={worst}/>
-    "{agreeing.with_commas()} of {verdicts.size.with_noun("figure", "figures")} {within(tolerance)}"
+    "{tally.agreeing.with_commas()} of {tally.figures.with_noun("figure", "figures")} {within(tolerance)}"
   </button>
 }

@@ -3,6 +3,7 @@ import icons { Icon }
 import ../engine/beam { Beam }
 import ../engine/stability { Weakness }
 import ../language/line { Mistake }
+import ../sheet/tally { tally_of }
 import ../sheet/wording { explain, title_of }
 import ../sheet/worked { Worked }
 import ../source
@@ -41,7 +42,7 @@ view Contents(worked: Worked) {
       <p>"Independent check"</p>
       <h2>{title_of(script)}</h2>
     </hgroup>
-    <Summary tolerance={script.tolerance}/>
+    if tally_of(worked) is some(tally) { <Summary tally={tally} tolerance={script.tolerance}/> }
   </header>
   if not script.mistakes.is_empty() {
     <Mistakes mistakes={script.mistakes} are_blocking={script.bridge is none}/>
