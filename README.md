@@ -88,6 +88,11 @@ Each rule says which part of it is proved. These gaps apply to them all:
 - A figure that doesn't agree is "More onerous" just when it asks more of the bridge than the sheet's does. For a least reaction, or a support that only ever holds the beam down, it has to cover the most uplift that was found.
 - `check reaction` is also given the least reaction of the same supports and cases, just when that's −0.05 kN or less. `check total reaction` is given their least total in the same way. That uplift is an extreme, so its loading reproduces it.
 
+**The title block counts every `check` line, and shows a pass only if each one agrees.**
+- It's proved that a sheet has a tally just when it has results and a `check` line, and that the tally counts each of those lines once, as agreeing, compared or not checked.
+- It's proved that the tally is a pass just when all of them agree, so never with a line that couldn't be read.
+- Its words, tick and colour are only tested, and so is which lines start with `check`. A line that misspells that word is a mistake that takes the results away.
+
 **A support gets the same answers by its letter or its exact distance.** This is only tested.
 - Wherever a position is typed, in a statement or a field, the exact sum of the typed spans up to a letter means that letter's place. So does the distance that the sheet shows for it. That's tested on generated spans with up to 24 decimals, most of which end on or very near half a millimetre.
 
@@ -129,6 +134,7 @@ Each rule says which part of it is proved. These gaps apply to them all:
   - A `title`, `case` or `vehicle` line whose comment starts with `#` straight before a letter or digit, as in `case ULS #1`.
   - `lanes`, which could give a count or a load. Every other keyword does in the singular or the plural.
 - **Other slips still pass, with no warning,** if the case has a load below it. The heading is then just a name, and the case has only those loads. That's so with no colon and no decimal point (`case ULS 2 Dead`, `case ULS 1,35 Dead`, `case SLS Dead`), with anything after the name (`case ULS: Dead x 1.35`), and with a name that's misspelt, joined to an x or not yet given (`case ULS: 1.35 Daed`, `case ULS 1.35xDead`). A comment with a space still hides a sum (`case ULS # 1 = 1.35 Dead`), and on other lines any `#` hides what follows (`udl 10 #on span 2`). A vehicle's name is never taken for a sum, and `lane 2` is always 2 kN/m.
+- **A `check` line with a mistake is "not checked",** as in "1 of 3 figures within 2%, 2 not checked". The tally then has a red cross, unless a figure disagrees. If one does, it has the colour and sign of the worst verdict, as usual.
 - **A mistake takes the results away,** unless it's in a `check` line. While new results are being worked out, the old ones stay, and fade if that takes long.
 - **Units are kN and m,** with mm for deflection and settlement, and GPa for E. Any other unit is refused, and so is a comma inside a number.
 - **Places are whole millimetres.** A letter's place is its exact distance from A, rounded once. So `spans 3 x 16.6667` puts C at 33.333 m, and its spans are drawn as 16.667, 16.666 and 16.667 m. Adding up spans that have each been rounded can miss it, as 33.334 does. A vehicle's spacings are each rounded by themselves.

@@ -29,7 +29,7 @@
 
 .verdict.agrees { color: light-dark(#17693a, #6fd69a); }
 .verdict.more_onerous { color: light-dark(#855400, #f0c05a); }
-.verdict.less_onerous { color: var(--fault); }
+.verdict:is(.less_onerous, .unchecked) { color: var(--fault); }
 
 .verdict svg {
   flex: none;
@@ -39,7 +39,9 @@
 
 .summary {
   width: auto;
+  max-width: 100%;
   padding: 5px 14px;
+  white-space: normal;
 }
 
 .sheet section header {

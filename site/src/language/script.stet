@@ -9,7 +9,7 @@ import ./case_reader { read_cases }
 import ./line { Mistake }
 import ./places { Layout }
 import ./quote_reader { read_quote }
-import ./statements { Statement, is_a_check, statements_in }
+import ./statements { Statement, count_checks, is_a_check, statements_in }
 
 // There's no bridge if a mistake could have changed it, which is any mistake but one in a "check"
 // line. The mistakes are in the order of their lines, and `tolerance` is a percentage.
@@ -29,6 +29,8 @@ pub type Script {
 pub fn read_script(text: Str) -> Script {
   // On a sheet that has a bridge, no "check" line is passed over in silence.
   claim result.bridge is none or result.answers_each_check(text)
+  claim result.bridge is none
+    or result.quotes.size + result.mistakes.size == count_checks(text.lines())
 
   var script = Script {}
   script.read(text) catch mistake { script.mistakes.push(mistake) }
@@ -50,6 +52,7 @@ fn Script.read(edit self, text: Str) {
   proved require @bridge is none and @quotes.is_empty()
 
   claim @bridge is none or (succeeds and @answers_each_check(text))
+  claim @bridge is none or @quotes.size + @mistakes.size == count_checks(text.lines())
 
   statements = statements_in(text, edit @mistakes)
   for statement in statements {
@@ -116,6 +119,9 @@ fn Script.read_quotes(edit self, statements: [Statement], layout: Layout, cases:
   claim every statement in statements {
     statement.keyword is not :check or @answers(statement.line.number)
   }
+
+  claim @quotes.size + @mistakes.size
+    == old @quotes.size + old @mistakes.size + statements.count(it => it.keyword is :check)
 
   for statement in statements {
     if statement.keyword is not :check { continue }

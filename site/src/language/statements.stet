@@ -37,10 +37,12 @@ pub fn Statement.blame(self, message: Str) -> Mistake { @line.blame(0, message) 
 
 pub fn statements_in(text: Str, edit mistakes: List<Mistake>) -> List<Statement> {
   claim has_each_check(result, text.lines())
+  claim result.count(it => it.keyword is :check) == count_checks(text.lines())
 
   var statements = List<Statement>()
   for index, words in text.lines() {
     invariant has_each_check(statements, text.lines()[..index])
+    invariant statements.count(it => it.keyword is :check) == count_checks(text.lines()[..index])
 
     var line = Line(index + 1, words)
     if line.is_done() { continue }

@@ -4,13 +4,35 @@ import ../language/script { read_script }
 import ../language/statements { count_checks, is_a_check }
 import ./worked { Worked }
 
-// `verdict` is the worst that any figure got.
-pub data Tally { figures: Int, agreeing: Int, verdict: Verdict? }
+// `verdict` is the worst that any figure got. It's none if that would be a pass, but some figures
+// weren't checked.
+pub data Tally { figures: Int, agreeing: Int, unchecked: Int, verdict: Verdict? }
 
 pub fn tally_of(worked: Worked) -> Tally? {
-  verdicts = worked.comparisons().map(comparison => comparison.verdict)
-  worst = try [Verdict.less_onerous, :more_onerous, :agrees].first_where(it => verdicts.has(it))
-  Tally { figures: verdicts.size, agreeing: verdicts.count(it => it is :agrees), verdict: worst }
+  claim if result is some(tally) {
+    tally.agreeing == worked.comparisons().count(it => it.verdict is :agrees)
+      and tally.unchecked == tally.figures - worked.comparisons().size
+      and (tally.verdict == :agrees) == (tally.agreeing == tally.figures)
+  }
+
+  if worked.outcome is not some(:solved(_)) { return none }
+  comparisons = worked.comparisons()
+
+  // A sheet that has results has no mistakes but in its checks.
+  unchecked = worked.script.mistakes.size
+  figures = comparisons.size + unchecked
+  if figures == 0 { return none }
+
+  agreeing = comparisons.count(it => it.verdict is :agrees)
+  verdict: Verdict? = if agreeing == figures {
+    :agrees
+  } else {
+    [Verdict.less_onerous, :more_onerous].first_where(
+      worst => comparisons.any(it => it.verdict == worst)
+    )
+  }
+
+  Tally { figures, agreeing, unchecked, verdict }
 }
 
 // This goes by the text as it was typed, so no line can drop out on the way.
@@ -18,14 +40,28 @@ pub proof fn every_check_line_counts(text: Str, worked: Worked) {
   require identical(worked.script, read_script(text))
 
   spec checks = count_checks(text.lines())
-  claim (tally_of(worked) is not none) == (worked.outcome is some(:solved(_)) and checks > 0)
-  claim if tally_of(worked) is some(tally) { tally.figures == checks }
+  claim if tally_of(worked) returns found {
+    (found is not none) == (worked.outcome is some(:solved(_)) and checks > 0)
+      and (found is none or found?.figures == checks)
+  }
 
   // The harm is that a sheet is passed with a figure that nobody has checked.
   claim if tally_of(worked)?.verdict == :agrees {
     every index, words in text.lines() {
       not is_a_check(index + 1, words)
         or any it in worked.comparisons() { it.quote.line == index + 1 and it.verdict is :agrees }
+    }
+  }
+
+  if tally_of(worked)?.verdict == :agrees {
+    prove worked.script.mistakes.is_empty()
+    prove every it in worked.comparisons() { it.verdict is :agrees }
+    prove every i, quote in worked.script.quotes {
+      worked.comparisons()[i].quote.line == quote.line
+    }
+
+    prove every quote in worked.script.quotes {
+      any it in worked.comparisons() { it.quote.line == quote.line and it.verdict is :agrees }
     }
   }
 }

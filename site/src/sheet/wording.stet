@@ -10,6 +10,7 @@ import ../engine/response { Effect }
 import ../engine/stability { Mechanism, Weakness }
 import ../language/lengths_reader { range }
 import ../language/script { Script }
+import ./tally { Tally }
 
 // With a true minus sign, which a value that rounds to zero doesn't get.
 pub fn fixed(value: F64, places: Int) -> Text {
@@ -39,6 +40,11 @@ fn difference(percent: F64?) -> Text {
 
 // Not rounded, or a difference could seem to be within it and not agree.
 pub fn within(tolerance: F64) -> Text { "within {tolerance.abs().without_exponent()}%" }
+
+pub fn tally_in_words(tally: Tally, tolerance: F64) -> Text {
+  words = "{tally.agreeing.with_commas()} of {tally.figures.with_noun("figure", "figures")} {within(tolerance)}"
+  if tally.unchecked == 0 { words } else { "{words}, {tally.unchecked.with_commas()} not checked" }
+}
 
 // A value that was typed, or a sum of some, with no zeros after it.
 pub fn plain(value: F64) -> Text {

@@ -5,7 +5,9 @@ import extra/data_table
 import ../engine/quotes { Comparison, Verdict }
 import ../engine/report { Report }
 import ../sheet/tally { Tally }
-import ../sheet/wording { describe, difference_in, list_shares, plain, uplift_at, within }
+import ../sheet/wording {
+  describe, difference_in, list_shares, plain, tally_in_words, uplift_at, within,
+}
 import ../viewing
 import ../work
 import ./tables { ExtremeButton, Phrases, numbers, one_page, words }
@@ -110,10 +112,15 @@ pub view VerdictIcon(verdict: Verdict) {
 
 // The tally in the title block, which takes the color of the worst verdict.
 pub view Summary(tally: Tally, tolerance: F64) {
-  worst = tally.verdict else return
-
-  <button class="plain summary verdict {worst.name}" on.click={Window.scroll_into_view("checks")}>
-    <VerdictIcon verdict={worst}/>
-    "{tally.agreeing.with_commas()} of {tally.figures.with_noun("figure", "figures")} {within(tolerance)}"
+  <button
+    class="plain summary verdict {tally.verdict?.name else "unchecked"}"
+    on.click={Window.scroll_into_view("checks")}
+  >
+    if tally.verdict is some(worst) {
+      <VerdictIcon verdict={worst}/>
+    } else {
+      <Icon name={icons.circle_x}/>
+    }
+    {tally_in_words(tally, tolerance)}
   </button>
 }
