@@ -1,7 +1,8 @@
 // The reactions that are given with the sketch.
-import test_tabs { BrowserTab, css }
+import random
+import test_tabs { BoundingBox, BrowserTab, css }
 import ./app
-import ./visiting { open_with }
+import ./visiting { open_with, rows_of }
 
 with test_tabs
 
@@ -26,5 +27,71 @@ test "so do all the supports of the longest viaduct" {
   for width in [some(1440), some(390), none] {
     lay_out(tab, width)
     expect listed(tab).size == 26 and listed(tab)[..2] == ["A 118.3", "B 340.2"]
+  }
+}
+
+fn is_inside(box: BoundingBox, frame: BoundingBox) -> Bool {
+  frame.x <= box.x
+    and box.x + box.width <= frame.x + frame.width
+    and frame.y <= box.y
+    and box.y + box.height <= frame.y + frame.height
+}
+
+fn expect_apart_and_whole(boxes: [BoundingBox], frame: BoundingBox) {
+  for i, box in boxes {
+    expect is_inside(box, frame) and not boxes[..i].any(other => other.overlaps(box))
+  }
+}
+
+// Spans are from 0.2 to 60 m, some ends are free, and loads go either way and have up to 7 digits.
+fn any_sheet(seed: Int) -> Text {
+  var rng = random.new(seed)
+  lengths = ["0.2", "2", "15", "20", "20", "60"]
+  spans = List.filled_by([1, 2, 3, 5, 8, 12, 25][seed % 7], _ => lengths[rng.below(lengths.size)])
+  others = spans[1..].map(_ => ["free", "roller", "roller", "spring 90000"][rng.below(4)])
+  udl = ["1", "-90", "4000", "-1e6"][seed % 4]
+  "spans {spans.join(" ")}\nsupports pin {others.join(" ")} roller\nstiffness 8e6\nudl {udl}"
+}
+
+const widths: List<Int?> = [280, 390, 600, 860, 1100, 1440, 2400, none]
+
+test "every reaction in the balance table can be read with the sketch, at any width" {
+  set_time_limit(240s)
+  tab = open_with(any_sheet(each(0..10)))
+  rows = rows_of(tab, "#balance").filter_map(row => row.strip_prefix("Reaction at "))
+  for width in widths {
+    lay_out(tab, width)
+    shown = listed(tab)
+    expect shown.size == rows.size
+    for i, row in rows {
+      ([letter, force, _], [name, figure]) = (row.split('|').list(), shown[i].words().list())
+        else panic("{row} or {shown[i]} is misshapen")
+      expect name == letter and (number_in(figure) - number_in(force)).abs() <= 0.0505
+    }
+
+    boxes = tab.bounding_boxes(css(".reactions li"))
+    sketch = tab.bounding_box(css(".sketch"))
+    expect boxes.size == rows.size and boxes.all(box => box.height >= 12.0)
+    expect 0.0 <= boxes[0].y - (sketch.y + sketch.height) < 30.0
+    expect_apart_and_whole(boxes, tab.bounding_box(css(".elevation")))
+    expect not tab.overflows_horizontally(css(".elevation, .reactions li"))
+  }
+}
+
+fn number_in(text: Str) -> F64 {
+  text.replace("−", "-").to_float() else panic("{text} isn't a number")
+}
+
+test "no reaction that's in the sketch itself overlaps another or is cut off, at any width" {
+  set_time_limit(240s)
+  tab = open_with(any_sheet(each(0..10)))
+  for width in widths {
+    lay_out(tab, width)
+
+    // The letters are there so that something always matches.
+    letters = tab.bounding_boxes(css(".joint-name"))
+    boxes = tab.bounding_boxes(css(".joint-name, .reaction text"))
+      .filter(box => box.width > 0.0 and not letters.has(box))
+    expect_apart_and_whole(boxes, tab.bounding_box(css(".drawing")))
   }
 }
