@@ -102,6 +102,9 @@ Each rule says which part of it is proved. These gaps apply to them all:
 - It's proved that a total of one support gets the same value, difference, verdict and uplift as that support's own reaction.
 - A total is an extreme, so what's proved above about extremes holds for it. That no other loading is worse is only tested, by Macaulay's method on generated beams. No choice of 0.25 m strips beat a total, and no random position did by more than 0.1% of its biggest value.
 
+**Every support's reaction is given with the sketch.** This is only tested, on generated beams at widths from 280 to 2,400 pixels and in print.
+- They're listed just under it, by letter, for the loading that's drawn. One is also drawn under its support if it fits there whole, and clear of its neighbours.
+
 **A printout ends with every line of the statements, and has no blank page.** This is only tested, in real PDFs of up to 10,001 lines.
 
 ## What the brief left open

@@ -95,3 +95,11 @@ test "no reaction that's in the sketch itself overlaps another or is cut off, at
     expect_apart_and_whole(boxes, tab.bounding_box(css(".drawing")))
   }
 }
+
+test "the list follows the loading that's drawn, and marks uplift" {
+  tab = open_with("spans 10 2\nsupports pin roller free\nstiffness 1e5\nvehicle V\naxles 50")
+  expect listed(tab) == ["A 25.0", "B 25.0"] and tab.count(css(".holds-down")) == 0
+  tab.type("Front axle, m", "12")
+  tab.press("enter")
+  expect listed(tab) == ["A −10.0", "B 60.0"] and tab.texts(css(".holds-down")) == ["A −10.0"]
+}

@@ -119,8 +119,50 @@
   text-anchor: end;
 }
 
+/* A reaction can be long, and can be at an end. --inset is its share of the width from the nearer one. */
+.sketch .reaction text {
+  --width: min(var(--room) * 1cqw, 2 * (var(--inset) * 1cqw + var(--margin, 48px)));
+  --size: calc(var(--width) / (0.7 * var(--characters)));
+  font-size: clamp(0px, min(var(--size), (var(--size) - 8px) * 500), 12px);
+}
+
 .sketch .reaction.uplift text {
   fill: var(--fault);
+}
+
+.reactions {
+  display: grid;
+  grid-template-columns: auto minmax(0, 1fr);
+  gap: 12px;
+  padding-top: 2px;
+  color: var(--pencil);
+  font-size: 12px;
+  line-height: 18px;
+}
+
+.reactions ul {
+  display: flex;
+  flex-wrap: wrap;
+  gap: 0 6px;
+  margin: 0;
+  padding: 0;
+  list-style: none;
+}
+
+/* Most figures fit this width, so they stay still as a vehicle drives. */
+.reactions li {
+  min-width: 5.2em;
+  margin: 0;
+  color: var(--ink);
+  overflow-wrap: anywhere;
+}
+
+.reactions b {
+  color: var(--load);
+}
+
+.reactions .holds-down b {
+  color: var(--fault);
 }
 
 .lorry .body {
@@ -215,13 +257,17 @@
     box-shadow: 0 1px var(--rule);
   }
 
+  /* What's scrolled to has to clear the list of reactions too, which can run to several rows. */
+  .sheet { --reactions-height: 40px; }
+  .sheet:has(.reactions li:nth-child(7)) { --reactions-height: 170px; }
+
   .sheet section,
   .sheet section button,
   .peak {
-    scroll-margin-top: 240px;
+    scroll-margin-top: calc(240px + var(--reactions-height));
   }
 
   .sheet:has(.elevation.has-lane) :is(section, section button, .peak) {
-    scroll-margin-top: 340px;
+    scroll-margin-top: calc(340px + var(--reactions-height));
   }
 }

@@ -10,7 +10,7 @@ import ../language/lengths_reader { read_lengths }
 import ../sheet/driving { Route, to_centimetre }
 import ../sheet/wording { describe, list_of, plain }
 import ../viewing
-import ./loads { LaneLoad, Loads, Lorry, Reactions }
+import ./loads { LaneLoad, Loads, Lorry, ReactionList, Reactions }
 import ./sketch { Sketch }
 import ./tables { Phrases }
 
@@ -71,6 +71,7 @@ pub view Elevation(report: Report, scenario: Scenario, response: Response?) {
         }
       </Sketch>
     </div>
+    if response is some(shown) { <ReactionList beam={beam} reactions={shown.balance.reactions}/> }
     <div class="controls">
       <p>
         <b class="shown"><Phrases text={describe(report, scenario)}/></b>

@@ -8,7 +8,7 @@ import ../engine/loads { Load }
 import ../sheet/driving { Route }
 import ../sheet/loading { Strip, forces_of, settlements_of, strips_of }
 import ../sheet/plot { percent, room_at }
-import ../sheet/wording { fixed, plain }
+import ../sheet/wording { fixed, place, plain }
 import ./sketch { At, deck }
 
 // Uniform loads are drawn well above the beam, to leave the vehicle room to pass under them.
@@ -140,14 +140,35 @@ pub view Lorry(beam: Beam, vehicle: Vehicle, placement: Placement) {
   </g>
 }
 
+// A label is drawn only where it clears its neighbours and the edges of the drawing.
 pub view Reactions(beam: Beam, reactions: [Reaction]) {
   for reaction in reactions key reaction.x {
-    force = fixed(reaction.force, 1)
-    is_uplift = force.starts_with("−")
-    <At beam={beam} x={reaction.x} class="reaction" class.uplift={is_uplift}>
-      <text y="71" style.--room={room_at(beam, reaction.x, reactions.map(it => it.x))}>
-        "{if is_uplift { "↓" } else { "↑" }} {force}"
+    label = "{if is_uplift(reaction) { "↓" } else { "↑" }} {fixed(reaction.force, 1)}"
+    <At beam={beam} x={reaction.x} class="reaction" class.uplift={is_uplift(reaction)}>
+      <text
+        y="71"
+        style.--room={room_at(beam, reaction.x, reactions.map(it => it.x))}
+        style.--inset={percent(beam, min(reaction.x, beam.length() - reaction.x))}
+        style.--characters={label.char_count()}
+      >
+        {label}
       </text>
     </At>
   }
 }
+
+// This goes under the sketch, and wraps, so it has room for every support at any width.
+pub view ReactionList(beam: Beam, reactions: [Reaction]) {
+  <div class="reactions">
+    <span>"Reactions, kN"</span>
+    <ul>
+      for reaction in reactions key reaction.x {
+        <li class.holds-down={is_uplift(reaction)}>
+          "{place(beam, reaction.x)} "<b>{fixed(reaction.force, 1)}</b>
+        </li>
+      }
+    </ul>
+  </div>
+}
+
+fn is_uplift(reaction: Reaction) -> Bool { fixed(reaction.force, 1).starts_with("−") }
