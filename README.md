@@ -144,6 +144,16 @@ Each rule says which part of it is proved. These gaps apply to them all:
 - **Limits:** 25 spans, 40 cases, 200 loads in a case, 40 axles and 20,000 steps in a crossing, not counting the extra stops. Joints are at least 0.1 m apart. The first example takes about a quarter of a second to work out, and 25 spans with a 20-axle vehicle in three cases take about three seconds. With 200 point loads as well, that beam takes over seven times the work, and nothing shows its progress. The example with a lane load takes about 0.3 s. On 25 spans one takes half a second by itself. With 20 axles it typically adds a third to the time, and the most that was measured was 2.4 times as long. On that beam 26 totals add under a tenth, and all 325 that it can have about double the time.
 - **The browser keeps the statements** that were last edited, in whichever tab, and opens on them. A sheet that they displace from another tab, open or closed, goes in an **Other sheets** menu, unless it's blank or an example, or that tab has it in a file. Picking it there swaps it with the one that's open. To be rid of one, pick it and clear it.
 
+## Other limits
+
+- **A vehicle that's added in only with a small factor still drops out of "All cases".** With `case Fatigue = 0.3 V`, a check with no `under` never sees V in full. The sheet does say that V is left out.
+- **A case that only factors a vehicle still counts, on a weightless beam.** So `case Impact = 1.2 V` can give an uplift that no real combination has, even once another case adds it in. Name the case with `under`.
+- **Long jobs show no progress, and `stiffness` lines have no limit.** Ten spans with 20 stiffnesses each, six axles and a lane load in four combinations have taken 39 s. 25 spans with 40 axles and a lane load in 40 cases have taken 152 s. An edit doesn't have to wait for them.
+- **Axles don't stop at the ends of a `udl`,** so a peak of shear at the end of an upward one can fall between steps. A shorter `step` comes closer.
+- **A download that saves nothing still counts as saved,** as when the browser refuses it. Picking an example or opening a file then replaces the sheet with no question. A title of 252 characters has also given no file.
+- **A mistake's link can scroll the editor to the end of a long sheet.** The caret is on the right line, and typing brings it into view.
+- **A drawing can be crowded.** A small peak's dot can be under another's, and the letters of supports that are close together can overlap. The tables have them all.
+
 ## The code
 
 | In site/src | What's there |
