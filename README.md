@@ -89,7 +89,7 @@ Each rule says which part of it is proved. These gaps apply to them all:
 - `check reaction` is also given the least reaction of the same supports and cases, just when that's −0.05 kN or less. `check total reaction` is given their least total in the same way. That uplift is an extreme, so its loading reproduces it.
 
 **The title block counts every `check` line, and shows a pass only if each one agrees.**
-- It's proved that a sheet has a tally just when it has results and a `check` line, and that the tally counts each of those lines once, as agreeing, compared or not checked.
+- It's proved that a sheet has a tally just when it has results and a `check` line, and that the tally has as many figures as there are such lines. Those that weren't compared are its "not checked".
 - It's proved that the tally is a pass just when all of them agree, so never with a line that couldn't be read.
 - Its words, tick and colour are only tested, and so is which lines start with `check`. A line that misspells that word is a mistake that takes the results away.
 

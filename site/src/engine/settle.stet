@@ -54,6 +54,7 @@ pub fn settle(
   // one that ties and has lengths that haven't been tried, so this ends.
   var tried: List<Lengths?> = [peak.lengths]
   loop {
+    // Each round keeps a peak that can be reproduced, and is at least as bad as with no lane load.
     invariant reproduces(frame, case, query, peak) and rank(query, peak) >= rank(query, bare)
     invariant peak.lengths is some(named) and named.fit(frame.beam.length())
 

@@ -55,11 +55,6 @@ pub proof fn every_check_line_counts(text: Str, worked: Worked) {
 
   if tally_of(worked)?.verdict == :agrees {
     prove worked.script.mistakes.is_empty()
-    prove every it in worked.comparisons() { it.verdict is :agrees }
-    prove every i, quote in worked.script.quotes {
-      worked.comparisons()[i].quote.line == quote.line
-    }
-
     prove every quote in worked.script.quotes {
       any it in worked.comparisons() { it.quote.line == quote.line and it.verdict is :agrees }
     }

@@ -71,7 +71,9 @@ pub view Elevation(report: Report, scenario: Scenario, response: Response?) {
         }
       </Sketch>
     </div>
-    if response is some(shown) { <ReactionList beam={beam} reactions={shown.balance.reactions}/> }
+    if response is some(shown) {
+      <ReactionList beam={beam} reactions={shown.balance.reactions}/>
+    }
     <div class="controls">
       <p>
         <b class="shown"><Phrases text={describe(report, scenario)}/></b>
