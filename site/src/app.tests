@@ -48,6 +48,13 @@ test "an answer that doesn't balance is explained" {
   expect tab.has_text(role(:alert), "Rounding spoiled the answer for Tip.")
 }
 
+test "if no loading can be solved, the first case is named, even with a lane load in another" {
+  tab = open_with(
+    "spans 500 1\nsupports fixed free free\nstiffness 1\nstiffness 1e12 on span 2\ncase Tip\npoint 100 at C\ncase Traffic\nlane 10"
+  )
+  expect tab.has_text(role(:alert), "Rounding spoiled the answer for Tip.")
+}
+
 test "a half-typed line is given a moment, and is then listed as a mistake" {
   tab = open_with("{simple_span}udl 5")
   tab.type("Statements", "{simple_span}udl 5\npoint 7")

@@ -92,3 +92,39 @@ test "the table has a row for every figure that's counted, however many there ar
   expect tab.count(css("#checks tbody tr")) == 1001 and tab.count(css("#checks .less_onerous")) == 1
   expect tab.texts(css(".summary")) == ["1,000 of 1,001 figures within 2%"]
 }
+
+test "the example in README.md says what it's said to" {
+  set_time_limit(120s)
+  tab = open_with("""
+    spans 18 26 18
+    supports pin roller roller roller
+    stiffness E 34 I 0.21
+
+    case Dead
+      udl 32
+
+    vehicle Lorry
+      axles 60 110 110 160
+      spacing 3.2 1.4 4.5
+
+    case ULS = 1.35 Dead + 1.5 Lorry
+
+    check hogging at B under ULS = 3650
+    """)
+  expect rows_of(tab, "#checks") == [
+    "hogging at B under ULS|−3650 kN·m|−3677.6 kN·m|−0.75%|Agrees|ULS, front at 33.5 m, going right",
+  ]
+  expect tab.texts(css(".summary.agrees")) == ["1 of 1 figure within 2%"]
+  expect tab.has_text(css(".left-out"), "leave out “Lorry” by itself")
+}
+
+test "a sum can add up another sum, and a case that stays put is never left out" {
+  tab = open_with(
+    "{simple_span}case Dead\nudl 10\ncase Wet = 1.2 Dead\ncase Net = 1.5 Wet + -0.4 Dead\ncheck sagging = 175\ncheck least reaction at A = 50"
+  )
+  expect rows_of(tab, "#checks") == [
+    "sagging|175 kN·m|175.0 kN·m|0.00%|Agrees|Net, no vehicle",
+    "least reaction at A|50 kN|50.0 kN|0.00%|Agrees|Dead, no vehicle",
+  ]
+  expect tab.count(css(".left-out")) == 0
+}

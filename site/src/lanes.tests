@@ -85,6 +85,17 @@ test "a length beyond a hinge stays unloaded" {
   expect findings(tab) == ["720.0 kN·m|Agrees|Traffic, no vehicle, lane on 33 to 57 m"]
 }
 
+test "overhangs are loaded to hog the span between them, and the far one to lift a support" {
+  tab = open_with(
+    "spans 4 10 4\nsupports free pin roller free\nstiffness 1e5\n{traffic}check hogging at 9 = 80\ncheck reaction at B = 98\ncheck total reaction = 180"
+  )
+  expect findings(tab) == [
+    "−80.0 kN·m|Agrees|Traffic, no vehicle, lane on 0 to 4, 14 to 18 m",
+    "98.0 kN|Agrees|Traffic, no vehicle, lane on 0 to 14 m Uplift of 8.0 kN at B: Traffic, no vehicle, lane on 14 to 18 m",
+    "180.0 kN B 90.0, C 90.0|Agrees|Traffic, no vehicle, lane on 0 to 18 m",
+  ]
+}
+
 // The row gives this value to within 0.1%, under ULS and with these lengths.
 fn is_found(finding: Str, value: F64, verdict: Str, lengths: Str) -> Bool {
   found = finding.cut(' ').0.replace("−", "-").to_float() else panic("{finding} has no value")

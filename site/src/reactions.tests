@@ -103,3 +103,24 @@ test "the list follows the loading that's drawn, and marks uplift" {
   tab.press("enter")
   expect listed(tab) == ["A −10.0", "B 60.0"] and tab.texts(css(".holds-down")) == ["A −10.0"]
 }
+
+// By hand, the ends take Pab²/L² and Pa²b/L², and the section under the load takes 2Pa²b²/L³.
+test "a span that's fixed at both ends has the textbook's moments and reactions" {
+  tab = open_with(
+    "spans 12\nsupports fixed fixed\nstiffness 1e5\npoint 90 at 4\ncheck hogging at A = 160\ncheck hogging at B = 80\ncheck sagging = 106.7"
+  )
+  expect tab.texts(css("#checks td button")) == ["−160.0 kN·m", "−80.0 kN·m", "106.7 kN·m"]
+  expect tab.texts(css("#checks .verdict")) == List.filled(3, "Agrees")
+  expect listed(tab) == ["A 66.7", "B 23.3"]
+}
+
+// The spring is as stiff as the beam, so the beam follows it half way.
+test "a spring that settles holds the beam down" {
+  tab = open_with(
+    "spans 10 10\nsupports pin spring 600 roller\nstiffness 1e5\nsettle 10 at B\ncheck sag at B = 5\ncheck sagging = 15\ncheck reaction at B = -3"
+  )
+  expect tab.texts(css("#checks td button"))
+    == ["5.00 mm", "15.0 kN·m", "−3.0 kN", "Uplift of 3.0 kN at B"]
+  expect tab.texts(css("#checks .verdict")) == List.filled(3, "Agrees")
+  expect listed(tab) == ["A 1.5", "B −3.0", "C 1.5"]
+}

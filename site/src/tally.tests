@@ -27,6 +27,13 @@ test "checks that can't be read are counted, and take away the tick and the gree
   }
 }
 
+test "a figure that disagrees gives the tally its colour, even if another isn't checked" {
+  tab = open_with("{loaded}{agreeing}check shear = 60\ncheck torsion = 1")
+  expect tab.texts(css(".margin .more_onerous, #checks .more_onerous"))
+    == ["+20.00%", "More onerous"]
+  expect tab.texts(css(".summary.more_onerous")) == ["1 of 3 figures within 2%, 1 not checked"]
+}
+
 test "there's a tally even if no check can be read, and it fits a phone" {
   tab = open_with("{loaded}{unreadable}")
   expect tab.texts(css(".summary:not(.agrees)")) == ["0 of 2 figures within 2%, 2 not checked"]

@@ -77,3 +77,12 @@ test "traffic that's moved by hand is drawn in its own tab, and in All cases if 
       and (added_in.has(i) or shown == Scenario { case: i, placement, lengths })
   }
 }
+
+// The sagging is a quarter of the load, and the hogging is nothing, at A.
+test "a sheet opens on its sagging only if that's over 0.05 kN·m" {
+  for (load, x) in [(0.19, 0), (0.2, 0), (0.21, 500)] {
+    text = "spans 1\nsupports pin roller\nstiffness 1e5\npoint {load} at 0.5"
+    some(:solved(report)) = Worked(read_script(text)).outcome else panic("no results for {text}")
+    expect Choice {}.extreme(report)?.reading.x == x
+  }
+}

@@ -20,6 +20,12 @@ test within {
   -0.0        => "within 0%"
 }
 
+test plain {
+  1.250_04 => "1.25"
+  -3.0     => "−3"
+  -0.000_4 => "0"
+}
+
 test "a value is taken to be shown as zero just when its digits are" (drawn: F64) {
   edges = [0.005, 0.05].flat_map(it => [F64.from_bits(it.bits() - 1), it])
   for effect in Effect.all {
