@@ -1,5 +1,6 @@
 import test_tabs { BrowserTab, css, open_tab, role, wait }
-import ./visiting { open_with, retype, simple_span }
+import ./sheets { simple_span }
+import ./visiting { open_with, retype }
 
 with test_tabs
 

@@ -1,6 +1,7 @@
 import test_tabs { css, wait }
 import ./app
-import ./visiting { carted_span, open_with, retype, rows_of, simple_span }
+import ./sheets { carted_span, simple_span }
+import ./visiting { open_with, retype, rows_of }
 
 with test_tabs
 

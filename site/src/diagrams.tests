@@ -1,6 +1,7 @@
-import test_tabs { BrowserTab, css, role }
+import test_tabs { css, role }
 import ./app
-import ./visiting { carted_span, heights, open_with, retype }
+import ./sheets { carted_span }
+import ./visiting { enter, heights, open_with, retype }
 
 with test_tabs
 
@@ -98,11 +99,6 @@ test "pointing at one diagram reads them all there" {
   expect tab.attribute(css(".shear .cursor"), "d") == "M30 -12 V112"
   tab.hover(css("h1"))
   expect tab.texts(css(".moment .readout")) == ["at 4.5 m: 405.0"]
-}
-
-fn enter(tab: BrowserTab, field: Str, text: Str) {
-  tab.type(field, text)
-  tab.press("enter")
 }
 
 // The cart's worst sag is 35.52 mm at 4.877 m, with its front axle at 8.2 m.

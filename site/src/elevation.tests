@@ -1,6 +1,7 @@
 import test_tabs { BrowserTab, css, open_blank_tab, role, wait }
 import ./app
-import ./visiting { carted_span, open_with, retype, rows_of, simple_span }
+import ./sheets { carted_span, simple_span }
+import ./visiting { enter, open_with, retype, rows_of, shown }
 
 with test_tabs
 
@@ -43,19 +44,12 @@ test "a support that has to hold the beam down is marked" {
   expect tab.texts(css(".reaction")) == ["↓ −10.0", "↑ 60.0"] and tab.count(css(".uplift")) == 1
 }
 
-fn shown(tab: BrowserTab) -> Text { tab.texts(css(".shown")).join("") }
-
-fn set_front(tab: BrowserTab, metres: Str) {
-  tab.type("Front axle, m", metres)
-  tab.press("enter")
-}
-
 test "typing in the position that a peak names reproduces it" {
   tab = open_with(carted_span)
-  set_front(tab, "2")
+  enter(tab, "Front axle, m", "2")
   expect tab.texts(css(".reaction")) == ["↑ 40.0", "↑ 10.0"] and tab.count(css(".wheel.off")) == 1
   expect tab.count(css(".peak[aria-pressed=true]")) == 0
-  set_front(tab, "4.001")
+  enter(tab, "Front axle, m", "4.001")
   expect tab.texts(css(".reaction")) == ["↑ 180.0", "↑ 20.0"]
 }
 
@@ -72,7 +66,7 @@ test "each reaction's printed position, pasted into the field, gives its printed
     [_, _, value, _, case, position] = row.split('|').list() else panic("a row has six cells")
     ["front", "at", front, "m,", "going", way] =
       position.words().list() else panic("{row} has no position")
-    set_front(tab, "3")
+    enter(tab, "Front axle, m", "3")
     if not shown(tab).ends_with(way) { tab.click("Turn round") }
     tab.type("Front axle, m", "")
     tab.paste("Front axle, m", front)
@@ -84,10 +78,10 @@ test "each reaction's printed position, pasted into the field, gives its printed
 
 test "a position that's blank or far away does no harm" {
   tab = open_with(carted_span)
-  set_front(tab, "")
+  enter(tab, "Front axle, m", "")
   expect shown(tab) == "Cart, front at 8.5 m, going right"
   for far in ["1e30", "99"] {
-    set_front(tab, far)
+    enter(tab, "Front axle, m", far)
     expect shown(tab) == "Cart, off the beam" and tab.value("Front axle, m") == "14.001"
   }
 }

@@ -2,7 +2,8 @@ import test_tabs { BrowserTab, css, open_tab, role, wait }
 import ./app
 import ./language/statements { Keyword }
 import ./sheet/examples { Example }
-import ./visiting { carted_span, open_with, retype }
+import ./sheets { carted_span }
+import ./visiting { open_with, retype }
 
 with test_tabs
 

@@ -1,35 +1,19 @@
 // What the sheet finds for a lane load, and how it names the lengths.
-import test_tabs { BrowserTab, css, role }
+import test_tabs { css, role }
 import ./app
 import ./sheet/examples { Example }
-import ./visiting {
-  carted_span, dead_and_traffic, open_with, retype, rows_of, simple_span, traffic, two_spans,
-}
+import ./sheets { carted_span, dead_and_traffic, equal_spans, simple_span, traffic, viaduct }
+import ./visiting { expect_unbroken, extreme, findings, open_with, retype }
 
 with test_tabs
-
-// The value, section, case, vehicle and lane load in one row of the extremes.
-fn extreme(tab: BrowserTab, place: Str, name: Str) -> Text {
-  rows_of(tab, "#extremes")
-    .filter_map(row => "{try row.strip_prefix("{place}|{name}|")}")
-    .join("\n")
-}
-
-// Each check's value, verdict and cause.
-fn findings(tab: BrowserTab) -> List<Text> {
-  rows_of(tab, "#checks").map(row => {
-    cells = row.split('|').list()
-    "{cells[2]}|{cells[4]}|{cells[5]}"
-  })
-}
 
 test "on one span, each sign of shear has its own lengths, and the larger counts" {
   tab = open_with("{simple_span}{traffic}check shear at 4 = 18\ncheck shear at 7 = 24.5")
   expect extreme(tab, "Span 1", "Sagging") == "125.0 kN·m|5 m|Traffic|no vehicle|lane on 0 to 10 m"
   expect extreme(tab, "Support A", "Least reaction") == "0.0 kN|0 m|Traffic|no vehicle|no lane load"
   expect findings(tab) == [
-    "18.0 kN|Agrees|Traffic, no vehicle, lane on 4 to 10 m",
-    "−24.5 kN|Agrees|Traffic, no vehicle, lane on 0 to 7 m",
+    "18.0 kN|0.00%|Agrees|Traffic, no vehicle, lane on 4 to 10 m",
+    "−24.5 kN|0.00%|Agrees|Traffic, no vehicle, lane on 0 to 7 m",
   ]
   expect tab.attribute(css(".moment .peak"), "data-tip")
     == "At 5 m. Traffic, no vehicle, lane on 0 to 10 m"
@@ -40,7 +24,7 @@ test "on two spans the lengths can be parts of a span, and two lane loads share 
   set_time_limit(120s)
   lanes = each("lane 10", "lane 4\nlane 6")
   tab = open_with(
-    "{two_spans}case Traffic\n{lanes}\ncheck sagging at 18 = 24.4\ncheck hogging at 18 = 294.4"
+    "{equal_spans}case Traffic\n{lanes}\ncheck sagging at 18 = 24.4\ncheck hogging at 18 = 294.4"
   )
   expect ["Sagging", "Sag", "Hogging"].map(it => extreme(tab, "Span 1", it)) == [
     "382.8 kN·m|8.75 m|Traffic|no vehicle|lane on 0 to 20 m",
@@ -48,8 +32,8 @@ test "on two spans the lengths can be parts of a span, and two lane loads share 
     "−500.0 kN·m|20 m|Traffic|no vehicle|lane on 0 to 40 m",
   ]
   expect findings(tab) == [
-    "24.4 kN·m|Agrees|Traffic, no vehicle, lane on 14.907 to 20 m",
-    "−294.4 kN·m|Agrees|Traffic, no vehicle, lane on 0 to 14.907, 20 to 40 m",
+    "24.4 kN·m|−0.18%|Agrees|Traffic, no vehicle, lane on 14.907 to 20 m",
+    "−294.4 kN·m|−0.02%|Agrees|Traffic, no vehicle, lane on 0 to 14.907, 20 to 40 m",
   ]
 
   // Both spans have the peak over the pier, and it's drawn once.
@@ -64,8 +48,8 @@ test "a lane load that a case adds in lifts a weightless beam only in its own ta
   expect extreme(tab, "Support A", "Least reaction")
     == "17.5 kN|0 m|SLS|no vehicle|lane on 20 to 40 m"
   expect findings(tab) == [
-    "117.5 kN|Agrees|SLS, no vehicle, lane on 0 to 20 m",
-    "87.5 kN|Agrees|Traffic, no vehicle, lane on 0 to 20 m Uplift of 12.5 kN at A: Traffic, no vehicle, lane on 20 to 40 m",
+    "117.5 kN|0.00%|Agrees|SLS, no vehicle, lane on 0 to 20 m",
+    "87.5 kN|0.00%|Agrees|Traffic, no vehicle, lane on 0 to 20 m Uplift of 12.5 kN at A: Traffic, no vehicle, lane on 20 to 40 m",
   ]
   tab.click(role(:tab, "Traffic"))
   expect extreme(tab, "Support A", "Least reaction")
@@ -82,7 +66,7 @@ test "a length beyond a hinge stays unloaded" {
     == "−1485.0 kN·m|24 m|Traffic|no vehicle|lane on 24 to 57 m"
   expect extreme(tab, "Support A", "Least reaction")
     == "−61.9 kN|0 m|Traffic|no vehicle|lane on 24 to 57 m"
-  expect findings(tab) == ["720.0 kN·m|Agrees|Traffic, no vehicle, lane on 33 to 57 m"]
+  expect findings(tab) == ["720.0 kN·m|0.00%|Agrees|Traffic, no vehicle, lane on 33 to 57 m"]
 }
 
 test "overhangs are loaded to hog the span between them, and the far one to lift a support" {
@@ -90,9 +74,9 @@ test "overhangs are loaded to hog the span between them, and the far one to lift
     "spans 4 10 4\nsupports free pin roller free\nstiffness 1e5\n{traffic}check hogging at 9 = 80\ncheck reaction at B = 98\ncheck total reaction = 180"
   )
   expect findings(tab) == [
-    "−80.0 kN·m|Agrees|Traffic, no vehicle, lane on 0 to 4, 14 to 18 m",
-    "98.0 kN|Agrees|Traffic, no vehicle, lane on 0 to 14 m Uplift of 8.0 kN at B: Traffic, no vehicle, lane on 14 to 18 m",
-    "180.0 kN B 90.0, C 90.0|Agrees|Traffic, no vehicle, lane on 0 to 18 m",
+    "−80.0 kN·m|0.00%|Agrees|Traffic, no vehicle, lane on 0 to 4, 14 to 18 m",
+    "98.0 kN|0.00%|Agrees|Traffic, no vehicle, lane on 0 to 14 m Uplift of 8.0 kN at B: Traffic, no vehicle, lane on 14 to 18 m",
+    "180.0 kN B 90.0, C 90.0|0.00%|Agrees|Traffic, no vehicle, lane on 0 to 18 m",
   ]
 }
 
@@ -116,20 +100,20 @@ test "in the example, a designer who loaded every span is less onerous" {
   expect is_found(rows[4], 79.7, "Agrees", "18 to 44")
 }
 
-const viaduct = "spans 25 x 30\nsupports pin 25 x roller\nstiffness 8e6\n{traffic}check sagging at 375 = 750\ncheck hogging at M = 1024.5"
+const busy_viaduct = "{viaduct}{traffic}check sagging at 375 = 750\ncheck hogging at M = 1024.5"
 
 test "on 25 spans every second one is loaded, and the lengths are given in full" {
   set_time_limit(120s)
-  tab = open_with(viaduct)
+  tab = open_with(busy_viaduct)
   odd_spans = List.filled_by(13, i => "{60 * i} to {60 * i + 30}").join(", ")
   expect findings(tab) == [
-    "750.0 kN·m|Agrees|Traffic, no vehicle, lane on {odd_spans} m",
-    "−1024.5 kN·m|Agrees|Traffic, no vehicle, lane on 30 to 60, 90 to 120, 150 to 180, 210 to 240, 270 to 300, 330 to 390, 420 to 450, 480 to 510, 540 to 570, 600 to 630, 660 to 690, 720 to 750 m",
+    "750.0 kN·m|0.00%|Agrees|Traffic, no vehicle, lane on {odd_spans} m",
+    "−1024.5 kN·m|0.00%|Agrees|Traffic, no vehicle, lane on 30 to 60, 90 to 120, 150 to 180, 210 to 240, 270 to 300, 330 to 390, 420 to 450, 480 to 510, 540 to 570, 600 to 630, 660 to 690, 720 to 750 m",
   ]
 }
 
 test "a lane load of zero counts as a load, and a sheet with none never mentions one" {
-  tab = open_with("{two_spans}case Traffic\nlane 0")
+  tab = open_with("{equal_spans}case Traffic\nlane 0")
   expect tab.count(css(".mistakes li")) == 0
     and tab.texts(css(".shown")) == ["Traffic, no vehicle, no lane load"]
   expect tab.has_text(css(".sheet"), "a lane load stands")
@@ -140,7 +124,7 @@ test "a lane load of zero counts as a load, and a sheet with none never mentions
 // On a phone the table scrolls sideways, but the lengths are in view without that.
 test "25 spans' lengths fit a phone and a printed page, and no figure is cut short" {
   set_time_limit(120s)
-  tab = open_with(viaduct.replace("x 30", "x 30.125"))
+  tab = open_with(busy_viaduct.replace("x 30", "x 30.125"))
   for (width, is_printing) in [(390, false), (720, true)] {
     tab.resize(width, 800)
     tab.set_printing(is_printing)
@@ -153,9 +137,7 @@ test "25 spans' lengths fit a phone and a printed page, and no figure is cut sho
 
     boxes = tab.bounding_boxes(css(".phrase"))
     expect boxes.size > 1000
-    expect boxes.all(
-      box => box.width > 0.0 and box.x + box.width <= F64(width) and box.height < 30.0
-    )
+    expect_unbroken(boxes, width)
     for column in 1..=4 {
       cell = css("#extremes tr[aria-rowindex='3'] > :nth-child({column})")
       expect not tab.overflows_horizontally(cell)

@@ -1,11 +1,10 @@
 // Drawing a lane load, and trying it by hand.
 import test_tabs { BrowserTab, css, role, wait }
 import ./app
-import ./visiting { dead_and_traffic, open_with, retype, rows_of }
+import ./sheets { dead_and_traffic }
+import ./visiting { enter, open_with, retype, rows_of, shown }
 
 with test_tabs
-
-fn shown(tab: BrowserTab) -> Text { tab.texts(css(".shown")).join("") }
 
 // Where each length starts, and how wide it is.
 fn drawn(tab: BrowserTab) -> List<Text> {
@@ -46,8 +45,7 @@ test "moving, turning, dragging or driving the vehicle keeps the lengths and the
   expect shown(tab) == "All, front at 10 m, going right, lane on 0 to 20 m"
   tables = rows_of(tab, "#checks") + rows_of(tab, "#extremes")
 
-  tab.type("Front axle, m", "30")
-  tab.press("enter")
+  enter(tab, "Front axle, m", "30")
   tab.click("Turn round")
   expect shown(tab) == "All, front at 30 m, going left, lane on 0 to 20 m"
 
@@ -63,38 +61,33 @@ test "moving, turning, dragging or driving the vehicle keeps the lengths and the
   expect rows_of(tab, "#checks") + rows_of(tab, "#extremes") == tables
 }
 
-fn enter(tab: BrowserTab, lengths: Str) {
-  tab.type("Lane on", lengths)
-  tab.press("enter")
-}
-
 test "typed lengths are drawn and balanced, and refused ones leave the drawing as it was" {
   set_time_limit(120s)
   tab = open_with("{dead_and_traffic}check reaction at A = 117.5")
   tab.click(role(:tab, "SLS"))
   tables = rows_of(tab, "#checks") + rows_of(tab, "#extremes")
   expect tab.value("Lane on") == "0 to 20 m"
-  enter(tab, "5 to 12, 30 to 40")
+  enter(tab, "Lane on", "5 to 12, 30 to 40")
   expect rows_of(tab, "#balance")[4] == "Applied loads|330.000|7295.000"
   for (lengths, reason) in [
     ("5 to 12, 10 to 15", "5 to 12 m and 10 to 15 m overlap."),
     ("12 to 5", "“12 to 5” has to run from left to right."),
     ("30 to 41", "30 to 41 m leaves the beam, which runs from 0 to 40 m."),
   ] {
-    enter(tab, lengths)
+    enter(tab, "Lane on", lengths)
     expect tab.texts(role(:alert)) == [reason] and tab.value("Lane on") == lengths
     expect tab.texts(css(".reaction")) == ["↑ 58.9", "↑ 177.4", "↑ 93.7"]
     expect shown(tab) == "SLS, no vehicle, lane on 5 to 12, 30 to 40 m"
       and drawn(tab) == ["12.5% 17.5%", "75% 25%"]
   }
 
-  enter(tab, "")
+  enter(tab, "Lane on", "")
   expect tab.texts(css(".reaction")) == ["↑ 30.0", "↑ 100.0", "↑ 30.0"]
   expect shown(tab) == "SLS, no vehicle, no lane load" and tab.count(role(:alert)) == 0
   expect rows_of(tab, "#checks") + rows_of(tab, "#extremes") == tables
 
   // Picking a figure does away with a refusal too.
-  enter(tab, "12 to 5")
+  enter(tab, "Lane on", "12 to 5")
   tab.click(css("#checks td button"))
   expect tab.value("Lane on") == "0 to 20 m" and tab.count(role(:alert)) == 0
 }
@@ -104,13 +97,13 @@ test "typing lengths keeps the vehicle where it is, even in the middle of a driv
   tab = open_with(with_axle)
   tab.set_frame_rate(5)
   tab.click(css("#checks td button"))
-  enter(tab, "lane on 20 to 40 m")
+  enter(tab, "Lane on", "lane on 20 to 40 m")
   expect shown(tab) == "All, front at 10 m, going right, lane on 20 to 40 m"
 
   tab.click("Drive across")
   wait(2s)
   front = tab.value("Front axle, m")
-  enter(tab, "1 to 2")
+  enter(tab, "Lane on", "1 to 2")
   wait(2s)
   expect shown(tab) == "All, front at {front} m, going right, lane on 1 to 2 m"
 }
@@ -119,7 +112,7 @@ test "typed lengths go to another tab that has a lane load, and last until the b
   set_time_limit(120s)
   tab = open_with(with_axle)
   tab.click(role(:tab, "Traffic"))
-  enter(tab, "30 to 40")
+  enter(tab, "Lane on", "30 to 40")
   for (case, loading) in [
     ("All", "All, off the beam, lane on 30 to 40 m"),
     ("Dead", "Dead, no vehicle"),

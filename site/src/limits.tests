@@ -1,7 +1,8 @@
 // The most that a sheet can have, and one more.
 import test_tabs { css, open_tab, wait }
 import ./app
-import ./visiting { open_with, retype, rows_of, simple_span }
+import ./sheets { simple_span }
+import ./visiting { open_with, retype, rows_of }
 
 with test_tabs
 

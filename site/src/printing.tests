@@ -1,7 +1,8 @@
 // The statements at the end of a printout, which are the paper's only record of them.
 import test_tabs { css }
 import ./app
-import ./visiting { open_with, simple_span }
+import ./sheets { simple_span }
+import ./visiting { open_with }
 
 with test_tabs
 

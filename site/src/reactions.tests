@@ -2,7 +2,8 @@
 import random
 import test_tabs { BoundingBox, BrowserTab, css }
 import ./app
-import ./visiting { open_with, rows_of }
+import ./sheets { viaduct }
+import ./visiting { enter, expect_apart, open_with, rows_of }
 
 with test_tabs
 
@@ -23,7 +24,7 @@ test "supports that are close together each have their reaction" {
 }
 
 test "so do all the supports of the longest viaduct" {
-  tab = open_with("spans 25 x 30\nsupports pin 25 x roller\nstiffness 8e6\nudl 10")
+  tab = open_with("{viaduct}udl 10")
   for width in [some(1440), some(390), none] {
     lay_out(tab, width)
     expect listed(tab).size == 26 and listed(tab)[..2] == ["A 118.3", "B 340.2"]
@@ -38,9 +39,8 @@ fn is_inside(box: BoundingBox, frame: BoundingBox) -> Bool {
 }
 
 fn expect_apart_and_whole(boxes: [BoundingBox], frame: BoundingBox) {
-  for i, box in boxes {
-    expect is_inside(box, frame) and not boxes[..i].any(other => other.overlaps(box))
-  }
+  expect_apart(boxes)
+  expect boxes.all(box => is_inside(box, frame))
 }
 
 // Spans are from 0.2 to 60 m, some ends are free, and loads go either way and have up to 7 digits.
@@ -99,8 +99,7 @@ test "no reaction that's in the sketch itself overlaps another or is cut off, at
 test "the list follows the loading that's drawn, and marks uplift" {
   tab = open_with("spans 10 2\nsupports pin roller free\nstiffness 1e5\nvehicle V\naxles 50")
   expect listed(tab) == ["A 25.0", "B 25.0"] and tab.count(css(".holds-down")) == 0
-  tab.type("Front axle, m", "12")
-  tab.press("enter")
+  enter(tab, "Front axle, m", "12")
   expect listed(tab) == ["A −10.0", "B 60.0"] and tab.texts(css(".holds-down")) == ["A −10.0"]
 }
 

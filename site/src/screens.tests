@@ -1,6 +1,7 @@
 import test_tabs { css, open_tab, wait }
 import ./app
-import ./visiting { carted_span, open_with }
+import ./sheets { carted_span }
+import ./visiting { expect_apart, open_with }
 
 with test_tabs
 
@@ -29,7 +30,7 @@ test "no two labels overlap on a beam of many spans" {
   for labels in [".peak span", ".reaction text", ".span-length", ".joint-name"] {
     boxes = tab.bounding_boxes(css(labels)).filter(box => box.width > 0.0)
     expect boxes.size > 5
-    for i, box in boxes { expect not boxes[..i].any(other => other.overlaps(box)) }
+    expect_apart(boxes)
   }
 }
 

@@ -1,7 +1,8 @@
 // Lines that could be read as something other than what was meant.
 import test_tabs { css }
 import ./app
-import ./visiting { open_with, retype, rows_of, simple_span }
+import ./sheets { simple_span }
+import ./visiting { open_help, open_with, retype, rows_of }
 
 with test_tabs
 
@@ -54,8 +55,7 @@ test "a count of lanes isn't taken for a load" {
 }
 
 test "the help gives the slips that are refused" {
-  tab = open_with("")
-  tab.click("How to write it")
+  tab = open_help()
   for slip in ["“case ULS: 1.35 Dead”", "“case ULS #1”", "“lanes 2”"] {
     expect tab.has_text(css(".help"), slip)
   }

@@ -1,6 +1,7 @@
 import test_tabs { css, role }
 import ./app
-import ./visiting { carted_span, open_with, rows_of }
+import ./sheets { carted_span }
+import ./visiting { open_with, rows_of }
 
 with test_tabs
 

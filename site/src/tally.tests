@@ -1,7 +1,8 @@
 // The tally in the title block, which is the line that gets signed.
 import test_tabs { BrowserTab, css }
 import ./app
-import ./visiting { open_with, retype, simple_span }
+import ./sheets { simple_span }
+import ./visiting { open_with, retype }
 
 with test_tabs
 

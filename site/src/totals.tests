@@ -1,16 +1,12 @@
 // Checks of the total that several supports carry.
-import test_tabs { BrowserTab, css, role }
+import test_tabs { css, role }
 import ./app
-import ./visiting { open_with, retype, rows_of, traffic, two_spans }
+import ./sheets { equal_spans, traffic, viaduct }
+import ./visiting { expect_apart, expect_unbroken, findings, open_help, open_with, retype, rows_of }
 
 with test_tabs
 
 const pier = "spans 20 1 30\nsupports pin roller roller roller\nhinges at B C\nstiffness 1e6\ncase Dead\nudl 10\n"
-
-// Each check's row, from this sheet's figure on.
-fn findings(tab: BrowserTab) -> List<Text> {
-  rows_of(tab, "#checks").map(row => row.split('|').list()[2..].join("|"))
-}
 
 test "a pier's total is given with its shares, however its length is written" {
   tab = open_with(
@@ -60,7 +56,7 @@ test "a share below zero isn't called uplift" {
 
 test "a total's own uplift is given, by its first and last supports" {
   tab = open_with(
-    "{two_spans}case Sinks\nsettle 16 at B\ncheck total reaction = 0\ncheck total reaction in span 1 = -6\ncheck total reaction in span 1 = 6\ncheck total reaction from 5 to 25 = -12\ncheck least total reaction in span 1 = -6"
+    "{equal_spans}case Sinks\nsettle 16 at B\ncheck total reaction = 0\ncheck total reaction in span 1 = -6\ncheck total reaction in span 1 = 6\ncheck total reaction from 5 to 25 = -12\ncheck least total reaction in span 1 = -6"
   )
   sinks = "Sinks, no vehicle"
   expect findings(tab) == [
@@ -81,7 +77,7 @@ test "a spring counts, and a fixing moment and a free end don't" {
 }
 
 test "the total is of the unrounded shares" {
-  tab = open_with("{two_spans}point 1.04 at A\npoint 1.04 at B\ncheck total reaction = 2.08")
+  tab = open_with("{equal_spans}point 1.04 at A\npoint 1.04 at B\ncheck total reaction = 2.08")
   expect findings(tab) == ["2.1 kN A 1.0, B 1.0, C 0.0|0.00%|Agrees|Loads, no vehicle"]
 }
 
@@ -106,11 +102,11 @@ test "picking a total or its uplift shows the one position and lengths that give
   expect tab.texts(css(".shown")) == [least]
 }
 
-const viaduct = "spans 25 x 30\nsupports pin 25 x roller\nstiffness 8e6\ncase Dead\nudl 10\n"
+const dead_viaduct = "{viaduct}case Dead\nudl 10\n"
 
 test "25 spans have all 26 shares" {
   set_time_limit(120s)
-  tab = open_with("{viaduct}check total reaction = 7500")
+  tab = open_with("{dead_viaduct}check total reaction = 7500")
   row = findings(tab)[0]
   expect row.starts_with("7500.0 kN A 118.3, B 340.2, ")
     and row.ends_with(", Y 340.2, Z 118.3|0.00%|Agrees|Dead, no vehicle")
@@ -121,7 +117,9 @@ test "25 spans have all 26 shares" {
 test "26 shares fit a phone and a printed page, and none is split" {
   set_time_limit(120s)
   lane = each("", "lane 2700\n")
-  tab = open_with("{viaduct}{lane}check total reaction = 1\ncheck total reaction from M to N = 1")
+  tab = open_with(
+    "{dead_viaduct}{lane}check total reaction = 1\ncheck total reaction from M to N = 1"
+  )
   for (width, is_printing) in [(390, false), (720, true)] {
     tab.resize(width, 800)
     tab.set_printing(is_printing)
@@ -129,16 +127,13 @@ test "26 shares fit a phone and a printed page, and none is split" {
     expect tab.bounding_boxes(css("#checks table")).all(box => box.x + box.width <= F64(width))
     boxes = tab.bounding_boxes(css(".shares .phrase"))
     expect boxes.size == 28
-    for i, box in boxes {
-      expect box.width > 0.0 and box.x + box.width <= F64(width) and box.height < 30.0
-      expect not boxes[..i].any(other => other.overlaps(box))
-    }
+    expect_apart(boxes)
+    expect_unbroken(boxes, width)
   }
 }
 
 test "the help has both totals, and says how to give their length" {
-  tab = open_with("")
-  tab.click("How to write it")
+  tab = open_help()
   expect tab.has_text(css(".help"), "total reaction or least total reaction")
   expect tab.has_text(css(".help"), "“check total reaction from B to C = 260”")
 }

@@ -1,8 +1,9 @@
 // Sheets on which a verdict could mislead the checker.
-import test_tabs { BrowserTab, css, role }
+import test_tabs { css, role }
 import ./app
 import ./slips { comment_advice, sum_advice }
-import ./visiting { open_with, retype, rows_of, simple_span }
+import ./sheets { simple_span }
+import ./visiting { extreme, open_help, open_with, retype, rows_of }
 
 with test_tabs
 
@@ -43,10 +44,6 @@ fn overhang(udl: Int) -> Text {
   "spans 10 3\nsupports pin roller free\nstiffness 1e5\ncase Dead\nudl {udl}\nvehicle V\naxles 100\ncase SLS = Dead + V\n"
 }
 
-fn least_at_a(tab: BrowserTab) -> List<Text> {
-  rows_of(tab, "#extremes").filter_map(row => "{try row.strip_prefix("Support A|Least reaction|")}")
-}
-
 test "a vehicle that a case adds in lifts a weightless beam only in its own tab" {
   tab = open_with(
     "{overhang(10)}check least reaction at A = 15.5\ncheck least reaction at A under V = -30\ncheck reaction at A = 145.5"
@@ -56,14 +53,14 @@ test "a vehicle that a case adds in lifts a weightless beam only in its own tab"
     "least reaction at A under V|−30 kN|−30.0 kN|0.00%|Agrees|V, front at 13 m, going right",
     "reaction at A|145.5 kN|145.5 kN|0.00%|Agrees|SLS, front at 0 m, going right",
   ]
-  expect least_at_a(tab) == ["15.5 kN|0 m|SLS|front at 13 m, going right"]
+  expect extreme(tab, "Support A", "Least reaction") == "15.5 kN|0 m|SLS|front at 13 m, going right"
   tab.click(role(:tab, "V"))
-  expect least_at_a(tab) == ["−30.0 kN|0 m|V|front at 13 m, going right"]
+  expect extreme(tab, "Support A", "Least reaction") == "−30.0 kN|0 m|V|front at 13 m, going right"
 }
 
 test "a vehicle that no case adds in still counts" {
   tab = open_with("{overhang(10)}vehicle W\naxles 50\ncheck least reaction at A = 15.5")
-  expect least_at_a(tab) == ["−15.0 kN|0 m|W|front at 13 m, going right"]
+  expect extreme(tab, "Support A", "Least reaction") == "−15.0 kN|0 m|W|front at 13 m, going right"
   expect tab.texts(css("#checks .verdict")) == ["Less onerous"]
   expect tab.texts(css(".left-out")) == [leaves_out_v]
 }
@@ -144,8 +141,7 @@ test "a quoted zero agrees with a value that's shown as zero, and with no other"
 }
 
 test "the help says that a sign is ignored, and how to check a direction" {
-  tab = open_with("")
-  tab.click("How to write it")
+  tab = open_help()
   expect tab.has_text(css(".help"), "A figure’s sign is ignored, except for a reaction")
   expect tab.has_text(css(".help"), "To check the direction, write “sagging” or “hogging”")
 }

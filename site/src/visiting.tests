@@ -1,6 +1,6 @@
-// Helpers for the page's tests.
+// What the page's tests do to it, and read back from it.
 import json
-import test_tabs { BrowserTab, css, open_blank_tab, wait }
+import test_tabs { BoundingBox, BrowserTab, css, open_blank_tab, wait }
 
 // Types the statements, and waits for the sheet to catch up.
 pub fn retype(tab: BrowserTab, statements: Str) {
@@ -17,17 +17,28 @@ pub fn open_with(statements: Text) -> BrowserTab {
   tab
 }
 
-pub const simple_span = "spans 10\nsupports pin roller\nstiffness 1e5\n"
+pub fn open_help() -> BrowserTab {
+  tab = open_with("")
+  tab.click("How to write it")
+  tab
+}
 
-// By hand, Dead gives 50 kN, 125 kN·m and 13.02 mm. The cart's worst moment is 405 kN·m at 4.5 m,
-// with its front axle at 8.5 m, and its worst shear is 150 + 50 × 0.6 = 180 kN.
-pub const carted_span = "{simple_span}case Dead\nudl 10\nvehicle Cart\naxles 50 150\nspacing 4\n"
+pub fn enter(tab: BrowserTab, field: Str, text: Str) {
+  tab.type(field, text)
+  tab.press("enter")
+}
 
-pub const two_spans = "spans 20 20\nsupports pin roller roller\nstiffness 1e6\n"
+// The words that name the loading that's drawn.
+pub fn shown(tab: BrowserTab) -> Text { tab.texts(css(".shown")).join("") }
 
-pub const traffic = "case Traffic\nlane 10\n"
+pub fn expect_apart(boxes: [BoundingBox]) {
+  for i, box in boxes { expect not boxes[..i].any(other => other.overlaps(box)) }
+}
 
-pub const dead_and_traffic = "{two_spans}case Dead\nudl 4\n{traffic}case SLS = Dead + Traffic\n"
+// Each is drawn on one line, within a window of this width.
+pub fn expect_unbroken(boxes: [BoundingBox], width: Int) {
+  expect boxes.all(box => box.width > 0.0 and box.x + box.width <= F64(width) and box.height < 30.0)
+}
 
 // The corners of a polygon or a polyline, in its box of 100 by 100.
 pub fn corners(tab: BrowserTab, selector: Str) -> List<(F64, F64)> {
@@ -48,4 +59,16 @@ pub fn rows_of(tab: BrowserTab, section: Str) -> List<Text> {
   columns = tab.count(css("{section} thead th"))
   cells = tab.texts(css("{section} tbody tr > *"))
   List.filled_by(cells.size / columns, row => cells[row * columns..(row + 1) * columns].join("|"))
+}
+
+// What the sheet finds for each check: its own figure, the difference, the verdict and the cause.
+pub fn findings(tab: BrowserTab) -> List<Text> {
+  rows_of(tab, "#checks").map(row => row.split('|').list()[2..].join("|"))
+}
+
+// The value, section and loading in one row of the extremes.
+pub fn extreme(tab: BrowserTab, place: Str, name: Str) -> Text {
+  rows_of(tab, "#extremes")
+    .filter_map(row => "{try row.strip_prefix("{place}|{name}|")}")
+    .join("\n")
 }

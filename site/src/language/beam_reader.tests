@@ -1,4 +1,4 @@
-import ./reading { complaints, two_spans }
+import ./reading { complaints, unequal_spans }
 import ./script { read_script }
 
 fn beam_in(text: Str) -> Beam {
@@ -25,7 +25,7 @@ test "a beam's statements can come in any order, and a later stiffness overrides
 }
 
 test "a span's own stiffness, and a hinge on a support, add no joints" {
-  beam = beam_in("{two_spans}stiffness 3e5 on span 2\nhinge at B")
+  beam = beam_in("{unequal_spans}stiffness 3e5 on span 2\nhinge at B")
   expect beam.stiffness == [1e5, 3e5]
     and beam.joints.map(joint => joint.is_hinge) == [false, true, false]
 }
@@ -57,7 +57,7 @@ test "what's missing is named" {
 
 test "each wrong line gets its own mistake" {
   expect complaints(
-    "{two_spans}hinge at 31\nhinge at D\nhinge at C\nhinge at 10.05\nspam 3\nspans 5\nstiffness 5 on span 3\nstiffness 5 from B to 2\nstiffness 5 6"
+    "{unequal_spans}hinge at 31\nhinge at D\nhinge at C\nhinge at 10.05\nspam 3\nspans 5\nstiffness 5 on span 3\nstiffness 5 from B to 2\nstiffness 5 6"
   )
     == [
       "4, 31: That’s past the end of the beam, which is 30 m long.",

@@ -1,11 +1,11 @@
 // Headings are put together from parts here, so each test knows what was meant by them.
 import ../engine/samples { spread }
-import ./reading { complaints, two_spans }
+import ./reading { complaints, unequal_spans }
 import ./script { read_script }
 
 // The heading that comes next is on line 11.
 const earlier =
-  "{two_spans}udl 1\ncase Dead\nudl 2\ncase Côté nord\nudl 4\nvehicle LM1\naxles 100\n"
+  "{unequal_spans}udl 1\ncase Dead\nudl 2\ncase Côté nord\nudl 4\nvehicle LM1\naxles 100\n"
 
 // Each of those names, as it might be typed again.
 const spellings: List<Text> = [

@@ -9,4 +9,4 @@ pub fn complaints(text: Str) -> List<Text> {
   })
 }
 
-pub const two_spans = "spans 10 20\nsupports pin roller roller\nstiffness 1e5\n"
+pub const unequal_spans = "spans 10 20\nsupports pin roller roller\nstiffness 1e5\n"

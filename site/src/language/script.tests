@@ -2,10 +2,10 @@ import ../engine/quotes { Measure }
 import ../engine/beam { Stretch }
 import ../engine/cases { Axle, Vehicle }
 import ../engine/samples { spread }
-import ./reading { complaints, two_spans }
+import ./reading { complaints, unequal_spans }
 
 fn bridge_with(lines: Str) -> Bridge {
-  text = "{two_spans}{lines}"
+  text = "{unequal_spans}{lines}"
   read_script(text).bridge else panic("{complaints(text).join("; ")}")
 }
 
@@ -44,11 +44,11 @@ test "a combination factors its cases and its vehicle, and can have loads of its
 }
 
 test "a term that could be read in two ways is refused" {
-  winds = "{two_spans}case Wind\nudl 1\ncase X Wind\nudl 10\n"
+  winds = "{unequal_spans}case Wind\nudl 1\ncase X Wind\nudl 10\n"
   expect complaints("{winds}case ULS = 1.5 X Wind") == [
     "8, X Wind: “X” could mean times, or be part of the name. Put a * after the factor, as in “1.5 * Wind”.",
   ]
-  expect complaints("{two_spans}case E\nudl 1\ncase L\nudl 2\ncase ULS = 1.0E+1L")
+  expect complaints("{unequal_spans}case E\nudl 1\ncase L\nudl 2\ncase ULS = 1.0E+1L")
     == ["8, 1.0E+1: A factor can’t have an exponent. If E starts a name, put a space before it."]
 }
 
@@ -61,7 +61,7 @@ test "a combination has the cases and factors that were meant, or else is refuse
   for i, first in awkward_names {
     for j, second in awkward_names {
       sum = "1{times}{first}{plus}1{times}{second}"
-      bridge = read_script("{two_spans}{parts}case Sum = {sum}").bridge else {
+      bridge = read_script("{unequal_spans}{parts}case Sum = {sum}").bridge else {
         expect times is "" | " " | " x "
         continue
       }
@@ -92,7 +92,7 @@ table Below     | text: Str           | is_own: Bool | is_mistake: Bool {
 test "a case is blamed just when it has no line of its own and adds up nothing" (
   drawn: List<(Bool, Below, Below)>,
 ) {
-  var lines: List<Text> = two_spans.lines().map(line => "{line}"), blamed = List<Int>()
+  var lines: List<Text> = unequal_spans.lines().map(line => "{line}"), blamed = List<Int>()
   for i, (wants_sum, first, second) in drawn[..min(drawn.size, 40)] {
     adds_up = wants_sum and i > 0
     lines.push(if adds_up { "case C{i} = 0 C{i - 1}" } else { "case C{i}" })
@@ -107,7 +107,9 @@ test "a case is blamed just when it has no line of its own and adds up nothing" 
 }
 
 test "no two cases share a name, and no case has two vehicles" {
-  expect complaints("{two_spans}{lorry}case LORRY\ncase Two = Lorry + 2 Lorry\ncase Loop = Loop")
+  expect complaints(
+    "{unequal_spans}{lorry}case LORRY\ncase Two = Lorry + 2 Lorry\ncase Loop = Loop"
+  )
     == [
       "7, LORRY: There’s already a case or a vehicle called “LORRY”.",
       "8, 2 Lorry: A case can have only one vehicle.",
@@ -123,16 +125,16 @@ test "names that would look alike on the sheet are the same name" {
     "Dead\u{2009}load",
     "De\u{200b}ad load",
   ] {
-    expect complaints("{two_spans}case Dead load\nudl 1\ncase {twin}")
+    expect complaints("{unequal_spans}case Dead load\nudl 1\ncase {twin}")
       == ["6, {twin}: There’s already a case or a vehicle called “{twin}”."]
     expect read_script(
-      "{two_spans}case Deadload\ncase Dead load\ncheck sag under {twin} = 1"
+      "{unequal_spans}case Deadload\ncase Dead load\ncheck sag under {twin} = 1"
     ).quotes[0].scope == :only(1)
   }
 }
 
 test "no case takes the name of the first tab, or of the loads above the first case" {
-  expect complaints("{two_spans}udl 1\ncase loads\nvehicle all  Cases") == [
+  expect complaints("{unequal_spans}udl 1\ncase loads\nvehicle all  Cases") == [
     "5, loads: There’s already a case or a vehicle called “loads”.",
     "6, all  Cases: “All cases” is the tab for all of them, so this needs another name.",
   ]
@@ -140,7 +142,7 @@ test "no case takes the name of the first tab, or of the loads above the first c
 
 test "a vehicle has to be whole, and has nothing but axles" {
   expect complaints(
-    "{two_spans}axles 5\nvehicle A\nvehicle B\naxles 1 2\nvehicle C\naxles 1\nudl 5\nvehicle D\naxles 1\naxles 2\ncase E = A"
+    "{unequal_spans}axles 5\nvehicle A\nvehicle B\naxles 1 2\nvehicle C\naxles 1\nudl 5\nvehicle D\naxles 1\naxles 2\ncase E = A"
   )
     == [
       "4, axles: This has to come under a “vehicle” line.",
@@ -153,19 +155,19 @@ test "a vehicle has to be whole, and has nothing but axles" {
 
 test "cases that keep doubling are stopped" {
   doublings = List.filled_by(30, i => "case C{i + 1} = C{i} + C{i}").join("\n")
-  expect complaints("{two_spans}case C0\nudl 1\n{doublings}")[0]
+  expect complaints("{unequal_spans}case C0\nudl 1\n{doublings}")[0]
     == "13, case C8 = C7 + C7: A case can have up to 200 loads."
 }
 
 test "the step is chosen to suit the beam, unless it's given" {
   expect bridge_with(lorry).step == 50 and bridge_with("{lorry}step 0.25").step == 250
-  expect complaints("{two_spans}{lorry}step 0.001")
+  expect complaints("{unequal_spans}{lorry}step 0.001")
     == ["7, 0.001: That’s too many steps. On this beam, the least is 0.002 m."]
 }
 
 test "a check says what, where and under which case" {
   script = read_script(
-    "{two_spans}check max shear at 4 under lorry = -80 kN\ncheck min reaction=5\ncheck sagging in span 2 = 1 kNm\ntolerance 0.5%\ntitle Mill Lane, 1,200 t\n{lorry}"
+    "{unequal_spans}check max shear at 4 under lorry = -80 kN\ncheck min reaction=5\ncheck sagging in span 2 = 1 kNm\ntolerance 0.5%\ntitle Mill Lane, 1,200 t\n{lorry}"
   )
   expect script.quotes.map(it => (it.line, it.measure, it.over, it.scope, it.value)) == [
     (4, :shear, Stretch { from: 4000, to: 4000 }, :only(0), -80.0),
@@ -176,7 +178,7 @@ test "a check says what, where and under which case" {
 }
 
 test "a mistake in a check leaves the bridge, and any other mistake doesn't" {
-  text = "{two_spans}udl 5\ncheck reaction at 4 = 1\ncheck sag = 1 m\ncheck torsion = 1"
+  text = "{unequal_spans}udl 5\ncheck reaction at 4 = 1\ncheck sag = 1 m\ncheck torsion = 1"
   expect read_script(text).bridge is not none
     and complaints(text) == [
       "5, 4: There’s no support there.",
@@ -184,7 +186,7 @@ test "a mistake in a check leaves the bridge, and any other mistake doesn't" {
       "7, torsion: Expected what to check, such as sagging, hogging, shear, sag or reaction, but found “torsion”.",
     ]
   for wrong in ["udk 5", "udl 5 at 3", "settle 5 at 3", "step 0", "tolerance", "case"] {
-    expect read_script("{two_spans}udl 5\n{wrong}").bridge is none
+    expect read_script("{unequal_spans}udl 5\n{wrong}").bridge is none
   }
 }
 
@@ -255,7 +257,7 @@ test "any jumble of words is read, or is blamed where it stands" (
   lines: List<(u8, List<u8>)>,
   has_beam: Bool,
 ) {
-  var text = if has_beam { "{two_spans}{lorry}" } else { "" }
+  var text = if has_beam { "{unequal_spans}{lorry}" } else { "" }
   for (keyword, words) in lines {
     text.add(
       "{vocabulary[keyword % 15]} {words.map(it => vocabulary[Int(it) % vocabulary.size]).join(" ")}\n"
@@ -290,6 +292,6 @@ test "a lane load that's below zero, says where it goes or is a vehicle's is one
     ("lane 10\ncase X = -1 Traffic\ncase Y = X", "6, -1 Traffic: {below_zero}"),
     ("lane 10\ncase X = 2 Traffic + -1 Traffic", "6, -1 Traffic: {below_zero}"),
   )
-  text = "{two_spans}case Traffic\n{lines}"
+  text = "{unequal_spans}case Traffic\n{lines}"
   expect complaints(text) == [complaint] and read_script(text).bridge is none
 }
