@@ -1,3 +1,4 @@
+// The page before it has results: its sketch, its mistakes and its reasons for having none.
 import test_tabs { BrowserTab, css, open_tab, role, wait }
 import ./sheets { simple_span }
 import ./visiting { open_with, retype }
@@ -72,30 +73,12 @@ test "an empty page says how to start" {
   expect open_with("").has_text(css(".empty"), "Start with the spans")
 }
 
-test "the statements are still there after a reload" {
-  tab = open_with("")
-  retype(tab, "title Kept\n{simple_span}")
-  tab.reload()
-  wait(1s)
-  expect tab.value("Statements") == "title Kept\n{simple_span}" and tab.texts(css("h2")) == ["Kept"]
-}
-
 test "a mistake leads to the end of its line" {
   tab = open_with("{simple_span}udl\npoint 7 at 2")
   tab.click("Line 4")
   tab.press("space")
   tab.press("5")
   expect tab.value("Statements") == "{simple_span}udl 5\npoint 7 at 2"
-}
-
-test "two tabs each keep their own bridge, and the last edit is the one that's saved" {
-  first = open_with("title One\n{simple_span}")
-  second = open_tab("/")
-  retype(second, "title Two\n{simple_span}")
-  expect first.texts(css("h2")) == ["One"] and second.texts(css("h2")) == ["Two"]
-  first.reload()
-  wait(1s)
-  expect first.texts(css("h2")) == ["Two"]
 }
 
 test "a mechanism is drawn the way that it would move" {

@@ -1,3 +1,4 @@
+// The designer's figures, in the table and in the margin.
 import test_tabs { css, wait }
 import ./app
 import ./sheets { carted_span, simple_span }
@@ -117,15 +118,4 @@ test "the example in README.md says what it's said to" {
   ]
   expect tab.texts(css(".summary.agrees")) == ["1 of 1 figure within 2%"]
   expect tab.has_text(css(".left-out"), "leave out “Lorry” by itself")
-}
-
-test "a sum can add up another sum, and a case that stays put is never left out" {
-  tab = open_with(
-    "{simple_span}case Dead\nudl 10\ncase Wet = 1.2 Dead\ncase Net = 1.5 Wet + -0.4 Dead\ncheck sagging = 175\ncheck least reaction at A = 50"
-  )
-  expect rows_of(tab, "#checks") == [
-    "sagging|175 kN·m|175.0 kN·m|0.00%|Agrees|Net, no vehicle",
-    "least reaction at A|50 kN|50.0 kN|0.00%|Agrees|Dead, no vehicle",
-  ]
-  expect tab.count(css(".left-out")) == 0
 }

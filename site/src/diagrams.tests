@@ -1,3 +1,4 @@
+// The diagrams, their peaks, and reading them at a section.
 import test_tabs { css, role }
 import ./app
 import ./sheets { carted_span }

@@ -1,3 +1,4 @@
+// Drawing a loading, and moving its vehicle by hand.
 import test_tabs { BrowserTab, css, open_blank_tab, role, wait }
 import ./app
 import ./sheets { carted_span, simple_span }

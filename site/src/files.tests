@@ -1,3 +1,4 @@
+// The examples, and opening and downloading a sheet.
 import test_tabs { BrowserTab, css, open_tab, role, wait }
 import ./app
 import ./language/statements { Keyword }

@@ -1,10 +1,30 @@
-// Several tabs share the browser's storage, and none may lose what was typed in another.
+// The browser keeps the statements. Several tabs share its storage, and none may lose what was
+// typed in another.
 import random
 import test_tabs { BrowserTab, css, open_tab, role, wait }
 import ./app
+import ./sheets { simple_span }
 import ./visiting { open_with, retype }
 
 with test_tabs
+
+test "the statements are still there after a reload" {
+  tab = open_with("")
+  retype(tab, "title Kept\n{simple_span}")
+  tab.reload()
+  wait(1s)
+  expect tab.value("Statements") == "title Kept\n{simple_span}" and tab.texts(css("h2")) == ["Kept"]
+}
+
+test "two tabs each keep their own bridge, and the last edit is the one that's saved" {
+  first = open_with("title One\n{simple_span}")
+  second = open_tab("/")
+  retype(second, "title Two\n{simple_span}")
+  expect first.texts(css("h2")) == ["One"] and second.texts(css("h2")) == ["Two"]
+  first.reload()
+  wait(1s)
+  expect first.texts(css("h2")) == ["Two"]
+}
 
 fn is_in_storage(tab: BrowserTab, words: Str) -> Bool {
   tab.stored_keys(:local).any(key => (tab.stored(:local, key) else "").contains(words))

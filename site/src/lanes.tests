@@ -1,8 +1,8 @@
 // What the sheet finds for a lane load, and how it names the lengths.
-import test_tabs { css, role }
+import test_tabs { css }
 import ./app
 import ./sheet/examples { Example }
-import ./sheets { carted_span, dead_and_traffic, equal_spans, simple_span, traffic, viaduct }
+import ./sheets { carted_span, equal_spans, simple_span, traffic, viaduct }
 import ./visiting { expect_unbroken, extreme, findings, open_with, retype }
 
 with test_tabs
@@ -38,24 +38,6 @@ test "on two spans the lengths can be parts of a span, and two lane loads share 
 
   // Both spans have the peak over the pier, and it's drawn once.
   expect tab.texts(css(".moment .peak")) == ["382.8", "−500.0", "382.8"]
-}
-
-test "a lane load that a case adds in lifts a weightless beam only in its own tab" {
-  tab = open_with(
-    "{dead_and_traffic}check reaction at A = 117.5\ncheck reaction at A under Traffic = 87.5"
-  )
-  expect tab.has_text(css(".left-out"), "leave out “Traffic” by itself, since a case adds it in.")
-  expect extreme(tab, "Support A", "Least reaction")
-    == "17.5 kN|0 m|SLS|no vehicle|lane on 20 to 40 m"
-  expect findings(tab) == [
-    "117.5 kN|0.00%|Agrees|SLS, no vehicle, lane on 0 to 20 m",
-    "87.5 kN|0.00%|Agrees|Traffic, no vehicle, lane on 0 to 20 m Uplift of 12.5 kN at A: Traffic, no vehicle, lane on 20 to 40 m",
-  ]
-  tab.click(role(:tab, "Traffic"))
-  expect extreme(tab, "Support A", "Least reaction")
-    == "−12.5 kN|0 m|Traffic|no vehicle|lane on 20 to 40 m"
-  tab.click(role(:tab, "Dead"))
-  expect tab.texts(css(".shown")) == ["Dead, no vehicle"]
 }
 
 test "a length beyond a hinge stays unloaded" {

@@ -1,10 +1,18 @@
-// The statements at the end of a printout, which are the paper's only record of them.
+// A printout, which ends with the statements since they're the paper's only record of them.
 import test_tabs { css }
 import ./app
-import ./sheets { simple_span }
+import ./sheets { carted_span, simple_span }
 import ./visiting { open_with }
 
 with test_tabs
+
+test "a printout has the whole sheet and its statements, and no controls" {
+  tab = open_with(carted_span)
+  expect not tab.is_visible(css(".as-typed")) and tab.is_visible("Drive across")
+  tab.set_printing(true)
+  expect tab.has_text(css(".as-typed"), "axles 50 150") and tab.is_visible(css("#basis"))
+  expect not tab.is_visible("Drive across") and not tab.is_visible(css(".editor"))
+}
 
 test "a long sheet prints every line in order" {
   set_time_limit(120s)

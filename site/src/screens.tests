@@ -1,3 +1,4 @@
+// The page as a whole, on a phone, on a crowded beam and under random use.
 import test_tabs { css, open_tab, wait }
 import ./app
 import ./sheets { carted_span }
@@ -15,14 +16,6 @@ test "a phone shows one side at a time, and a difference leads back to the sheet
   expect tab.is_visible(css(".editor")) and not tab.is_visible(css(".sheet"))
   tab.click(css(".margin button"))
   expect tab.texts(css(".shown")) == ["Cart, front at 5.999 m, going left"]
-}
-
-test "a printout has the whole sheet and its statements, and no controls" {
-  tab = open_with(carted_span)
-  expect not tab.is_visible(css(".as-typed")) and tab.is_visible("Drive across")
-  tab.set_printing(true)
-  expect tab.has_text(css(".as-typed"), "axles 50 150") and tab.is_visible(css("#basis"))
-  expect not tab.is_visible("Drive across") and not tab.is_visible(css(".editor"))
 }
 
 test "no two labels overlap on a beam of many spans" {

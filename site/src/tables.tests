@@ -1,3 +1,4 @@
+// The tables of extremes and of reactions against loads, and the basis.
 import test_tabs { css, role }
 import ./app
 import ./sheets { carted_span }

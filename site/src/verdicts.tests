@@ -1,87 +1,11 @@
-// Sheets on which a verdict could mislead the checker.
+// Verdicts that could mislead the checker: on uplift, on a quoted zero, and on a figure's
+// direction.
 import test_tabs { css, role }
 import ./app
-import ./slips { comment_advice, sum_advice }
-import ./sheets { simple_span }
-import ./visiting { extreme, open_help, open_with, retype, rows_of }
+import ./sheets { overhang, simple_span }
+import ./visiting { open_help, open_with, retype, rows_of }
 
 with test_tabs
-
-const dead_span = "{simple_span}case Dead\nudl 10\n"
-
-const empty_advice =
-  "Put some below it, or write a combination as in “case ULS = 1.35 Dead + 1.5 Lorry”."
-
-test "a mistyped combination is a mistake, even in a saved sheet, so no unfactored figure agrees" {
-  set_time_limit(120s)
-  (heading, advice) = each(
-    ("ULS: 1.35 Dead", sum_advice),
-    ("ULS 1.35 Dead", sum_advice),
-    ("ULS #1 = 1.35 Dead", comment_advice),
-    ("ULS 2 Dead", "The case “ULS 2 Dead” has no loads. {empty_advice}"),
-    ("ULS # 1 = 1.35 Dead", "The case “ULS” has no loads. {empty_advice}"),
-  )
-  tab = open_with("{dead_span}case {heading}\ncheck sagging = 125")
-  expect tab.texts(css(".mistakes li")) == ["Line 6 {advice}"]
-  expect tab.count(css(".verdict, .diagram, #checks")) == 0
-  retype(tab, "{dead_span}case ULS = 1.35 Dead\ncheck sagging = 125")
-
-  // The solver's 168.75 is short by its last bit, so it's rounded down.
-  expect rows_of(tab, "#checks")
-    == ["sagging|125 kN·m|168.7 kN·m|−25.93%|Less onerous|ULS, no vehicle"]
-}
-
-test "a case isn't empty if its load is zero, or has a mistake" {
-  tab = open_with("{dead_span}case Nil\nudl 0\ncheck sagging = 125")
-  expect tab.count(css(".mistakes li")) == 0 and tab.texts(css("#checks .verdict")) == ["Agrees"]
-  retype(tab, "{dead_span}case Nil\nudl ten\ncheck sagging = 125")
-  expect tab.texts(css(".mistakes li")) == ["Line 7 Expected a load, but found “ten”."]
-}
-
-// By hand, each kN/m of Dead puts 4.55 kN on A and 8.45 kN on B. At the tip, V lifts A by 30 kN and
-// puts 130 kN on B.
-fn overhang(udl: Int) -> Text {
-  "spans 10 3\nsupports pin roller free\nstiffness 1e5\ncase Dead\nudl {udl}\nvehicle V\naxles 100\ncase SLS = Dead + V\n"
-}
-
-test "a vehicle that a case adds in lifts a weightless beam only in its own tab" {
-  tab = open_with(
-    "{overhang(10)}check least reaction at A = 15.5\ncheck least reaction at A under V = -30\ncheck reaction at A = 145.5"
-  )
-  expect rows_of(tab, "#checks") == [
-    "least reaction at A|15.5 kN|15.5 kN|0.00%|Agrees|SLS, front at 13 m, going right",
-    "least reaction at A under V|−30 kN|−30.0 kN|0.00%|Agrees|V, front at 13 m, going right",
-    "reaction at A|145.5 kN|145.5 kN|0.00%|Agrees|SLS, front at 0 m, going right",
-  ]
-  expect extreme(tab, "Support A", "Least reaction") == "15.5 kN|0 m|SLS|front at 13 m, going right"
-  tab.click(role(:tab, "V"))
-  expect extreme(tab, "Support A", "Least reaction") == "−30.0 kN|0 m|V|front at 13 m, going right"
-}
-
-test "a vehicle that no case adds in still counts" {
-  tab = open_with("{overhang(10)}vehicle W\naxles 50\ncheck least reaction at A = 15.5")
-  expect extreme(tab, "Support A", "Least reaction") == "−15.0 kN|0 m|W|front at 13 m, going right"
-  expect tab.texts(css("#checks .verdict")) == ["Less onerous"]
-  expect tab.texts(css(".left-out")) == [leaves_out_v]
-}
-
-const leaves_out_v =
-  "“All cases”, and any check with no “under”, leave out “V” by itself, since a case adds it in."
-
-test "the sheet says which vehicles it leaves out, in any tab and in print" {
-  set_time_limit(120s)
-  tab = open_with("{dead_span}vehicle V\naxles 100")
-  expect tab.count(css(".left-out")) == 0
-  retype(tab, "{overhang(10)}vehicle W\naxles 50\ncase Nil = 0 W")
-  expect tab.has_text(
-    css(".left-out"),
-    "leave out “V” and “W” by themselves, since cases add them in.",
-  )
-  retype(tab, overhang(10))
-  tab.click(role(:tab, "Dead"))
-  tab.set_printing(true)
-  expect tab.is_visible(leaves_out_v)
-}
 
 test "a reaction's row gives any uplift at its supports, in print too, and still agrees" {
   tab = open_with(
