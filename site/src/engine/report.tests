@@ -1,15 +1,11 @@
+import ./asking { ask, ask_total }
 import ./beam { Stretch }
 import ./cases { Axle, Vehicle, waiting }
 import ./lengths { nowhere }
-import ./response { Effect, Sense }
 import ./samples { are_near, beam_of, spread }
 
 fn vehicle_of(axles: [(F64, Mm)]) -> Vehicle {
   Vehicle { name: "Truck", axles: axles.map(((weight, behind)) => Axle { weight, behind }) }
-}
-
-fn ask(effect: Effect, sense: Sense, from: Mm, to: Mm) -> Query {
-  Query { effect, sense, over: Stretch { from, to } }
 }
 
 fn worst(bridge: Bridge, query: Query, scope: Scope = :all) -> Extreme {
@@ -49,7 +45,7 @@ test "one axle hogs a pier most from L/√3, by PL/6√3" {
 // A and B each take the whole axle in turn. Together they take most when it lifts C most, by P/6√3.
 test "a total is of one position, so it's less than the sum of its supports' greatest" {
   bridge = crossed_by(beam_of([10, 10], [:pin, :roller, :roller]), [(100.0, 0)], step: 10)
-  extreme = worst(bridge, Query { ..ask(:reaction, :highest, 0, 10_000), is_total: true })
+  extreme = worst(bridge, ask_total(:highest, 0, 10_000))
   expect extreme.scenario.placement == Placement { front: 5770, heading: :right }
   expect are_near([extreme.reading.value], [109.6225], 1e-3)
 }

@@ -1,4 +1,5 @@
 import random
+import ./asking { ask }
 import ./beam { Beam }
 import ./macaulay { model_of }
 import ./samples { any_beam, any_load, are_near, beam_of, spread }
@@ -8,7 +9,7 @@ fn response_of(beam: Beam, loads: [Load]) -> Response {
 }
 
 fn reads(response: Response, effect: Effect, sense: Sense, from: Mm, to: Mm) -> (Mm, F64) {
-  reading = response.read(Query { effect, sense, over: Stretch { from, to } })
+  reading = response.read(ask(effect, sense, from, to))
   (reading.x, reading.value.round_to(3))
 }
 

@@ -1,6 +1,7 @@
-// Beams for the engine's tests.
+// Beams, loads and vehicles for the engine's tests.
 import random
 import ./beam { Beam, Joint, Mm, Stretch, Support }
+import ./cases { Axle, Case, Heading, Placement, Vehicle }
 import ./loads { Load }
 import ./stability { find_weakness }
 
@@ -52,4 +53,51 @@ pub fn any_load(edit rng: random.Rng, beam: Beam) -> Load {
     1 | 2 => :point(a, size)
     else => spread(min(a, b), max(a, b), size)
   }
+}
+
+// The gaps are in millimetres.
+pub fn any_axles(
+  edit rng: random.Rng,
+  most: Int = 3,
+  least_gap: Mm = 700,
+  most_gap: Mm = 4699,
+) -> List<Axle> {
+  var axles = List<Axle>(), behind = 0
+  for _ in 0..=rng.below(most) {
+    axles.push(Axle { weight: F64(20 + rng.below(200)), behind })
+    behind += least_gap + rng.below(most_gap - least_gap + 1)
+  }
+
+  axles
+}
+
+pub type Traffic = vehicle | lane | both
+
+// Beside a lane load, standing loads often lift, so the peaks aren't always where they usually are.
+pub fn any_case(edit rng: random.Rng, beam: Beam, traffic: Traffic) -> Case {
+  vehicle = Vehicle { name: "Any", axles: any_axles(edit rng) }
+  if traffic is :vehicle {
+    loads = List.filled_by(rng.below(3), _ => any_load(edit rng, beam))
+    return Case { name: "Any", loads, vehicle }
+  }
+
+  Case {
+    name: "Any",
+    loads: List.filled_by(rng.below(4), _ => any_load(edit rng, beam).times(F64(rng.below(3) - 1))),
+    vehicle: if traffic is :both { vehicle } else { none },
+    lane: F64(1 + rng.below(80)),
+  }
+}
+
+pub fn any_heading(edit rng: random.Rng) -> Heading {
+  if rng.below(2) == 0 { :right } else { :left }
+}
+
+// It can be up to 10 m off either end.
+pub fn any_front(edit rng: random.Rng, beam: Beam) -> Mm {
+  rng.below(beam.length() + 20_000) - 10_000
+}
+
+pub fn any_placement(edit rng: random.Rng, beam: Beam) -> Placement {
+  Placement { front: any_front(edit rng, beam), heading: any_heading(edit rng) }
 }

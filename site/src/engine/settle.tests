@@ -1,28 +1,16 @@
 import random
+import ./asking { answer, ask, ask_total, biggest, solved }
 import ./beam { Beam, Stretch }
-import ./cases { Axle, Heading, Vehicle, waiting }
+import ./cases { Axle, Vehicle, waiting }
 import ./envelope { Station }
 import ./influence { Influence }
 import ./macaulay { model_of }
-import ./outcome { Job }
 import ./report { Bridge, Extreme, Report, Scenario }
 import ./response { Effect, Sense }
-import ./samples { any_beam, any_load, are_near, beam_of, spread }
+import ./samples {
+  Traffic, any_beam, any_case, any_front, any_heading, any_placement, are_near, beam_of, spread,
+}
 import ./steps { usual_step }
-
-// It has the usual queries, and these too.
-fn solved(beam: Beam, case: Case, queries: [Query] = []) -> Report {
-  bridge = Bridge(beam, [case], usual_step(beam, [case]))
-  Report(bridge, Job(bridge, []).queries + queries)
-}
-
-fn ask(effect: Effect, sense: Sense, from: Mm, to: Mm) -> Query {
-  Query { effect, sense, over: Stretch { from, to } }
-}
-
-fn answer(report: Report, query: Query) -> Extreme {
-  report.extreme(query, :all) else panic("it was asked")
-}
 
 fn parts_of(extreme: Extreme) -> List<Stretch> {
   extreme.scenario.lengths?.parts else panic("the case has a lane load")
@@ -46,25 +34,8 @@ test "of two mirror images the first is named, and a vehicle that does no harm i
     == Scenario { case: 0, placement: waiting, lengths: nowhere }
 }
 
-// Some loads lift, so the peaks aren't always where they usually are.
-fn any_case(edit rng: random.Rng, beam: Beam, has_vehicle: Bool) -> Case {
-  var axles = List<Axle>(), behind = 0
-  for _ in 0..=rng.below(3) {
-    axles.push(Axle { weight: F64(20 + rng.below(200)), behind })
-    behind += 700 + rng.below(4000)
-  }
-
-  Case {
-    name: "Any",
-    loads: List.filled_by(rng.below(4), _ => any_load(edit rng, beam).times(F64(rng.below(3) - 1))),
-    vehicle: if has_vehicle { Vehicle { name: "Any", axles } } else { none },
-    lane: F64(1 + rng.below(80)),
-  }
-}
-
-fn any_report(edit rng: random.Rng, has_vehicle: Bool) -> Report {
-  beam = any_beam(edit rng)
-  case = any_case(edit rng, beam, has_vehicle)
+// Sections and lengths all over the beam, which the usual queries leave out.
+fn any_queries(edit rng: random.Rng, beam: Beam) -> List<Query> {
   var queries = List<Query>()
   for effect in [Effect.shear, :moment, :deflection] {
     (a, b) = (500 * rng.below(beam.length() / 500 + 1), rng.below(beam.length() + 1))
@@ -73,7 +44,13 @@ fn any_report(edit rng: random.Rng, has_vehicle: Bool) -> Report {
     }
   }
 
-  solved(beam, case, queries + [ask(:reaction, :lowest, 0, beam.length())])
+  queries + [ask(:reaction, :lowest, 0, beam.length())]
+}
+
+fn any_report(edit rng: random.Rng, traffic: Traffic) -> Report {
+  beam = any_beam(edit rng)
+  case = any_case(edit rng, beam, traffic)
+  solved(beam, case, queries: any_queries(edit rng, beam))
 }
 
 // The slow model: a load on each short length is solved by itself, by Macaulay's method, and those
@@ -83,7 +60,7 @@ test "no other lengths make an extreme worse at its section, and none of its own
 ) {
   set_time_limit(120s)
   var rng = random.new(seed)
-  report = any_report(edit rng, rng.below(4) == 0)
+  report = any_report(edit rng, if rng.below(4) == 0 { :both } else { :lane })
   (beam, case) = (report.frame.beam, report.cases[0])
   lane = case.lane else panic("it has one")
   strips = List.filled_by(beam.length() / 250, i => Stretch { from: 250 * i, to: 250 * i + 250 })
@@ -111,15 +88,6 @@ test "no other lengths make an extreme worse at its section, and none of its own
   }
 }
 
-fn biggest(report: Report, effect: Effect) -> F64 {
-  var size = 0.0
-  for query in report.queries {
-    if query.effect == effect { size = max(size, answer(report, query).reading.value.abs()) }
-  }
-
-  size
-}
-
 // Each section is tried with its own worst lengths, and an axle is often on it or beside it.
 fn expect_nothing_worse(edit rng: random.Rng, report: Report, share: F64) {
   beam = report.frame.beam
@@ -137,8 +105,8 @@ fn expect_nothing_worse(edit rng: random.Rng, report: Report, share: F64) {
         over.from + rng.below(over.length() + 1)
       }
 
-      heading: Heading = if rng.below(2) == 0 { :right } else { :left }
-      front = if rng.below(2) == 0 { x } else { rng.below(beam.length() + 20_000) - 10_000 }
+      heading = any_heading(edit rng)
+      front = if rng.below(2) == 0 { x } else { any_front(edit rng, beam) }
       placement = extreme.scenario.placement.map(it => if rng.below(2) == 0 {
         Placement { front, heading }
       } else {
@@ -160,27 +128,26 @@ test "with no vehicle, no section and lengths beat an extreme by 0.001% of the b
 ) {
   set_time_limit(120s)
   var rng = random.new(seed)
-  report = any_report(edit rng, false)
+  report = any_report(edit rng, :lane)
   expect_nothing_worse(edit rng, report, 0.000_01)
 }
 
 test "no position, section and lengths beat an extreme by 0.1% of the beam's biggest" {
   set_time_limit(120s)
   var rng = random.new(each(0..25))
-  report = any_report(edit rng, true)
+  report = any_report(edit rng, :both)
   expect_nothing_worse(edit rng, report, 0.001)
-}
-
-fn total(sense: Sense, from: Mm, to: Mm) -> Query {
-  Query { ..ask(:reaction, sense, from, to), is_total: true }
 }
 
 // By the tables for three spans, B and C each take 1.2wL with two spans loaded, and 1.1wL with all
 // three. The last span alone puts wL/60 on A and −wL/10 on B.
 test "a total has the lengths that are worst for it, and not for each of its supports" {
   beam = beam_of([20, 20, 20], [:pin, :roller, :roller, :roller])
-  queries = [total(:highest, 20_000, 40_000), total(:lowest, 0, 20_000), total(:lowest, 0, 60_000)]
-  report = solved(beam, Case { name: "Lane", lane: 10.0 }, queries)
+  queries = [
+    ask_total(:highest, 20_000, 40_000), ask_total(:lowest, 0, 20_000),
+    ask_total(:lowest, 0, 60_000),
+  ]
+  report = solved(beam, Case { name: "Lane", lane: 10.0 }, queries: queries)
   extremes = queries.map(query => answer(report, query))
   expect are_near(extremes.map(it => it.reading.value), [440.0, -50.0 / 3.0, 0.0])
   expect extremes.map(it => parts_of(it).map(part => (part.from, part.to)))
@@ -195,11 +162,11 @@ test "a total is what its loading gives, no other is worse, and none of its leng
   set_time_limit(120s)
   var rng = random.new(seed)
   beam = any_beam(edit rng)
-  case = any_case(edit rng, beam, rng.below(2) == 0)
+  case = any_case(edit rng, beam, if rng.below(2) == 0 { :both } else { :lane })
   lane = case.lane else panic("it has one")
   xs = beam.joints.filter(joint => joint.is_supported()).map(joint => joint.x)
   (a, b) = (xs[rng.below(xs.size)], xs[rng.below(xs.size)])
-  queries = Sense.all.map(sense => total(sense, min(a, b), max(a, b)))
+  queries = Sense.all.map(sense => ask_total(sense, min(a, b), max(a, b)))
   report = Report(Bridge(beam, [case], usual_step(beam, [case])), queries)
   over = queries[0].over
   strips = List.filled_by(
@@ -208,9 +175,7 @@ test "a total is what its loading gives, no other is worse, and none of its leng
   )
 
   others = List.filled_by(if case.vehicle is none { 1 } else { 60 }, _ => {
-    heading: Heading = if rng.below(2) == 0 { :right } else { :left }
-    placement = Placement { front: rng.below(beam.length() + 20_000) - 10_000, heading }
-    model_of(beam, case.loads_at(placement, beam)).total_reaction(over)
+    model_of(beam, case.loads_at(any_placement(edit rng, beam), beam)).total_reaction(over)
   })
 
   for query in queries {

@@ -2,8 +2,7 @@ import random
 import ../engine/envelope { Envelope }
 import ../engine/beam { Stretch }
 import ../engine/study { severity }
-import ../language/script { read_script }
-import ./worked { Worked }
+import ./working { report_of }
 
 // Each of the cases C0, C1 and so on is a load, a vehicle, a lane load or a sum. This also gives
 // the indexes of the traffic that a sum names, from what's typed and not from what's read.
@@ -36,7 +35,7 @@ fn any_cases(seed: u32) -> (Report, List<Size>) {
     }
   }
 
-  some(:solved(report)) = Worked(read_script(text)).outcome else panic("no results for {text}")
+  report = report_of(text)
   traffic = List
     .filled_by(report.cases.size, i => Size(i))
     .filter(i => vehicles.has(i) or (with_lane.has(i) and not with_udl.has(i)))
@@ -81,8 +80,7 @@ test "traffic that's moved by hand is drawn in its own tab, and in All cases if 
 // The sagging is a quarter of the load, and the hogging is nothing, at A.
 test "a sheet opens on its sagging only if that's over 0.05 kN·m" {
   for (load, x) in [(0.19, 0), (0.2, 0), (0.21, 500)] {
-    text = "spans 1\nsupports pin roller\nstiffness 1e5\npoint {load} at 0.5"
-    some(:solved(report)) = Worked(read_script(text)).outcome else panic("no results for {text}")
+    report = report_of("spans 1\nsupports pin roller\nstiffness 1e5\npoint {load} at 0.5")
     expect Choice {}.extreme(report)?.reading.x == x
   }
 }

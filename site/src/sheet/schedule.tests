@@ -1,20 +1,18 @@
 // Takes the words that the sheet prints for each extreme, as a checker would, and tries them.
 import random
 import ../engine/beam { Beam, Joint, Mm, Stretch }
-import ../engine/cases { Heading }
+import ../engine/cases { Axle, Heading }
 import ../engine/loads { Load }
 import ../engine/macaulay { model_of }
-import ../engine/samples { any_beam, spread }
+import ../engine/samples { any_axles, any_beam, spread }
 import ../language/lengths_reader { read_lengths }
-import ../language/script { read_script }
 import ./choice { Choice }
 import ./driving { Route }
 import ./wording { describe, distance, figure }
-import ./worked { Worked }
+import ./working { report_of }
 
-// What's typed, kept as numbers too, so that the answers don't depend on the reader. Each axle is a
-// weight and its distance behind the front.
-data Typed { beam: Beam, udl: F64, point: (Mm, F64), axles: List<(F64, Mm)>, lane: F64? = none }
+// What's typed, kept as numbers too, so that the answers don't depend on the reader.
+data Typed { beam: Beam, udl: F64, point: (Mm, F64), axles: List<Axle>, lane: F64? = none }
 
 fn any_typed(edit rng: random.Rng) -> Typed {
   var beam = any_beam(edit rng)
@@ -24,12 +22,7 @@ fn any_typed(edit rng: random.Rng) -> Typed {
   joints = beam.joints.map(joint => Joint { ..joint, x: joint.x / 500 * stretch })
   beam = Beam { joints, stiffness: beam.stiffness }
 
-  var axles = List<(F64, Mm)>(), behind = 0
-  for _ in 0..=rng.below(4) {
-    axles.push((F64(20 + rng.below(200)), behind))
-    behind += 100 + rng.below(9000)
-  }
-
+  axles = any_axles(edit rng, most: 4, least_gap: 100, most_gap: 9099)
   point = (rng.below(beam.length() + 1), F64(rng.below(120) - 20))
   Typed { beam, udl: F64(rng.below(30)), point, axles }
 }
@@ -57,11 +50,11 @@ fn Typed.statements(self) -> Text {
     "supports {supports.join(" ")}",
     "step 1.7",
     "case Dead load\nudl {@udl}\npoint {@point.1} at {written(@point.0)}",
-    "vehicle Lorry\naxles {@axles.map(axle => "{axle.0}").join(" ")}",
+    "vehicle Lorry\naxles {@axles.map(axle => "{axle.weight}").join(" ")}",
   ]
   for i in 1..@axles.size {
     if i == 1 { lines.push("spacing") }
-    lines[lines.size - 1].add(" {written(@axles[i].1 - @axles[i - 1].1)}")
+    lines[lines.size - 1].add(" {written(@axles[i].behind - @axles[i - 1].behind)}")
   }
 
   lines.push("case ULS = 1.35 Dead load + 1.5 Lorry")
@@ -96,9 +89,9 @@ fn Typed.loads(self, case: Str, front: Mm?, heading: Heading, lane: Str?) -> Lis
   }
 
   at = front else return loads
-  for (weight, behind) in @axles {
-    x = if heading is :right { at - behind } else { at + behind }
-    if 0 <= x <= @beam.length() { loads.push(:point(x, weight * moving)) }
+  for axle in @axles {
+    x = if heading is :right { at - axle.behind } else { at + axle.behind }
+    if 0 <= x <= @beam.length() { loads.push(:point(x, axle.weight * moving)) }
   }
 
   loads
@@ -126,12 +119,6 @@ fn read_back(words: Str) -> (Text, F64?, Heading, Text?) {
   (case, pasted(front), Heading.from_name(way) else panic("{way} isn't a heading"), lane)
 }
 
-fn solved(statements: Str) -> Report {
-  some(:solved(report)) =
-    Worked(read_script(statements)).outcome else panic("no results for {statements}")
-  report
-}
-
 const scopes: List<Scope> = [:all, :only(0), :only(1), :only(2)]
 
 test "any extreme's printed case, position and lengths, typed in again, give its printed value" (
@@ -139,7 +126,7 @@ test "any extreme's printed case, position and lengths, typed in again, give its
 ) {
   set_time_limit(120s)
   for typed in any_sheets(seed) {
-    report = solved(typed.statements())
+    report = report_of(typed.statements())
     for entry in scopes.flat_map(scope => schedule(report, scope)) {
       (query, reading) = (entry.extreme.query, entry.extreme.reading)
       (name, front, heading, lane) = read_back(describe(report, entry.extreme.scenario))
@@ -164,7 +151,7 @@ test "any extreme's printed loading and section give its printed value by Macaul
 ) {
   set_time_limit(120s)
   for typed in any_sheets(seed) {
-    report = solved(typed.statements())
+    report = report_of(typed.statements())
     for entry in scopes.flat_map(scope => schedule(report, scope)) {
       (query, reading) = (entry.extreme.query, entry.extreme.reading)
       (case, front, heading, lane) = read_back(describe(report, entry.extreme.scenario))
@@ -180,7 +167,7 @@ test "any extreme's printed loading and section give its printed value by Macaul
 }
 
 test "every kind of support has its greatest and its least reaction listed" {
-  report = solved("spans 4 x 5\nsupports fixed pin free spring 900 roller\nstiffness 1e5\nudl 1")
+  report = report_of("spans 4 x 5\nsupports fixed pin free spring 900 roller\nstiffness 1e5\nudl 1")
   reactions = schedule(report, :all).filter(entry => entry.extreme.query.effect is :reaction)
   expect reactions.map(entry => "{entry.place}: {entry.name}")
     == ["A", "B", "D", "E"].flat_map(it => [
