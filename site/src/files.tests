@@ -1,7 +1,7 @@
 // The examples, and opening and downloading a sheet.
 import test_tabs { BrowserTab, css, open_tab, role, wait }
 import ./app
-import ./language/statements { Keyword }
+import ./language/keywords { Keyword }
 import ./sheet/examples { Example }
 import ./sheets { carted_span }
 import ./visiting { open_with, retype }

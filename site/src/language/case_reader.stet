@@ -1,12 +1,13 @@
 // Builds the load cases and the vehicles. A load, or a list of axles, belongs to the nearest
 // "case" or "vehicle" line above it.
-import unicode
 import ../engine/cases { Axle, Case, Vehicle, are_loaded, have_distinct_names }
 import ../engine/loads { Load }
-import ../engine/names { all_cases, are_same_name, before_name }
+import ../engine/names { all_cases, are_same_name }
+import ./keywords { Keyword }
 import ./line { Line, Mistake, millimetres }
 import ./places { Layout }
-import ./statements { Keyword, Statement }
+import ./slips { drop_knock_on_mistakes, refuse_lost_sum }
+import ./statements { Statement }
 
 // These keep a sheet's work within bounds. Cases that add each other up could double it each time.
 const most_cases = 40
@@ -28,7 +29,7 @@ pub fn read_cases(
   var cases = List<Case>()
   for block in blocks_of(statements) {
     name = name_of(block[0], cases) catch mistake {
-      add_mistake(edit mistakes, mistake)
+      mistakes.push(mistake)
       continue
     }
 
@@ -41,13 +42,8 @@ pub fn read_cases(
     cases.push(case)
   }
 
+  drop_knock_on_mistakes(edit mistakes)
   cases
-}
-
-// A line gets just its first mistake, since the rest may follow from that. A heading that a # has
-// cut short can be left with no sum, or with another case's name.
-fn add_mistake(edit mistakes: List<Mistake>, mistake: Mistake) {
-  if not mistakes.any(it => it.line == mistake.line) { mistakes.push(mistake) }
 }
 
 fn blocks_of(statements: [Statement]) -> List<List<Statement>> {
@@ -111,14 +107,14 @@ fn read_case(
     }
 
     add_to(edit case, statement, earlier, layout) catch mistake {
-      add_mistake(edit mistakes, mistake)
+      mistakes.push(mistake)
     }
   }
 
   heading = block[0]
   if block.all(is_only_a_name) and not mistakes.any(it => it.line == heading.stray_line) {
     advice = "Put some below it, or write a combination as in “{Keyword.case.example}”."
-    add_mistake(edit mistakes, heading.blame("The case “{name}” has no loads. {advice}"))
+    mistakes.push(heading.blame("The case “{name}” has no loads. {advice}"))
   }
 
   case
@@ -206,31 +202,6 @@ fn add_sum(edit case: Case, edit line: Line, earlier: [Case]) {
   }
 }
 
-// "ULS: 1.35 Dead" would otherwise be a name, and the case would have only the loads below it.
-fn refuse_lost_sum(take line: Line, earlier: [Case]) {
-  heading = line.rest()
-  if heading.has('=') { return }
-  leads = earlier.filter_map(case => before_name(heading, case.name))
-  if leads.any(lead => lead.has(':') or has_decimal_number(lead)) {
-    fail line.blame(
-      1,
-      "This looks like a combination, but has no “=”. Write it as in “{Keyword.case.example}”, or give the case another name.",
-    )
-  }
-}
-
-// A factor can be written as 1.35, 2. or .9, but the point in "No.2" isn't a number's.
-fn has_decimal_number(text: Str) -> Bool {
-  chars = " {text} ".char_list()
-  for i, char in chars {
-    if char != '.' { continue }
-    (before, after) = (chars[i - 1], chars[i + 1])
-    if before.is_digit() or (after.is_digit() and not unicode.is_letter(before)) { return true }
-  }
-
-  false
-}
-
 // Reads the factor in "1.35 Dead" or "1.35 x Dead" if there is one, and otherwise gives 1.
 fn read_factor(edit line: Line, cases: [Case]) -> F64 {
   if not line.is_at_number() { return 1.0 }
@@ -252,7 +223,7 @@ fn read_factor(edit line: Line, cases: [Case]) -> F64 {
 
 fn read_vehicle(name: Str, block: [Statement], edit mistakes: List<Mistake>) -> Vehicle {
   axles = read_axles(block) catch mistake {
-    add_mistake(edit mistakes, mistake)
+    mistakes.push(mistake)
     List<Axle>()
   }
 

@@ -1,5 +1,4 @@
 // Reads one line from left to right. What it can't read fails with a Mistake that points at it.
-import unicode
 import ../engine/beam { Mm }
 import ./quantities { Quantity, is_unit, unit_key }
 import ./tokens { Token, tokens_of }
@@ -56,12 +55,11 @@ pub fn Line.blame(self, first: Size, message: Str) -> Mistake {
   Mistake { line: @number, start: @tokens[first].start, end: @tokens[@at - 1].end, message }
 }
 
-// Points at the comment if it starts like "#2" or "#B", and so may be meant as part of a name.
-pub fn Line.blame_tight_comment(self, message: Str) -> Mistake? {
-  start = try @text.find('#')
-  first = try @text[start + 1..].char_list().first()
-  if not unicode.is_letter(first) and not unicode.is_digit(first) { return none }
-  Mistake { line: @number, start, end: @text.size, message }
+// From its # to the end of the line, or "" if there's none.
+pub fn Line.comment(self) -> Str { @text[@text.find('#') else @text.size..] }
+
+pub fn Line.blame_comment(self, message: Str) -> Mistake {
+  Mistake { line: @number, start: @text.size - @comment().size, end: @text.size, message }
 }
 
 // What has been read since the token `first`, as it was typed.

@@ -4,7 +4,7 @@ import uploads
 import widgets/dialog
 import widgets/menus
 import ../language/script { read_script }
-import ../language/statements { Keyword, Topic }
+import ../language/keywords { Keyword, Topic }
 import ../sheet/examples { Example }
 import ../sheet/wording { title_of }
 import ../source
