@@ -3,8 +3,8 @@ import ../engine/beam { Stretch }
 import ../engine/cases { Case }
 import ../engine/quotes { Measure, Quote }
 import ../engine/report { Scope }
-import ./case_reader { read_case_name }
 import ./line { Line }
+import ./name_reader { read_case_name }
 import ./places { Layout }
 
 // Reads "sagging in span 2 under ULS = 3400".
