@@ -47,7 +47,9 @@ pub fn read_cases(
 // Fails if the case can't have a name. Any other mistake is added to the list.
 fn read_block(block: Block, earlier: [Case], layout: Layout, edit mistakes: List<Mistake>) -> Case {
   claim if succeeds {
-    every case in earlier { case.name != result.name and not are_same_name(case.name, result.name) }
+    every case in earlier {
+      case.name != result.name and not are_same_name(case.name, result.name)
+    }
   }
 
   claim mistakes.size >= old mistakes.size

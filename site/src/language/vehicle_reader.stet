@@ -7,7 +7,12 @@ import ./line { Line, Mistake, millimetres }
 const most_axles = 40
 
 // `heading` has been read as far as the name. A vehicle that has a mistake has no axles.
-pub fn read_vehicle(name: Str, heading: Line, block: Block, edit mistakes: List<Mistake>) -> Vehicle {
+pub fn read_vehicle(
+  name: Str,
+  heading: Line,
+  block: Block,
+  edit mistakes: List<Mistake>,
+) -> Vehicle {
   axles = {
     heading.finish()
     read_axles(block)
