@@ -6,7 +6,8 @@ pub const all_cases = "All cases"
 
 pub fn are_same_name(a: Str, b: Str) -> Bool { key_of(a) == key_of(b) }
 
-// What names are compared by. A browser draws a run of spaces as one, and some characters not at all.
+// What names are compared by. A browser draws a run of spaces as one, and some characters not at
+// all.
 pub fn key_of(name: Str) -> Text {
   var shown = ""
   for char in name.chars {

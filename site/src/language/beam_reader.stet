@@ -1,5 +1,6 @@
 // Builds the beam from its spans, supports, stiffness and hinges, which can come in any order.
-import ../engine/beam { Beam, Joint, Mm, Stretch, Support, metres }
+import ../engine/beam { Beam, Joint, Mm, Stretch, Support }
+import ./distances { distance }
 import ./line { Line, Mistake, millimetres }
 import ./numeral { Numeral }
 import ./places { Layout, letter, most_spans }
@@ -9,19 +10,26 @@ import ./statements { Statement }
 const shortest_member = 100
 
 pub fn read_spans(take line: Line) -> Layout {
-  spans = line.amounts_with_digits(:span)
+  spans = line.list(read_span)
   if spans.size > most_spans {
     fail line.blame(1, "A beam can have up to {most_spans} spans.")
   }
 
   // Each end's exact distance is rounded, as it would be if it were typed as a position.
-  var ends: List<Mm> = [0], distance = numeral.zero
-  for (_, digits) in spans {
-    distance = distance.plus(Numeral.read(digits) else panic("a span is a number above zero"))
-    ends.push(millimetres(distance.value()))
+  var ends: List<Mm> = [0], sum = numeral.zero
+  for span in spans {
+    sum = sum.plus(span)
+    ends.push(millimetres(sum.value()))
   }
 
   Layout { ends }
+}
+
+// A span is checked as any amount is, but keeps all the digits that were typed.
+fn read_span(edit line: Line) -> Numeral {
+  digits = line.peek()
+  _ = line.amount(:span)
+  Numeral.read(digits) else panic("a span is a number above zero")
 }
 
 // Returns none if there's a mistake. `spans` is blamed for whatever is missing.
@@ -74,12 +82,7 @@ fn Draft.read(edit self, statement: Statement, layout: Layout) {
 }
 
 fn Draft.read_supports(edit self, edit line: Line, layout: Layout) {
-  var supports = List<Support>()
-  while supports.is_empty() or not line.is_done() {
-    count = line.repeats()
-    supports.grow_by(count, read_support(edit line))
-  }
-
+  supports = line.list(read_support)
   if supports.size != layout.ends.size {
     fail line.blame(
       1,
@@ -149,7 +152,7 @@ fn Draft.finish(self, spans: Statement) -> Beam {
     (from, to) = (@joints[i - 1].x, @joints[i].x)
     (_, given) = @stiffness.last_where(((over, _)) => over.from <= from and to <= over.to)
       else fail spans.blame(
-        "The beam has no stiffness from {metres(from).without_exponent()} m to {metres(to).without_exponent()} m. Add a line such as “stiffness E 34 I 0.12”."
+        "The beam has no stiffness from {distance(from)} to {distance(to)}. Add a line such as “stiffness E 34 I 0.12”."
       )
 
     stiffness.push(given)

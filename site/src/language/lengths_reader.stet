@@ -1,6 +1,7 @@
 // Reads the lengths that are typed for a lane load, as the sheet prints them.
-import ../engine/beam { Beam, Stretch, metres }
+import ../engine/beam { Beam, Stretch }
 import ../engine/lengths { Lengths }
+import ./distances { range }
 import ./line { Line, Mistake }
 
 // Reads "0 to 18, 44 to 62 m", with or without "lane on". A blank is "no lane load".
@@ -39,9 +40,4 @@ fn read_part(edit line: Line) -> Stretch {
   }
 
   Stretch { from, to }
-}
-
-// As in "44 to 62". It's exact, since lengths are whole millimetres.
-pub fn range(part: Stretch) -> Text {
-  "{metres(part.from).without_exponent()} to {metres(part.to).without_exponent()}"
 }

@@ -121,25 +121,24 @@ pub fn Line.length(edit self, quantity: Quantity) -> Mm { millimetres(@amount(qu
 
 pub fn millimetres(metres: F64) -> Mm { (metres * 1000.0).round().to_int_clamped() }
 
-// Reads the rest of the line as a list, in which "3 x 20" stands for "20 20 20".
-pub fn Line.amounts(edit self, quantity: Quantity) -> List<F64> {
-  @amounts_with_digits(quantity).map(((amount, _)) => amount)
-}
-
-// The same, with each as it was typed, in lower case.
-pub fn Line.amounts_with_digits(edit self, quantity: Quantity) -> List<(F64, Text)> {
-  var amounts = List<(F64, Text)>()
-  while amounts.is_empty() or not @is_done() {
+// Reads the rest of the line as a list of one item or more, in which "3 x 20" stands for
+// "20 20 20".
+pub fn Line.list<T: Copy>(edit self, read_item: fn(edit Line) -> T fails Mistake) -> List<T> {
+  var items = List<T>()
+  while items.is_empty() or not @is_done() {
     count = @repeats()
-    digits = @peek()
-    amounts.grow_by(count, (@amount(quantity), digits))
+    items.grow_by(count, read_item(edit self))
   }
 
-  amounts
+  items
+}
+
+pub fn Line.amounts(edit self, quantity: Quantity) -> List<F64> {
+  @list((edit line) => line.amount(quantity))
 }
 
 // Reads a "3 x" if there is one, and otherwise gives 1.
-pub fn Line.repeats(edit self) -> Size {
+fn Line.repeats(edit self) -> Size {
   if not is_times(@tokens.get(@at + 1)?.text else "") or not @is_at_number() { return 1 }
   count = @whole_number(:count)
   @skip()

@@ -1,5 +1,6 @@
 // Reads the places along a beam that statements refer to.
-import ../engine/beam { Mm, Stretch, metres }
+import ../engine/beam { Mm, Stretch }
+import ./distances { distance }
 import ./line { Line }
 
 // Where the spans end, from 0 to the beam's length, and which of those ends have no support.
@@ -27,7 +28,7 @@ pub fn Layout.position(self, edit line: Line) -> Mm {
   if x > @whole().to {
     fail line.blame(
       first,
-      "That’s past the end of the beam, which is {metres(@whole().to).without_exponent()} m long.",
+      "That’s past the end of the beam, which is {distance(@whole().to)} long.",
     )
   }
 

@@ -1,6 +1,6 @@
 // Spans are drawn as whole numbers of a tiny unit, so their sums here are exact.
 import random
-import ../sheet/wording { distance }
+import ./distances { distance }
 import ./lengths_reader { read_lengths }
 import ./line { millimetres }
 import ./reading { complaints }

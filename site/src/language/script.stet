@@ -1,11 +1,12 @@
 // Reads all that the checker has typed.
-import ../engine/beam { Beam, Mm, metres }
+import ../engine/beam { Beam, Mm }
 import ../engine/cases { Case, are_loaded, have_distinct_names }
 import ../engine/quotes { Quote }
 import ../engine/report { Bridge }
 import ../engine/steps { least_step, usual_step }
 import ./beam_reader { read_beam, read_spans }
 import ./case_reader { read_cases }
+import ./distances { distance }
 import ./line { Mistake }
 import ./places { Layout }
 import ./quote_reader { read_quote }
@@ -107,7 +108,7 @@ fn read_step(statements: [Statement], beam: Beam, cases: [Case]) -> Mm {
   line.finish()
   least = least_step(beam, cases)
   if step < least {
-    fail line.blame(1, "That’s too many steps. On this beam, the least is {metres(least)} m.")
+    fail line.blame(1, "That’s too many steps. On this beam, the least is {distance(least)}.")
   }
 
   step

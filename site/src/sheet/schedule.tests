@@ -5,10 +5,11 @@ import ../engine/cases { Axle, Heading }
 import ../engine/loads { Load }
 import ../engine/macaulay { model_of }
 import ../engine/samples { any_axles, any_beam, spread }
+import ../language/distances { distance }
 import ../language/lengths_reader { read_lengths }
 import ./choice { Choice }
 import ./driving { Route }
-import ./wording { describe, distance, figure }
+import ./wording { describe, figure }
 import ./working { report_of }
 
 // What's typed, kept as numbers too, so that the answers don't depend on the reader.

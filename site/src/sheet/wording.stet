@@ -1,6 +1,6 @@
 // How the sheet writes its numbers and places, and explains a beam that it won't solve.
 import ../engine/balance { Reaction }
-import ../engine/beam { Beam, Mm, metres }
+import ../engine/beam { Beam, Mm }
 import ../engine/cases { axle_loads }
 import ../engine/lengths { Lengths }
 import ../engine/names { all_cases }
@@ -8,7 +8,7 @@ import ../engine/quotes { Comparison }
 import ../engine/report { Extreme, Report, Scenario, Scope }
 import ../engine/response { Effect }
 import ../engine/stability { Mechanism, Weakness }
-import ../language/lengths_reader { range }
+import ../language/distances { distance, range }
 import ../language/script { Script }
 import ./tally { Tally }
 
@@ -50,10 +50,6 @@ pub fn tally_in_words(tally: Tally, tolerance: F64) -> Text {
 pub fn plain(value: F64) -> Text {
   (value.round_to(3) + 0.0).without_exponent().replace("-", "−")
 }
-
-// Exact, since lengths are whole millimetres. It has a hyphen, since the field for the front axle
-// drops a true minus sign from what's pasted into it.
-pub fn distance(x: Mm) -> Text { "{metres(x).without_exponent()} m" }
 
 // Says where the vehicle is, exactly enough to put it there again.
 pub fn position_in(report: Report, scenario: Scenario) -> Text {

@@ -6,7 +6,8 @@ import ../engine/beam { Beam }
 import ../engine/cases { least_steps_in_a_bay }
 import ../engine/report { Report, Scenario }
 import ../engine/response { Response }
-import ../sheet/wording { describe, distance, fixed, place, plain }
+import ../language/distances { distance }
+import ../sheet/wording { describe, fixed, place, plain }
 import ./tables { numbers, one_page, words }
 
 data BalanceRow { item: Text, force: Text, moment: Text }

@@ -3,9 +3,10 @@
 import ../engine/beam { Mm }
 import ../engine/report { Extreme, Report, Scope }
 import ../engine/response { Response }
+import ../language/distances { distance }
 import ../sheet/plot { Diagram, Marker, Plot, are_same_peak, line_for, percent }
 import ../sheet/section { section_near, value_at }
-import ../sheet/wording { describe, distance, figure, with_unit }
+import ../sheet/wording { describe, figure, with_unit }
 import ../viewing
 
 // All the diagrams are read at the same section: the one under the pointer, or else the one that

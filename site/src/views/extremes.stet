@@ -2,8 +2,9 @@
 import fields
 import extra/data_table
 import ../engine/report { Report, Scope }
+import ../language/distances { distance }
 import ../sheet/schedule { Entry, schedule }
-import ../sheet/wording { distance, lane_in, position_in, scope_name }
+import ../sheet/wording { lane_in, position_in, scope_name }
 import ../viewing
 import ./tables { ExtremeButton, Phrases, numbers, one_page, words }
 

@@ -2,8 +2,8 @@
 // else is in pixels, so it fits any screen without being measured, and its symbols keep their size.
 import ../engine/beam { Beam, Joint, Mm }
 import ../engine/stability { Mechanism }
+import ../language/distances { distance }
 import ../sheet/plot { percent, room_at }
-import ../sheet/wording { distance }
 
 // The top of the beam, in pixels from the top of the drawing.
 pub const deck = 96.0

@@ -1,7 +1,8 @@
 // What the sheet's tables share.
 import extra/data_table { Column, Query }
 import ../engine/report { Extreme }
-import ../sheet/wording { distance, with_unit }
+import ../language/distances { distance }
+import ../sheet/wording { with_unit }
 
 // A calculation sheet shows all of its rows, and this is the largest page that a table takes.
 pub const one_page = Query { page_size: 0xffff_ffff }
