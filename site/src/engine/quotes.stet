@@ -3,7 +3,7 @@ import ./balance { Reaction }
 import ./beam { Stretch }
 import ./report { Extreme, Report, Scope }
 import ./response {
-  Effect, Query, Sense, are_just_those_in, counts_each_support_once, is_shown_as_zero,
+  Effect, Query, Sense, are_just_those_in, counts_each_support_once, is_shown_as_zero, is_uplift,
 }
 
 // A measure that has a `verb` goes just one way.
@@ -64,7 +64,8 @@ pub data Comparison {
   shares: List<Reaction> = [],
 }
 
-// A figure that's smaller than this is zero, as far as the sheet can show.
+// Whatever its unit, a figure that's smaller than this has no direction and gives no percentage. A
+// designer's that's so small is a quoted zero.
 const negligible = 0.005
 
 // `least` answers the quote's `least_query`, and `tolerance` is a percentage.
@@ -141,8 +142,12 @@ pub fn compare(quote: Quote, extreme: Extreme, least: Extreme, tolerance: F64) -
     :less_onerous
   }
 
-  lifts = least.reading.value < 0.0 and not is_shown_as_zero(:reaction, least.reading.value)
-  uplift: Extreme? = if is_greatest_reaction and lifts { least } else { none }
+  uplift: Extreme? = if is_greatest_reaction and is_uplift(least.reading.value) {
+    least
+  } else {
+    none
+  }
+
   Comparison { quote, extreme, quoted, percent, goes_other_way, verdict, uplift }
 }
 

@@ -6,17 +6,19 @@ import ./loads { Load }
 import ./member { Member }
 import ./piece { Curve, Piece, Start }
 
-pub table Effect | unit: Str | curve: Curve? {
-  shear          | "kN"      | :shear
-  moment         | "kN·m"    | :moment
-  deflection     | "mm"      | :deflection
-  reaction       | "kN"      | none
+// The sheet shows a value to so many `places`, so one that's smaller than `least_shown` is rounded
+// to zero.
+pub table Effect | unit: Str | curve: Curve? | places: Int | least_shown: F64 {
+  shear          | "kN"      | :shear        | 1           | 0.05
+  moment         | "kN·m"    | :moment       | 1           | 0.05
+  deflection     | "mm"      | :deflection   | 2           | 0.005
+  reaction       | "kN"      | none          | 1           | 0.05
 }
 
-// The sheet shows a deflection to two places, and anything else to one.
-pub fn is_shown_as_zero(effect: Effect, value: F64) -> Bool {
-  value.abs() < if effect is :deflection { 0.005 } else { 0.05 }
-}
+pub fn is_shown_as_zero(effect: Effect, value: F64) -> Bool { value.abs() < effect.least_shown }
+
+// Whether a reaction, or a total of some, is shown as below zero.
+pub fn is_uplift(force: F64) -> Bool { force < 0.0 and not is_shown_as_zero(:reaction, force) }
 
 // `largest` is the furthest from zero, on either side.
 pub type Sense = highest | lowest | largest

@@ -5,7 +5,7 @@ import ../engine/cases { Placement, Vehicle, axle_loads, waiting }
 import ../engine/lengths { Lengths, nowhere }
 import ../engine/quotes { Quote }
 import ../engine/report { Extreme, Report, Scenario, Scope }
-import ../engine/response { Query }
+import ../engine/response { Effect, Query }
 import ../language/line { millimetres }
 import ./driving { Route }
 
@@ -55,11 +55,12 @@ pub fn Choice.extreme(self, report: Report) -> Extreme? {
   }
 }
 
-// The greatest sagging, or on a cantilever the greatest hogging.
+// The greatest sagging if it's more than the least that's shown, or else the greatest hogging, as
+// on a cantilever.
 fn opening_extreme(report: Report, scope: Scope) -> Extreme? {
   over = report.frame.beam.whole()
   sagging = try report.extreme(Query { effect: :moment, sense: :highest, over }, scope)
-  if sagging.reading.value > 0.05 { return sagging }
+  if sagging.reading.value > Effect.moment.least_shown { return sagging }
   report.extreme(Query { effect: :moment, sense: :lowest, over }, scope)
 }
 

@@ -18,9 +18,11 @@ pub fn fixed(value: F64, places: Int) -> Text {
   if value < 0.0 and digits.to_float() != 0.0 { "−{digits}" } else { digits }
 }
 
-pub fn figure(effect: Effect, value: F64) -> Text {
-  fixed(value, if effect is :deflection { 2 } else { 1 })
-}
+pub fn figure(effect: Effect, value: F64) -> Text { fixed(value, effect.places) }
+
+// To six places, for a figure that's given as "never more than". Adding half of the last place
+// rounds it up, where the nearest could be less than it is.
+pub fn upper_bound(value: F64) -> Text { fixed(value + 0.000_000_5, 6) }
 
 pub fn with_unit(effect: Effect, value: F64) -> Text { "{figure(effect, value)} {effect.unit}" }
 
@@ -48,6 +50,7 @@ pub fn tally_in_words(tally: Tally, tolerance: F64) -> Text {
 
 // A value that was typed, or a sum of some, with no zeros after it.
 pub fn plain(value: F64) -> Text {
+  // Adding zero turns −0 into 0, so a value that rounds to nothing has no sign.
   (value.round_to(3) + 0.0).without_exponent().replace("-", "−")
 }
 

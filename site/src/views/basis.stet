@@ -5,9 +5,9 @@ import ../engine/balance { Balance, least_tolerance, resisting_moment, tolerance
 import ../engine/beam { Beam }
 import ../engine/cases { least_steps_in_a_bay }
 import ../engine/report { Report, Scenario }
-import ../engine/response { Response }
+import ../engine/response { Response, is_shown_as_zero }
 import ../language/distances { distance }
-import ../sheet/wording { describe, fixed, place, plain }
+import ../sheet/wording { describe, fixed, place, plain, upper_bound, with_unit }
 import ./tables { numbers, one_page, words }
 
 data BalanceRow { item: Text, force: Text, moment: Text }
@@ -20,8 +20,12 @@ fn row_of(item: Str, force: F64, moment: F64) -> BalanceRow {
 fn rows_for(balance: Balance, beam: Beam) -> List<BalanceRow> {
   var rows = List<BalanceRow>()
   for reaction in balance.reactions {
-    fixing = fixed(reaction.moment.abs(), 1)
-    note = if fixing == "0.0" { "" } else { ", with its fixing moment of {fixing} kN·m" }
+    note = if is_shown_as_zero(:moment, reaction.moment) {
+      ""
+    } else {
+      ", with its fixing moment of {with_unit(:moment, reaction.moment.abs())}"
+    }
+
     rows.push(
       row_of(
         "Reaction at {place(beam, reaction.x)}{note}",
@@ -74,7 +78,7 @@ pub view Equilibrium(report: Report, scenario: Scenario, response: Response?) {
     />
     <p class="tolerance">
       "Forces have to balance to within {plain(least_tolerance)} kN plus {plain(tolerance_share * 1e6)} part in a million of the load, and moments to within that times the beam’s length. "
-      "That was checked for {@loadings.with_noun("loading", "loadings")}, and the forces were never out by more than {fixed(@worst + 0.000_000_5, 6)} kN."
+      "That was checked for {@loadings.with_noun("loading", "loadings")}, and the forces were never out by more than {upper_bound(@worst)} kN."
     </p>
   </section>
 }

@@ -10,7 +10,8 @@ import ../language/lengths_reader { read_lengths }
 import ../sheet/driving { Route, to_centimetre }
 import ../sheet/wording { describe, list_of, plain }
 import ../viewing
-import ./loads { LaneLoad, Loads, Lorry, ReactionList, Reactions }
+import ./loads { LaneLoad, Loads, Lorry }
+import ./reactions { ReactionList, Reactions }
 import ./sketch { Sketch }
 import ./tables { Phrases }
 

@@ -1,6 +1,4 @@
-// What's drawn on the sketch for one loading: its loads, its lane load, its vehicle and the
-// reactions.
-import ../engine/balance { Reaction }
+// What's drawn on the sketch for one loading: its loads, its lane load and its vehicle.
 import ../engine/beam { Beam }
 import ../engine/cases { Placement, Vehicle }
 import ../engine/lengths { Lengths }
@@ -8,7 +6,7 @@ import ../engine/loads { Load }
 import ../sheet/driving { Route }
 import ../sheet/loading { Strip, forces_of, settlements_of, strips_of }
 import ../sheet/plot { percent, room_at }
-import ../sheet/wording { fixed, place, plain }
+import ../sheet/wording { plain }
 import ./sketch { At, deck }
 
 // Uniform loads are drawn well above the beam, to leave the vehicle room to pass under them.
@@ -139,36 +137,3 @@ pub view Lorry(beam: Beam, vehicle: Vehicle, placement: Placement) {
     }
   </g>
 }
-
-// A label is drawn only where it clears its neighbours and the edges of the drawing.
-pub view Reactions(beam: Beam, reactions: [Reaction]) {
-  for reaction in reactions key reaction.x {
-    label = "{if is_uplift(reaction) { "↓" } else { "↑" }} {fixed(reaction.force, 1)}"
-    <At beam={beam} x={reaction.x} class="reaction" class.uplift={is_uplift(reaction)}>
-      <text
-        y="71"
-        style.--room={room_at(beam, reaction.x, reactions.map(it => it.x))}
-        style.--inset={percent(beam, min(reaction.x, beam.length() - reaction.x))}
-        style.--characters={label.char_count()}
-      >
-        {label}
-      </text>
-    </At>
-  }
-}
-
-// This goes under the sketch, and wraps, so it has room for every support at any width.
-pub view ReactionList(beam: Beam, reactions: [Reaction]) {
-  <div class="reactions">
-    <span>"Reactions, kN"</span>
-    <ul>
-      for reaction in reactions key reaction.x {
-        <li class.holds-down={is_uplift(reaction)}>
-          "{place(beam, reaction.x)} "<b>{fixed(reaction.force, 1)}</b>
-        </li>
-      }
-    </ul>
-  </div>
-}
-
-fn is_uplift(reaction: Reaction) -> Bool { fixed(reaction.force, 1).starts_with("−") }
