@@ -9,30 +9,30 @@ pub const tolerance_share = 0.000_001
 // What a support does to the beam. Its force is positive upward, and its moment clockwise.
 pub data Reaction { x: Mm, force: F64, moment: F64 }
 
-// One equation of equilibrium.
-pub data Tally { applied: F64, resisted: F64, tolerance: F64 }
+// One equation of equilibrium, for the forces or for the moments.
+pub data Equation { applied: F64, resisted: F64, tolerance: F64 }
 
-pub fn Tally.residual(self) -> F64 { (@applied - @resisted).abs() }
+pub fn Equation.residual(self) -> F64 { (@applied - @resisted).abs() }
 
 // Reactions that have been checked against their loads. There's no other way to get any.
 pub type Balance {
   pub readonly loads: List<Load>,
   pub readonly reactions: List<Reaction>,
   pub readonly length: Mm,
-  pub readonly forces: Tally,
-  pub readonly moments: Tally,
+  pub readonly forces: Equation,
+  pub readonly moments: Equation,
 }
   claim (@loads.sum(load => load.force()) - @reactions.sum(reaction => reaction.force)).abs()
     <= 0.001 + 0.000_001 * @loads.sum(load => load.force().abs())
   claim (@loads.sum(load => load.moment()) - @reactions.sum(resisting_moment)).abs()
     <= (0.001 + 0.000_001 * @loads.sum(load => load.force().abs())) * (F64(@length) / 1000.0)
   // The sums and the tolerances that the sheet prints are those very ones.
-  claim identical(@forces, Tally {
+  claim identical(@forces, Equation {
     applied: @loads.sum(load => load.force()),
     resisted: @reactions.sum(reaction => reaction.force),
     tolerance: 0.001 + 0.000_001 * @loads.sum(load => load.force().abs()),
   })
-  claim identical(@moments, Tally {
+  claim identical(@moments, Equation {
     applied: @loads.sum(load => load.moment()),
     resisted: @reactions.sum(resisting_moment),
     tolerance: @forces.tolerance * (F64(@length) / 1000.0),
@@ -51,13 +51,13 @@ pub fn Balance.check(
       and balance.length == length
   }
 
-  forces = Tally {
+  forces = Equation {
     applied: loads.sum(load => load.force()),
     resisted: reactions.sum(reaction => reaction.force),
     tolerance: least_tolerance + tolerance_share * loads.sum(load => load.force().abs()),
   }
 
-  moments = Tally {
+  moments = Equation {
     applied: loads.sum(load => load.moment()),
     resisted: reactions.sum(resisting_moment),
     tolerance: forces.tolerance * metres(length),

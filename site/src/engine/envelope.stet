@@ -46,31 +46,31 @@ pub fn Station.is_past(self, over: Stretch) -> Bool {
   @x > over.to or (@x == over.to and not @reads_left)
 }
 
-// Each list has a value for each station.
-pub data Band { low: List<F64>, high: List<F64> }
+// The lowest and the highest that one curve gets, at each station.
+pub data Bounds { low: List<F64>, high: List<F64> }
 
-fn Band.empty(size: Size) -> Band {
-  Band { low: List.filled(size, F64.infinity()), high: List.filled(size, -F64.infinity()) }
+fn Bounds.empty(size: Size) -> Bounds {
+  Bounds { low: List.filled(size, F64.infinity()), high: List.filled(size, -F64.infinity()) }
 }
 
-pub fn Band.widen(edit self, values: [F64]) {
+pub fn Bounds.widen(edit self, values: [F64]) {
   for i, value in values {
     if value < @low[i] { @low[i] = value }
     if value > @high[i] { @high[i] = value }
   }
 }
 
-fn Band.add(edit self, other: Band, factor: F64) {
+fn Bounds.add(edit self, other: Bounds, factor: F64) {
   for i in 0..@low.size {
     @low[i] += factor * other.low[i]
     @high[i] += factor * other.high[i]
   }
 }
 
-pub data Envelope { shear: Band, moment: Band, deflection: Band }
+pub data Envelope { shear: Bounds, moment: Bounds, deflection: Bounds }
 
 pub fn Envelope.empty(size: Size) -> Envelope {
-  Envelope { shear: Band.empty(size), moment: Band.empty(size), deflection: Band.empty(size) }
+  Envelope { shear: Bounds.empty(size), moment: Bounds.empty(size), deflection: Bounds.empty(size) }
 }
 
 pub fn Envelope.include(edit self, response: Response, stations: [Station]) {

@@ -3,7 +3,7 @@
 // That takes an influence line for each section, which is too slow to do for each position of a
 // vehicle. So it's charted once for the beam, closely enough to say where to look.
 import ./beam { Mm, Stretch }
-import ./envelope { Band, Envelope, Station }
+import ./envelope { Bounds, Envelope, Station }
 import ./frame { Frame }
 import ./influence { Influence }
 import ./member { Member }
@@ -17,9 +17,9 @@ pub type Harms { charts: List<Chart>, pub readonly envelope: Envelope }
 pub fn Harms.of(frame: Frame, stations: [Station]) -> Harms? {
   _ = try frame.solve([])
   envelope = Envelope {
-    shear: band_of(frame, :shear, stations),
-    moment: band_of(frame, :moment, stations),
-    deflection: band_of(frame, :deflection, stations),
+    shear: bounds_of(frame, :shear, stations),
+    moment: bounds_of(frame, :moment, stations),
+    deflection: bounds_of(frame, :deflection, stations),
   }
 
   Harms { charts: Effect.all.map(effect => Chart(frame, effect)), envelope }
@@ -29,9 +29,9 @@ pub fn Harms.cells(self, effect: Effect, sense: Sense) -> [Cell] {
   @charts[Int(effect)].cells(sense)
 }
 
-fn band_of(frame: Frame, effect: Effect, stations: [Station]) -> Band {
+fn bounds_of(frame: Frame, effect: Effect, stations: [Station]) -> Bounds {
   harms = stations.map(station => harm_at(frame, effect, station))
-  Band { low: harms.map(harm => -harm.down), high: harms.map(harm => harm.up) }
+  Bounds { low: harms.map(harm => -harm.down), high: harms.map(harm => harm.up) }
 }
 
 // How far it can raise a figure, and how far it can lower it.

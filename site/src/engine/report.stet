@@ -6,11 +6,13 @@ import ./cases {
 import ./envelope { Envelope, Station, stations_for }
 import ./frame { Frame, are_at_supports }
 import ./harms { Harms }
+import ./lane_peak { has_worst_lengths }
+import ./lane_study { study_with_lane }
 import ./lengths { Lengths }
+import ./peak { Peak, is_no_worse, replay, reproduces, severity }
 import ./response { Query, Reading, Response }
-import ./settle { is_settled }
 import ./stability { Weakness, find_weakness }
-import ./study { Peak, Study, Unbalanced, is_no_worse, replay, reproduces, severity }
+import ./study { Study, Unbalanced }
 
 // What's to be worked out. Vehicles move by `step`.
 pub type Bridge { pub readonly beam: Beam, pub readonly cases: List<Case>, pub readonly step: Mm }
@@ -56,7 +58,7 @@ spec fn answers(
 ) -> Bool {
   peaks.size == queries.size and every q in 0..queries.size {
     reproduces(frame, case, queries[q], peaks[q])
-      and is_settled(frame, case, queries[q], peaks[q])
+      and has_worst_lengths(frame, case, queries[q], peaks[q])
       and every placement in placements {
         is_no_worse(frame, case, placement, case.no_lengths(), queries[q], peaks[q])
       }
@@ -87,8 +89,7 @@ pub fn Report.new(bridge: Bridge, queries: [Query]) -> Report fails Weakness | U
 
   frame = Frame(bridge.beam)
   stations = stations_for(frame.beam, bridge.cases.flat_map(case => case.loads))
-  has_lane = bridge.cases.any(case => case.lane is not none)
-  harms = if has_lane { Harms.of(frame, stations) } else { none }
+  harms = harms_for(frame, bridge.cases, stations)
   var studies = List<Study>()
   for at, case in bridge.cases {
     invariant studies.size == at
@@ -103,10 +104,27 @@ pub fn Report.new(bridge: Bridge, queries: [Query]) -> Report fails Weakness | U
     }
 
     placements = placements_for(frame.beam, case, bridge.step, queries)
-    studies.push(study.study(frame, case, placements, queries, stations, harms))
+    studies.push(
+      if case.lane is not none and harms is some(charted) {
+        study_with_lane(frame, case, placements, queries, stations, charted)
+      } else {
+        study.study(frame, case, placements, queries, stations, (_, _, _) => {})
+      }
+    )
   }
 
   Report { frame, cases: bridge.cases, step: bridge.step, queries, stations, studies }
+}
+
+// They're slow to chart, so all the cases share them, and a bridge with no lane load has none.
+fn harms_for(frame: Frame, cases: [Case], stations: [Station]) -> Harms? fails Unbalanced {
+  claim if succeeds { (result is none) == cases.all(case => case.lane is none) }
+
+  if cases.all(case => case.lane is none) { return none }
+
+  // Rounding that spoils them spoils every loading, so the first case is named.
+  harms = Harms.of(frame, stations) else fail Unbalanced { case_name: cases[0].name }
+  harms
 }
 
 // What the page draws when it's asked for a scenario.
@@ -191,7 +209,7 @@ pub fn Report.extreme(self, query: Query, scope: Scope) -> Extreme? {
   // the influence lines give for its own section are no worse.
   claim if result is some(extreme) {
     scenario = extreme.scenario
-    is_settled(@frame, @cases[scenario.case], query, Peak {
+    has_worst_lengths(@frame, @cases[scenario.case], query, Peak {
       placement: scenario.placement,
       lengths: scenario.lengths,
       reading: extreme.reading,

@@ -1,5 +1,5 @@
 // Watches a crossing for the position and the section that a lane load would make worst. These are
-// only leads, which `settle` then solves in full, so nothing here is ever shown.
+// only leads, which `follow_lead` then solves in full, so nothing here is ever shown.
 import ./beam { Mm, Stretch }
 import ./frame { Frame }
 import ./harms { Cell, Harms }

@@ -1,7 +1,7 @@
 import random
 import ../engine/envelope { Envelope }
 import ../engine/beam { Stretch }
-import ../engine/study { severity }
+import ../engine/peak { severity }
 import ./working { report_of }
 
 // Each of the cases C0, C1 and so on is a load, a vehicle, a lane load or a sum. This also gives

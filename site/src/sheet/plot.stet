@@ -1,6 +1,6 @@
 // Lays out a diagram in a box that's 100 wide and 100 high, which the page stretches to fit.
 import ../engine/beam { Beam, Mm }
-import ../engine/envelope { Band, Envelope, Station }
+import ../engine/envelope { Bounds, Envelope, Station }
 import ../engine/outcome { both_senses }
 import ../engine/piece { Curve }
 import ../engine/report { Extreme, Report, Scope }
@@ -39,11 +39,11 @@ pub data Plot { scale: Scale, outline: Text, markers: List<Marker> }
 
 pub fn Plot.new(diagram: Diagram, report: Report, scope: Scope) -> Plot {
   beam = report.frame.beam
-  band = diagram.band(report.envelope(scope))
+  bounds = diagram.bounds(report.envelope(scope))
   peaks = peaks_of(diagram.effect, report, scope)
-  scale = diagram.scale_for(band.low + band.high + peaks.map(peak => peak.reading.value))
-  high = points(beam, scale, report.stations, band.high)
-  low = points(beam, scale, report.stations, band.low)
+  scale = diagram.scale_for(bounds.low + bounds.high + peaks.map(peak => peak.reading.value))
+  high = points(beam, scale, report.stations, bounds.high)
+  low = points(beam, scale, report.stations, bounds.low)
   var markers = peaks.map(extreme => Marker {
     extreme,
     x: percent(beam, extreme.reading.x),
@@ -55,7 +55,7 @@ pub fn Plot.new(diagram: Diagram, report: Report, scope: Scope) -> Plot {
   Plot { scale, outline: (high + low.reversed()).join(" "), markers }
 }
 
-fn Diagram.band(self, envelope: Envelope) -> Band {
+fn Diagram.bounds(self, envelope: Envelope) -> Bounds {
   match self {
     :shear => envelope.shear
     :moment => envelope.moment

@@ -4,15 +4,19 @@ import ../language/script { read_script }
 import ../language/statements { count_checks, is_a_check }
 import ./worked { Worked }
 
-// `verdict` is the worst that any figure got. It's none if that would be a pass, but some figures
-// weren't checked.
-pub data Tally { figures: Int, agreeing: Int, unchecked: Int, verdict: Verdict? }
+pub type Standing =
+  // The worst verdict that any figure got.
+  | judged(Verdict)
+  // No figure disagrees, but it's no pass, since some weren't checked.
+  | unchecked
+
+pub data Tally { figures: Int, agreeing: Int, unchecked: Int, standing: Standing }
 
 pub fn tally_of(worked: Worked) -> Tally? {
   claim if result is some(tally) {
     tally.agreeing == worked.comparisons().count(it => it.verdict is :agrees)
       and tally.unchecked == tally.figures - worked.comparisons().size
-      and (tally.verdict == :agrees) == (tally.agreeing == tally.figures)
+      and (tally.standing == :judged(:agrees)) == (tally.agreeing == tally.figures)
   }
 
   if worked.outcome is not some(:solved(_)) { return none }
@@ -24,15 +28,17 @@ pub fn tally_of(worked: Worked) -> Tally? {
   if figures == 0 { return none }
 
   agreeing = comparisons.count(it => it.verdict is :agrees)
-  verdict: Verdict? = if agreeing == figures {
-    :agrees
+  standing: Standing = if agreeing == figures {
+    :judged(:agrees)
+  } else if comparisons.any(it => it.verdict is :less_onerous) {
+    :judged(:less_onerous)
+  } else if comparisons.any(it => it.verdict is :more_onerous) {
+    :judged(:more_onerous)
   } else {
-    [Verdict.less_onerous, :more_onerous].first_where(
-      worst => comparisons.any(it => it.verdict == worst)
-    )
+    :unchecked
   }
 
-  Tally { figures, agreeing, unchecked, verdict }
+  Tally { figures, agreeing, unchecked, standing }
 }
 
 // This goes by the text as it was typed, so no line can drop out on the way.
@@ -46,14 +52,14 @@ pub proof fn every_check_line_counts(text: Str, worked: Worked) {
   }
 
   // The harm is that a sheet is passed with a figure that nobody has checked.
-  claim if tally_of(worked)?.verdict == :agrees {
+  claim if tally_of(worked)?.standing == :judged(:agrees) {
     every index, words in text.lines() {
       not is_a_check(index + 1, words)
         or any it in worked.comparisons() { it.quote.line == index + 1 and it.verdict is :agrees }
     }
   }
 
-  if tally_of(worked)?.verdict == :agrees {
+  if tally_of(worked)?.standing == :judged(:agrees) {
     prove worked.script.mistakes.is_empty()
     prove every quote in worked.script.quotes {
       any it in worked.comparisons() { it.quote.line == quote.line and it.verdict is :agrees }

@@ -113,13 +113,12 @@ pub view VerdictIcon(verdict: Verdict) {
 // The tally in the title block, which takes the color of the worst verdict.
 pub view Summary(tally: Tally, tolerance: F64) {
   <button
-    class="plain summary verdict {tally.verdict?.name else "unchecked"}"
+    class="plain summary verdict {if tally.standing is :judged(worst) { worst.name } else { "unchecked" }}"
     on.click={Window.scroll_into_view("checks")}
   >
-    if tally.verdict is some(worst) {
-      <VerdictIcon verdict={worst}/>
-    } else {
-      <Icon name={icons.circle_x}/>
+    match tally.standing {
+      :judged(worst) => <VerdictIcon verdict={worst}/>
+      :unchecked => <Icon name={icons.circle_x}/>
     }
     {tally_in_words(tally, tolerance)}
   </button>

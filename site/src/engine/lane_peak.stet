@@ -5,12 +5,13 @@ import ./cases { Case, Placement }
 import ./frame { Frame }
 import ./influence { worst_lengths }
 import ./lengths { Lengths, nowhere }
+import ./peak { Peak, is_no_worse, replay, reproduces, severity }
 import ./response { Query }
-import ./study { Audit, Peak, Unbalanced, is_no_worse, replay, reproduces, severity }
+import ./study { Audit, Unbalanced }
 
 // A peak has lengths just if its case has a lane load. Then they're on the beam, and the lengths
 // that the influence lines give for its section make it no worse.
-pub spec fn is_settled(frame: Frame, case: Case, query: Query, peak: Peak) -> Bool {
+pub spec fn has_worst_lengths(frame: Frame, case: Case, query: Query, peak: Peak) -> Bool {
   named = peak.lengths else return case.lane is none
   case.lane is not none
     and named.fit(frame.beam.length())
@@ -26,7 +27,7 @@ spec fn bears_each(frame: Frame, case: Case, query: Query, peak: Peak, x: Mm) ->
 fn rank(query: Query, peak: Peak) -> Int { severity(query.sense, peak.reading.value) }
 
 // `bare` is the worst peak with no lane load, and the placement and x are the lead.
-pub fn settle(
+pub fn follow_lead(
   frame: Frame,
   case: Case,
   query: Query,
@@ -42,7 +43,7 @@ pub fn settle(
 
   claim if succeeds {
     reproduces(frame, case, query, result)
-      and is_settled(frame, case, query, result)
+      and has_worst_lengths(frame, case, query, result)
       and rank(query, result) >= rank(query, bare)
   }
 
