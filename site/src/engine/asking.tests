@@ -11,7 +11,7 @@ pub fn ask(effect: Effect, sense: Sense, from: Mm, to: Mm) -> Query {
 }
 
 pub fn ask_total(sense: Sense, from: Mm, to: Mm) -> Query {
-  Query { ..ask(:reaction, sense, from, to), is_total: true }
+  Query { ..ask(:reaction, sense, from, to), adds_up: true }
 }
 
 // It has the usual queries, and these too. With no step, it takes the usual one.

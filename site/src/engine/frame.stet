@@ -176,12 +176,15 @@ fn Frame.reactions(
   reactions
 }
 
-// How far each member's ends are moved by these loads, when the member `cut` also has a slip or a
-// kink in it that would move them by `gap` if they were free. That gap is left out of its answer.
+// A slip or a kink in a member, which would move its ends by `gap` if they were free.
+pub data Cut { member: Size, gap: Ends }
+
+// How far each member's ends are moved by these loads, and by any cut. The cut's own gap is left
+// out of its member's answer.
 //
 // An influence line has to tell a small height from none at all. So what's left out of balance is
 // solved for again, which wins back the digits that rounding took.
-pub fn Frame.shape(self, loads: [Load], cut: Size, gap: Ends) -> List<Ends> {
+pub fn Frame.shape(self, loads: [Load], cut: Cut? = none) -> List<Ends> {
   equations = @equations else panic("only a beam that has been solved has its shape asked for")
   var movements = List.filled(@is_held.size, 0.0)
   for i, joint in @beam.joints {
@@ -190,15 +193,15 @@ pub fn Frame.shape(self, loads: [Load], cut: Size, gap: Ends) -> List<Ends> {
   }
 
   for _ in 0..3 {
-    for i, more in equations.solve(@out_of_balance(loads, movements, cut, gap)) {
+    for i, more in equations.solve(@out_of_balance(loads, movements, cut)) {
       if not @is_held[i] { movements[i] += more }
     }
   }
 
-  List.filled_by(@members.size, i => @strained(i, movements, cut, gap))
+  List.filled_by(@members.size, i => @strained(i, movements, cut))
 }
 
-fn Frame.out_of_balance(self, loads: [Load], movements: [F64], cut: Size, gap: Ends) -> List<F64> {
+fn Frame.out_of_balance(self, loads: [Load], movements: [F64], cut: Cut?) -> List<F64> {
   var forces = List.filled(movements.size, 0.0)
   for i, joint in @beam.joints {
     drop = drop_of(@members, i)
@@ -210,7 +213,7 @@ fn Frame.out_of_balance(self, loads: [Load], movements: [F64], cut: Size, gap: E
 
   for i, member in @members {
     equivalent = member.equivalent_loads(loads)
-    for end, force in member.forces_for(@strained(i, movements, cut, gap)) {
+    for end, force in member.forces_for(@strained(i, movements, cut)) {
       forces[member.unknowns[end]] += equivalent[end] - force
     }
   }
@@ -218,10 +221,10 @@ fn Frame.out_of_balance(self, loads: [Load], movements: [F64], cut: Size, gap: E
   forces
 }
 
-fn Frame.strained(self, member: Size, movements: [F64], cut: Size, gap: Ends) -> Ends {
+fn Frame.strained(self, member: Size, movements: [F64], cut: Cut?) -> Ends {
   var moved = @members[member].ends_in(movements)
-  if member == cut {
-    for end in 0..4 { moved[end] -= gap[end] }
+  if cut is some(made) and made.member == member {
+    for end in 0..4 { moved[end] -= made.gap[end] }
   }
 
   moved

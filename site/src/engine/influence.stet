@@ -6,7 +6,7 @@
 import ./arc { Arc, Lobe }
 import ./beam { Beam, Mm, Stretch, metres }
 import ./envelope { Station }
-import ./frame { Frame }
+import ./frame { Cut, Frame }
 import ./lengths { Lengths }
 import ./loads { Load }
 import ./member { Ends, Member }
@@ -18,23 +18,30 @@ pub type Influence { lobes: List<Lobe> }
 // A height that's under this share of the line's size is just rounding, as it is beyond a hinge.
 const noise_share = 1e-12
 
+// Movements are in metres, so this makes a line's heights mm for each kN, or kN for each kN.
+const thousand = 1000.0
+
 // A reaction's station has to be at its support.
 pub fn Influence.new(frame: Frame, effect: Effect, station: Station) -> Influence {
-  movement = match effect {
-    :shear | :reaction => 1.0
-    :moment => metres(frame.beam.length())
-    :deflection => 0.0
+  x = station.x
+  index = frame.members.find_where(it => not station.is_past(it.over)) else frame.members.size - 1
+  member = frame.members[index]
+  match effect {
+    :reaction => Influence.of_supports(frame, Stretch { from: x, to: x })
+    :shear => Influence.along(line_of(frame, [], index, x, slip), 1.0)
+    :moment =>
+      Influence.along(line_of(frame, [], index, x, kink(member, x)), metres(frame.beam.length()))
+    :deflection =>
+      Influence.along(line_of(frame, [:point(x, thousand)], index, x, dent(member, x)), 0.0)
   }
-
-  Influence.along(line_of(frame, effect, station), movement)
 }
 
-// For a total reaction, all the supports in its length settle together.
-pub fn Influence.of_total(frame: Frame, over: Stretch) -> Influence {
+// For what the supports in a length carry together, whether that's one or several. They all settle.
+pub fn Influence.of_supports(frame: Frame, over: Stretch) -> Influence {
   settlements = frame.beam.joints
     .filter(joint => joint.is_supported() and over.from <= joint.x <= over.to)
     .map(joint => Load.settlement(joint.x, thousand))
-  shape = frame.shape(settlements, 0, [0.0; 4])
+  shape = frame.shape(settlements)
   Influence.along(List.filled_by(shape.size, i => Arc(frame.members[i].over, shape[i])), 1.0)
 }
 
@@ -61,22 +68,13 @@ pub fn Influence.lengths(self, sense: Sense, beam: Beam) -> Lengths {
   Lengths.of(harmful, beam.length()) catch _ { panic("lobes follow each other along the beam") }
 }
 
-// The worst lengths for a query at its section x. Each sign has its own, and so may each side of x.
-// As in `Response.read`, a length of the beam reads only its own side of its ends. The shortest
-// come first.
+// The worst lengths for a query at its section x. Each sign has its own, and so may each line. The
+// shortest come first.
 pub fn worst_lengths(frame: Frame, query: Query, x: Mm) -> List<Lengths> {
   claim every lengths in result { lengths.fit(frame.beam.length()) }
 
-  seen = if query.over.length() == 0 { frame.beam.whole() } else { query.over }
   var found = List<Lengths>()
-  for reads_left in [true, false] {
-    if x == (if reads_left { seen.from } else { seen.to }) { continue }
-    influence = if query.is_total {
-      Influence.of_total(frame, query.over)
-    } else {
-      Influence(frame, query.effect, Station { x, reads_left })
-    }
-
+  for influence in lines_for(frame, query, x) {
     for sense in query.sense.signs() {
       lengths = influence.lengths(sense, frame.beam)
       if not found.has(lengths) { found.push(lengths) }
@@ -86,47 +84,50 @@ pub fn worst_lengths(frame: Frame, query: Query, x: Mm) -> List<Lengths> {
   found.sorted_by(lengths => lengths.total())
 }
 
-// Movements are in metres, so this makes a line's heights mm for each kN, or kN for each kN.
-const thousand = 1000.0
-
-fn line_of(frame: Frame, effect: Effect, station: Station) -> List<Arc> {
-  x = station.x
-  cut = frame.members.find_where(it => not station.is_past(it.over)) else frame.members.size - 1
-  (left_own, right_own) = own_shape(frame.members[cut], effect, x)
-  loads: List<Load> = match effect {
-    :shear | :moment => []
-    :deflection => [:point(x, thousand)]
-    :reaction => [:settlement(x, thousand)]
+// Supports have one line, and a curve has one for each side of x. As in `Response.read`, a length
+// of the beam reads only its own side of its ends.
+fn lines_for(frame: Frame, query: Query, x: Mm) -> List<Influence> {
+  if query.effect is :reaction {
+    supports = if query.adds_up { query.over } else { Stretch { from: x, to: x } }
+    return [Influence.of_supports(frame, supports)]
   }
 
+  seen = if query.over.length() == 0 { frame.beam.whole() } else { query.over }
+  [true, false]
+    .filter(reads_left => x != (if reads_left { seen.from } else { seen.to }))
+    .map(reads_left => Influence(frame, query.effect, Station { x, reads_left }))
+}
+
+// What a slip, a kink or a load at a section adds to its own member's shape, on each side of it.
+data OwnShape { left: Ends = [0.0; 4], right: Ends }
+
+const slip = OwnShape { right: [1.0, 0.0, 1.0, 0.0] }
+
+fn kink(member: Member, x: Mm) -> OwnShape {
+  OwnShape { right: [0.0, -1.0, -metres(member.over.to - x), -1.0] }
+}
+
+// This is how it bends under the load with both of its ends fixed.
+fn dent(member: Member, x: Mm) -> OwnShape {
+  (a, b) = (metres(x - member.over.from), metres(member.over.to - x))
+  give = thousand * a * a * b * b / (member.stiffness * (a + b).powi(3))
+  (drop, turn) = (give * a * b / 3.0, give * (b - a) / 2.0)
+  OwnShape { left: [0.0, 0.0, drop, turn], right: [drop, turn, 0.0, 0.0] }
+}
+
+// The whole beam's shape, where the member that has x also has its own.
+fn line_of(frame: Frame, loads: [Load], member: Size, x: Mm, own: OwnShape) -> List<Arc> {
+  cut = Cut { member, gap: [0.0, 0.0, own.right[2], own.right[3]] }
   var arcs = List<Arc>()
-  for i, ends in frame.shape(loads, cut, [0.0, 0.0, right_own[2], right_own[3]]) {
+  for i, ends in frame.shape(loads, cut: cut) {
     arc = Arc(frame.members[i].over, ends)
-    if i == cut {
+    if i == member {
       (left, right) = arc.split(x)
-      arcs.extend([left.plus(left_own), right.plus(right_own)])
+      arcs.extend([left.plus(own.left), right.plus(own.right)])
     } else {
       arcs.push(arc)
     }
   }
 
   arcs
-}
-
-// What the slip, the kink or the load adds to the member's shape, on the left of x and on its
-// right.
-fn own_shape(member: Member, effect: Effect, x: Mm) -> (Ends, Ends) {
-  (a, b) = (metres(x - member.over.from), metres(member.over.to - x))
-  still: Ends = [0.0; 4]
-  match effect {
-    :shear => (still, [1.0, 0.0, 1.0, 0.0])
-    :moment => (still, [0.0, -1.0, -b, -1.0])
-    :reaction => (still, still)
-    :deflection => {
-      // This is how it bends with both of its ends fixed.
-      give = thousand * a * a * b * b / (member.stiffness * (a + b).powi(3))
-      (drop, turn) = (give * a * b / 3.0, give * (b - a) / 2.0)
-      ([0.0, 0.0, drop, turn], [drop, turn, 0.0, 0.0])
-    }
-  }
 }

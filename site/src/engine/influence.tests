@@ -44,7 +44,7 @@ test "a total's lengths stop at a hinge too, and all the supports together never
   var beam = beam_of([24, 42, 24], [:pin, support, support, support], [33_000, 57_000])
   beam.stiffness[each(0..5)] *= each(1.0, 1e-5, 1e6)
   for (to, loaded_to) in [(24_000, 57_000), (90_000, 90_000)] {
-    influence = Influence.of_total(Frame(beam), Stretch { from: 0, to })
+    influence = Influence.of_supports(Frame(beam), Stretch { from: 0, to })
     expect influence.lengths(:highest, beam).parts == [Stretch { from: 0, to: loaded_to }]
     expect influence.lengths(:lowest, beam).parts.is_empty()
   }

@@ -36,8 +36,8 @@ pub data Quote {
 
 // A total of one support asks for that support's own reaction, so the two can't differ.
 pub fn Quote.query(self) -> Query {
-  is_total = @measure.is_total() and @over.from < @over.to
-  Query { effect: @measure.effect, sense: @measure.sense, over: @over, is_total }
+  adds_up = @measure.is_total() and @over.from < @over.to
+  Query { effect: @measure.effect, sense: @measure.sense, over: @over, adds_up }
 }
 
 // For a reaction, this finds the most uplift, which its verdict can turn on.
@@ -259,7 +259,7 @@ spec fn least_reaction_for(quote: Quote, report: Report) -> Extreme? {
     effect: :reaction,
     sense: :lowest,
     over: quote.over,
-    is_total: adds_up_several(quote),
+    adds_up: adds_up_several(quote),
   }
 
   report.extreme(query, quote.scope)
@@ -316,7 +316,7 @@ pub spec fn are_comparisons_of(
       effect: quote.measure.effect,
       sense: quote.measure.sense,
       over: quote.over,
-      is_total: adds_up_several(quote),
+      adds_up: adds_up_several(quote),
     }
 
     report.extreme(query, quote.scope) is some(extreme)

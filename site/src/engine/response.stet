@@ -37,10 +37,10 @@ pub fn Sense.signs(self) -> List<Sense> {
   if self is :largest { [:highest, :lowest] } else { [self] }
 }
 
-// Asks for an extreme of one effect, over a length of the beam or at one section of it. A total
-// adds up the reactions in its length, where otherwise the worst of them is read.
-pub data Query { effect: Effect, sense: Sense, over: Stretch, is_total: Bool = false }
-  where effect is :reaction or not is_total
+// Asks for an extreme of one effect, over a length of the beam or at one section of it. If it
+// `adds_up`, it asks for the total of the reactions in its length, and not for the worst of them.
+pub data Query { effect: Effect, sense: Sense, over: Stretch, adds_up: Bool = false }
+  where effect is :reaction or not adds_up
 
 pub data Reading { x: Mm, value: F64 }
 
@@ -133,7 +133,7 @@ fn intensity_on(loads: [Load], piece: Stretch) -> F64 {
 pub fn Response.read(self, query: Query) -> Reading {
   claim @bears_out(query, result)
 
-  if query.is_total {
+  if query.adds_up {
     return Reading { x: query.over.from, value: @reactions_in(query.over).sum(it => it.force) }
   }
 
@@ -215,7 +215,7 @@ pub spec fn Response.bears_out(self, query: Query, reading: Reading) -> Bool {
     some(curve) => over.from < 0
       or over.to > @balance.length
       or any piece in @pieces { is_on(piece, curve, over, reading) }
-    none if query.is_total => identical(reading.value, @reactions_in(over).sum(it => it.force))
+    none if query.adds_up => identical(reading.value, @reactions_in(over).sum(it => it.force))
     none => (every it in reactions { not (over.from <= it.x <= over.to) })
       or any it in reactions { it.x == reading.x and identical(it.force, reading.value) }
   }

@@ -121,7 +121,7 @@ test "a total adds up the supports in its length, with those at its ends, and no
     (a, b) = (ends[rng.below(ends.size)], ends[rng.below(ends.size)])
     over = Stretch { from: min(a, b), to: max(a, b) }
     for sense in Sense.all {
-      total = response.read(Query { effect: :reaction, sense, over, is_total: true })
+      total = response.read(Query { effect: :reaction, sense, over, adds_up: true })
       expect are_near([total.value], [model.total_reaction(over)], 1e-3)
     }
   }

@@ -12,29 +12,38 @@ import ./response { Query, Response, Sense }
 // place.
 pub data Lead { position: Size, x: Mm, to_beat: F64 }
 
-// One sign of a query. Its cells are those from `first` up to `end`, and `most` is their most.
-// A total has no cells, since it has just one influence line, and `most` is that line's harm.
+// One sign of a query, over the cells from `first` up to `end`. `most` is the most harm that a lane
+// load can do there. A reaction has a cell at each support, and a watch reads its supports as one.
 data Watch { sense: Sense, first: Size, end: Size, most: F64 }
 
 pub type Scout { query: Query, intensity: F64, watches: List<Watch>, pub readonly lead: Lead }
 
 pub fn Scout.new(frame: Frame, harms: Harms, query: Query, intensity: F64) -> Scout {
-  watches = query.sense.signs().map(sense => {
-    if query.is_total {
-      harm = Influence.of_total(frame, query.over).harm(sense)
-      return Watch { sense, first: 0, end: 0, most: harm }
-    }
-
-    cells = harms.cells(query.effect, sense)
-    first = cells.partition_point(cell => cell.curve.over.to < query.over.from)
-    end = cells.partition_point(cell => cell.curve.over.from <= query.over.to)
-    var most = 0.0
-    for cell in cells[first..end] { most = max(most, cell.most) }
-    Watch { sense, first, end, most }
-  })
-
+  watches = query.sense.signs().flat_map(sense => watches_for(frame, harms, query, sense))
   lead = Lead { position: 0, x: query.over.from, to_beat: -F64.infinity() }
   Scout { query, intensity, watches, lead }
+}
+
+fn watches_for(frame: Frame, harms: Harms, query: Query, sense: Sense) -> List<Watch> {
+  cells = harms.cells(query.effect, sense)
+  first = cells.partition_point(cell => cell.curve.over.to < query.over.from)
+  end = cells.partition_point(cell => cell.curve.over.from <= query.over.to)
+  if first == end { return [] }
+
+  if query.effect is not :reaction {
+    var most = 0.0
+    for cell in cells[first..end] { most = max(most, cell.most) }
+    [Watch { sense, first, end, most }]
+  } else if query.adds_up {
+    [Watch { sense, first, end, most: Influence.of_supports(frame, query.over).harm(sense) }]
+  } else {
+    List.filled_by(end - first, i => Watch {
+      sense,
+      first: first + i,
+      end: first + i + 1,
+      most: cells[first + i].most,
+    })
+  }
 }
 
 // `response` has no lane load, and `peak` is its own answer to the query. No section of it scores
@@ -44,22 +53,16 @@ pub fn Scout.look(edit self, harms: Harms, position: Size, response: Response, p
   for w in 0..@watches.size {
     watch = copy @watches[w]
     if ceiling + @intensity * watch.most <= @lead.to_beat { continue }
-    if @query.is_total {
-      @offer(position, @query.over.from, watch.sense.score(peak), watch.most)
+    curve = @query.effect.curve else {
+      reactions = response.balance.reactions[watch.first..watch.end]
+      carried = reactions.sum(reaction => reaction.force)
+      @offer(position, reactions[0].x, watch.sense.score(carried), watch.most)
       continue
     }
 
-    cells = harms.cells(@query.effect, watch.sense)
     var first_piece = 0
-    for i in watch.first..watch.end {
-      cell = cells[i]
+    for cell in harms.cells(@query.effect, watch.sense)[watch.first..watch.end] {
       if ceiling + @intensity * cell.most <= @lead.to_beat { continue }
-      curve = @query.effect.curve else {
-        reaction = response.balance.reactions[i]
-        @offer(position, reaction.x, watch.sense.score(reaction.force), cell.most)
-        continue
-      }
-
       while response.pieces[first_piece].over.to < cell.curve.over.from { first_piece += 1 }
       for piece in response.pieces[first_piece..] {
         if piece.over.from > cell.curve.over.to { break }
@@ -87,14 +90,14 @@ fn Scout.look_along(
 
   x = Parabola(
     over,
-    @total(piece, curve, sense, cell, over.from),
-    @total(piece, curve, sense, cell, over.middle()),
-    @total(piece, curve, sense, cell, over.to),
+    @score_at(piece, curve, sense, cell, over.from),
+    @score_at(piece, curve, sense, cell, over.middle()),
+    @score_at(piece, curve, sense, cell, over.to),
   ).summit()
   @offer(position, x, sense.score(piece.value(curve, x)), cell.curve.at(x))
 }
 
-fn Scout.total(self, piece: Piece, curve: Curve, sense: Sense, cell: Cell, x: Mm) -> F64 {
+fn Scout.score_at(self, piece: Piece, curve: Curve, sense: Sense, cell: Cell, x: Mm) -> F64 {
   sense.score(piece.value(curve, x)) + @intensity * cell.curve.at(x)
 }
 

@@ -118,7 +118,7 @@ pub fn place(beam: Beam, x: Mm) -> Text {
 }
 
 pub fn uplift_at(beam: Beam, uplift: Extreme) -> Text {
-  supports = if uplift.query.is_total {
+  supports = if uplift.query.adds_up {
     "{place(beam, uplift.query.over.from)} to {place(beam, uplift.query.over.to)}"
   } else {
     place(beam, uplift.reading.x)

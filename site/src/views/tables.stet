@@ -19,7 +19,7 @@ pub fn numbers(field: Str, label: Str) -> Column {
 // An extreme's value, as a button that shows what caused it.
 pub view ExtremeButton(extreme: Extreme, ...button) {
   over = extreme.query.over
-  place = if extreme.query.is_total {
+  place = if extreme.query.adds_up {
     "from {distance(over.from)} to {distance(over.to)}"
   } else {
     "at {distance(extreme.reading.x)}"
