@@ -61,7 +61,7 @@ pub data Comparison {
   goes_other_way: Bool,
   verdict: Verdict,
   uplift: Extreme?,
-  shares: List<Reaction> = [],
+  shares: List<Reaction>,
 }
 
 // Whatever its unit, a figure that's smaller than this has no direction and gives no percentage. A
@@ -69,9 +69,16 @@ pub data Comparison {
 const negligible = 0.005
 
 // `least` answers the quote's `least_query`, and `tolerance` is a percentage.
-pub fn compare(quote: Quote, extreme: Extreme, least: Extreme, tolerance: F64) -> Comparison {
+pub fn compare(
+  quote: Quote,
+  extreme: Extreme,
+  least: Extreme,
+  shares: [Reaction],
+  tolerance: F64,
+) -> Comparison {
   spec ours = extreme.reading.value
   claim identical(result.quote, quote) and identical(result.extreme, extreme)
+  claim identical(result.shares, shares)
 
   // Nothing but the sign of the designer's figure is changed.
   claim identical(result.quoted, match quote.measure {
@@ -148,7 +155,7 @@ pub fn compare(quote: Quote, extreme: Extreme, least: Extreme, tolerance: F64) -
     none
   }
 
-  Comparison { quote, extreme, quoted, percent, goes_other_way, verdict, uplift }
+  Comparison { quote, extreme, quoted, percent, goes_other_way, verdict, uplift, shares }
 }
 
 fn percent_over(quoted: F64, found: F64) -> F64? {
@@ -223,20 +230,20 @@ fn comparison_for(quote: Quote, report: Report, tolerance: F64) -> Comparison {
 
   extreme = report.extreme(quote.query(), quote.scope) else panic("each quote's query was asked")
   least = report.extreme(quote.least_query(), quote.scope) else panic("and so was its least")
-  Comparison { ..compare(quote, extreme, least, tolerance), shares: shares_of(quote, report) }
+  compare(quote, extreme, least, shares_of(quote, extreme, report), tolerance)
 }
 
 // What each of a total's supports carries, in the loading that its extreme names.
-fn shares_of(quote: Quote, report: Report) -> List<Reaction> {
+fn shares_of(quote: Quote, extreme: Extreme, report: Report) -> List<Reaction> {
+  proved require identical(report.extreme(quote.query(), quote.scope), some(extreme))
+
   claim if quote.measure is :total | :least_total {
-    report.extreme(quote.query(), quote.scope) is some(extreme)
-      and are_shares_of(result, quote.over, extreme, report)
+    are_shares_of(result, quote.over, extreme, report)
   } else {
     result.is_empty()
   }
 
   if not quote.measure.is_total() { return [] }
-  extreme = report.extreme(quote.query(), quote.scope) else panic("each quote's query was asked")
   response = report.replay(extreme.scenario) else panic("an extreme's loading has been solved")
   proof counts_each_support_once(response, report.frame.beam, quote.over)
   response.reactions_in(quote.over)
@@ -321,10 +328,10 @@ pub spec fn are_comparisons_of(
 
     report.extreme(query, quote.scope) is some(extreme)
       and report.extreme(Query { ..query, sense: :lowest }, quote.scope) is some(least)
-      and identical(comparisons[i], Comparison {
-        ..compare(quote, extreme, least, tolerance),
-        shares: shares_of(quote, report),
-      })
+      and identical(
+        comparisons[i],
+        compare(quote, extreme, least, shares_of(quote, extreme, report), tolerance),
+      )
   }
 }
 
@@ -346,14 +353,16 @@ pub proof fn a_total_of_one_is_its_reaction(
   total: Quote,
   extreme: Extreme,
   least: Extreme,
+  shares: List<Reaction>,
   tolerance: F64,
 ) {
   require own.over.from == own.over.to, total.over == own.over, identical(total.value, own.value)
   require (own.measure, total.measure) is (:reaction, :total) | (:least_reaction, :least_total)
 
   claim total.query() == own.query() and total.least_query() == own.least_query()
-  claim identical(compare(total, extreme, least, tolerance), Comparison {
-    ..compare(own, extreme, least, tolerance),
+  claim identical(compare(total, extreme, least, shares, tolerance), Comparison {
+    ..compare(own, extreme, least, [], tolerance),
     quote: total,
+    shares,
   })
 }

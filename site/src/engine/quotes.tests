@@ -18,7 +18,7 @@ fn judged(measure: Measure, designers: F64, ours: F64, tolerance: F64 = 2.0) -> 
     reading: Reading { x: 0, value: ours },
   }
 
-  comparison = compare(quote, extreme, extreme, tolerance)
+  comparison = compare(quote, extreme, extreme, [], tolerance)
   (comparison.percent, comparison.verdict)
 }
 
