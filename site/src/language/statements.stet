@@ -36,8 +36,7 @@ pub fn statements_in(text: Str, edit mistakes: List<Mistake>) -> List<Statement>
       continue
     }
 
-    // What's left of such a line is still read, so that lines which name its case aren't blamed
-    // too.
+    // A line that a # cuts short is still read, so that lines which name its case aren't blamed.
     refuse_tight_comment(keyword, line) catch mistake { mistakes.push(mistake) }
     statements.push(Statement { keyword, line })
   }
