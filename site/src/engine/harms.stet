@@ -2,7 +2,7 @@
 //
 // That takes an influence line for each section, which is too slow to do for each position of a
 // vehicle. So it's charted once for the beam, closely enough to say where to look.
-import ./beam { Mm, Stretch }
+import ./beam { Stretch }
 import ./envelope { Bounds, Envelope, Station }
 import ./frame { Frame }
 import ./influence { Influence }
